@@ -1,9 +1,11 @@
 // Who may do what. A stylist may do anything with their own rows, and nothing with anyone else's.
 // Handlers look inside rows only through these functions.
 
+import error
 import server/http
 import server/private_rows { Private, Reader }
 import server/saved_state { Tx }
+import ./state { Client, State }
 
 // Who is asking. The field is private, so that handlers can't read a row themselves.
 pub check Viewer { reader: Reader }
@@ -31,4 +33,9 @@ pub fn Viewer.open<T: Copy + Owned>(self, stored: Private<T>) -> T? {
   claim if result is not none { stored.owner == @reader.owner }
 
   stored.read(@reader)
+}
+
+// Someone else's client gets 404, as if there were none.
+pub fn Viewer.client(self, state: State, id: Str) -> Client {
+  error.found(@open(error.found(state.clients.get(@key(id)))))
 }

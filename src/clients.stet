@@ -4,18 +4,44 @@ import server/http { Created, Reply, Request, Response, SignedIn }
 import server/private_rows { Private }
 import server/verbs { Verbs }
 import ./access
+import ./paging { Page, Summary, Wanted }
 import ./state { Client, database, Name }
 
-pub fn add_routes(edit router: http.Router<Text>) { router.write("POST /clients", create) }
+pub fn add_routes(edit router: http.Router<Text>) {
+  router.write("POST /clients", create)
+  router.read("GET /clients", list)
+  router.write("DELETE /clients/:id", delete)
+}
 
 data NewClient is Json { name: Name }
-data ClientSummary is Json { id: Text, name: Text }
 
 fn create(caller: SignedIn<Text>, request: Request, new: NewClient) -> Response {
   database.write(request, caller, (state, tx) => {
     id = tx.new_id()
     client = Client { name: new.name }
     state.clients.insert(access.writer_for(tx).key(id), Private(tx.user_id, client))
-    Created(ClientSummary { id, name: new.name }).respond()
+    Created(Summary { id, name: new.name }).respond()
+  })
+}
+
+fn list(caller: SignedIn<Text>, request: Request, wanted: Wanted) -> Page {
+  database.read(request, state => {
+    viewer = access.viewer_for(caller)
+    rows = state.clients.all().under(viewer.stylist())
+    page = rows.page(wanted.from, wanted.limit, ((_, id), stored) => {
+      client = try viewer.open(stored)
+      Summary { id, name: client.name }
+    })
+
+    Page { items: page.items, next: page.next }
+  })
+}
+
+fn delete(caller: SignedIn<Text>, request: Request, id: Str) -> Response {
+  database.write(request, caller, (state, tx) => {
+    viewer = access.writer_for(tx)
+    _ = viewer.client(state, id)
+    state.clients.remove(viewer.key(id))
+    http.empty(204)
   })
 }

@@ -2,6 +2,7 @@
 import server/access_test { Customer }
 import server/request_search
 import server/scenarios { TestClient, anonymous, as_user, day, kill, start, wait }
+import server/two_worlds
 
 fn with_server(scenario: fn()) { scenarios.run(main, scenario) }
 
@@ -30,6 +31,17 @@ test "no sequence of requests breaks a rule" (seed: request_search.Seed) with sc
   request_search.run(with_server, seed, set_up_customer)
 }
 
+test "nobody else can tell that Ann has a client" with scenarios {
+  two_worlds.run(with_server, worlds => {
+    (ann, bo) = (set_up_customer("ann").people[0], set_up_customer("bo").people[0])
+    _ = worlds.secretly(
+      owner: ann,
+      outsiders: [bo, anonymous()],
+      () => ann.post("/clients", `{"name":"Mia"}`),
+    )
+  })
+}
+
 test "an old session needs the password to delete the account" with scenarios {
   with_server(() => {
     ann = sign_up("ann")
@@ -52,5 +64,20 @@ test "a client is saved once for each idempotency key, even across a crash" with
 test "a client needs a name" with scenarios {
   with_server(() => {
     expect sign_up("ann").post("/clients", `{"name":" "}`).status() == 400
+  })
+}
+
+test "clients are listed a page at a time, until they're deleted" with scenarios {
+  with_server(() => {
+    ann = sign_up("ann")
+    mia = ann.post("/clients", `{"name":"Mia"}`).text_at("id")
+    _ = ann.post("/clients", `{"name":"Noor"}`)
+    first = ann.get("/clients?limit=1")
+    expect first.text_at("items.0.name") == "Mia"
+    expect ann.get("/clients?from={first.text_at("next")}").text_at("items.0.name") == "Noor"
+
+    expect ann.delete("/clients/{mia}").status() == 204
+    expect ann.delete("/clients/{mia}").status() == 404
+    expect ann.get("/clients").int_at("items.size") == 1
   })
 }
