@@ -1,0 +1,24 @@
+// Sample values that several modules' tests share.
+import ./hair {
+  Age, Ages, Growth, Hair, Haircut, Kind, Length, max_length_mm, Millimeters, Span, Treatment,
+}
+
+pub fn span(from_mm: Millimeters, to_mm: Millimeters) -> Span { Span { from_mm, to_mm } }
+
+pub fn exactly(age: Age) -> Ages { Ages { least: age, most: age } }
+
+// A treatment of the whole length.
+pub fn treated(kind: Kind, age: Age) -> Treatment {
+  Treatment { kind, ages: exactly(age), applied: span(0, max_length_mm) }
+}
+
+pub fn cut_to(left_mm: Millimeters, age: Age) -> Haircut { Haircut { ages: exactly(age), left_mm } }
+
+// It grows by 10 to 15 mm in 30 days.
+pub fn hair_of(
+  length_mm: Length,
+  treatments: List<Treatment> = [],
+  haircuts: List<Haircut> = [],
+) -> Hair {
+  Hair { length_mm, growth: Growth { slowest: 10, fastest: 15 }, treatments, haircuts }
+}
