@@ -51,6 +51,10 @@ pub data Hair {
 
 pub fn Span.has(self, mm: Int) -> Bool { @from_mm <= mm < @to_mm }
 
+pub fn Span.overlaps(self, other: Span) -> Bool {
+  max(@from_mm, other.from_mm) < min(@to_mm, other.to_mm)
+}
+
 pub fn Span.is_empty(self) -> Bool { @from_mm == @to_mm }
 
 // Whether the hair can have grown by `ticks` in the last `age` days. This is how hair behaves, and
