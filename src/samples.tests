@@ -2,6 +2,7 @@
 import ./hair {
   Age, Ages, Growth, Hair, Haircut, Kind, Length, max_length_mm, Millimeters, Span, Treatment,
 }
+import ./instructions { Instructions, Restriction, Timing }
 
 pub fn span(from_mm: Millimeters, to_mm: Millimeters) -> Span { Span { from_mm, to_mm } }
 
@@ -21,4 +22,20 @@ pub fn hair_of(
   haircuts: List<Haircut> = [],
 ) -> Hair {
   Hair { length_mm, growth: Growth { slowest: 10, fastest: 15 }, treatments, haircuts }
+}
+
+pub fn dye_instructions() -> Instructions {
+  Instructions {
+    minutes: 30,
+    limit_minutes: 45,
+    restrictions: [
+      Restriction { over: :henna, wait_days: none },
+      Restriction { over: :perm, wait_days: 14 },
+    ],
+    timings: [
+      Timing { over: :permanent_dye, minutes: 20, limit_minutes: 35 },
+      Timing { over: :bleach, minutes: 10, limit_minutes: 20 },
+      Timing { over: :relaxer, minutes: 15, limit_minutes: 25, needs_trial: true },
+    ],
+  }
 }

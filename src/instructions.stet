@@ -1,0 +1,119 @@
+// A product's instructions, as the stylist entered them, and what they say about some hair.
+import json { Json }
+import ./hair { Hair, Kind, Span, Treatment }
+import ./sections { Contents }
+
+pub type Minutes = Int where 1 <= it <= 720
+pub type WaitDays = Int where 1 <= it <= 36_500
+
+// The product mustn't go over this treatment: ever, or until `wait_days` have passed since it.
+pub data Restriction { over: Kind, wait_days: WaitDays? }
+
+// How long the product needs over this treatment, and the longest that it may stay there.
+pub data Timing { over: Kind, minutes: Minutes, limit_minutes: Minutes, needs_trial: Bool = false }
+  where minutes <= limit_minutes, "can't need more minutes than its limit"
+
+pub type Restrictions = List<Restriction> where it.size <= 50
+pub type Timings = List<Timing> where it.size <= 50
+
+// `minutes` is for untreated hair, and `limit_minutes` is for any hair. The restrictions have no
+// default, so that they can't be left out by accident.
+pub data Instructions {
+  minutes: Minutes,
+  limit_minutes: Minutes,
+  restrictions: Restrictions,
+  timings: Timings = [],
+}
+  where minutes <= limit_minutes and timings.all(timing => timing.minutes <= limit_minutes),
+    "can't need more minutes than the limit"
+
+pub Instructions is Json
+
+// A treatment that nobody can name might be any.
+fn might_be(kind: Kind, named: Kind) -> Bool {
+  claim result == (kind == named or kind is :unknown)
+
+  kind == named or kind is :unknown
+}
+
+// A treatment that rules the product out. Without `days_left`, it does so until it's cut away.
+pub data Conflict { treatment: Kind, restriction: Kind, span: Span, days_left: Int? }
+
+fn Restriction.conflict_with(self, hair: Hair, treatment: Treatment) -> Conflict? {
+  span = hair.possible_span(treatment)
+  if span.is_empty() or not might_be(treatment.kind, @over) { return none }
+
+  days_left = @wait_days.map(days => days - treatment.ages.least)
+  if days_left is some(days) and days <= 0 { return none }
+  Conflict { treatment: treatment.kind, restriction: @over, span, days_left }
+}
+
+// Whether some of the treatment might be left, might be what's restricted, and might be too recent.
+pub spec fn might_break(hair: Hair, treatment: Treatment, restriction: Restriction) -> Bool {
+  hair.possible_span(treatment).from_mm < hair.possible_span(treatment).to_mm
+    and (treatment.kind == restriction.over or treatment.kind is :unknown)
+    and if restriction.wait_days is some(days) { treatment.ages.least < days }
+}
+
+pub spec fn Instructions.allow(self, hair: Hair) -> Bool {
+  every treatment in hair.treatments {
+    every restriction in @restrictions { not might_break(hair, treatment, restriction) }
+  }
+}
+
+// Lists each treatment that rules the product out, once, with the restriction that lasts longest.
+pub fn Instructions.conflicts(self, hair: Hair) -> List<Conflict> {
+  claim result.is_empty() == @allow(hair)
+
+  hair.treatments.filter_map(treatment => {
+    @restrictions
+      .filter_map(restriction => restriction.conflict_with(hair, treatment))
+      .max_by(conflict => (conflict.days_left is none, conflict.days_left else 0))
+  })
+}
+
+fn Timing.applies_to(self, contents: Contents) -> Bool {
+  contents.possible.any(kind => might_be(kind, @over))
+}
+
+// The lowest limit for anything that might be on the hair.
+pub fn Instructions.limit_for(self, contents: Contents) -> Minutes {
+  claim result <= @limit_minutes
+  claim every timing in @timings {
+    if contents.possible.has(timing.over) or contents.possible.has(:unknown) {
+      result <= timing.limit_minutes
+    }
+  }
+
+  var limit = @limit_minutes
+  for timing in @timings {
+    if timing.applies_to(contents) { limit = min(limit, timing.limit_minutes) }
+  }
+
+  limit
+}
+
+// Where several timings apply, the shortest is the gentlest.
+pub fn Instructions.minutes_for(self, contents: Contents) -> Minutes {
+  applying = @timings.filter(timing => timing.applies_to(contents))
+  applying.map(timing => timing.minutes).min() else @minutes
+}
+
+pub type Doubt = uncertain_history | no_timing | instructions_ask
+
+// Why this hair needs a trial strand, or none if it doesn't.
+pub fn Instructions.doubt_about(self, contents: Contents) -> Doubt? {
+  claim if contents.possible != contents.certain or contents.possible.has(:unknown) {
+    result is not none
+  }
+
+  if contents.is_doubtful() {
+    :uncertain_history
+  } else if not contents.possible.all(kind => @timings.any(timing => timing.over == kind)) {
+    :no_timing
+  } else if @timings.any(timing => timing.needs_trial and timing.applies_to(contents)) {
+    :instructions_ask
+  } else {
+    none
+  }
+}
