@@ -5,7 +5,7 @@ import error
 import server/http
 import server/private_rows { Private, Reader }
 import server/saved_state { Tx }
-import ./state { Client, State }
+import ./state { Client, Product, State }
 
 // Who is asking. The field is private, so that handlers can't read a row themselves.
 pub check Viewer { reader: Reader }
@@ -38,4 +38,8 @@ pub fn Viewer.open<T: Copy + Owned>(self, stored: Private<T>) -> T? {
 // Someone else's client gets 404, as if there were none.
 pub fn Viewer.client(self, state: State, id: Str) -> Client {
   error.found(@open(error.found(state.clients.get(@key(id)))))
+}
+
+pub fn Viewer.product(self, state: State, id: Str) -> Product {
+  error.found(@open(error.found(state.products.get(@key(id)))))
 }

@@ -19,6 +19,7 @@ import server/saved_state
 import ./access
 import ./accounts
 import ./clients
+import ./products
 import ./state { database }
 
 // A saved row can only be read for its owner, once they've signed in or in a change that's made
@@ -31,6 +32,7 @@ claim never uses private_rows.read_as except [access.viewer_for, access.writer_f
 fn add_routes(edit router: http.Router<Text>) {
   accounts.add_routes(edit router)
   clients.add_routes(edit router)
+  products.add_routes(edit router)
   router.health("/healthz", () => true)
 }
 

@@ -2,41 +2,61 @@
 import server/private_rows { Private }
 import server/saved_state { Tx }
 import server/store
+import ./hair { Kind }
+import ./instructions { Instructions }
 
 const max_clients = 2_000
+const max_products = 500
 
 pub type Name = Text
   where it.char_count() <= 200 and not it.is_blank(), "must have 1 to 200 characters"
 
 pub data Client { name: Name }
 
+// `kind` is the treatment that it leaves on the hair.
+pub data Product { name: Name, kind: Kind, instructions: Instructions }
+
 // A row's key is its stylist and its id.
 pub type Rows<T: Copy + Owned> = store.Table<(Text, Text), Private<T>>
 
-pub type State { pub clients: Rows<Client> = store.Table() }
+pub type State {
+  pub clients: Rows<Client> = store.Table(),
+  pub products: Rows<Product> = store.Table(),
+}
+
 pub State is store.Tables
 
 pub const database = saved_state.Database<State>.new()
 
 // Deletes a removed stylist's rows. The library calls it as that stylist.
 pub fn State.remove_member(edit self, edit tx: Tx, _member_id: Str) {
-  State { clients: _ } = self  // A new table won't compile until it's listed here.
+  State { clients: _, products: _ } = self  // A new table won't compile until it's listed here.
   _ = @clients.remove_range(:under(tx.user_id))
+  _ = @products.remove_range(:under(tx.user_id))
 }
 
 pub State is saved_state.Stored {
   keeps_members = true
 
   fn rules(before: State, after: State, edit tx: Tx) {
-    State { clients } = after  // A new table won't compile until it's listed here.
+    State { clients, products } = after  // A new table won't compile until it's listed here.
 
     own_clients = changes_only_own(before.clients, clients, tx.user_id)
     tx.guard_rule("a stylist can change only their own clients", own_clients)
+
+    own_products = changes_only_own(before.products, products, tx.user_id)
+    tx.guard_rule("a stylist can change only their own products", own_products)
 
     tx.guard_rule(
       "a stylist's clients are within the quota",
       clients.count_under(tx.user_id) <= max_clients,
       message: "You have too many clients.",
+    )
+
+    tx.guard_rule(
+      "a stylist's products are within the quota",
+      products.count_under(tx.user_id) <= max_products,
+      message: "You have too many products.",
     )
   }
 }
