@@ -1,0 +1,125 @@
+// Finds an order of application in which every section gets the time that it needs, and none goes
+// over its limit.
+//
+// The stylist makes one pass over the head at a time, covering some of the sections, and then
+// rinses them all together. A section needs its minutes between the end of its pass and the start
+// of the rinse. Its limit counts from the start of its pass to the end of the rinse, since the
+// product is on some of the hair for all of that time.
+import json { Json }
+import ./instructions { Minutes }
+
+pub type StepMinutes = Int where 1 <= it <= 120
+pub type Elapsed = Int where 0 <= it <= 1_000  // minutes since the first pass began
+
+// How long this stylist takes over one pass, and over the rinse.
+pub data Pace is Json { apply_minutes: StepMinutes, rinse_minutes: StepMinutes }
+
+// What one section needs, and the most that it may have.
+pub data Window { minutes: Minutes, limit_minutes: Minutes }
+
+// `starts` has the start of each section's pass, in the order of the windows.
+pub data Schedule { starts: List<Elapsed>, rinse_starts: Elapsed, rinse_ends: Elapsed }
+
+pub spec fn Schedule.suits(self, windows: [Window], pace: Pace) -> Bool {
+  @starts.size == windows.size
+    and @rinse_ends == @rinse_starts + pace.rinse_minutes
+    and (every i in 0..windows.size { @rinse_ends - @starts[i] <= windows[i].limit_minutes })
+    and (every i in 0..windows.size {
+      @starts[i] + pace.apply_minutes + windows[i].minutes <= @rinse_starts
+    })
+    and every one in @starts {
+      every other in @starts {
+        if one < other { one + pace.apply_minutes <= other }
+      }
+    }
+}
+
+// Returns the schedule that keeps the sections closest to the minutes that they need, or none if
+// there's no schedule at all.
+pub fn find(windows: [Window], pace: Pace) -> Schedule? {
+  require not windows.is_empty()
+  claim if result is some(found) { found.suits(windows, pace) }
+
+  waits = try best_waits(windows, pace)
+  longest = waits.last() else panic("there's a pass")
+  starts = windows.map(window => {
+    wait = waits.first_where(wait => wait >= window.minutes) else panic("every section has a pass")
+    Elapsed(longest - wait)
+  })
+
+  rinse_starts = longest + pace.apply_minutes
+  found = Schedule { starts, rinse_starts, rinse_ends: rinse_starts + pace.rinse_minutes }
+  if not found.is_sound(windows, pace) { panic("the search proposed an unsafe schedule") }
+  found
+}
+
+// The search isn't proved, so each of its answers has to pass this.
+fn Schedule.is_sound(self, windows: [Window], pace: Pace) -> Bool {
+  claim if result { @suits(windows, pace) }
+
+  if @starts.size != windows.size or @rinse_ends != @rinse_starts + pace.rinse_minutes {
+    return false
+  }
+
+  for i, window in windows {
+    if @rinse_ends - @starts[i] > window.limit_minutes { return false }
+    if @rinse_starts - @starts[i] - pace.apply_minutes < window.minutes { return false }
+  }
+
+  @starts.all(
+    one => @starts.all(other => one == other or (one - other).abs() >= pace.apply_minutes)
+  )
+}
+
+// The longest that the section can wait between its pass and the rinse.
+pub fn Window.longest_wait(self, pace: Pace) -> Int {
+  @limit_minutes - pace.apply_minutes - pace.rinse_minutes
+}
+
+// The sections that need the same number of minutes, and the longest wait that all of them can
+// bear.
+data Group { count: Int = 0, longest_wait: Int }
+
+// The passes' waits in rising order, and the minutes that they give beyond what's needed.
+data Choice { waits: List<Int>, excess: Int }
+
+// Chooses how long each pass waits for the rinse. A section joins the pass with the shortest wait
+// that's enough for it, so a pass takes those that need more than the next shorter wait.
+fn best_waits(windows: [Window], pace: Pace) -> List<Int>? {
+  most_wait = try windows.map(window => window.longest_wait(pace)).max()
+  most_needed = try windows.map(window => window.minutes).max()
+  if most_needed > most_wait { return none }
+
+  var groups = List.filled(most_wait + 1, Group { longest_wait: most_wait })
+  for window in windows {
+    edit group = groups[window.minutes]
+    group.count += 1
+    group.longest_wait = min(group.longest_wait, window.longest_wait(pace))
+  }
+
+  // best[wait] has a pass with that wait, and serves every section that needs no more than that.
+  var best: List<Choice?> = [Choice { waits: [], excess: 0 }]
+  for wait in 1..=most_wait { best.push(best_ending_at(wait, best, groups, pace)) }
+
+  complete = best[most_needed..].filter_map(choice => choice)
+  complete.min_by(choice => choice.excess)?.waits
+}
+
+fn best_ending_at(wait: Int, best: [Choice?], groups: [Group], pace: Pace) -> Choice? {
+  var winner: Choice? = none, count = 0, excess = 0
+  for shorter in reverse 0..wait {
+    group = groups[shorter + 1]
+    if group.longest_wait < wait { break }
+    count += group.count
+    excess += group.count * (wait - shorter - 1)
+
+    before = best[shorter] else continue
+    has_room = before.waits.is_empty() or wait - shorter >= pace.apply_minutes
+    is_better = winner is not some(known) or before.excess + excess < known.excess
+    if count > 0 and has_room and is_better {
+      winner = Choice { waits: before.waits + [wait], excess: before.excess + excess }
+    }
+  }
+
+  winner
+}
