@@ -1,0 +1,88 @@
+// The questions, which go back through a client's history from the most recent event.
+import json { Json }
+import time { Date }
+import ./hair { Age, Hair, Kind, Length, max_length_mm, Millimeters, Span }
+import ./history { Cut, Event, Forgotten, Period, Treated }
+
+// It asks about the time from `from_days_ago` back to `to_days_ago`, including both.
+pub data Question is Json { from_days_ago: Int, to_days_ago: Int, text: Text }
+
+// The history is complete for the ages below `known_days`. Returns none once that's enough.
+pub fn next_question(hair: Hair, known_days: Age) -> Question? {
+  // The questions stop only if all of today's hair has grown within the time that's known.
+  claim if result is none {
+    every age: Int, ticks: Int {
+      if age >= known_days and hair.can_have_grown(age, ticks) { ticks >= 30 * hair.length_mm }
+    }
+  }
+
+  horizon = hair.horizon()
+  if known_days >= horizon { return none }
+
+  text = "What is the most recent treatment or haircut from {known_days} to {horizon - 1} days ago that isn't on record yet?"
+  Question { from_days_ago: known_days, to_days_ago: horizon - 1, text }
+}
+
+pub type Days = Int where 0 <= it <= 36_500
+
+// `from_mm` and `to_mm` are where it went on the day, and not where it is now.
+pub data TreatmentAnswer {
+  kind: Kind,
+  days_ago: Days,
+  give_or_take_days: Days = 0,
+  from_mm: Millimeters = 0,
+  to_mm: Length = max_length_mm,
+} where from_mm < to_mm, "must have from_mm below to_mm"
+
+pub data HaircutAnswer { left_mm: Millimeters, days_ago: Days, give_or_take_days: Days = 0 }
+
+// There was nothing else until this long ago, and the client can't say what came before.
+pub data ForgottenAnswer { days_ago: Days }
+
+pub type Answer =
+  | treatment(TreatmentAnswer)
+  | haircut(HaircutAnswer)
+  | forgotten(ForgottenAnswer)
+  | nothing_else
+
+pub Answer is Json { tag = :member("type") }
+
+// What the answer adds to the history.
+pub fn Answer.event(self, today: Date) -> Event? {
+  match self {
+    :treatment(told) => :treatment(Treated {
+      kind: told.kind,
+      period: around(today, told.days_ago, told.give_or_take_days),
+      applied: Span { from_mm: told.from_mm, to_mm: told.to_mm },
+    })
+    :haircut(told) => :haircut(Cut {
+      period: around(today, told.days_ago, told.give_or_take_days),
+      left_mm: told.left_mm,
+    })
+    :forgotten(told) => :forgotten(Forgotten { latest: days_before(today, told.days_ago) })
+    :nothing_else => none
+  }
+}
+
+// How many days back the answer completes the history. An event only rules out others since the
+// latest day that it could have been, and there may be more on that day.
+pub fn Answer.settled_days(self, hair: Hair) -> Age {
+  match self {
+    :treatment(told) => least_age(told.days_ago, told.give_or_take_days)
+    :haircut(told) => least_age(told.days_ago, told.give_or_take_days)
+    :forgotten(_) | :nothing_else => hair.horizon()
+  }
+}
+
+fn least_age(days_ago: Days, give_or_take: Days) -> Age { max(days_ago - give_or_take, 0) }
+
+fn around(today: Date, days_ago: Days, give_or_take: Days) -> Period {
+  Period {
+    earliest: days_before(today, days_ago + give_or_take),
+    latest: days_before(today, least_age(days_ago, give_or_take)),
+  }
+}
+
+fn days_before(today: Date, days: Age) -> Date {
+  today.plus_days(-days) else panic("the clock is past the year 200")
+}
