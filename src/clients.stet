@@ -4,16 +4,21 @@ import server/http { Created, Reply, Request, Response, SignedIn }
 import server/private_rows { Private }
 import server/verbs { Verbs }
 import ./access
+import ./client { Client, Name }
+import ./history { Entry }
 import ./paging { Page, Summary, Wanted }
-import ./state { Client, database, Name }
+import ./state { database }
 
 pub fn add_routes(edit router: http.Router<Text>) {
   router.write("POST /clients", create)
   router.read("GET /clients", list)
+  router.read("GET /clients/:id", show)
   router.write("DELETE /clients/:id", delete)
+  router.write("DELETE /clients/:id/history/:entry", remove_entry)
 }
 
 data NewClient is Json { name: Name }
+data ClientView is Json { id: Text, name: Text, history: List<Entry> }
 
 fn create(caller: SignedIn<Text>, request: Request, new: NewClient) -> Response {
   database.write(request, caller, (state, tx) => {
@@ -37,11 +42,28 @@ fn list(caller: SignedIn<Text>, request: Request, wanted: Wanted) -> Page {
   })
 }
 
+fn show(caller: SignedIn<Text>, request: Request, id: Str) -> ClientView {
+  database.read(request, state => {
+    client = access.viewer_for(caller).client(state, id)
+    ClientView { id, name: client.name, history: client.history }
+  })
+}
+
 fn delete(caller: SignedIn<Text>, request: Request, id: Str) -> Response {
   database.write(request, caller, (state, tx) => {
     viewer = access.writer_for(tx)
     _ = viewer.client(state, id)
     state.clients.remove(viewer.key(id))
+    http.empty(204)
+  })
+}
+
+fn remove_entry(caller: SignedIn<Text>, request: Request, id: Str, entry: Str) -> Response {
+  database.write(request, caller, (state, tx) => {
+    viewer = access.writer_for(tx)
+    var client = viewer.client(state, id)
+    client.remove_entry(entry)
+    state.clients.put(viewer.key(id), Private(tx.user_id, client))
     http.empty(204)
   })
 }

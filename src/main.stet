@@ -19,6 +19,7 @@ import server/saved_state
 import ./access
 import ./accounts
 import ./clients
+import ./consultations
 import ./products
 import ./state { database }
 
@@ -33,6 +34,7 @@ fn add_routes(edit router: http.Router<Text>) {
   accounts.add_routes(edit router)
   clients.add_routes(edit router)
   products.add_routes(edit router)
+  consultations.add_routes(edit router)
   router.health("/healthz", () => true)
 }
 

@@ -1,8 +1,9 @@
 // These tests run the real server on a simulated network, disk and clock.
 import json
+import tasks
 import server/access_test { Customer }
 import server/request_search
-import server/scenarios { TestClient, anonymous, as_user, day, kill, start, wait }
+import server/scenarios { Reply, TestClient, anonymous, as_user, day, kill, start, wait }
 import server/two_worlds
 import ./samples { dye_instructions }
 
@@ -25,12 +26,46 @@ fn dye(name: Str = "Chestnut") -> Text {
     .finish()
 }
 
+// A stylist with one client.
+data Visit { stylist: TestClient, client: Text }
+
+fn new_visit(stylist: TestClient) -> Visit {
+  id = stylist.post("/clients", json.object().put("name", "{stylist.name}'s client").finish())
+    .text_at("id")
+  Visit { stylist, client: "/clients/{id}" }
+}
+
+// The hair grows by 10 to 15 mm in 30 days.
+fn Visit.begin(self, length_mm: Int) -> Reply {
+  growth = json.object().put("slowest", 10).put("fastest", 15)
+  body = json.object().put("length_mm", length_mm).object("growth", growth)
+  @stylist.post("{@client}/consultation", body.finish())
+}
+
+fn Visit.show(self) -> Reply { @stylist.get("{@client}/consultation") }
+
+fn Visit.answer(self, body: Str) -> Reply { @stylist.post("{@client}/consultation/answers", body) }
+
+fn Visit.treated(self, kind: Str, days_ago: Int) -> Reply {
+  @answer(
+    json.object().put("type", "treatment").put("kind", kind).put("days_ago", days_ago).finish()
+  )
+}
+
+fn Visit.nothing_else(self) -> Reply { @answer(`{"type":"nothing_else"}`) }
+
 // One stylist. The tests that use this find each route by themselves, and copy the requests that
 // are sent here for those that they couldn't make up.
 fn set_up_customer(name: Str) -> Customer {
   (owner, spare) = (sign_up(name), log_in(name))
   product = owner.post("/products", dye("{name}'s dye")).text_at("id")
   expect owner.put("/products/{product}", dye("{name}'s brown")).status() == 200
+
+  visit = new_visit(owner)
+  expect visit.begin(100).status() == 201
+  expect visit.treated("keratin", 60).status() == 200
+  expect visit.nothing_else().status() == 200
+  _ = owner.get(visit.client)
   Customer { people: [owner], leavers: [(spare, spare.new_request("POST", "/logout", ""))] }
 }
 
@@ -121,5 +156,75 @@ test "instructions that contradict themselves, or misspell a restriction, are re
       body = `{"name":"Chestnut","kind":"bleach","instructions":` + instructions + "}"
       expect ann.post("/products", body).status() == 400
     }
+  })
+}
+
+test "the questions go back in time, and end with a map" with scenarios {
+  with_server(() => {
+    visit = new_visit(sign_up("ann"))
+    expect visit.show().status() == 404
+    expect visit.begin(450).int_at("next.to_days_ago") == 1349
+    expect visit.treated("permanent_dye", 90).int_at("next.from_days_ago") == 90
+    expect not visit.treated("bleach", 720).contains("sections")
+
+    mapped = visit.nothing_else()
+    expect mapped.int_at("sections.size") == 5
+    expect mapped.json_at("sections.3")
+      == `{"from_mm":240,"to_mm":360,"present":["permanent_dye"],"might_be_present":["bleach"]}`
+  })
+}
+
+test "a shave ends the questions, and removing it begins them again" with scenarios {
+  with_server(() => {
+    visit = new_visit(sign_up("ann"))
+    _ = visit.begin(100)
+    expect visit.answer(`{"type":"haircut","left_mm":0,"days_ago":240}`).int_at("sections.size")
+      == 1
+
+    entry = "{visit.client}/history/{visit.stylist.get(visit.client).text_at("history.0.id")}"
+    expect visit.stylist.delete(entry).status() == 204
+    expect visit.stylist.delete(entry).status() == 404
+    expect visit.show().int_at("next.from_days_ago") == 0
+  })
+}
+
+test "a haircut that today's hair can't have grown from is refused" with scenarios {
+  with_server(() => {
+    visit = new_visit(sign_up("ann"))
+    _ = visit.begin(100)
+    expect visit.answer(`{"type":"haircut","left_mm":0,"days_ago":30}`).text_at("error")
+      == "impossible_haircut"
+    expect visit.answer(`{"type":"haircut","left_mm":90,"days_ago":30}`).status() == 200
+    expect visit.begin(200).text_at("error") == "impossible_haircut"
+  })
+}
+
+test "a consultation lasts a day, and the next one remembers the history" with scenarios {
+  with_server(() => {
+    visit = new_visit(sign_up("ann"))
+    _ = visit.begin(100)
+    _ = visit.treated("bleach", 29)
+    wait(day)
+    expect visit.nothing_else().text_at("error") == "expired"
+    expect visit.begin(100).int_at("next.from_days_ago") == 0
+    expect visit.nothing_else().int_at("sections.0.to_mm") == 10
+  })
+}
+
+fn Visit.keyed_answer(self, i: Int) -> Reply {
+  Visit { ..self, stylist: @stylist.with_header("idempotency-key", "key-{i}") }.treated("perm", i)
+}
+
+// This runs many times, with crashes, power losses and disk faults.
+test "whatever fails, answers that are sent together are each saved once" with scenarios {
+  with_server(() => {
+    visit = new_visit(sign_up("ann"))
+    _ = visit.begin(100)
+    replies = simulate(() => tasks.map_index(3, i => visit.keyed_answer(i)))
+    expect visit.stylist.get(visit.client).int_at("history.size")
+      >= replies.count(reply => reply.end is :status(200))
+
+    expect tasks.map_index(3, i => visit.keyed_answer(i)).all(reply => reply.status() == 200)
+    expect visit.stylist.get(visit.client).int_at("history.size") == 3
   })
 }

@@ -4,10 +4,11 @@ import server/http { Created, Reply, Request, Response, SignedIn }
 import server/private_rows { Private }
 import server/verbs { Verbs }
 import ./access
+import ./client { Name }
 import ./hair { Kind }
 import ./instructions { Instructions }
 import ./paging { Page, Summary, Wanted }
-import ./state { database, Name, Product }
+import ./state { database, Product }
 
 pub fn add_routes(edit router: http.Router<Text>) {
   router.write("POST /products", create)

@@ -2,16 +2,12 @@
 import server/private_rows { Private }
 import server/saved_state { Tx }
 import server/store
+import ./client { Client, Name }
 import ./hair { Kind }
 import ./instructions { Instructions }
 
 const max_clients = 2_000
 const max_products = 500
-
-pub type Name = Text
-  where it.char_count() <= 200 and not it.is_blank(), "must have 1 to 200 characters"
-
-pub data Client { name: Name }
 
 // `kind` is the treatment that it leaves on the hair.
 pub data Product { name: Name, kind: Kind, instructions: Instructions }

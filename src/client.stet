@@ -1,0 +1,84 @@
+// A client's record, and the ways in which a consultation changes it.
+import error
+import time { Date }
+import ./hair { Age, Growth, Hair, Length }
+import ./history { Entry }
+import ./interview { Answer }
+
+const max_entries = 500
+
+// The hair keeps growing, so a measurement is only good for so long.
+const consultation_lasts = 24h
+
+pub type Name = Text
+  where it.char_count() <= 200 and not it.is_blank(), "must have 1 to 200 characters"
+
+// One visit. The history is complete for the ages below `known_days`.
+pub data Consultation { began: Moment, length_mm: Length, growth: Growth, known_days: Age = 0 }
+
+pub data Client { name: Name, history: List<Entry> = [], consultation: Consultation? = none }
+
+// The day from which this consultation counts every age.
+pub fn Consultation.today(self) -> Date { time.date(@began) }
+
+pub fn Consultation.has_expired(self, now: Moment) -> Bool { now - @began >= consultation_lasts }
+
+pub fn Consultation.hair(self, entries: [Entry]) -> Hair {
+  history.hair_on(@today(), @length_mm, @growth, entries)
+}
+
+pub fn Client.current(self) -> Consultation {
+  @consultation else fail error.new(404, "this client has no consultation", code: "no_consultation")
+}
+
+// The consultation, if it can still be changed.
+fn Client.open(self, now: Moment) -> Consultation {
+  current = @current()
+  if current.has_expired(now) {
+    fail error.conflict("the consultation is a day old, so begin another", code: "expired")
+  }
+
+  current
+}
+
+// Replaces the last consultation. The history stays.
+pub fn Client.begin(edit self, take new: Consultation) {
+  check_haircuts(new.hair(@history))
+  @consultation = new
+}
+
+// `entry_id` is for what the answer adds to the history. An answer is welcome even when no question
+// is open, since a client may remember something late.
+pub fn Client.answer(edit self, answer: Answer, entry_id: Str, now: Moment) {
+  var current = @open(now)
+  if answer.event(current.today()) is some(event) {
+    entry = Entry { id: entry_id, event }
+    check_haircuts(current.hair([entry]))
+    @record(entry)
+  }
+
+  current.known_days = max(current.known_days, answer.settled_days(current.hair(@history)))
+  @consultation = current
+}
+
+fn Client.record(edit self, take entry: Entry) {
+  if @history.size >= max_entries {
+    fail error.conflict("the history is full, so remove an old entry", code: "history_full")
+  }
+
+  @history.push(entry)
+}
+
+// A mistaken entry may have made the questions skip some time, so they begin again.
+pub fn Client.remove_entry(edit self, entry_id: Str) {
+  _ = @history.remove(error.found(@history.find_where(entry => entry.id == entry_id)))
+  if edit @consultation is some(current) { current.known_days = 0 }
+}
+
+fn check_haircuts(today: Hair) {
+  cut = today.haircuts.first_where(cut => not today.can_follow(cut)) else return
+  fail error.conflict(
+    "hair that was cut to {cut.left_mm} mm {cut.ages.most} days ago can't be {today.length_mm} mm now, so correct the haircut, the length or the growth rates",
+    code: "impossible_haircut",
+  )
+}
