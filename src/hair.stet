@@ -55,6 +55,10 @@ pub fn Span.overlaps(self, other: Span) -> Bool {
   max(@from_mm, other.from_mm) < min(@to_mm, other.to_mm)
 }
 
+pub fn Span.covers(self, other: Span) -> Bool {
+  @from_mm <= other.from_mm and other.to_mm <= @to_mm
+}
+
 pub fn Span.is_empty(self) -> Bool { @from_mm == @to_mm }
 
 // Whether the hair can have grown by `ticks` in the last `age` days. This is how hair behaves, and

@@ -1,0 +1,78 @@
+import ./hair { max_age, Millimeters, Treatment }
+import ./samples { dye_instructions, hair_of, span, treated }
+
+fn facts_about(treatments: List<Treatment>, trials: List<Trial> = []) -> Facts {
+  Facts {
+    hair: hair_of(450, treatments),
+    known_days: max_age,
+    instructions: dye_instructions(),
+    revision: 0,
+    pace: Pace { apply_minutes: 5, rinse_minutes: 2 },
+    trials,
+    failed_trial: none,
+  }
+}
+
+fn passed(
+  from_mm: Millimeters,
+  to_mm: Millimeters,
+  minutes: Minutes,
+  limit_minutes: Minutes? = none,
+) -> Trial {
+  Trial { span: span(from_mm, to_mm), revision: 0, minutes, limit_minutes }
+}
+
+// Fresh roots, dyed middles and bleached ends, with doubt at 30 to 45 mm and at 240 to 360 mm.
+fn village(trials: List<Trial>) -> Facts {
+  facts_about([treated(:permanent_dye, 90), treated(:bleach, 720)], trials)
+}
+
+fn requested(facts: Facts) -> List<Span> {
+  :test(requests) = decide(facts).advice else return []
+  requests.map(request => request.span)
+}
+
+test "untreated hair goes straight to a schedule, once the questions are over" {
+  expect decide(facts_about([])).advice
+    == :apply(Schedule { starts: [0], rinse_starts: 35, rinse_ends: 37 })
+  expect decide(Facts { ..facts_about([]), known_days: 1349 }).advice is :ask(_)
+}
+
+test "each doubtful section needs a trial that covers all of it" {
+  expect requested(village([])) == [span(30, 45), span(240, 360)]
+  expect requested(village([passed(30, 45, 20), passed(241, 360, 10)])) == [span(240, 360)]
+  expect requested(village([passed(30, 45, 20), passed(240, 359, 10)])) == [span(240, 360)]
+}
+
+test "a section is timed by its latest trial, or else by the instructions" {
+  trials = [passed(30, 45, 12), passed(240, 360, 10), passed(30, 45, 25)]
+  expect decide(village(trials)).advice
+    == :apply(Schedule { starts: [0, 5, 10, 20, 20], rinse_starts: 35, rinse_ends: 37 })
+}
+
+test "a trial doesn't vouch for corrected instructions, but its limit still holds" {
+  corrected = Facts { ..village([passed(30, 45, 20, 28)]), revision: 1 }
+  expect decide(corrected).advice is :test([TrialRequest { limit_minutes: 28, .. }, _])
+}
+
+test "a trial can't raise a limit" {
+  expect decide(village([passed(30, 45, 20), passed(240, 360, 14, 60)])).advice
+    == :postpone([:over_limit(span(240, 360), Window { minutes: 14, limit_minutes: 20 })])
+}
+
+test "sections that each fit, but not together, are a reason to postpone" {
+  expect decide(village([
+    passed(30, 45, 20, 27),
+    passed(45, 240, 18, 25),
+    passed(240, 360, 10),
+  ])).advice == :postpone([:no_order])
+}
+
+test "no trial overrides a restriction or a failed trial" {
+  everywhere = [passed(0, 450, 10)]
+  expect decide(facts_about([treated(:henna, 1349)], everywhere)).advice
+    is :postpone([:restricted(_)])
+  expect decide(facts_about([treated(:henna, 1350)], everywhere)).advice is :apply(_)
+  expect decide(Facts { ..village(everywhere), failed_trial: span(0, 30) }).advice
+    == :postpone([:trial_failed(span(0, 30))])
+}
