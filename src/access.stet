@@ -6,7 +6,8 @@ import server/http
 import server/private_rows { Private, Reader }
 import server/saved_state { Tx }
 import ./client { Client }
-import ./state { Product, State }
+import ./product { Product }
+import ./state { State }
 
 // Who is asking. The field is private, so that handlers can't read a row themselves.
 pub check Viewer { reader: Reader }
@@ -42,5 +43,9 @@ pub fn Viewer.client(self, state: State, id: Str) -> Client {
 }
 
 pub fn Viewer.product(self, state: State, id: Str) -> Product {
-  error.found(@open(error.found(state.products.get(@key(id)))))
+  error.found(@find_product(state, id))
+}
+
+pub fn Viewer.find_product(self, state: State, id: Str) -> Product? {
+  @open(try state.products.get(@key(id)))
 }

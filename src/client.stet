@@ -1,20 +1,30 @@
 // A client's record, and the ways in which a consultation changes it.
 import error
 import time { Date }
-import ./hair { Age, Growth, Hair, Length }
+import ./hair { Age, Growth, Hair, Length, Span }
 import ./history { Entry }
 import ./interview { Answer }
+import ./names { Name }
+import ./plan { Facts, Trial }
+import ./product { Product }
+import ./schedule { Pace }
 
 const max_entries = 500
 
 // The hair keeps growing, so a measurement is only good for so long.
 const consultation_lasts = 24h
 
-pub type Name = Text
-  where it.char_count() <= 200 and not it.is_blank(), "must have 1 to 200 characters"
-
 // One visit. The history is complete for the ages below `known_days`.
-pub data Consultation { began: Moment, length_mm: Length, growth: Growth, known_days: Age = 0 }
+pub data Consultation {
+  began: Moment,
+  product_id: Text,
+  length_mm: Length,
+  growth: Growth,
+  pace: Pace,
+  known_days: Age = 0,
+  trials: List<Trial> = [],
+  failed_trial: Span? = none,
+}
 
 pub data Client { name: Name, history: List<Entry> = [], consultation: Consultation? = none }
 
@@ -25,6 +35,18 @@ pub fn Consultation.has_expired(self, now: Moment) -> Bool { now - @began >= con
 
 pub fn Consultation.hair(self, entries: [Entry]) -> Hair {
   history.hair_on(@today(), @length_mm, @growth, entries)
+}
+
+pub fn Consultation.facts(self, entries: [Entry], used: Product) -> Facts {
+  Facts {
+    hair: @hair(entries),
+    known_days: @known_days,
+    instructions: used.instructions,
+    revision: used.revision,
+    pace: @pace,
+    trials: @trials,
+    failed_trial: @failed_trial,
+  }
 }
 
 pub fn Client.current(self) -> Consultation {

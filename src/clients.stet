@@ -4,8 +4,9 @@ import server/http { Created, Reply, Request, Response, SignedIn }
 import server/private_rows { Private }
 import server/verbs { Verbs }
 import ./access
-import ./client { Client, Name }
+import ./client { Client }
 import ./history { Entry }
+import ./names { Name }
 import ./paging { Page, Summary, Wanted }
 import ./state { database }
 

@@ -4,10 +4,11 @@ import server/http { Request, Response, SignedIn }
 import server/private_rows { Private }
 import server/saved_state { Tx }
 import server/verbs { Verbs }
-import ./access
+import ./access { Viewer }
 import ./client { Client, Consultation }
 import ./hair { Growth, Length }
 import ./interview { Answer }
+import ./schedule { Pace }
 import ./state { database, State }
 import ./views { ConsultationView }
 
@@ -18,23 +19,29 @@ pub fn add_routes(edit router: http.Router<Text>) {
 }
 
 data NewConsultation is Json {
+  product_id: Text,
   length_mm: Length,
   growth: Growth = Growth { slowest: 6, fastest: 18 },
+  pace: Pace,
 }
 
 fn begin(caller: SignedIn<Text>, request: Request, id: Str, new: NewConsultation) -> Response {
   database.write(request, caller, (state, tx) => {
-    var record = access.writer_for(tx).client(state, id)
-    record.begin(Consultation { began: tx.now, length_mm: new.length_mm, growth: new.growth })
+    viewer = access.writer_for(tx)
+    var record = viewer.client(state, id)
+    _ = viewer.product(state, new.product_id)
+    NewConsultation { product_id, length_mm, growth, pace } = new
+    record.begin(Consultation { began: tx.now, product_id, length_mm, growth, pace })
     http.json_of(201, save(edit state, tx, id, record))
   })
 }
 
 fn show(caller: SignedIn<Text>, request: Request, id: Str) -> ConsultationView {
-  database.read(
-    request,
-    state => views.of_consultation(access.viewer_for(caller).client(state, id)),
-  )
+  now = Clock.now()
+  database.read(request, state => {
+    viewer = access.viewer_for(caller)
+    view(state, viewer, viewer.client(state, id), now)
+  })
 }
 
 fn answer(caller: SignedIn<Text>, request: Request, id: Str, given: Answer) -> Response {
@@ -46,6 +53,12 @@ fn answer(caller: SignedIn<Text>, request: Request, id: Str, given: Answer) -> R
 }
 
 fn save(edit state: State, tx: Tx, id: Str, record: Client) -> ConsultationView {
-  state.clients.put(access.writer_for(tx).key(id), Private(tx.user_id, record))
-  views.of_consultation(record)
+  viewer = access.writer_for(tx)
+  state.clients.put(viewer.key(id), Private(tx.user_id, record))
+  view(state, viewer, record, tx.now)
+}
+
+// The product is read afresh each time, so that a correction to its instructions counts at once.
+fn view(state: State, viewer: Viewer, record: Client, now: Moment) -> ConsultationView {
+  views.of_consultation(record, viewer.find_product(state, record.current().product_id), now)
 }

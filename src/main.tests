@@ -26,19 +26,25 @@ fn dye(name: Str = "Chestnut") -> Text {
     .finish()
 }
 
-// A stylist with one client.
-data Visit { stylist: TestClient, client: Text }
+// A stylist with one client and one product.
+data Visit { stylist: TestClient, client: Text, product_id: Text }
 
 fn new_visit(stylist: TestClient) -> Visit {
   id = stylist.post("/clients", json.object().put("name", "{stylist.name}'s client").finish())
     .text_at("id")
-  Visit { stylist, client: "/clients/{id}" }
+  product_id = stylist.post("/products", dye("{stylist.name}'s dye")).text_at("id")
+  Visit { stylist, client: "/clients/{id}", product_id }
 }
 
 // The hair grows by 10 to 15 mm in 30 days.
 fn Visit.begin(self, length_mm: Int) -> Reply {
   growth = json.object().put("slowest", 10).put("fastest", 15)
-  body = json.object().put("length_mm", length_mm).object("growth", growth)
+  pace = json.object().put("apply_minutes", 5).put("rinse_minutes", 2)
+  body = json.object()
+    .put("product_id", @product_id)
+    .put("length_mm", length_mm)
+    .object("growth", growth)
+    .object("pace", pace)
   @stylist.post("{@client}/consultation", body.finish())
 }
 
@@ -58,10 +64,8 @@ fn Visit.nothing_else(self) -> Reply { @answer(`{"type":"nothing_else"}`) }
 // are sent here for those that they couldn't make up.
 fn set_up_customer(name: Str) -> Customer {
   (owner, spare) = (sign_up(name), log_in(name))
-  product = owner.post("/products", dye("{name}'s dye")).text_at("id")
-  expect owner.put("/products/{product}", dye("{name}'s brown")).status() == 200
-
   visit = new_visit(owner)
+  expect owner.put("/products/{visit.product_id}", dye("{name}'s brown")).status() == 200
   expect visit.begin(100).status() == 201
   expect visit.treated("keratin", 60).status() == 200
   expect visit.nothing_else().status() == 200
@@ -165,7 +169,7 @@ test "the questions go back in time, and end with a map" with scenarios {
     expect visit.show().status() == 404
     expect visit.begin(450).int_at("next.to_days_ago") == 1349
     expect visit.treated("permanent_dye", 90).int_at("next.from_days_ago") == 90
-    expect not visit.treated("bleach", 720).contains("sections")
+    expect visit.treated("bleach", 720).int_at("sections.size") == 0
 
     mapped = visit.nothing_else()
     expect mapped.int_at("sections.size") == 5
@@ -226,5 +230,54 @@ test "whatever fails, answers that are sent together are each saved once" with s
 
     expect tasks.map_index(3, i => visit.keyed_answer(i)).all(reply => reply.status() == 200)
     expect visit.stylist.get(visit.client).int_at("history.size") == 3
+  })
+}
+
+test "untreated hair gets a schedule, until the client remembers some henna" with scenarios {
+  with_server(() => {
+    visit = new_visit(sign_up("ann"))
+    _ = visit.begin(100)
+    expect visit.nothing_else().json_at("next.steps.1")
+      == `{"action":"rinse","sections":[{"from_mm":0,"to_mm":100}],"start_minute":35,"end_minute":37}`
+
+    expect visit.treated("henna", 270).text_at("next.reasons.0.text")
+      == "The hair from 90 to 100 mm may have henna on it. The product must never go over henna, so that has to be cut away."
+
+    _ = visit.begin(90)
+    expect visit.nothing_else().text_at("next.type") == "apply"
+  })
+}
+
+test "a wait postpones the product until its last day has passed" with scenarios {
+  with_server(() => {
+    visit = new_visit(sign_up("ann"))
+    _ = visit.begin(100)
+    _ = visit.treated("perm", 13)
+    expect visit.nothing_else().int_at("next.reasons.0.days_left") == 1
+
+    wait(day)
+    expect visit.show().text_at("next.reasons.0.reason") == "expired"
+    _ = visit.begin(100)
+    expect visit.nothing_else().text_at("next.type") == "test"
+  })
+}
+
+test "a forgotten past rules out a product that has restrictions" with scenarios {
+  with_server(() => {
+    visit = new_visit(sign_up("ann"))
+    _ = visit.begin(100)
+    expect visit.answer(`{"type":"forgotten","days_ago":200}`).text_at("next.reasons.0.treatment")
+      == "unknown"
+  })
+}
+
+test "a consultation needs one of the stylist's own products" with scenarios {
+  with_server(() => {
+    (visit, other) = (new_visit(sign_up("ann")), new_visit(sign_up("bo")))
+    expect Visit { ..visit, product_id: other.product_id }.begin(100).status() == 404
+
+    _ = visit.begin(100)
+    _ = visit.stylist.delete("/products/{visit.product_id}")
+    expect visit.nothing_else().text_at("next.reasons.0.reason") == "product_deleted"
   })
 }

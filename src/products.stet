@@ -4,11 +4,12 @@ import server/http { Created, Reply, Request, Response, SignedIn }
 import server/private_rows { Private }
 import server/verbs { Verbs }
 import ./access
-import ./client { Name }
 import ./hair { Kind }
 import ./instructions { Instructions }
+import ./names { Name }
 import ./paging { Page, Summary, Wanted }
-import ./state { database, Product }
+import ./product { Product }
+import ./state { database }
 
 pub fn add_routes(edit router: http.Router<Text>) {
   router.write("POST /products", create)
@@ -54,8 +55,8 @@ fn show(caller: SignedIn<Text>, request: Request, id: Str) -> ProductView {
 fn correct(caller: SignedIn<Text>, request: Request, id: Str, new: NewProduct) -> Response {
   database.write(request, caller, (state, tx) => {
     viewer = access.writer_for(tx)
-    _ = viewer.product(state, id)
-    product = Product { name: new.name, kind: new.kind, instructions: new.instructions }
+    revision = viewer.product(state, id).revision + 1
+    product = Product { name: new.name, kind: new.kind, instructions: new.instructions, revision }
     state.products.put(viewer.key(id), Private(tx.user_id, product))
     http.json_of(200, view(id, product))
   })

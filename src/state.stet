@@ -2,15 +2,11 @@
 import server/private_rows { Private }
 import server/saved_state { Tx }
 import server/store
-import ./client { Client, Name }
-import ./hair { Kind }
-import ./instructions { Instructions }
+import ./client { Client }
+import ./product { Product }
 
 const max_clients = 2_000
 const max_products = 500
-
-// `kind` is the treatment that it leaves on the hair.
-pub data Product { name: Name, kind: Kind, instructions: Instructions }
 
 // A row's key is its stylist and its id.
 pub type Rows<T: Copy + Owned> = store.Table<(Text, Text), Private<T>>

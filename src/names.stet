@@ -1,0 +1,3 @@
+// What a stylist calls a client or a product.
+pub type Name = Text
+  where it.char_count() <= 200 and not it.is_blank(), "must have 1 to 200 characters"
