@@ -10,6 +10,7 @@ import ./product { Product }
 import ./schedule { Pace }
 
 const max_entries = 500
+const max_trials = 4_000  // That's two for every millimeter of the longest hair.
 
 // The hair keeps growing, so a measurement is only good for so long.
 const consultation_lasts = 24h
@@ -95,6 +96,38 @@ fn Client.record(edit self, take entry: Entry) {
 pub fn Client.remove_entry(edit self, entry_id: Str) {
   _ = @history.remove(error.found(@history.find_where(entry => entry.id == entry_id)))
   if edit @consultation is some(current) { current.known_days = 0 }
+}
+
+pub fn Client.pass_trial(edit self, take trial: Trial, now: Moment) {
+  var current = @open(now)
+  current.check_span(trial.span)
+  if current.trials.size >= max_trials {
+    fail error.conflict("this consultation has too many trials", code: "too_many_trials")
+  }
+
+  current.trials.push(trial)
+  @consultation = current
+}
+
+// Nothing undoes this but a new consultation.
+pub fn Client.fail_trial(edit self, span: Span, now: Moment) {
+  var current = @open(now)
+  current.check_span(span)
+  current.failed_trial = span
+  @consultation = current
+}
+
+pub fn Client.set_pace(edit self, pace: Pace, now: Moment) {
+  @consultation = Consultation { ..@open(now), pace }
+}
+
+fn Consultation.check_span(self, span: Span) {
+  if span.is_empty() or span.to_mm > @length_mm {
+    fail error.bad_request(
+      "the span has to be a stretch of the hair, which ends at {@length_mm} mm",
+      code: "bad_span",
+    )
+  }
 }
 
 fn check_haircuts(today: Hair) {

@@ -6,8 +6,10 @@ import server/saved_state { Tx }
 import server/verbs { Verbs }
 import ./access { Viewer }
 import ./client { Client, Consultation }
-import ./hair { Growth, Length }
+import ./hair { Growth, Length, Span }
+import ./instructions { Minutes }
 import ./interview { Answer }
+import ./plan { Trial }
 import ./schedule { Pace }
 import ./state { database, State }
 import ./views { ConsultationView }
@@ -16,6 +18,8 @@ pub fn add_routes(edit router: http.Router<Text>) {
   router.write("POST /clients/:id/consultation", begin)
   router.read("GET /clients/:id/consultation", show)
   router.write("POST /clients/:id/consultation/answers", answer)
+  router.write("POST /clients/:id/consultation/trials", report_trial)
+  router.write("PUT /clients/:id/consultation/pace", set_pace)
 }
 
 data NewConsultation is Json {
@@ -48,6 +52,41 @@ fn answer(caller: SignedIn<Text>, request: Request, id: Str, given: Answer) -> R
   database.write(request, caller, (state, tx) => {
     var record = access.writer_for(tx).client(state, id)
     record.answer(given, tx.new_id(), tx.now)
+    http.json_of(200, save(edit state, tx, id, record))
+  })
+}
+
+data Passed { span: Span, minutes: Minutes, limit_minutes: Minutes? }
+data Failed { span: Span }
+
+type TrialReport = passed(Passed) | failed(Failed)
+TrialReport is Json { tag = :member("outcome") }
+
+fn report_trial(
+  caller: SignedIn<Text>,
+  request: Request,
+  id: Str,
+  report: TrialReport,
+) -> Response {
+  database.write(request, caller, (state, tx) => {
+    viewer = access.writer_for(tx)
+    var record = viewer.client(state, id)
+    match report {
+      :passed(Passed { span, minutes, limit_minutes }) => {
+        revision = viewer.product(state, record.current().product_id).revision
+        record.pass_trial(Trial { span, revision, minutes, limit_minutes }, tx.now)
+      }
+      :failed(Failed { span }) => record.fail_trial(span, tx.now)
+    }
+
+    http.json_of(200, save(edit state, tx, id, record))
+  })
+}
+
+fn set_pace(caller: SignedIn<Text>, request: Request, id: Str, pace: Pace) -> Response {
+  database.write(request, caller, (state, tx) => {
+    var record = access.writer_for(tx).client(state, id)
+    record.set_pace(pace, tx.now)
     http.json_of(200, save(edit state, tx, id, record))
   })
 }

@@ -34,7 +34,7 @@ pub data Growth is Json { slowest: Rate, fastest: Rate } where slowest <= fastes
 pub data Ages { least: Age, most: Age } where least <= most
 
 // A stretch of hair. It includes `from_mm` and not `to_mm`, so it's empty if they're equal.
-pub data Span { from_mm: Millimeters, to_mm: Millimeters } where from_mm <= to_mm
+pub data Span is Json { from_mm: Millimeters, to_mm: Millimeters } where from_mm <= to_mm
 
 // `applied` is where it went on the day. It isn't certain if the client can't say that it happened.
 pub data Treatment { kind: Kind, ages: Ages, applied: Span, is_certain: Bool = true }

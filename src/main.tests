@@ -5,7 +5,8 @@ import server/access_test { Customer }
 import server/request_search
 import server/scenarios { Reply, TestClient, anonymous, as_user, day, kill, start, wait }
 import server/two_worlds
-import ./samples { dye_instructions }
+import ./hair { Span }
+import ./samples { dye_instructions, span }
 
 fn with_server(scenario: fn()) { scenarios.run(main, scenario) }
 
@@ -60,6 +61,28 @@ fn Visit.treated(self, kind: Str, days_ago: Int) -> Reply {
 
 fn Visit.nothing_else(self) -> Reply { @answer(`{"type":"nothing_else"}`) }
 
+fn Visit.report(self, body: Str) -> Reply { @stylist.post("{@client}/consultation/trials", body) }
+
+fn Visit.passed(self, tested: Span, minutes: Int) -> Reply {
+  @report(
+    json.object().put("outcome", "passed").put("span", tested).put("minutes", minutes).finish()
+  )
+}
+
+fn Visit.failed(self, tested: Span) -> Reply {
+  @report(json.object().put("outcome", "failed").put("span", tested).finish())
+}
+
+// Fresh roots, dyed middles and bleached ends, with doubt at 30 to 45 mm and at 240 to 360 mm.
+fn village_visit() -> Visit {
+  visit = new_visit(sign_up("ann"))
+  _ = visit.begin(450)
+  _ = visit.treated("permanent_dye", 90)
+  _ = visit.treated("bleach", 720)
+  _ = visit.nothing_else()
+  visit
+}
+
 // One stylist. The tests that use this find each route by themselves, and copy the requests that
 // are sent here for those that they couldn't make up.
 fn set_up_customer(name: Str) -> Customer {
@@ -69,6 +92,7 @@ fn set_up_customer(name: Str) -> Customer {
   expect visit.begin(100).status() == 201
   expect visit.treated("keratin", 60).status() == 200
   expect visit.nothing_else().status() == 200
+  expect visit.passed(span(20, 100), 15).status() == 200
   _ = owner.get(visit.client)
   Customer { people: [owner], leavers: [(spare, spare.new_request("POST", "/logout", ""))] }
 }
@@ -174,7 +198,7 @@ test "the questions go back in time, and end with a map" with scenarios {
     mapped = visit.nothing_else()
     expect mapped.int_at("sections.size") == 5
     expect mapped.json_at("sections.3")
-      == `{"from_mm":240,"to_mm":360,"present":["permanent_dye"],"might_be_present":["bleach"]}`
+      == `{"span":{"from_mm":240,"to_mm":360},"present":["permanent_dye"],"might_be_present":["bleach"]}`
   })
 }
 
@@ -211,7 +235,7 @@ test "a consultation lasts a day, and the next one remembers the history" with s
     wait(day)
     expect visit.nothing_else().text_at("error") == "expired"
     expect visit.begin(100).int_at("next.from_days_ago") == 0
-    expect visit.nothing_else().int_at("sections.0.to_mm") == 10
+    expect visit.nothing_else().int_at("sections.0.span.to_mm") == 10
   })
 }
 
@@ -279,5 +303,51 @@ test "a consultation needs one of the stylist's own products" with scenarios {
     _ = visit.begin(100)
     _ = visit.stylist.delete("/products/{visit.product_id}")
     expect visit.nothing_else().text_at("next.reasons.0.reason") == "product_deleted"
+  })
+}
+
+test "doubtful sections are tested, and then the hair is scheduled" with scenarios {
+  with_server(() => {
+    visit = village_visit()
+    expect visit.show().json_at("next.trials.1")
+      == `{"span":{"from_mm":240,"to_mm":360},"why":"uncertain_history","limit_minutes":20}`
+
+    expect visit.passed(span(240, 451), 10).text_at("error") == "bad_span"
+    expect visit.passed(span(240, 240), 10).text_at("error") == "bad_span"
+    expect visit.passed(span(240, 360), 10).int_at("next.trials.size") == 1
+    expect visit.passed(span(30, 45), 20).json_at("next.steps.1")
+      == `{"action":"apply","sections":[{"from_mm":30,"to_mm":45},{"from_mm":45,"to_mm":240}],"start_minute":10,"end_minute":15}`
+  })
+}
+
+test "a failed trial stands, whatever is reported after it" with scenarios {
+  with_server(() => {
+    visit = village_visit()
+    _ = visit.failed(span(240, 360))
+    expect visit.passed(span(0, 450), 10).text_at("next.reasons.0.reason") == "trial_failed"
+  })
+}
+
+test "correcting a product calls for new trials" with scenarios {
+  with_server(() => {
+    visit = village_visit()
+    expect visit.passed(span(0, 450), 10).text_at("next.type") == "apply"
+    _ = visit.stylist.put("/products/{visit.product_id}", dye())
+    expect visit.show().int_at("next.trials.size") == 2
+    expect visit.passed(span(0, 450), 10).text_at("next.type") == "apply"
+  })
+}
+
+test "a limit that's entered with a trial can take a faster pace" with scenarios {
+  with_server(() => {
+    visit = village_visit()
+    limited = visit.report(
+      `{"outcome":"passed","span":{"from_mm":0,"to_mm":450},"minutes":10,"limit_minutes":16}`
+    )
+    expect limited.text_at("next.reasons.0.reason") == "over_limit"
+
+    faster =
+      visit.stylist.put("{visit.client}/consultation/pace", `{"apply_minutes":4,"rinse_minutes":2}`)
+    expect faster.int_at("next.steps.1.end_minute") == 16
   })
 }

@@ -11,7 +11,7 @@ import ./sections { Section }
 import ./timers { Order }
 
 // Each treatment is in one of the two lists.
-data SectionView { from_mm: Int, to_mm: Int, present: List<Kind>, might_be_present: List<Kind> }
+data SectionView { span: Span, present: List<Kind>, might_be_present: List<Kind> }
 
 type ReasonCode = restricted | trial_failed | over_limit | no_order | expired | product_deleted
 
@@ -25,7 +25,7 @@ data ReasonView {
 
 data Postponement { reasons: List<ReasonView> }
 
-data TrialView { from_mm: Int, to_mm: Int, why: Doubt, limit_minutes: Int }
+data TrialView { span: Span, why: Doubt, limit_minutes: Int }
 data Trials { trials: List<TrialView> }
 
 // What the stylist should do now.
@@ -93,20 +93,14 @@ fn of_plan(decided: Plan, pace: Pace) -> Next {
 fn of_section(section: Section) -> SectionView {
   contents = section.contents
   SectionView {
-    from_mm: section.span.from_mm,
-    to_mm: section.span.to_mm,
+    span: section.span,
     present: contents.certain,
     might_be_present: contents.possible.filter(kind => not contents.certain.has(kind)),
   }
 }
 
 fn of_request(request: TrialRequest) -> TrialView {
-  TrialView {
-    from_mm: request.span.from_mm,
-    to_mm: request.span.to_mm,
-    why: request.doubt,
-    limit_minutes: request.limit_minutes,
-  }
+  TrialView { span: request.span, why: request.doubt, limit_minutes: request.limit_minutes }
 }
 
 fn of_reason(reason: Reason) -> ReasonView {
