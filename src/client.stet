@@ -2,12 +2,13 @@
 import error
 import time { Date }
 import ./hair { Age, Growth, Hair, Length, Span }
-import ./history { Entry }
+import ./history { Entry, Period, Treated }
 import ./interview { Answer }
 import ./names { Name }
 import ./plan { Facts, Trial }
 import ./product { Product }
 import ./schedule { Pace }
+import ./timers { Application }
 
 const max_entries = 500
 const max_trials = 4_000  // That's two for every millimeter of the longest hair.
@@ -25,6 +26,7 @@ pub data Consultation {
   known_days: Age = 0,
   trials: List<Trial> = [],
   failed_trial: Span? = none,
+  application: Application? = none,
 }
 
 pub data Client { name: Name, history: List<Entry> = [], consultation: Consultation? = none }
@@ -57,6 +59,13 @@ pub fn Client.current(self) -> Consultation {
 // The consultation, if it can still be changed.
 fn Client.open(self, now: Moment) -> Consultation {
   current = @current()
+  if current.application is not none {
+    fail error.conflict(
+      "the product has been applied, so begin another consultation",
+      code: "already_applied",
+    )
+  }
+
   if current.has_expired(now) {
     fail error.conflict("the consultation is a day old, so begin another", code: "expired")
   }
@@ -66,6 +75,10 @@ fn Client.open(self, now: Moment) -> Consultation {
 
 // Replaces the last consultation. The history stays.
 pub fn Client.begin(edit self, take new: Consultation) {
+  if @consultation?.application is some(running) and running.is_running(new.began) {
+    fail error.conflict("the last consultation's timers are still running", code: "timers_running")
+  }
+
   check_haircuts(new.hair(@history))
   @consultation = new
 }
@@ -119,6 +132,28 @@ pub fn Client.fail_trial(edit self, span: Span, now: Moment) {
 
 pub fn Client.set_pace(edit self, pace: Pace, now: Moment) {
   @consultation = Consultation { ..@open(now), pace }
+}
+
+// Starts the timers, and adds the product to the history.
+pub fn Client.start(edit self, used: Product, entry_id: Str, now: Moment) {
+  var current = @open(now)
+  decided = plan.decide(current.facts(@history, used))
+  :apply(found) = decided.advice
+    else fail error.conflict("the consultation has no schedule, and says why", code: "not_ready")
+
+  period = Period { earliest: time.date(now), latest: time.date(now) }
+  applied = Treated { kind: used.kind, period, applied: history.whole_length }
+  @record(Entry { id: entry_id, event: :treatment(applied) })
+
+  order = timers.order(decided.sections, found, current.pace)
+  current.application = Application { started: now, order }
+  @consultation = current
+}
+
+// Drops the consultation, even if its timers are running. The history stays.
+pub fn Client.abandon(edit self) {
+  _ = @current()
+  @consultation = none
 }
 
 fn Consultation.check_span(self, span: Span) {

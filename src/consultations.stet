@@ -1,4 +1,4 @@
-// The routes of a consultation. Each replies with the whole of it, and with what to do next.
+// The routes of a consultation. Most reply with the whole of it, and with what to do next.
 import json { Json }
 import server/http { Request, Response, SignedIn }
 import server/private_rows { Private }
@@ -20,6 +20,8 @@ pub fn add_routes(edit router: http.Router<Text>) {
   router.write("POST /clients/:id/consultation/answers", answer)
   router.write("POST /clients/:id/consultation/trials", report_trial)
   router.write("PUT /clients/:id/consultation/pace", set_pace)
+  router.write("POST /clients/:id/consultation/start", start)
+  router.write("DELETE /clients/:id/consultation", abandon)
 }
 
 data NewConsultation is Json {
@@ -88,6 +90,25 @@ fn set_pace(caller: SignedIn<Text>, request: Request, id: Str, pace: Pace) -> Re
     var record = access.writer_for(tx).client(state, id)
     record.set_pace(pace, tx.now)
     http.json_of(200, save(edit state, tx, id, record))
+  })
+}
+
+fn start(caller: SignedIn<Text>, request: Request, id: Str) -> Response {
+  database.write(request, caller, (state, tx) => {
+    viewer = access.writer_for(tx)
+    var record = viewer.client(state, id)
+    record.start(viewer.product(state, record.current().product_id), tx.new_id(), tx.now)
+    http.json_of(200, save(edit state, tx, id, record))
+  })
+}
+
+fn abandon(caller: SignedIn<Text>, request: Request, id: Str) -> Response {
+  database.write(request, caller, (state, tx) => {
+    viewer = access.writer_for(tx)
+    var record = viewer.client(state, id)
+    record.abandon()
+    state.clients.put(viewer.key(id), Private(tx.user_id, record))
+    http.empty(204)
   })
 }
 

@@ -3,7 +3,9 @@ import json
 import tasks
 import server/access_test { Customer }
 import server/request_search
-import server/scenarios { Reply, TestClient, anonymous, as_user, day, kill, start, wait }
+import server/scenarios {
+  Reply, TestClient, anonymous, as_user, day, kill, power_loss, start, wait,
+}
 import server/two_worlds
 import ./hair { Span }
 import ./samples { dye_instructions, span }
@@ -73,6 +75,8 @@ fn Visit.failed(self, tested: Span) -> Reply {
   @report(json.object().put("outcome", "failed").put("span", tested).finish())
 }
 
+fn Visit.start(self) -> Reply { @stylist.post("{@client}/consultation/start", "") }
+
 // Fresh roots, dyed middles and bleached ends, with doubt at 30 to 45 mm and at 240 to 360 mm.
 fn village_visit() -> Visit {
   visit = new_visit(sign_up("ann"))
@@ -94,6 +98,11 @@ fn set_up_customer(name: Str) -> Customer {
   expect visit.nothing_else().status() == 200
   expect visit.passed(span(20, 100), 15).status() == 200
   _ = owner.get(visit.client)
+
+  started = new_visit(owner)
+  _ = started.begin(100)
+  _ = started.nothing_else()
+  expect started.start().status() == 200
   Customer { people: [owner], leavers: [(spare, spare.new_request("POST", "/logout", ""))] }
 }
 
@@ -349,5 +358,75 @@ test "a limit that's entered with a trial can take a faster pace" with scenarios
     faster =
       visit.stylist.put("{visit.client}/consultation/pace", `{"apply_minutes":4,"rinse_minutes":2}`)
     expect faster.int_at("next.steps.1.end_minute") == 16
+  })
+}
+
+fn ready_visit() -> Visit {
+  visit = village_visit()
+  _ = visit.passed(span(30, 45), 20)
+  _ = visit.passed(span(240, 360), 10)
+  visit
+}
+
+test "only a consultation that has a schedule can start" with scenarios {
+  with_server(() => {
+    visit = village_visit()
+    expect visit.start().text_at("error") == "not_ready"
+    expect visit.stylist.get(visit.client).int_at("history.size") == 2
+  })
+}
+
+test "timers count down through a power loss, and the product joins the history" with scenarios {
+  with_server(() => {
+    visit = ready_visit()
+    started = visit.start()
+    expect started.int_at("next.timers.3.seconds_until_start") == 35 * 60
+    expect started.is_time_near("next.timers.3.ends_at", 37m)
+
+    power_loss()
+    start([])
+    wait(15m)
+    _ = visit.stylist.delete("/products/{visit.product_id}")
+    running = visit.show()
+    expect running.text_at("next.timers.3.ends_at") == started.text_at("next.timers.3.ends_at")
+    expect running.int_at("next.timers.1.seconds_until_start") == 0
+    expect running.int_at("next.timers.3.seconds_until_start") / 60 == 19
+
+    wait(22m)
+    expect visit.show().text_at("next.type") == "done"
+    expect visit.stylist.get(visit.client).text_at("history.2.event.kind") == "permanent_dye"
+  })
+}
+
+test "running timers are only dropped on purpose" with scenarios {
+  with_server(() => {
+    visit = ready_visit()
+    _ = visit.start()
+    expect visit.begin(450).text_at("error") == "timers_running"
+    expect visit.nothing_else().text_at("error") == "already_applied"
+
+    expect visit.stylist.delete("{visit.client}/consultation").status() == 204
+    _ = visit.begin(450)
+    expect visit.nothing_else().text_at("sections.0.present.0") == "permanent_dye"
+  })
+}
+
+test "when two requests start the timers, only one does" with scenarios {
+  with_server(() => {
+    visit = ready_visit()
+    statuses = simulate(only: [], () => tasks.map_index(2, _ => visit.start().status()))
+    expect statuses.sorted() == [200, 409]
+    expect visit.stylist.get(visit.client).int_at("history.size") == 3
+  })
+}
+
+test "a failed trial and a start that are sent together are never both accepted" with scenarios {
+  with_server(() => {
+    visit = ready_visit()
+    statuses = simulate(only: [], () => tasks.map_index(2, i => {
+      if i == 0 { visit.start().status() } else { visit.failed(span(0, 30)).status() }
+    }))
+
+    expect statuses.sorted() == [200, 409]
   })
 }

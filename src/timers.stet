@@ -1,4 +1,4 @@
-// A schedule as the steps that the stylist follows.
+// A schedule as the steps that the stylist follows, and their timers once the work has started.
 import json { Json }
 import ./hair { Span }
 import ./schedule { Elapsed, Pace, Schedule }
@@ -42,4 +42,37 @@ fn spans_starting_at(start: Elapsed, mapped: [Section], found: Schedule) -> List
   }
 
   spans
+}
+
+// The order is fixed once the product is on the hair, whatever else is changed later.
+pub data Application { started: Moment, order: Order }
+
+// `seconds_until_start` is 0 once the step is due.
+data Timer {
+  action: Action,
+  sections: List<Span>,
+  starts_at: Moment,
+  ends_at: Moment,
+  seconds_until_start: Int,
+}
+
+pub data Timers is Json { timers: List<Timer> }
+
+fn Application.at(self, minute: Int) -> Moment { @started + 1m * minute }
+
+pub fn Application.is_running(self, now: Moment) -> Bool {
+  @order.steps.any(step => now < @at(step.end_minute))
+}
+
+// Countdowns are rounded down, so that they never make the rinse late.
+pub fn Application.timers(self, now: Moment) -> Timers {
+  timers = @order.steps.map(step => Timer {
+    action: step.action,
+    sections: step.sections,
+    starts_at: @at(step.start_minute),
+    ends_at: @at(step.end_minute),
+    seconds_until_start: max((@at(step.start_minute) - now).seconds(), 0),
+  })
+
+  Timers { timers }
 }

@@ -8,7 +8,7 @@ import ./plan { Plan, Reason, TrialRequest }
 import ./product { Product }
 import ./schedule { Pace }
 import ./sections { Section }
-import ./timers { Order }
+import ./timers { Order, Timers }
 
 // Each treatment is in one of the two lists.
 data SectionView { span: Span, present: List<Kind>, might_be_present: List<Kind> }
@@ -29,7 +29,14 @@ data TrialView { span: Span, why: Doubt, limit_minutes: Int }
 data Trials { trials: List<TrialView> }
 
 // What the stylist should do now.
-type Next = ask(Question) | postpone(Postponement) | test(Trials) | apply(Order)
+type Next =
+  | ask(Question)
+  | postpone(Postponement)
+  | test(Trials)
+  | apply(Order)
+  | follow_timers(Timers)
+  | done(Timers)
+
 Next is Json { tag = :member("type") }
 
 pub data ConsultationView {
@@ -61,6 +68,11 @@ pub fn of_consultation(record: Client, used: Product?, now: Moment) -> Consultat
 
 fn progress(record: Client, used: Product?, now: Moment) -> (List<Section>, Next) {
   current = record.current()
+  if current.application is some(applied) {
+    shown = applied.timers(now)
+    return ([], if applied.is_running(now) { :follow_timers(shown) } else { :done(shown) })
+  }
+
   if current.has_expired(now) {
     return (
       [],
