@@ -52,6 +52,11 @@ pub data Hair {
 pub fn Span.has(self, mm: Int) -> Bool { @from_mm <= mm < @to_mm }
 
 pub fn Span.overlaps(self, other: Span) -> Bool {
+  // Other modules' claims rest on this, so it has one of its own.
+  claim every mm: Int {
+    if @from_mm <= mm < @to_mm and other.from_mm <= mm < other.to_mm { result }
+  }
+
   max(@from_mm, other.from_mm) < min(@to_mm, other.to_mm)
 }
 

@@ -30,9 +30,36 @@ fn Period.ages(self, today: Date) -> Ages {
   Ages { least: age_of(@latest, today), most: age_of(@earliest, today) }
 }
 
+// Whether what the event may have left is among the treatments, with the ages that its dates give.
+spec fn is_counted(event: Event, treatments: [Treatment], today: Date) -> Bool {
+  match event {
+    :treatment(told) => any it in treatments {
+      it.kind == told.kind
+        and it.applied == told.applied
+        and it.ages.least == max(today.day_number() - told.period.latest.day_number(), 0)
+        and it.ages.most == max(today.day_number() - told.period.earliest.day_number(), 0)
+    }
+    :forgotten(told) => any it in treatments {
+      it.kind is :unknown
+        and it.applied.from_mm == 0
+        and it.applied.to_mm == max_length_mm
+        and it.ages.least == max(today.day_number() - told.latest.day_number(), 0)
+    }
+    :haircut(_) => true
+  }
+}
+
 pub fn hair_on(today: Date, length_mm: Length, growth: Growth, entries: [Entry]) -> Hair {
+  claim result.length_mm == length_mm and result.growth == growth
+  claim every entry in entries { is_counted(entry.event, result.treatments, today) }
+
   var found = Hair { length_mm, growth }
-  for entry in entries {
+  for done, entry in entries {
+    invariant found.length_mm == length_mm and found.growth == growth
+    invariant every earlier in entries[..done] {
+      is_counted(earlier.event, found.treatments, today)
+    }
+
     match entry.event {
       :treatment(Treated { kind, period, applied }) =>
         found.treatments.push(Treatment { kind, ages: period.ages(today), applied })

@@ -33,6 +33,17 @@ pub fn map(hair: Hair) -> List<Section> {
     }
   }
 
+  // It only calls a treatment certain if one of that kind is sure to be on every millimeter.
+  claim every section in result {
+    every kind in section.contents.certain {
+      every mm in section.span.from_mm..section.span.to_mm {
+        any treatment in hair.treatments {
+          treatment.kind == kind and hair.certain_span(treatment).has(mm)
+        }
+      }
+    }
+  }
+
   traces = hair.treatments.map(treatment => Trace {
     kind: treatment.kind,
     possible: hair.possible_span(treatment),
@@ -45,6 +56,14 @@ pub fn map(hair: Hair) -> List<Section> {
     invariant every section in sections {
       every trace in traces {
         if trace.possible.overlaps(section.span) { section.contents.possible.has(trace.kind) }
+      }
+    }
+
+    invariant every section in sections {
+      every kind in section.contents.certain {
+        every at in section.span.from_mm..section.span.to_mm {
+          any trace in traces { trace.kind == kind and trace.certain.has(at) }
+        }
       }
     }
 
@@ -62,6 +81,10 @@ pub fn map(hair: Hair) -> List<Section> {
 fn contents_at(traces: [Trace], mm: Int) -> Contents {
   claim every trace in traces {
     if trace.possible.has(mm) { result.possible.has(trace.kind) }
+  }
+
+  claim every kind in result.certain {
+    any trace in traces { trace.kind == kind and trace.certain.has(mm) }
   }
 
   Contents {

@@ -14,6 +14,20 @@ pub data Order is Json { steps: List<Step> }
 pub fn order(mapped: [Section], found: Schedule, pace: Pace) -> Order {
   require found.starts.size == mapped.size
 
+  // The rinse is the schedule's, and no step starts on a section at another time than it says.
+  claim result.steps.last() is some(last)
+    and last.action is :rinse
+    and last.end_minute == found.rinse_ends
+  claim every step in result.steps {
+    if step.action is :apply {
+      every span in step.sections {
+        any i in 0..mapped.size {
+          mapped[i].span == span and found.starts[i] == step.start_minute
+        }
+      }
+    }
+  }
+
   var starts = found.starts.sorted()
   starts.dedup()
   var steps = starts.map(start => Step {
@@ -35,6 +49,9 @@ pub fn order(mapped: [Section], found: Schedule, pace: Pace) -> Order {
 
 fn spans_starting_at(start: Elapsed, mapped: [Section], found: Schedule) -> List<Span> {
   require found.starts.size == mapped.size
+  claim every span in result {
+    any i in 0..mapped.size { mapped[i].span == span and found.starts[i] == start }
+  }
 
   var spans = List<Span>()
   for i, section in mapped {
