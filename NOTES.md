@@ -19,3 +19,21 @@
 5. I'm never given a schedule while a doubtful section is untested, or after a trial strand failed.
 6. Nobody else can see or change my clients and products.
 7. What I was told is saved stays saved, including running timers.
+
+## Other rules
+- Days are calendar days in UTC, counted from the day that the consultation began.
+- A section lists kinds of treatment, and not how often each was applied. Two bleachings are timed
+  as one.
+- A haircut that today's hair couldn't have grown from is refused with 409, whether it's new or is
+  already on record when a consultation begins.
+- An answer may be sent when no question is open, and the plan changes at once.
+- Removing an entry from the history begins the questions again. The other entries stay.
+- Where several timings apply to a section, it gets the fewest minutes.
+- A trial vouches for each section that it wholly covers, and the latest one gives the minutes. Any
+  section may be given one.
+- Any correction to a product calls for new trials. A limit that was entered with a trial still holds.
+- Trials, their limits and a failed trial all end with their consultation.
+- Once the timers have started, the consultation can't be changed, and changing or deleting the
+  product doesn't move them. Another consultation can begin when they end, or when this one is deleted.
+- A product joins the history when its timers start, even if the consultation is then deleted.
+- Anyone who can reach the service can sign up.

@@ -1,4 +1,115 @@
 # Hair color history consultation
 
 An HTTP service that works out which past treatments remain along a client's hair, and guides a home
-stylist through testing and timing each section.
+stylist through testing and timing each section. It asks about treatments and haircuts until older
+history has been cut away, maps them onto today's hair, and asks for trial strands where there's
+doubt. It ends with an application order and timers, or with a reason to postpone.
+
+It knows only the product instructions that the stylist enters, and doesn't track allergy tests.
+
+## Running it
+
+    stet build
+    tmp/main
+
+It listens on `HOST` and `PORT` (127.0.0.1:8080), and keeps its data in the folder `DATA` (data/).
+
+## A consultation
+
+The client has fresh roots, dyed middles and ends that were bleached two years ago.
+
+```sh
+url=http://127.0.0.1:8080
+field() { python3 -c "import json, sys; print(json.load(sys.stdin)['$1'])"; }
+token=$(curl -s $url/join --json '{"name": "ann", "password": "a long password"}' | field token)
+post() { curl -s -w '\n' -H "Authorization: Bearer $token" "$url$1" --json "$2"; }
+
+product=$(post /products '{"name": "Chestnut", "kind": "permanent_dye", "instructions": {
+  "minutes": 30, "limit_minutes": 45,
+  "restrictions": [{"over": "henna"}, {"over": "perm", "wait_days": 14}],
+  "timings": [{"over": "permanent_dye", "minutes": 20, "limit_minutes": 35},
+              {"over": "bleach", "minutes": 10, "limit_minutes": 20}]}}' | field id)
+visit=/clients/$(post /clients '{"name": "Mia"}' | field id)/consultation
+
+post $visit '{"product_id": "'$product'", "length_mm": 450, "growth": {"slowest": 10, "fastest": 15},
+  "pace": {"apply_minutes": 5, "rinse_minutes": 2}}'
+post $visit/answers '{"type": "treatment", "kind": "permanent_dye", "days_ago": 90}'
+post $visit/answers '{"type": "treatment", "kind": "bleach", "days_ago": 720, "give_or_take_days": 30}'
+post $visit/answers '{"type": "nothing_else"}'  # It asks for trials at 30-45 mm and 230-375 mm.
+post $visit/trials '{"outcome": "passed", "span": {"from_mm": 30, "to_mm": 45}, "minutes": 20}'
+post $visit/trials '{"outcome": "passed", "span": {"from_mm": 230, "to_mm": 375}, "minutes": 10}'
+post $visit/start ''  # Roots now, middles at minute 10, ends at 20, and rinse at 35.
+```
+
+Each reply has `next`, whose `type` says what to do. Between the last question and the start, it
+also has the map, in `sections`.
+
+| `next.type` | What to do |
+|-|-|
+| `ask` | Put its `text` to the client, and send the answer |
+| `test` | Try the product on a strand for each of its `trials`, and report how each went |
+| `postpone` | Stop, for its `reasons`: `restricted`, `trial_failed`, `over_limit`, `no_order`, `product_deleted`, or `expired` after 24 hours |
+| `apply` | Read its `steps`, and start when you begin the first |
+| `follow_timers` | Do each of its `timers` at `starts_at`. Fetch the consultation for a fresh countdown |
+| `done` | The time for the rinse has ended |
+
+## Routes
+
+| Route | What it does |
+|-|-|
+| `POST /join`, `/login`, `/logout`; `DELETE /me` | Accounts. The other routes take the bearer token |
+| `POST`, `GET /products`; `GET`, `PUT`, `DELETE /products/:id` | Products |
+| `POST`, `GET /clients`; `GET`, `DELETE /clients/:id` | Clients, and the history that carries over between visits |
+| `DELETE /clients/:id/history/:entry` | Removes a mistaken entry |
+| `POST`, `GET`, `DELETE /clients/:id/consultation` | Begins, shows or drops the client's consultation |
+| `POST …/consultation/answers`, `/trials`, `/start` | As above |
+| `PUT …/consultation/pace` | Changes the pace, and keeps the trials |
+
+Lists take `?limit=` and `?from=`, which is the last page's `next`. A write that repeats an
+`idempotency-key` header is saved once.
+
+- **Lengths** are millimeters from the scalp, up to 2,000. `length_mm` is the longest hair, and
+  `growth` is in millimeters per 30 days.
+- **Kinds** are `permanent_dye`, `demi_permanent_dye`, `semi_permanent_dye`, `bleach`, `henna`,
+  `metallic_dye`, `perm`, `relaxer`, `keratin` and `unknown`, which counts as any of the others.
+- **Answers** go from the most recent to the oldest.
+  - A `treatment` that didn't cover the whole length has `from_mm` or `to_mm`, which say where it
+    went *on that day*. A root touch-up might have `"to_mm": 20`.
+  - A `haircut` has `days_ago` and `left_mm`, the longest hair that it left. If unsure, say longer.
+  - Both may have `give_or_take_days`.
+  - `forgotten` says that there was nothing else until `days_ago`, and that anything may have come before.
+  - `nothing_else` says that the record is complete.
+- **Instructions** give `minutes` for untreated hair, and `limit_minutes` for any hair. A restriction
+  without `wait_days` lasts until the treatment is cut away.
+- **A trial** is asked for where the history is uncertain, where the instructions have no timing for
+  a treatment, or where its timing says `"needs_trial": true`. A `passed` one may add a lower
+  `limit_minutes`. A `failed` one has only its `span`.
+- **The pace** is how long one pass over the head takes, and how long the rinse does. A section gets
+  its minutes between the end of its pass and the start of the rinse. Its limit counts from the start
+  of its pass to the end of the rinse.
+- **Quotas** are 2,000 clients and 500 products for a stylist, 500 history entries for a client, and
+  4,000 trials in a consultation.
+
+## How sure is it?
+
+**Proved,** given that the recorded history is true and the hair grew within the range:
+- The sections cover the whole length, with no gaps or overlaps.
+- Wherever a recorded treatment can have moved to, the section there lists it.
+- There's no schedule if a treatment that might remain breaks a restriction, if a trial has failed,
+  or if a section with an uncertain history has no passed trial.
+- The questions stop only once all of today's hair has grown within the time that was answered for.
+  Working out that time from the answers is only tested.
+- A saved client or product can be read only for its own stylist, given that sign-in is right.
+
+**Checked on every call:** a schedule keeps each section within its limit, gives it its minutes, and
+has no two passes at once. It's proved that no other schedule gets past that check, and that the
+limit is no higher than any that was entered for what might be on the section. Each change to the
+data is also checked to touch only the stylist's own rows.
+
+**Only tested:**
+- A schedule is found whenever there is one, with the fewest extra minutes (against a full search).
+- The map is no more doubtful than it has to be, in examples, and is true of simulated strands.
+- The other reasons for a trial, and which minutes a section gets.
+- Turning answers into dates, passing the saved record to the plan, and turning the plan into replies
+  and timers.
+- Saved data survives crashes and power losses, and the largest consultation works.

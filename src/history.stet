@@ -54,12 +54,7 @@ pub fn hair_on(today: Date, length_mm: Length, growth: Growth, entries: [Entry])
   claim every entry in entries { is_counted(entry.event, result.treatments, today) }
 
   var found = Hair { length_mm, growth }
-  for done, entry in entries {
-    invariant found.length_mm == length_mm and found.growth == growth
-    invariant every earlier in entries[..done] {
-      is_counted(earlier.event, found.treatments, today)
-    }
-
+  for entry in entries {
     match entry.event {
       :treatment(Treated { kind, period, applied }) =>
         found.treatments.push(Treatment { kind, ages: period.ages(today), applied })

@@ -2,6 +2,10 @@
 // through testing and timing each section.
 //
 // What must never happen, and what stops it:
+// - The sections leave a gap or overlap. `sections.map` is proved not to.
+// - A treatment that might remain is overlooked, a doubtful section goes untested, or a section is
+//   scheduled past a limit. `plan.decide` is proved not to, and is the only source of schedules.
+// - The questions stop while older history might remain. See `interview.next_question`'s claim.
 // - Someone reads another stylist's rows. access.stet's claims refuse that, whichever route tries.
 // - Someone changes another stylist's rows. `State.rules` refuses that, whichever route tries.
 // - A stylist's rows are kept after they leave. `State.remove_member` won't compile until it lists

@@ -430,3 +430,15 @@ test "a failed trial and a start that are sent together are never both accepted"
     expect statuses.sorted() == [200, 409]
   })
 }
+
+test "hair grows by 6 to 18 mm in 30 days, unless the stylist says otherwise" with scenarios {
+  with_server(() => {
+    visit = new_visit(sign_up("ann"))
+    pace = json.object().put("apply_minutes", 5).put("rinse_minutes", 2)
+    body =
+      json.object().put("product_id", visit.product_id).put("length_mm", 100).object("pace", pace)
+    _ = visit.stylist.post("{visit.client}/consultation", body.finish())
+    _ = visit.treated("bleach", 30)
+    expect visit.nothing_else().json_at("next.trials.0.span") == `{"from_mm":6,"to_mm":18}`
+  })
+}

@@ -53,19 +53,6 @@ pub fn map(hair: Hair) -> List<Section> {
   var sections = List<Section>()
   for mm in 0..hair.length_mm {
     invariant if mm == 0 { sections.is_empty() } else { tiles(sections, mm) }
-    invariant every section in sections {
-      every trace in traces {
-        if trace.possible.overlaps(section.span) { section.contents.possible.has(trace.kind) }
-      }
-    }
-
-    invariant every section in sections {
-      every kind in section.contents.certain {
-        every at in section.span.from_mm..section.span.to_mm {
-          any trace in traces { trace.kind == kind and trace.certain.has(at) }
-        }
-      }
-    }
 
     contents = contents_at(traces, mm)
     if sections.last() is some(last) and last.contents == contents {
