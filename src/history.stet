@@ -30,28 +30,58 @@ fn Period.ages(self, today: Date) -> Ages {
   Ages { least: age_of(@latest, today), most: age_of(@earliest, today) }
 }
 
-// Whether what the event may have left is among the treatments, with the ages that its dates give.
-spec fn is_counted(event: Event, treatments: [Treatment], today: Date) -> Bool {
-  match event {
-    :treatment(told) => any it in treatments {
-      it.kind == told.kind
-        and it.applied == told.applied
-        and it.ages.least == max(today.day_number() - told.period.latest.day_number(), 0)
-        and it.ages.most == max(today.day_number() - told.period.earliest.day_number(), 0)
-    }
-    :forgotten(told) => any it in treatments {
-      it.kind is :unknown
-        and it.applied.from_mm == 0
-        and it.applied.to_mm == max_length_mm
-        and it.ages.least == max(today.day_number() - told.latest.day_number(), 0)
-    }
-    :haircut(_) => true
+// How many days before `today` a day was. The claims use this, and not the code's `age_of`.
+pub spec fn days_since(day: Date, today: Date) -> Int {
+  max(today.day_number() - day.day_number(), 0)
+}
+
+spec fn Period.has_ages(self, ages: Ages, today: Date) -> Bool {
+  ages.least == days_since(@latest, today) and ages.most == days_since(@earliest, today)
+}
+
+// Whether the treatment is just what the event may have left, with the ages that its dates give.
+spec fn Event.is_treatment(self, treatment: Treatment, today: Date) -> Bool {
+  match self {
+    :treatment(told) => treatment.kind == told.kind
+      and treatment.applied == told.applied
+      and told.period.has_ages(treatment.ages, today)
+      and treatment.is_certain
+    :forgotten(told) => treatment.kind is :unknown
+      and treatment.applied.from_mm == 0
+      and treatment.applied.to_mm == max_length_mm
+      and treatment.ages.least == days_since(told.latest, today)
+      and treatment.ages.most == max_age
+      and not treatment.is_certain
+    :haircut(_) => false
   }
+}
+
+spec fn Event.is_haircut(self, cut: Haircut, today: Date) -> Bool {
+  self is :haircut(told) and cut.left_mm == told.left_mm and told.period.has_ages(cut.ages, today)
 }
 
 pub fn hair_on(today: Date, length_mm: Length, growth: Growth, entries: [Entry]) -> Hair {
   claim result.length_mm == length_mm and result.growth == growth
-  claim every entry in entries { is_counted(entry.event, result.treatments, today) }
+
+  // Every entry counts.
+  claim every entry in entries {
+    if entry.event is :haircut(_) {
+      any cut in result.haircuts { entry.event.is_haircut(cut, today) }
+    } else {
+      any treatment in result.treatments { entry.event.is_treatment(treatment, today) }
+    }
+  }
+
+  // No haircut is invented, shortened or moved, which could rule out a treatment that's still
+  // there.
+  claim every cut in result.haircuts {
+    any entry in entries { entry.event.is_haircut(cut, today) }
+  }
+
+  // No treatment is invented or made surer, which could spare a section its trial.
+  claim every treatment in result.treatments {
+    any entry in entries { entry.event.is_treatment(treatment, today) }
+  }
 
   var found = Hair { length_mm, growth }
   for entry in entries {
