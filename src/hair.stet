@@ -53,10 +53,12 @@ pub fn Span.has(self, mm: Int) -> Bool { @from_mm <= mm < @to_mm }
 
 pub fn Span.overlaps(self, other: Span) -> Bool {
   // Other modules' claims rest on this, so it has one of its own.
-  claim every mm: Int {
-    if @from_mm <= mm < @to_mm and other.from_mm <= mm < other.to_mm { result }
+  claim result == any mm: Int {
+    @from_mm <= mm < @to_mm and other.from_mm <= mm < other.to_mm
   }
 
+  spec first = max(@from_mm, other.from_mm)
+  prove @from_mm <= first and other.from_mm <= first
   max(@from_mm, other.from_mm) < min(@to_mm, other.to_mm)
 }
 
@@ -95,6 +97,13 @@ pub spec fn Hair.can_have_moved(self, treatment: Treatment, ticks: Int) -> Bool 
   }
 }
 
+// Whether everything that was done `age` days ago or earlier has gone: the slowest growth has
+// replaced all of today's hair since then, or all that a later haircut left.
+pub spec fn Hair.has_outgrown(self, age: Int) -> Bool {
+  @growth.slowest * age >= 30 * @length_mm
+    or any cut in @haircuts { @growth.slowest * (age - cut.ages.most) >= 30 * cut.left_mm }
+}
+
 // The least that the hair has grown in `age` days or more, in whole millimeters. A haircut in that
 // time can show that it's more than the slowest rate gives.
 fn Hair.least_growth(self, age: Age) -> Int {
@@ -102,6 +111,9 @@ fn Hair.least_growth(self, age: Age) -> Int {
   claim every days: Int, ticks: Int {
     if days >= age and @can_have_grown(days, ticks) { 30 * result <= ticks }
   }
+
+  claim 30 * result + 30 > @growth.slowest * age
+  claim if @has_outgrown(age) { result >= @length_mm }
 
   var least = @growth.slowest * age
   for cut in @haircuts {
@@ -134,6 +146,17 @@ pub fn Hair.possible_span(self, treatment: Treatment) -> Span {
     }
   }
 
+  // It reaches less than a millimeter beyond what the growth rates allow, and it doesn't outlast
+  // the hair that was treated.
+  claim if not result.is_empty() {
+    30 * result.from_mm + 30
+        > 30 * treatment.applied.from_mm + @growth.slowest * treatment.ages.least
+      and 30 * result.to_mm - 30
+        < 30 * treatment.applied.to_mm + @growth.fastest * treatment.ages.most
+  }
+
+  claim if @has_outgrown(treatment.ages.least) { result.is_empty() }
+
   @remaining(
     treatment.applied.from_mm + @least_growth(treatment.ages.least),
     treatment.applied.to_mm + @most_growth(treatment.ages.most),
@@ -152,6 +175,15 @@ pub fn Hair.certain_span(self, treatment: Treatment) -> Span {
     }
   }
 
+  // It has each millimeter that's covered at both the slowest and the fastest growth.
+  claim every mm in 0..@length_mm {
+    if treatment.is_certain
+        and 30 * treatment.applied.from_mm + @growth.fastest * treatment.ages.most <= 30 * mm
+        and 30 * mm + 30 <= 30 * treatment.applied.to_mm + @growth.slowest * treatment.ages.least {
+      result.has(mm)
+    }
+  }
+
   if not treatment.is_certain { return Span { from_mm: 0, to_mm: 0 } }
   @remaining(
     treatment.applied.from_mm + @most_growth(treatment.ages.most),
@@ -162,7 +194,20 @@ pub fn Hair.certain_span(self, treatment: Treatment) -> Span {
 // Whether today's hair can have grown from what the cut left. If it can't, the cut, the length or
 // the growth rates are wrong, and a map that was made from them couldn't be trusted.
 pub fn Hair.can_follow(self, cut: Haircut) -> Bool {
+  claim result == (30 * @length_mm <= 30 * cut.left_mm + @growth.fastest * cut.ages.most)
+
   (@length_mm - cut.left_mm) * ticks_per_mm <= @growth.fastest * cut.ages.most
+}
+
+// The claims about growth aren't empty: hair that can follow its cuts has some way to have grown.
+pub proof fn fastest_growth_is_possible(hair: Hair, age: Age) {
+  require every cut in hair.haircuts { hair.can_follow(cut) }
+  claim hair.can_have_grown(age, hair.growth.fastest * age)
+
+  fastest = hair.growth.fastest
+  prove every cut in hair.haircuts {
+    hair.agrees_with_cut(cut, cut.ages.most, fastest * cut.ages.most, age, fastest * age)
+  }
 }
 
 // The age from which every treatment has been cut away, so that there's no need to ask about it.
@@ -171,6 +216,9 @@ pub fn Hair.horizon(self) -> Age {
   claim every age: Int, ticks: Int {
     if age >= result and @can_have_grown(age, ticks) { ticks >= 30 * @length_mm }
   }
+
+  // It's the first such age, so no question is asked in vain.
+  claim @has_outgrown(result) and not @has_outgrown(result - 1)
 
   var days = @days_to_grow(@length_mm)
   for cut in @haircuts { days = min(days, cut.ages.most + @days_to_grow(cut.left_mm)) }
