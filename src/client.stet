@@ -56,8 +56,14 @@ pub fn Client.current(self) -> Consultation {
   @consultation else fail error.new(404, "this client has no consultation", code: "no_consultation")
 }
 
+spec fn Client.is_open(self, now: Moment) -> Bool {
+  @consultation is some(current) and current.application is none and now - current.began < 24h
+}
+
 // The consultation, if it can still be changed.
 fn Client.open(self, now: Moment) -> Consultation {
+  claim succeeds == @is_open(now)
+
   current = @current()
   if current.application is not none {
     fail error.conflict(
@@ -86,6 +92,36 @@ pub fn Client.begin(edit self, take new: Consultation) {
 // `entry_id` is for what the answer adds to the history. An answer is welcome even when no question
 // is open, since a client may remember something late.
 pub fn Client.answer(edit self, answer: Answer, entry_id: Str, now: Moment) {
+  // What the client said is added to the history, and nothing else is.
+  claim if succeeds {
+    old @consultation is some(was)
+      and if answer is :nothing_else {
+        @history == old @history
+      } else {
+        @history.last() is some(added)
+          and @history == old @history + [added]
+          and answer.is_saved_as(added.event, time.date(was.began))
+      }
+  }
+
+  // The known time grows by the days that the answer settles, and by no others.
+  claim if succeeds {
+    old @consultation is some(was)
+      and @consultation is some(current)
+      and current == Consultation { ..was, known_days: current.known_days }
+      and was.known_days <= current.known_days
+      and (every age in was.known_days..current.known_days { answer.settles(age) })
+      and (not answer.settles(current.known_days)
+        or current.hair(@history).has_outgrown(current.known_days))
+  }
+
+  // Only a haircut can be refused for what it says.
+  claim if (old self).is_open(now)
+      and old @history.size < max_entries
+      and answer is not :haircut(_) {
+    succeeds
+  }
+
   var current = @open(now)
   if answer.event(current.today()) is some(event) {
     entry = Entry { id: entry_id, event }
@@ -107,6 +143,9 @@ fn Client.record(edit self, take entry: Entry) {
 
 // A mistaken entry may have made the questions skip some time, so they begin again.
 pub fn Client.remove_entry(edit self, entry_id: Str) {
+  claim if succeeds and @consultation is some(current) { current.known_days == 0 }
+  claim every entry in old @history { entry.id == entry_id or @history.has(entry) }
+
   _ = @history.remove(error.found(@history.find_where(entry => entry.id == entry_id)))
   if edit @consultation is some(current) { current.known_days = 0 }
 }
@@ -166,6 +205,8 @@ fn Consultation.check_span(self, span: Span) {
 }
 
 fn check_haircuts(today: Hair) {
+  claim succeeds == every cut in today.haircuts { today.can_follow(cut) }
+
   cut = today.haircuts.first_where(cut => not today.can_follow(cut)) else return
   fail error.conflict(
     "hair that was cut to {cut.left_mm} mm {cut.ages.most} days ago can't be {today.length_mm} mm now, so correct the haircut, the length or the growth rates",

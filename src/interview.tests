@@ -1,5 +1,4 @@
-import ./hair { Ages, Growth, max_age }
-import ./history { Entry }
+import ./hair { Ages, max_age }
 import ./samples { cut_to, hair_of, span }
 
 const today = Date { year: 2027, month: 3, day: 1 }
