@@ -9,6 +9,11 @@ pub data Section { span: Span, contents: Contents }
 // Whether nobody can say just what's on it.
 pub fn Contents.is_doubtful(self) -> Bool { @possible != @certain or @possible.has(:unknown) }
 
+// Whether the lists are equal if they have the same kinds, as `is_doubtful` needs.
+pub spec fn Contents.are_in_one_order(self) -> Bool {
+  if every kind: Kind { @possible.has(kind) == @certain.has(kind) } { @possible == @certain }
+}
+
 // A treatment, as it lies on today's hair.
 data Trace { kind: Kind, possible: Span, certain: Span }
 
@@ -21,8 +26,41 @@ pub spec fn tiles(sections: [Section], length_mm: Int) -> Bool {
     and every i in 1..sections.size { sections[i - 1].span.to_mm == sections[i].span.from_mm }
 }
 
+// Each millimeter of the hair is in one section, and in only one.
+pub proof fn each_millimeter_is_in_one_section(sections: [Section], length_mm: Int, mm: Int) {
+  require tiles(sections, length_mm) and 0 <= mm < length_mm
+  claim any section in sections { section.span.has(mm) }
+  claim every j in 0..sections.size {
+    every i in 0..j { not (sections[i].span.has(mm) and sections[j].span.has(mm)) }
+  }
+}
+
+// Whether a treatment of this kind might be on this millimeter.
+pub spec fn might_have(hair: Hair, kind: Kind, mm: Int) -> Bool {
+  any it in hair.treatments { it.kind == kind and hair.possible_span(it).has(mm) }
+}
+
+pub spec fn surely_has(hair: Hair, kind: Kind, mm: Int) -> Bool {
+  any it in hair.treatments { it.kind == kind and hair.certain_span(it).has(mm) }
+}
+
+// Whether these are all the kinds that might be on the millimeter and that are sure to be, and no
+// others.
+pub spec fn Contents.are_at(self, hair: Hair, mm: Int) -> Bool {
+  (every kind: Kind { @possible.has(kind) == might_have(hair, kind, mm) })
+    and (every kind: Kind { @certain.has(kind) == surely_has(hair, kind, mm) })
+    and @are_in_one_order()
+}
+
+// Whether the sections cover the hair, and each says just what's on every millimeter of it.
+pub spec fn is_map_of(sections: [Section], hair: Hair) -> Bool {
+  tiles(sections, hair.length_mm) and every section in sections {
+    every mm in section.span.from_mm..section.span.to_mm { section.contents.are_at(hair, mm) }
+  }
+}
+
 pub fn map(hair: Hair) -> List<Section> {
-  claim tiles(result, hair.length_mm)
+  claim is_map_of(result, hair)
 
   // A section lists every treatment that might be anywhere in it.
   claim every section in result {
@@ -55,6 +93,7 @@ pub fn map(hair: Hair) -> List<Section> {
     invariant if mm == 0 { sections.is_empty() } else { tiles(sections, mm) }
 
     contents = contents_at(traces, mm)
+    prove contents.are_at(hair, mm)
     if sections.last() is some(last) and last.contents == contents {
       sections[sections.size - 1].span.to_mm = mm + 1
     } else {
@@ -66,13 +105,15 @@ pub fn map(hair: Hair) -> List<Section> {
 }
 
 fn contents_at(traces: [Trace], mm: Int) -> Contents {
-  claim every trace in traces {
-    if trace.possible.has(mm) { result.possible.has(trace.kind) }
+  claim every kind: Kind {
+    result.possible.has(kind) == any it in traces { it.kind == kind and it.possible.has(mm) }
   }
 
-  claim every kind in result.certain {
-    any trace in traces { trace.kind == kind and trace.certain.has(mm) }
+  claim every kind: Kind {
+    result.certain.has(kind) == any it in traces { it.kind == kind and it.certain.has(mm) }
   }
+
+  claim result.are_in_one_order()
 
   Contents {
     possible: Kind.all.filter(kind => traces.any(it => it.kind == kind and it.possible.has(mm))),
