@@ -51,6 +51,9 @@ pub data Hair {
 
 pub fn Span.has(self, mm: Int) -> Bool { @from_mm <= mm < @to_mm }
 
+// The claims use this in place of `has`, so that one slip can't change both them and the code.
+pub spec fn Span.includes(self, mm: Int) -> Bool { @from_mm <= mm and mm < @to_mm }
+
 pub fn Span.overlaps(self, other: Span) -> Bool {
   // Other modules' claims rest on this, so it has one of its own.
   claim result == any mm: Int {
@@ -180,7 +183,7 @@ pub fn Hair.certain_span(self, treatment: Treatment) -> Span {
     if treatment.is_certain
         and 30 * treatment.applied.from_mm + @growth.fastest * treatment.ages.most <= 30 * mm
         and 30 * mm + 30 <= 30 * treatment.applied.to_mm + @growth.slowest * treatment.ages.least {
-      result.has(mm)
+      result.includes(mm)
     }
   }
 

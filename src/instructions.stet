@@ -72,7 +72,14 @@ pub fn Instructions.conflicts(self, hair: Hair) -> List<Conflict> {
   })
 }
 
+// Whether the timing is for something that might be on the hair.
+pub spec fn Timing.is_for(self, contents: Contents) -> Bool {
+  contents.possible.has(@over) or contents.possible.has(:unknown)
+}
+
 fn Timing.applies_to(self, contents: Contents) -> Bool {
+  claim result == @is_for(contents)
+
   contents.possible.any(kind => might_be(kind, @over))
 }
 
@@ -80,10 +87,11 @@ fn Timing.applies_to(self, contents: Contents) -> Bool {
 pub fn Instructions.limit_for(self, contents: Contents) -> Minutes {
   claim result <= @limit_minutes
   claim every timing in @timings {
-    if contents.possible.has(timing.over) or contents.possible.has(:unknown) {
-      result <= timing.limit_minutes
-    }
+    if timing.is_for(contents) { result <= timing.limit_minutes }
   }
+
+  claim result == @limit_minutes
+    or any timing in @timings { timing.is_for(contents) and result == timing.limit_minutes }
 
   var limit = @limit_minutes
   for timing in @timings {
@@ -95,17 +103,34 @@ pub fn Instructions.limit_for(self, contents: Contents) -> Minutes {
 
 // Where several timings apply, the shortest is the gentlest.
 pub fn Instructions.minutes_for(self, contents: Contents) -> Minutes {
+  claim every timing in @timings {
+    if timing.is_for(contents) { result <= timing.minutes }
+  }
+
+  claim if any timing in @timings { timing.is_for(contents) } {
+    any timing in @timings { timing.is_for(contents) and result == timing.minutes }
+  } else {
+    result == @minutes
+  }
+
   applying = @timings.filter(timing => timing.applies_to(contents))
   applying.map(timing => timing.minutes).min() else @minutes
 }
 
 pub type Doubt = uncertain_history | no_timing | instructions_ask
 
+// Whether nobody can time the product over this kind of treatment without a trial strand.
+pub spec fn Instructions.leave_open(self, kind: Kind) -> Bool {
+  kind is :unknown
+    or (every timing in @timings { timing.over != kind })
+    or any timing in @timings { timing.over == kind and timing.needs_trial }
+}
+
 // Why this hair needs a trial strand, or none if it doesn't.
 pub fn Instructions.doubt_about(self, contents: Contents) -> Doubt? {
-  claim if contents.possible != contents.certain or contents.possible.has(:unknown) {
-    result is not none
-  }
+  claim (result is not none)
+    == (contents.possible != contents.certain
+      or any kind in contents.possible { @leave_open(kind) })
 
   if contents.is_doubtful() {
     :uncertain_history

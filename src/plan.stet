@@ -1,6 +1,6 @@
 // Decides what the stylist should do next: ask, postpone, test or apply.
-import ./hair { Age, Hair, Span }
-import ./instructions { Conflict, Doubt, Instructions, Minutes }
+import ./hair { Age, Hair, Kind, Span }
+import ./instructions { Conflict, Doubt, Instructions, Minutes, Timing }
 import ./interview { Question }
 import ./schedule { Pace, Schedule, Window }
 import ./sections { Section }
@@ -32,56 +32,103 @@ pub type Advice =
 // There are no sections while a question is open, since they would leave treatments out.
 pub data Plan { sections: List<Section> = [], advice: Advice }
 
+// Whether the timing is for something that might be on this stretch.
+spec fn Facts.call_for(self, timing: Timing, span: Span) -> Bool {
+  any mm in span.from_mm..span.to_mm {
+    sections.might_have(@hair, timing.over, mm) or sections.might_have(@hair, :unknown, mm)
+  }
+}
+
 // Whether `minutes` on this stretch is within every limit that was entered for it.
-spec fn Facts.permit(self, span: Span, minutes: Int) -> Bool {
+pub spec fn Facts.permit(self, span: Span, minutes: Int) -> Bool {
   minutes <= @instructions.limit_minutes
-    and (every treatment in @hair.treatments {
-      every timing in @instructions.timings {
-        if @hair.possible_span(treatment).overlaps(span)
-            and (treatment.kind == timing.over or treatment.kind is :unknown) {
-          minutes <= timing.limit_minutes
-        }
-      }
+    and (every timing in @instructions.timings {
+      if @call_for(timing, span) { minutes <= timing.limit_minutes }
     })
     and every trial in @trials {
       if trial.span.overlaps(span) and trial.limit_minutes is some(limit) { minutes <= limit }
     }
 }
 
+spec fn Trial.vouches_for(self, span: Span, revision: Int) -> Bool {
+  @revision == revision and @span.from_mm <= span.from_mm and span.to_mm <= @span.to_mm
+}
+
 spec fn Facts.have_tested(self, span: Span) -> Bool {
-  any trial in @trials {
-    trial.revision == @revision
-      and trial.span.from_mm <= span.from_mm
-      and span.to_mm <= trial.span.to_mm
+  any trial in @trials { trial.vouches_for(span, @revision) }
+}
+
+// Whether `minutes` is long enough for this stretch: by its latest trial, or else by the shortest
+// timing for it, or else as untreated hair.
+pub spec fn Facts.are_satisfied_by(self, span: Span, minutes: Int) -> Bool {
+  if @trials.last_where(trial => trial.vouches_for(span, @revision)) is some(latest) {
+    minutes >= latest.minutes
+  } else if any timing in @instructions.timings { @call_for(timing, span) } {
+    any timing in @instructions.timings { @call_for(timing, span) and minutes >= timing.minutes }
+  } else {
+    minutes >= @instructions.minutes
+  }
+}
+
+// Whether nobody can say what's on this millimeter, or how to time the product over it.
+spec fn Facts.are_doubtful_at(self, mm: Int) -> Bool {
+  any kind: Kind {
+    sections.might_have(@hair, kind, mm) != sections.surely_has(@hair, kind, mm)
+      or (sections.might_have(@hair, kind, mm) and @instructions.leave_open(kind))
+  }
+}
+
+pub spec fn Facts.await_trial(self, span: Span) -> Bool {
+  (any mm in span.from_mm..span.to_mm { @are_doubtful_at(mm) }) and not @have_tested(span)
+}
+
+pub spec fn Facts.rule_out_product(self) -> Bool {
+  not @instructions.allow(@hair) or @failed_trial is not none
+}
+
+// Whether the stylist can keep to the schedule, and it gives each section its minutes without
+// leaving it processing for longer than a limit.
+pub spec fn Facts.are_timed_by(self, mapped: [Section], found: Schedule) -> Bool {
+  found.starts.size == mapped.size and found.is_at(@pace) and every i in 0..mapped.size {
+    @permit(mapped[i].span, found.rinse_ends - found.starts[i])
+      and @are_satisfied_by(
+        mapped[i].span,
+        found.rinse_starts - found.starts[i] - @pace.apply_minutes,
+      )
   }
 }
 
 pub fn decide(facts: Facts) -> Plan {
-  claim result.sections.is_empty() or sections.tiles(result.sections, facts.hair.length_mm)
-
-  // A schedule is for the whole length, and for hair whose history is complete and permits it.
-  claim if result.advice is :apply(_) {
-    sections.tiles(result.sections, facts.hair.length_mm)
-      and facts.known_days >= facts.hair.horizon()
-      and facts.instructions.allow(facts.hair)
-      and facts.failed_trial is none
+  // It asks until all older history has been cut away, and then it maps the hair.
+  claim (result.advice is :ask(_)) == not facts.hair.has_outgrown(facts.known_days)
+  claim if result.advice is :ask(_) {
+    result.sections.is_empty()
+  } else {
+    sections.is_map_of(result.sections, facts.hair) and facts.known_days >= facts.hair.horizon()
   }
 
-  // No section is left processing for longer than a limit.
+  // A product that's restricted, or that has failed a trial, goes on no hair at all.
+  claim if result.advice is :test(_) | :apply(_) { not facts.rule_out_product() }
+
+  // A schedule leaves no doubtful section untested, and times each one rightly.
   claim if result.advice is :apply(found) {
-    found.starts.size == result.sections.size and every i in 0..result.sections.size {
-      facts.permit(result.sections[i].span, found.rinse_ends - found.starts[i])
-    }
+    facts.are_timed_by(result.sections, found)
+      and every section in result.sections { not facts.await_trial(section.span) }
   }
 
-  // No doubtful section is left untested.
-  claim if result.advice is :apply(_) {
-    every section in result.sections {
-      if section.contents.possible != section.contents.certain
-          or section.contents.possible.has(:unknown) {
-        facts.have_tested(section.span)
+  // Trials are requested for just the sections that await one, and within their limits.
+  claim if result.advice is :test(requests) {
+    not requests.is_empty()
+      and (every request in requests {
+        facts.await_trial(request.span)
+          and facts.permit(request.span, request.limit_minutes)
+          and any section in result.sections { section.span == request.span }
+      })
+      and every section in result.sections {
+        if facts.await_trial(section.span) {
+          any it in requests { it.span == section.span }
+        }
       }
-    }
   }
 
   if interview.next_question(facts.hair, facts.known_days) is some(question) {
@@ -108,7 +155,7 @@ pub fn decide(facts: Facts) -> Plan {
 
 // The reasons not to use the product at all, even on a trial strand.
 fn Facts.objections(self) -> List<Reason> {
-  claim result.is_empty() == (@instructions.allow(@hair) and @failed_trial is none)
+  claim result.is_empty() == not @rule_out_product()
 
   var reasons = @instructions.conflicts(@hair).map(conflict => Reason.restricted(conflict))
   if @failed_trial is some(span) { reasons.push(:trial_failed(span)) }
@@ -118,21 +165,28 @@ fn Facts.objections(self) -> List<Reason> {
 // The latest trial that vouches for the whole section.
 fn Facts.trial_of(self, section: Section) -> Trial? {
   claim (result is not none) == @have_tested(section.span)
+  claim result == @trials.last_where(trial => trial.vouches_for(section.span, @revision))
 
   @trials.last_where(trial => trial.revision == @revision and trial.span.covers(section.span))
 }
 
 fn Facts.trial_request(self, section: Section) -> TrialRequest? {
+  claim if section.is_on(@hair) { (result is not none) == @await_trial(section.span) }
+  claim if section.is_on(@hair) and result is some(request) {
+    request.span == section.span and @permit(section.span, request.limit_minutes)
+  }
+
   doubt = try @instructions.doubt_about(section.contents)
   if @trial_of(section) is not none { return none }
   TrialRequest { span: section.span, doubt, limit_minutes: @limit_for(section) }
 }
 
 fn Facts.limit_for(self, section: Section) -> Minutes {
-  claim result <= @instructions.limit_for(section.contents)
-  claim every trial in @trials {
-    if trial.span.overlaps(section.span) and trial.limit_minutes is some(limit) { result <= limit }
+  claim if section.is_on(@hair) {
+    every minutes: Int { @permit(section.span, minutes) == (minutes <= result) }
   }
+
+  proof timings_agree(self, section)
 
   var lowest = @instructions.limit_for(section.contents)
   for trial in @trials {
@@ -145,6 +199,19 @@ fn Facts.limit_for(self, section: Section) -> Minutes {
 }
 
 fn Facts.window(self, section: Section) -> Window {
+  claim if section.is_on(@hair) {
+    every minutes: Int {
+      @permit(section.span, minutes) == (minutes <= result.limit_minutes)
+    }
+  }
+
+  claim if section.is_on(@hair) {
+    every minutes: Int {
+      @are_satisfied_by(section.span, minutes) == (minutes >= result.minutes)
+    }
+  }
+
+  proof timings_agree(self, section)
   Window {
     minutes: @trial_of(section)?.minutes else @instructions.minutes_for(section.contents),
     limit_minutes: @limit_for(section),
@@ -160,4 +227,13 @@ fn why_no_schedule(mapped: [Section], windows: [Window], pace: Pace) -> List<Rea
   }
 
   if reasons.is_empty() { [:no_order] } else { reasons }
+}
+
+// The code chooses timings by what a section lists, and the claims by what may be in the hair.
+proof fn timings_agree(facts: Facts, section: Section) {
+  claim if section.is_on(facts.hair) {
+    every timing in facts.instructions.timings {
+      timing.is_for(section.contents) == facts.call_for(timing, section.span)
+    }
+  }
 }

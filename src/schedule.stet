@@ -20,17 +20,21 @@ pub data Window { minutes: Minutes, limit_minutes: Minutes }
 // `starts` has the start of each section's pass, in the order of the windows.
 pub data Schedule { starts: List<Elapsed>, rinse_starts: Elapsed, rinse_ends: Elapsed }
 
+// Whether the rinse has its time, and each pass ends before the next one starts.
+pub spec fn Schedule.is_at(self, pace: Pace) -> Bool {
+  @rinse_ends == @rinse_starts + pace.rinse_minutes and every one in @starts {
+    every other in @starts {
+      if one < other { one + pace.apply_minutes <= other }
+    }
+  }
+}
+
 pub spec fn Schedule.suits(self, windows: [Window], pace: Pace) -> Bool {
   @starts.size == windows.size
-    and @rinse_ends == @rinse_starts + pace.rinse_minutes
+    and @is_at(pace)
     and (every i in 0..windows.size { @rinse_ends - @starts[i] <= windows[i].limit_minutes })
-    and (every i in 0..windows.size {
+    and every i in 0..windows.size {
       @starts[i] + pace.apply_minutes + windows[i].minutes <= @rinse_starts
-    })
-    and every one in @starts {
-      every other in @starts {
-        if one < other { one + pace.apply_minutes <= other }
-      }
     }
 }
 

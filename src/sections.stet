@@ -29,19 +29,37 @@ pub spec fn tiles(sections: [Section], length_mm: Int) -> Bool {
 // Each millimeter of the hair is in one section, and in only one.
 pub proof fn each_millimeter_is_in_one_section(sections: [Section], length_mm: Int, mm: Int) {
   require tiles(sections, length_mm) and 0 <= mm < length_mm
-  claim any section in sections { section.span.has(mm) }
+  claim any section in sections { section.span.includes(mm) }
   claim every j in 0..sections.size {
-    every i in 0..j { not (sections[i].span.has(mm) and sections[j].span.has(mm)) }
+    every i in 0..j {
+      not (sections[i].span.includes(mm) and sections[j].span.includes(mm))
+    }
   }
+
+  prove every j in 0..sections.size {
+    every i in 0..j { sections[i].span.to_mm <= sections[j].span.from_mm }
+  } by {
+    earlier_sections_end_first(sections, length_mm, j)
+  }
+
+  reached = sections.find_where(section => mm < section.span.to_mm)
+  prove reached is some(at) and sections[at].span.includes(mm)
+}
+
+proof fn earlier_sections_end_first(sections: [Section], length_mm: Int, j: Int) {
+  require tiles(sections, length_mm) and 0 <= j < sections.size
+  claim every i in 0..j { sections[i].span.to_mm <= sections[j].span.from_mm }
+
+  if j > 0 { earlier_sections_end_first(sections, length_mm, j - 1) }
 }
 
 // Whether a treatment of this kind might be on this millimeter.
 pub spec fn might_have(hair: Hair, kind: Kind, mm: Int) -> Bool {
-  any it in hair.treatments { it.kind == kind and hair.possible_span(it).has(mm) }
+  any it in hair.treatments { it.kind == kind and hair.possible_span(it).includes(mm) }
 }
 
 pub spec fn surely_has(hair: Hair, kind: Kind, mm: Int) -> Bool {
-  any it in hair.treatments { it.kind == kind and hair.certain_span(it).has(mm) }
+  any it in hair.treatments { it.kind == kind and hair.certain_span(it).includes(mm) }
 }
 
 // Whether these are all the kinds that might be on the millimeter and that are sure to be, and no
@@ -52,11 +70,15 @@ pub spec fn Contents.are_at(self, hair: Hair, mm: Int) -> Bool {
     and @are_in_one_order()
 }
 
-// Whether the sections cover the hair, and each says just what's on every millimeter of it.
+// Whether it's a stretch of the hair, and says just what's on every millimeter of it.
+pub spec fn Section.is_on(self, hair: Hair) -> Bool {
+  @span.from_mm < @span.to_mm
+    and @contents.are_at(hair, @span.from_mm)
+    and every mm in @span.from_mm..@span.to_mm { @contents.are_at(hair, mm) }
+}
+
 pub spec fn is_map_of(sections: [Section], hair: Hair) -> Bool {
-  tiles(sections, hair.length_mm) and every section in sections {
-    every mm in section.span.from_mm..section.span.to_mm { section.contents.are_at(hair, mm) }
-  }
+  tiles(sections, hair.length_mm) and every section in sections { section.is_on(hair) }
 }
 
 pub fn map(hair: Hair) -> List<Section> {
@@ -76,7 +98,7 @@ pub fn map(hair: Hair) -> List<Section> {
     every kind in section.contents.certain {
       every mm in section.span.from_mm..section.span.to_mm {
         any treatment in hair.treatments {
-          treatment.kind == kind and hair.certain_span(treatment).has(mm)
+          treatment.kind == kind and hair.certain_span(treatment).includes(mm)
         }
       }
     }
