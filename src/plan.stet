@@ -131,6 +131,15 @@ pub fn decide(facts: Facts) -> Plan {
       }
   }
 
+  // It postpones only if the product is ruled out, or if the trials are done and no schedule at all
+  // would time every section rightly.
+  claim if result.advice is :postpone(reasons) {
+    not reasons.is_empty()
+      and (facts.rule_out_product()
+        or ((every section in result.sections { not facts.await_trial(section.span) })
+          and every other: Schedule { not facts.are_timed_by(result.sections, other) }))
+  }
+
   if interview.next_question(facts.hair, facts.known_days) is some(question) {
     return Plan { advice: :ask(question) }
   }

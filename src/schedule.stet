@@ -5,6 +5,8 @@
 // rinses them all together. A section needs its minutes between the end of its pass and the start
 // of the rinse. Its limit counts from the start of its pass to the end of the rinse, since the
 // product is on some of the hair for all of that time.
+part proofs/schedule
+
 import json { Json }
 import ./instructions { Minutes }
 
@@ -43,6 +45,9 @@ pub spec fn Schedule.suits(self, windows: [Window], pace: Pace) -> Bool {
 pub fn find(windows: [Window], pace: Pace) -> Schedule? {
   require not windows.is_empty()
   claim if result is some(found) { found.suits(windows, pace) }
+  claim if result is none {
+    every other: Schedule { not other.suits(windows, pace) }
+  }
 
   waits = try best_waits(windows, pace)
   longest = waits.last() else panic("there's a pass")
@@ -82,7 +87,7 @@ pub fn Window.longest_wait(self, pace: Pace) -> Int {
 
 // The sections that need the same number of minutes, and the longest wait that all of them can
 // bear.
-data Group { count: Int = 0, longest_wait: Int }
+data Group { count: Size = 0, longest_wait: Int }
 
 // The passes' waits in rising order, and the minutes that they give beyond what's needed.
 data Choice { waits: List<Int>, excess: Int }
@@ -90,12 +95,18 @@ data Choice { waits: List<Int>, excess: Int }
 // Chooses how long each pass waits for the rinse. A section joins the pass with the shortest wait
 // that's enough for it, so a pass takes those that need more than the next shorter wait.
 fn best_waits(windows: [Window], pace: Pace) -> List<Int>? {
+  claim if result is none and not windows.is_empty() {
+    every other: Schedule { not other.suits(windows, pace) }
+  }
+
   most_wait = try windows.map(window => window.longest_wait(pace)).max()
   most_needed = try windows.map(window => window.minutes).max()
   if most_needed > most_wait { return none }
 
   var groups = List.filled(most_wait + 1, Group { longest_wait: most_wait })
-  for window in windows {
+  for at, window in windows {
+    invariant are_groups_of(groups, windows[..at], pace, most_wait)
+
     edit group = groups[window.minutes]
     group.count += 1
     group.longest_wait = min(group.longest_wait, window.longest_wait(pace))
@@ -103,15 +114,37 @@ fn best_waits(windows: [Window], pace: Pace) -> List<Int>? {
 
   // best[wait] has a pass with that wait, and serves every section that needs no more than that.
   var best: List<Choice?> = [Choice { waits: [], excess: 0 }]
-  for wait in 1..=most_wait { best.push(best_ending_at(wait, best, groups, pace)) }
+  for wait in 1..most_wait + 1 {
+    invariant best.size == wait and misses_nothing(best, groups, pace)
+
+    best.push(best_ending_at(wait, best, groups, pace))
+  }
+
+  prove every other: Schedule {
+    if other.suits(windows, pace) {
+      any wait in most_needed..best.size { best[wait] is not none }
+    }
+  } by {
+    any_schedule_is_matched(other, windows, pace, groups, best, 0, 0, 0)
+  }
 
   complete = best[most_needed..].filter_map(choice => choice)
   complete.min_by(choice => choice.excess)?.waits
 }
 
 fn best_ending_at(wait: Int, best: [Choice?], groups: [Group], pace: Pace) -> Choice? {
+  require wait == best.size and wait < groups.size
+  claim every shorter in 0..wait {
+    if can_extend(best[shorter], shorter, wait, groups, pace) { result is not none }
+  }
+
   var winner: Choice? = none, count = 0, excess = 0
   for shorter in reverse 0..wait {
+    invariant count >= 0 and every need in shorter + 1..wait + 1 { groups[need].count <= count }
+    invariant every tried in shorter..wait {
+      if can_extend(best[tried], tried, wait, groups, pace) { winner is not none }
+    }
+
     group = groups[shorter + 1]
     if group.longest_wait < wait { break }
     count += group.count
