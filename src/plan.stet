@@ -99,6 +99,10 @@ pub spec fn Facts.are_timed_by(self, mapped: [Section], found: Schedule) -> Bool
 }
 
 pub fn decide(facts: Facts) -> Plan {
+  // The other claims are about calls that return, which all of them do.
+  claim never panics
+  claim terminates
+
   // It asks until all older history has been cut away, and then it maps the hair.
   claim (result.advice is :ask(_)) == not facts.hair.has_outgrown(facts.known_days)
   claim if result.advice is :ask(_) {

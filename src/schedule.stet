@@ -8,6 +8,7 @@
 part proofs/schedule
 
 import json { Json }
+import ./hair { max_length_mm }
 import ./instructions { Minutes }
 
 pub type StepMinutes = Int where 1 <= it <= 120
@@ -43,7 +44,8 @@ pub spec fn Schedule.suits(self, windows: [Window], pace: Pace) -> Bool {
 // Returns the schedule that keeps the sections closest to the minutes that they need, or none if
 // there's no schedule at all.
 pub fn find(windows: [Window], pace: Pace) -> Schedule? {
-  require not windows.is_empty()
+  require 1 <= windows.size <= max_length_mm
+  claim never panics
   claim if result is some(found) { found.suits(windows, pace) }
   claim if result is none {
     every other: Schedule { not other.suits(windows, pace) }
@@ -62,9 +64,9 @@ pub fn find(windows: [Window], pace: Pace) -> Schedule? {
   found
 }
 
-// The search isn't proved, so each of its answers has to pass this.
+// `find` never panics, so the search is proved to pass this. It's a plainer thing to check by eye.
 fn Schedule.is_sound(self, windows: [Window], pace: Pace) -> Bool {
-  claim if result { @suits(windows, pace) }
+  claim result == @suits(windows, pace)
 
   if @starts.size != windows.size or @rinse_ends != @rinse_starts + pace.rinse_minutes {
     return false
@@ -95,8 +97,17 @@ data Choice { waits: List<Int>, excess: Int }
 // Chooses how long each pass waits for the rinse. A section joins the pass with the shortest wait
 // that's enough for it, so a pass takes those that need more than the next shorter wait.
 fn best_waits(windows: [Window], pace: Pace) -> List<Int>? {
-  claim if result is none and not windows.is_empty() {
+  require 1 <= windows.size <= max_length_mm
+  claim never panics
+  claim if result is none {
     every other: Schedule { not other.suits(windows, pace) }
+  }
+
+  claim if result is some(waits) {
+    are_spaced(waits, pace, 720 - pace.apply_minutes - pace.rinse_minutes)
+      and every window in windows {
+        any wait in waits { window.minutes <= wait <= window.longest_wait(pace) }
+      }
   }
 
   most_wait = try windows.map(window => window.longest_wait(pace)).max()
@@ -116,6 +127,7 @@ fn best_waits(windows: [Window], pace: Pace) -> List<Int>? {
   var best: List<Choice?> = [Choice { waits: [], excess: 0 }]
   for wait in 1..most_wait + 1 {
     invariant best.size == wait and misses_nothing(best, groups, pace)
+    invariant all_serve(best, groups, pace)
 
     best.push(best_ending_at(wait, best, groups, pace))
   }
@@ -133,7 +145,11 @@ fn best_waits(windows: [Window], pace: Pace) -> List<Int>? {
 }
 
 fn best_ending_at(wait: Int, best: [Choice?], groups: [Group], pace: Pace) -> Choice? {
-  require wait == best.size and wait < groups.size
+  require wait == best.size and wait < groups.size <= 720
+  proved require all_serve(best, groups, pace)
+  proved require every group in groups { group.count <= max_length_mm }
+  claim never panics
+  claim if result is some(choice) { choice.serves(wait, groups, pace) }
   claim every shorter in 0..wait {
     if can_extend(best[shorter], shorter, wait, groups, pace) { result is not none }
   }
@@ -141,6 +157,10 @@ fn best_ending_at(wait: Int, best: [Choice?], groups: [Group], pace: Pace) -> Ch
   var winner: Choice? = none, count = 0, excess = 0
   for shorter in reverse 0..wait {
     invariant count >= 0 and every need in shorter + 1..wait + 1 { groups[need].count <= count }
+    invariant count <= max_length_mm * (wait - shorter)
+    invariant 0 <= excess <= most_excess * (wait - shorter)
+    invariant every need in shorter + 1..wait + 1 { groups[need].longest_wait >= wait }
+    invariant if winner is some(choice) { choice.serves(wait, groups, pace) }
     invariant every tried in shorter..wait {
       if can_extend(best[tried], tried, wait, groups, pace) { winner is not none }
     }

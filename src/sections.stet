@@ -82,7 +82,7 @@ pub spec fn is_map_of(sections: [Section], hair: Hair) -> Bool {
 }
 
 pub fn map(hair: Hair) -> List<Section> {
-  claim is_map_of(result, hair)
+  claim is_map_of(result, hair) and result.size <= hair.length_mm
 
   // A section lists every treatment that might be anywhere in it.
   claim every section in result {
@@ -113,6 +113,7 @@ pub fn map(hair: Hair) -> List<Section> {
   var sections = List<Section>()
   for mm in 0..hair.length_mm {
     invariant if mm == 0 { sections.is_empty() } else { tiles(sections, mm) }
+    invariant sections.size <= mm
 
     contents = contents_at(traces, mm)
     prove contents.are_at(hair, mm)

@@ -1,17 +1,47 @@
-// Why the search finds a schedule whenever there is one.
+// Why the search finds a schedule whenever there is one, and never proposes a bad one.
 part of schedule
 
 // Whether `groups[need]` sums up the windows that need that many minutes.
 spec fn are_groups_of(groups: [Group], windows: [Window], pace: Pace, most_wait: Int) -> Bool {
   groups.size == most_wait + 1
     and (every window in windows {
-      window.minutes < groups.size and groups[window.minutes].count > 0
+      window.minutes < groups.size
+        and groups[window.minutes].count > 0
+        and groups[window.minutes].longest_wait <= window.longest_wait(pace)
     })
+    and (every group in groups { group.count <= windows.size })
     and every need in 0..groups.size {
       groups[need].longest_wait == most_wait or any window in windows {
         window.minutes == need and groups[need].longest_wait == window.longest_wait(pace)
       }
     }
+}
+
+// The most extra minutes that one group's sections can get between them.
+const most_excess = max_length_mm * 720
+
+// Whether the waits rise to `longest` at most, with room for a pass between each two.
+spec fn are_spaced(waits: [Int], pace: Pace, longest: Int) -> Bool {
+  (every wait in waits { 1 <= wait <= longest }) and every j in 0..waits.size {
+    every i in 0..j { waits[i] + pace.apply_minutes <= waits[j] }
+  }
+}
+
+// Whether the choice has a pass for every section that needs no more than `longest`.
+spec fn Choice.serves(self, longest: Int, groups: [Group], pace: Pace) -> Bool {
+  longest < groups.size
+    and 0 <= @excess <= most_excess * longest
+    and @waits.size <= longest
+    and are_spaced(@waits, pace, longest)
+    and every need in 1..longest + 1 {
+      any wait in @waits { need <= wait <= groups[need].longest_wait }
+    }
+}
+
+spec fn all_serve(best: [Choice?], groups: [Group], pace: Pace) -> Bool {
+  every wait in 0..best.size {
+    if best[wait] is some(choice) { choice.serves(wait, groups, pace) }
+  }
 }
 
 // Whether a pass with `wait` can come before those of a choice whose longest wait is `shorter`, and
