@@ -11,22 +11,39 @@ pub data Step { action: Action, sections: List<Span>, start_minute: Elapsed, end
 
 pub data Order is Json { steps: List<Step> }
 
+// Whether each section is in the pass that the schedule gives it and in no other, the passes are in
+// order, and the last step is the schedule's rinse.
+pub spec fn Order.follows(self, mapped: [Section], found: Schedule, pace: Pace) -> Bool {
+  found.starts.size == mapped.size
+    and @steps.last() is some(rinse)
+    and rinse.action is :rinse
+    and rinse.sections == mapped.map(section => section.span)
+    and rinse.start_minute == found.rinse_starts
+    and rinse.end_minute == found.rinse_ends
+    and (every pass in @passes() { pass.is_pass_of(mapped, found, pace) })
+    and (every j in 0..@steps.size - 1 {
+      every i in 0..j { @steps[i].start_minute < @steps[j].start_minute }
+    })
+    and every i in 0..mapped.size {
+      any pass in @passes() { pass.sections.has(mapped[i].span) }
+    }
+}
+
+pub spec fn Order.passes(self) -> [Step] { @steps[..max(@steps.size - 1, 0)] }
+
+spec fn Step.is_pass_of(self, mapped: [Section], found: Schedule, pace: Pace) -> Bool {
+  found.starts.size == mapped.size
+    and @action is :apply
+    and found.starts.has(@start_minute)
+    and @end_minute == @start_minute + pace.apply_minutes
+    and every span in @sections {
+      any i in 0..mapped.size { mapped[i].span == span and found.starts[i] == @start_minute }
+    }
+}
+
 pub fn order(mapped: [Section], found: Schedule, pace: Pace) -> Order {
   require found.starts.size == mapped.size
-
-  // The rinse is the schedule's, and no step starts on a section at another time than it says.
-  claim result.steps.last() is some(last)
-    and last.action is :rinse
-    and last.end_minute == found.rinse_ends
-  claim every step in result.steps {
-    if step.action is :apply {
-      every span in step.sections {
-        any i in 0..mapped.size {
-          mapped[i].span == span and found.starts[i] == step.start_minute
-        }
-      }
-    }
-  }
+  claim result.follows(mapped, found, pace)
 
   var starts = found.starts.sorted()
   starts.dedup()
@@ -51,6 +68,10 @@ fn spans_starting_at(start: Elapsed, mapped: [Section], found: Schedule) -> List
   require found.starts.size == mapped.size
   claim every span in result {
     any i in 0..mapped.size { mapped[i].span == span and found.starts[i] == start }
+  }
+
+  claim every i in 0..mapped.size {
+    if found.starts[i] == start { result.has(mapped[i].span) }
   }
 
   var spans = List<Span>()
@@ -78,11 +99,27 @@ pub data Timers is Json { timers: List<Timer> }
 fn Application.at(self, minute: Int) -> Moment { @started + 1m * minute }
 
 pub fn Application.is_running(self, now: Moment) -> Bool {
+  claim result == any step in @order.steps { now < @started + 60s * step.end_minute }
+
   @order.steps.any(step => now < @at(step.end_minute))
 }
 
-// Countdowns are rounded down, so that they never make the rinse late.
+// Whether there's a timer for each step, at that step's minutes after the start. Countdowns are
+// rounded down, so that they never make the rinse late.
+pub spec fn Timers.are_of(self, applied: Application, now: Moment) -> Bool {
+  @timers.size == applied.order.steps.size and every i, step in applied.order.steps {
+    @timers[i].action == step.action
+      and @timers[i].sections == step.sections
+      and @timers[i].starts_at == applied.started + 60s * step.start_minute
+      and @timers[i].ends_at == applied.started + 60s * step.end_minute
+      and @timers[i].seconds_until_start
+        == max(@timers[i].starts_at.micros() - now.micros(), 0) / 1_000_000
+  }
+}
+
 pub fn Application.timers(self, now: Moment) -> Timers {
+  claim result.are_of(self, now)
+
   timers = @order.steps.map(step => Timer {
     action: step.action,
     sections: step.sections,
