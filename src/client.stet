@@ -1,12 +1,13 @@
 // A client's record, and the ways in which a consultation changes it.
 import error
 import time { Date }
-import ./hair { Age, Growth, Hair, Length, Span }
+import ./hair { Age, Growth, Hair, Length, max_length_mm, Span }
 import ./history { Entry, Period, Treated }
 import ./interview { Answer }
 import ./names { Name }
 import ./plan { Facts, Trial }
 import ./product { Product }
+import ./safety
 import ./schedule { Pace }
 import ./timers { Application }
 
@@ -41,6 +42,12 @@ pub fn Consultation.hair(self, entries: [Entry]) -> Hair {
 }
 
 pub fn Consultation.facts(self, entries: [Entry], used: Product) -> Facts {
+  // Other claims rest on this, so it says that nothing on record is left out or swapped.
+  claim result.hair == history.hair_on(time.date(@began), @length_mm, @growth, entries)
+  claim result.known_days == @known_days and result.pace == @pace
+  claim result.instructions == used.instructions and result.revision == used.revision
+  claim result.trials == @trials and result.failed_trial == @failed_trial
+
   Facts {
     hair: @hair(entries),
     known_days: @known_days,
@@ -175,8 +182,38 @@ pub fn Client.set_pace(edit self, pace: Pace, now: Moment) {
 
 // Starts the timers, and adds the product to the history.
 pub fn Client.start(edit self, used: Product, entry_id: Str, now: Moment) {
+  // The order that's saved is safe for what was on record, and starts now.
+  claim if succeeds {
+    old @consultation is some(was)
+      and was.application is none
+      and @consultation?.application is some(applied)
+      and @consultation == Consultation { ..was, application: applied }
+      and applied.started == now
+      and safety.is_safe(applied.order, was.facts(old @history, used))
+  }
+
+  // The next visit will know of the product.
+  claim if succeeds {
+    @history.last() is some(added)
+      and @history == old @history + [added]
+      and added.event is :treatment(told)
+      and told.kind == used.kind
+      and told.applied.from_mm == 0
+      and told.applied.to_mm == max_length_mm
+      and told.period.earliest == time.date(now)
+      and told.period.latest == time.date(now)
+  }
+
+  // A schedule can always be started, if the history has room.
+  claim succeeds
+    == ((old self).is_open(now)
+      and old @history.size < max_entries
+      and old @consultation is some(was)
+      and plan.decide(was.facts(old @history, used)).advice is :apply(_))
+
   var current = @open(now)
-  decided = plan.decide(current.facts(@history, used))
+  facts = current.facts(@history, used)
+  decided = plan.decide(facts)
   :apply(found) = decided.advice
     else fail error.conflict("the consultation has no schedule, and says why", code: "not_ready")
 
@@ -185,6 +222,7 @@ pub fn Client.start(edit self, used: Product, entry_id: Str, now: Moment) {
   @record(Entry { id: entry_id, event: :treatment(applied) })
 
   order = timers.order(decided.sections, found, current.pace)
+  proof safety.order_is_safe(order, facts, decided.sections, found)
   current.application = Application { started: now, order }
   @consultation = current
 }

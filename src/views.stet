@@ -4,8 +4,9 @@ import ./client { Client }
 import ./hair { Growth, Kind, Span }
 import ./instructions { Conflict, Doubt }
 import ./interview { Question }
-import ./plan { Plan, Reason, TrialRequest }
+import ./plan { Facts, Reason, TrialRequest }
 import ./product { Product }
+import ./safety
 import ./schedule { Pace }
 import ./sections { Section }
 import ./timers { Order, Timers }
@@ -51,8 +52,48 @@ pub data ConsultationView {
 
 pub ConsultationView is Json
 
+spec fn ConsultationView.shows_plan_for(self, facts: Facts) -> Bool {
+  mapped = plan.decide(facts).sections
+  @next.shows_advice_for(facts)
+    and @sections.size == mapped.size
+    and every i, section in mapped { @sections[i].shows(section) }
+}
+
+// Whether it's the plan's advice, and any order in it is safe.
+spec fn Next.shows_advice_for(self, facts: Facts) -> Bool {
+  match plan.decide(facts).advice {
+    :ask(question) => self == :ask(question)
+    :postpone(reasons) => self is :postpone(shown) and shown.reasons.size == reasons.size
+    :test(requests) => self is :test(shown)
+      and shown.trials.map(it => (it.span, it.limit_minutes))
+        == requests.map(it => (it.span, Int(it.limit_minutes)))
+    :apply(_) => self is :apply(order) and safety.is_safe(order, facts)
+  }
+}
+
+spec fn SectionView.shows(self, section: Section) -> Bool {
+  @span == section.span and @present == section.contents.certain and every kind: Kind {
+    @might_be_present.has(kind) == (section.contents.possible.has(kind) and not @present.has(kind))
+  }
+}
+
 // `used` is the consultation's product, or none if that has been deleted.
 pub fn of_consultation(record: Client, used: Product?, now: Moment) -> ConsultationView {
+  claim succeeds == (record.consultation is not none)
+  claim if succeeds and record.consultation is some(current) {
+    match (current.application, used) {
+      // Once the timers have started, they are all that's shown.
+      (some(applied), _) => match result.next {
+        :follow_timers(shown) => shown.are_of(applied, now) and applied.is_running(now)
+        :done(shown) => shown.are_of(applied, now) and not applied.is_running(now)
+        else => false
+      }
+      (none, some(chosen)) if now - current.began < 24h =>
+        result.shows_plan_for(current.facts(record.history, chosen))
+      (none, _) => result.next is :postpone(_)
+    }
+  }
+
   current = record.current()
   (mapped, next) = progress(record, used, now)
   ConsultationView {
@@ -85,21 +126,29 @@ fn progress(record: Client, used: Product?, now: Moment) -> (List<Section>, Next
       [],
       postponed(:product_deleted, "The product was deleted. Begin another consultation."),
     )
-  decided = plan.decide(current.facts(record.history, chosen))
-  (decided.sections, of_plan(decided, current.pace))
+  of_plan(current.facts(record.history, chosen))
 }
 
 fn postponed(reason: ReasonCode, text: Str) -> Next {
   :postpone(Postponement { reasons: [ReasonView { reason, text }] })
 }
 
-fn of_plan(decided: Plan, pace: Pace) -> Next {
-  match decided.advice {
+fn of_plan(facts: Facts) -> (List<Section>, Next) {
+  claim result.0 == plan.decide(facts).sections and result.1.shows_advice_for(facts)
+
+  decided = plan.decide(facts)
+  next: Next = match decided.advice {
     :ask(question) => :ask(question)
     :postpone(reasons) => :postpone(Postponement { reasons: reasons.map(of_reason) })
     :test(requests) => :test(Trials { trials: requests.map(of_request) })
-    :apply(found) => :apply(timers.order(decided.sections, found, pace))
+    :apply(found) => {
+      order = timers.order(decided.sections, found, facts.pace)
+      proof safety.order_is_safe(order, facts, decided.sections, found)
+      :apply(order)
+    }
   }
+
+  (decided.sections, next)
 }
 
 fn of_section(section: Section) -> SectionView {

@@ -1,0 +1,121 @@
+// What makes an order safe to follow. This is all claims, which are about the steps that the
+// stylist is given, and not about the schedule that they were made from.
+import ./hair { Span, Treatment }
+import ./plan { Facts }
+import ./schedule { Schedule }
+import ./sections { Section }
+import ./timers { Order, Step }
+
+spec fn covers(step: Step, mm: Int) -> Bool {
+  any span in step.sections { span.includes(mm) }
+}
+
+// Whether every millimeter is in just one pass, and is rinsed.
+spec fn covers_once(order: Order, rinse: Step, length_mm: Int) -> Bool {
+  every mm in 0..length_mm {
+    covers(rinse, mm)
+      and (any pass in order.passes() { covers(pass, mm) })
+      and every j in 0..order.steps.size - 1 {
+        every i in 0..j {
+          not (covers(order.steps[i], mm) and covers(order.steps[j], mm))
+        }
+      }
+  }
+}
+
+// Whether each step has the time that the stylist needs for it, and ends before the next starts.
+spec fn keeps_pace(order: Order, rinse: Step, facts: Facts) -> Bool {
+  rinse.action is :rinse
+    and rinse.end_minute == rinse.start_minute + facts.pace.rinse_minutes
+    and (every pass in order.passes() {
+      pass.action is :apply and pass.end_minute == pass.start_minute + facts.pace.apply_minutes
+    })
+    and every i in 1..order.steps.size {
+      order.steps[i - 1].end_minute <= order.steps[i].start_minute
+    }
+}
+
+// Whether every section has had any trial that it needs, gets its minutes and stays within its
+// limits.
+spec fn times_each_section(order: Order, rinse: Step, facts: Facts) -> Bool {
+  every pass in order.passes() {
+    every span in pass.sections {
+      not facts.await_trial(span)
+        and facts.are_satisfied_by(span, rinse.start_minute - pass.end_minute)
+        and facts.permit(span, rinse.end_minute - pass.start_minute)
+    }
+  }
+}
+
+// Rules 2 to 5 of NOTES.md.
+pub spec fn is_safe(order: Order, facts: Facts) -> Bool {
+  facts.hair.has_outgrown(facts.known_days)
+    and not facts.rule_out_product()
+    and order.steps.last() is some(rinse)
+    and covers_once(order, rinse, facts.hair.length_mm)
+    and keeps_pace(order, rinse, facts)
+    and times_each_section(order, rinse, facts)
+}
+
+// An order is safe if it follows a schedule that has what `plan.decide` claims.
+pub proof fn order_is_safe(order: Order, facts: Facts, mapped: [Section], found: Schedule) {
+  require order.follows(mapped, found, facts.pace)
+  require facts.hair.has_outgrown(facts.known_days) and not facts.rule_out_product()
+  require sections.tiles(mapped, facts.hair.length_mm) and facts.are_timed_by(mapped, found)
+  require every section in mapped { not facts.await_trial(section.span) }
+
+  claim is_safe(order, facts)
+
+  rinse = order.steps[order.steps.size - 1]
+  prove every mm in 0..facts.hair.length_mm {
+    covers(rinse, mm)
+      and (any pass in order.passes() { covers(pass, mm) })
+      and every j in 0..order.steps.size - 1 {
+        every i in 0..j {
+          not (covers(order.steps[i], mm) and covers(order.steps[j], mm))
+        }
+      }
+  } by {
+    sections.each_millimeter_is_in_one_section(mapped, facts.hair.length_mm, mm)
+  }
+
+  prove keeps_pace(order, rinse, facts)
+  prove times_each_section(order, rinse, facts)
+}
+
+// The harm that must never happen, said without the map. Take any treated point, in thirtieths of a
+// millimeter, and any way in which the hair can have grown that leaves it on the head.
+pub proof fn no_treated_hair_is_harmed(
+  order: Order,
+  facts: Facts,
+  treatment: Treatment,
+  point: Int,
+  age: Int,
+  moved: Int,
+) {
+  require is_safe(order, facts) and facts.hair.treatments.has(treatment)
+  require 30 * treatment.applied.from_mm <= point < 30 * treatment.applied.to_mm
+  require treatment.ages.least <= age <= treatment.ages.most
+  require facts.hair.can_have_grown(age, moved) and point + moved < 30 * facts.hair.length_mm
+
+  // The product isn't one that mustn't go over it.
+  claim every it in facts.instructions.restrictions {
+    if it.over == treatment.kind or treatment.kind is :unknown {
+      it.wait_days is some(days) and age >= days
+    }
+  }
+
+  // It's rinsed within every limit for that treatment.
+  claim every pass in order.passes() {
+    every it in facts.instructions.timings {
+      if covers(pass, (point + moved) / 30)
+          and (it.over == treatment.kind or treatment.kind is :unknown) {
+        order.steps[order.steps.size - 1].end_minute - pass.start_minute <= it.limit_minutes
+      }
+    }
+  }
+
+  prove facts.hair.can_have_moved(treatment, moved)
+  prove facts.hair.possible_span(treatment).includes((point + moved) / 30)
+  prove sections.might_have(facts.hair, treatment.kind, (point + moved) / 30)
+}
