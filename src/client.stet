@@ -86,8 +86,27 @@ fn Client.open(self, now: Moment) -> Consultation {
   current
 }
 
+spec fn Client.has_running_timers(self, now: Moment) -> Bool {
+  @consultation?.application is some(applied) and applied.is_running(now)
+}
+
+// Whether today's hair can have grown from every haircut on record.
+pub spec fn Consultation.fits(self, entries: [Entry]) -> Bool {
+  every entry in entries {
+    if entry.event is :haircut(cut) {
+      30 * @length_mm
+        <= 30 * cut.left_mm
+          + @growth.fastest * history.days_since(cut.period.earliest, time.date(@began))
+    }
+  }
+}
+
 // Replaces the last consultation. The history stays.
 pub fn Client.begin(edit self, take new: Consultation) {
+  claim if succeeds { @consultation == old new and @history == old @history }
+  claim succeeds
+    == (not (old self).has_running_timers((old new).began) and (old new).fits(@history))
+
   if @consultation?.application is some(running) and running.is_running(new.began) {
     fail error.conflict("the last consultation's timers are still running", code: "timers_running")
   }
@@ -122,7 +141,11 @@ pub fn Client.answer(edit self, answer: Answer, entry_id: Str, now: Moment) {
         or current.hair(@history).has_outgrown(current.known_days))
   }
 
-  // Only a haircut can be refused for what it says.
+  // No impossible haircut gets in, and only a haircut can be refused for what it says.
+  claim if succeeds and @consultation is some(current) and current.fits(old @history) {
+    current.fits(@history)
+  }
+
   claim if (old self).is_open(now)
       and old @history.size < max_entries
       and answer is not :haircut(_) {
@@ -157,7 +180,26 @@ pub fn Client.remove_entry(edit self, entry_id: Str) {
   if edit @consultation is some(current) { current.known_days = 0 }
 }
 
+spec fn Client.can_test(self, span: Span, now: Moment) -> Bool {
+  @is_open(now)
+    and @consultation is some(current)
+    and span.from_mm < span.to_mm <= current.length_mm
+}
+
 pub fn Client.pass_trial(edit self, take trial: Trial, now: Moment) {
+  claim if succeeds {
+    old @consultation is some(was)
+      and @consultation is some(current)
+      and current.trials == was.trials + [old trial]
+      and current == Consultation { ..was, trials: current.trials }
+  }
+
+  claim if (old self).can_test((old trial).span, now)
+      and old @consultation is some(was)
+      and was.trials.size < max_trials {
+    succeeds
+  }
+
   var current = @open(now)
   current.check_span(trial.span)
   if current.trials.size >= max_trials {
@@ -170,6 +212,12 @@ pub fn Client.pass_trial(edit self, take trial: Trial, now: Moment) {
 
 // Nothing undoes this but a new consultation.
 pub fn Client.fail_trial(edit self, span: Span, now: Moment) {
+  claim if succeeds {
+    old @consultation is some(was) and @consultation == Consultation { ..was, failed_trial: span }
+  }
+
+  claim succeeds == (old self).can_test(span, now)
+
   var current = @open(now)
   current.check_span(span)
   current.failed_trial = span
@@ -177,6 +225,12 @@ pub fn Client.fail_trial(edit self, span: Span, now: Moment) {
 }
 
 pub fn Client.set_pace(edit self, pace: Pace, now: Moment) {
+  claim if succeeds {
+    old @consultation is some(was) and @consultation == Consultation { ..was, pace }
+  }
+
+  claim succeeds == (old self).is_open(now)
+
   @consultation = Consultation { ..@open(now), pace }
 }
 
