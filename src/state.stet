@@ -34,10 +34,12 @@ pub State is saved_state.Stored {
     State { clients, products } = after  // A new table won't compile until it's listed here.
 
     own_clients = changes_only_own(before.clients, clients, tx.user_id)
-    tx.guard_rule("a stylist can change only their own clients", own_clients)
+    kept_own_clients = tx.keeps_rule("a stylist can change only their own clients", own_clients)
+    proved require kept_own_clients
 
     own_products = changes_only_own(before.products, products, tx.user_id)
-    tx.guard_rule("a stylist can change only their own products", own_products)
+    kept_own_products = tx.keeps_rule("a stylist can change only their own products", own_products)
+    proved require kept_own_products
 
     tx.guard_rule(
       "a stylist's clients are within the quota",
