@@ -2,7 +2,7 @@
 import error
 import time { Date }
 import ./hair { Age, Growth, Hair, Length, max_length_mm, Span }
-import ./history { Entry, Period, Treated }
+import ./history { Entry, Event, Period, Treated }
 import ./interview { Answer }
 import ./names { Name }
 import ./plan { Facts, Trial }
@@ -91,13 +91,22 @@ spec fn Client.has_running_timers(self, now: Moment) -> Bool {
 }
 
 // Whether today's hair can have grown from every haircut on record.
-pub spec fn Consultation.fits(self, entries: [Entry]) -> Bool {
-  every entry in entries {
-    if entry.event is :haircut(cut) {
-      30 * @length_mm
-        <= 30 * cut.left_mm
-          + @growth.fastest * history.days_since(cut.period.earliest, time.date(@began))
-    }
+spec fn Consultation.fits(self, entries: [Entry]) -> Bool {
+  every entry in entries { can_have_followed(entry.event, @length_mm, @growth, @began) }
+}
+
+// The claims about growth say nothing of hair that can't have grown from its haircuts.
+pub spec fn Client.is_possible(self) -> Bool {
+  opaque
+  if @consultation is some(visit) { visit.fits(@history) }
+}
+
+spec fn can_have_followed(event: Event, length_mm: Int, growth: Growth, began: Moment) -> Bool {
+  opaque
+  if event is :haircut(cut) {
+    30 * length_mm
+      <= 30 * cut.left_mm
+        + growth.fastest * history.days_since(cut.period.earliest, time.date(began))
   }
 }
 
@@ -142,10 +151,7 @@ pub fn Client.answer(edit self, answer: Answer, entry_id: Str, now: Moment) {
   }
 
   // No impossible haircut gets in, and only a haircut can be refused for what it says.
-  claim if succeeds and @consultation is some(current) and current.fits(old @history) {
-    current.fits(@history)
-  }
-
+  claim if succeeds and (old self).is_possible() { @is_possible() }
   claim if (old self).is_open(now)
       and old @history.size < max_entries
       and answer is not :haircut(_) {
@@ -175,6 +181,7 @@ fn Client.record(edit self, take entry: Entry) {
 pub fn Client.remove_entry(edit self, entry_id: Str) {
   claim if succeeds and @consultation is some(current) { current.known_days == 0 }
   claim every entry in old @history { entry.id == entry_id or @history.has(entry) }
+  claim if (old self).is_possible() { @is_possible() }
 
   _ = @history.remove(error.found(@history.find_where(entry => entry.id == entry_id)))
   if edit @consultation is some(current) { current.known_days = 0 }
@@ -257,6 +264,8 @@ pub fn Client.start(edit self, used: Product, entry_id: Str, now: Moment) {
       and told.period.earliest == time.date(now)
       and told.period.latest == time.date(now)
   }
+
+  claim if succeeds and (old self).is_possible() { @is_possible() }
 
   // A schedule can always be started, if the history has room.
   claim succeeds

@@ -49,6 +49,7 @@ spec fn times_each_section(order: Order, rinse: Step, facts: Facts) -> Bool {
 
 // Rules 2 to 5 of NOTES.md.
 pub spec fn is_safe(order: Order, facts: Facts) -> Bool {
+  opaque
   facts.hair.has_outgrown(facts.known_days)
     and not facts.rule_out_product()
     and order.steps.last() is some(rinse)

@@ -2,6 +2,8 @@
 import server/private_rows { Private }
 import server/saved_state { Tx }
 import server/store
+import ./access { Viewer }
+import ./changes
 import ./client { Client }
 import ./product { Product }
 
@@ -41,6 +43,28 @@ pub State is saved_state.Stored {
     kept_own_products = tx.keeps_rule("a stylist can change only their own products", own_products)
     proved require kept_own_products
 
+    viewer = access.writer_for(tx)
+    now = tx.now
+    findings = all_saved(
+      before.clients,
+      clients,
+      viewer,
+      (was, row) => changes.keeps_findings(was, row, now),
+    )
+    tx.guard_rule("a consultation begins afresh, and keeps its trials", findings)
+
+    timers =
+      all_saved(before.clients, clients, viewer, (was, row) => changes.keeps_timers(was, row, now))
+    kept_timers = tx.keeps_rule("running timers are never moved or replaced", timers)
+    proved require kept_timers
+
+    questions = all_saved(before.clients, clients, viewer, changes.asks_again_after_loss)
+    tx.guard_rule("losing some history begins the questions again", questions)
+
+    revisions = all_saved(before.products, products, viewer, changes.renumbers_correction)
+    kept_revisions = tx.keeps_rule("a corrected product calls for new trials", revisions)
+    proved require kept_revisions
+
     tx.guard_rule(
       "a stylist's clients are within the quota",
       clients.count_under(tx.user_id) <= max_clients,
@@ -52,6 +76,41 @@ pub State is saved_state.Stored {
       products.count_under(tx.user_id) <= max_products,
       message: "You have too many products.",
     )
+
+    // These never run, and are proved for every route. The first two are `findings` and `questions`
+    // again, which the prover can't follow through `keeps_rule`.
+    if not tx.skips_proof {
+      proved require every id: Text {
+        if after.edited_client(before, viewer, id) is some(row) {
+          changes.keeps_findings(own_row(before.clients, viewer, id), row, now)
+        }
+      }
+
+      proved require every id: Text {
+        if after.edited_client(before, viewer, id) is some(row) {
+          changes.asks_again_after_loss(own_row(before.clients, viewer, id), row)
+        }
+      }
+
+      proved require every id: Text {
+        if after.edited_client(before, viewer, id) is some(row)
+            and row.consultation is some(visit) {
+          changes.starts_safely(
+            own_row(before.clients, viewer, id),
+            row,
+            own_row(before.products, viewer, visit.product_id),
+            now,
+          )
+        }
+      }
+
+      // No change lets in a haircut that today's hair can't have grown from.
+      proved require every id: Text {
+        if own_row(clients, viewer, id) is some(row) and not row.is_possible() {
+          own_row(before.clients, viewer, id) is some(was) and not was.is_possible()
+        }
+      }
+    }
   }
 }
 
@@ -63,4 +122,29 @@ fn changes_only_own<T: Copy + Owned + Equal>(
 ) -> Bool {
   after.all_changes(before, ((owner, _), _, _) => owner == stylist)
     and after.all_new_values(before, row => row.owner, owner => owner == stylist)
+}
+
+// Whether `rule` is true of each row that was added or edited, given what it was before. Rows that
+// aren't the viewer's are left to `changes_only_own`.
+inline fn all_saved<T: Copy + Owned + Equal>(
+  before: Rows<T>,
+  after: Rows<T>,
+  viewer: Viewer,
+  rule: fn(T?, T) -> Bool,
+) -> Bool {
+  after.all_changes(before, (_, old_row, new_row) => {
+    stored = new_row else return true
+    row = viewer.open(stored) else return true
+    rule(if old_row is some(was) { viewer.open(was) } else { none }, row)
+  })
+}
+
+spec fn own_row<T: Copy + Owned>(rows: Rows<T>, viewer: Viewer, id: Str) -> T? {
+  if rows.row(viewer.key(id)) is some(stored) { viewer.open(stored) } else { none }
+}
+
+// The client, if it was added or edited.
+spec fn State.edited_client(self, before: State, viewer: Viewer, id: Str) -> Client? {
+  row = own_row(@clients, viewer, id)
+  if row == own_row(before.clients, viewer, id) { none } else { row }
 }

@@ -1,5 +1,16 @@
 // These tests break each rule in `State.rules` on purpose, since the routes never do.
-import ./samples { dye_instructions }
+import ./client { Consultation }
+import ./hair { Growth }
+import ./interview { ForgottenAnswer }
+import ./plan { Trial }
+import ./samples { dye_instructions, span }
+import ./schedule { Pace }
+
+const chestnut = Product {
+  name: "Chestnut",
+  kind: :permanent_dye,
+  instructions: dye_instructions(),
+}
 
 // Returns whether the rules let `user_id` make this edit, where Ann starts with one of each row.
 fn is_allowed(user_id: Str, make_edit: fn(edit State)) -> Bool {
@@ -17,8 +28,7 @@ fn add_client(edit state: State, owner: Str, number: Int) {
 }
 
 fn add_product(edit state: State, owner: Str, number: Int) {
-  product = Product { name: "Chestnut", kind: :permanent_dye, instructions: dye_instructions() }
-  state.products.put((owner, "{number}"), Private(owner, product))
+  state.products.put((owner, "{number}"), Private(owner, chestnut))
 }
 
 test "a stylist can change only their own products" {
@@ -58,4 +68,88 @@ test "a removed stylist's rows are deleted, and nobody else's are" {
   state.remove_member(edit tx, "ann")
   expect state.clients.all().keys() == [("bo", "0")]
   expect state.products.all().keys() == [("bo", "0")]
+}
+
+const nine_am = Moment.epoch() + 9h
+
+fn new_consultation(began: Moment) -> Consultation {
+  Consultation {
+    began,
+    product_id: "0",
+    length_mm: 100,
+    growth: Growth { slowest: 10, fastest: 15 },
+    pace: Pace { apply_minutes: 5, rinse_minutes: 2 },
+  }
+}
+
+// Her questions are over, and she has one entry and one trial.
+fn ready_client() -> Client {
+  var mia = Client { name: "Mia" }
+  mia.begin(new_consultation(nine_am))
+  mia.answer(:forgotten(ForgottenAnswer { days_ago: 900 }), "a", nine_am)
+  mia.pass_trial(Trial { span: span(0, 100), revision: 0, minutes: 10, limit_minutes: 20 }, nine_am)
+  mia
+}
+
+// Returns whether the rules let Ann make this edit to her client, this long after nine o'clock.
+fn may_edit(mia: Client, later: Duration, make_edit: fn(edit Client)) -> Bool {
+  var before = State {}, edited = copy mia
+  before.clients.put(("ann", "0"), Private("ann", mia))
+  make_edit(edit edited)
+  var after = copy before, tx = saved_state.fake_tx("ann", nine_am + later)
+  after.clients.put(("ann", "0"), Private("ann", edited))
+  saved_state.run_rules(before, after, edit tx)
+  tx.broken_rule is none
+}
+
+fn may_edit_visit(mia: Client, make_edit: fn(edit Consultation)) -> Bool {
+  may_edit(mia, 1m, it => if edit it.consultation is some(visit) { make_edit(edit visit) })
+}
+
+test "a consultation keeps its trials, its limits and its failure, and what they were about" {
+  var mia = ready_client()
+  mia.fail_trial(span(0, 10), nine_am)
+  expect may_edit_visit(mia, visit => visit.pace.apply_minutes = 4)
+  expect not may_edit_visit(mia, visit => visit.failed_trial = none)
+  expect not may_edit_visit(mia, visit => visit.trials.clear())
+  expect not may_edit_visit(mia, visit => visit.trials[0].limit_minutes = none)
+  expect not may_edit_visit(mia, visit => visit.product_id = "1")
+  expect not may_edit_visit(mia, visit => visit.length_mm = 200)
+  expect not may_edit_visit(mia, visit => visit.growth.slowest = 1)
+  expect not may_edit_visit(mia, visit => visit.began = nine_am + 1m)
+}
+
+test "a new consultation inherits no answers and no trials" {
+  (mia, new) = (ready_client(), new_consultation(nine_am + 1m))
+  trials = mia.current().trials
+  expect may_edit(mia, 1m, it => it.consultation = new)
+  expect not may_edit(mia, 1m, it => it.consultation = Consultation { ..new, known_days: 1 })
+  expect not may_edit(mia, 1m, it => it.consultation = Consultation { ..new, trials })
+}
+
+test "timers are never moved, and are replaced only once they have ended" {
+  var mia = ready_client()
+  mia.start(chestnut, "b", nine_am)
+  expect not may_edit_visit(mia, visit => visit.application = none)
+  expect not may_edit_visit(mia, visit => if edit visit.application is some(it) {
+    it.started += 1m
+  })
+
+  expect not may_edit(mia, 16m, it => it.consultation = new_consultation(nine_am + 16m))
+  expect may_edit(mia, 17m, it => it.consultation = new_consultation(nine_am + 17m))
+  expect may_edit(mia, 1m, it => it.consultation = none)
+}
+
+test "an entry can't be removed or changed unless the questions begin again" {
+  expect may_edit(ready_client(), 1m, it => it.remove_entry("a"))
+  expect not may_edit(ready_client(), 1m, it => it.history.clear())
+  expect not may_edit(ready_client(), 1m, it => it.history[0].id = "b")
+}
+
+test "a corrected product needs a new revision" {
+  for revision in 0..2 {
+    corrected = Private("ann", Product { ..chestnut, kind: :bleach, revision })
+    expect is_allowed("ann", state => state.products.put(("ann", "0"), corrected))
+      == (revision == 1)
+  }
 }

@@ -53,6 +53,7 @@ pub data ConsultationView {
 pub ConsultationView is Json
 
 spec fn ConsultationView.shows_plan_for(self, facts: Facts) -> Bool {
+  opaque
   mapped = plan.decide(facts).sections
   @next.shows_advice_for(facts)
     and @sections.size == mapped.size

@@ -1,0 +1,59 @@
+// How a saved row may change, whichever route changes it. `State.rules` applies these.
+// They don't call the methods that make the changes, since a slip there would then be here too.
+import ./client { Client, Consultation }
+import ./product { Product }
+import ./safety
+
+// Whether it has only just begun, so that nothing counts as answered for, tested or applied.
+fn is_fresh(visit: Consultation, now: Moment) -> Bool {
+  visit.began == now
+    and visit.known_days == 0
+    and visit.trials.is_empty()
+    and visit.application is none
+}
+
+// Whether it's about the same hair and product, and still has every trial, limit and failure.
+fn continues(visit: Consultation, was: Consultation) -> Bool {
+  visit.began == was.began
+    and visit.product_id == was.product_id
+    and visit.length_mm == was.length_mm
+    and visit.growth == was.growth
+    and visit.trials.starts_with(was.trials)
+    and (was.failed_trial is none or visit.failed_trial is not none)
+}
+
+pub fn keeps_findings(before: Client?, after: Client, now: Moment) -> Bool {
+  visit = after.consultation else return true
+  is_fresh(visit, now) or (before?.consultation is some(was) and continues(visit, was))
+}
+
+// Running timers go only with their whole consultation.
+pub fn keeps_timers(before: Client?, after: Client, now: Moment) -> Bool {
+  applied = before?.consultation?.application else return true
+  visit = after.consultation else return true
+  visit.application == applied or not applied.is_running(now)
+}
+
+// The time that was answered for may rest on any entry.
+pub fn asks_again_after_loss(before: Client?, after: Client) -> Bool {
+  was = before else return true
+  visit = after.consultation else return true
+  visit.known_days == 0 or after.history.starts_with(was.history)
+}
+
+// A trial vouches for one revision, so a corrected product needs a number that it hasn't had.
+pub fn renumbers_correction(before: Product?, after: Product) -> Bool {
+  before is not some(was) or was == after or after.revision > was.revision
+}
+
+// Whether any timers that it gains start now, and are safe for the record and the product that were
+// saved before.
+pub spec fn starts_safely(before: Client?, after: Client, used: Product?, now: Moment) -> Bool {
+  applied = after.consultation?.application else return true
+  was = before else return false
+  visit = was.consultation else return false
+  visit.application == applied
+    or (applied.started == now
+      and used is some(product)
+      and safety.is_safe(applied.order, visit.facts(was.history, product)))
+}
