@@ -3,12 +3,12 @@ import json { Json }
 import server/http { Created, Reply, Request, Response, SignedIn }
 import server/private_rows { Private }
 import server/verbs { Verbs }
-import ./access
+import ./access { Viewer }
 import ./client { Client }
 import ./history { Entry }
 import ./names { Name }
 import ./paging { Page, Summary, Wanted }
-import ./state { database }
+import ./state { database, State }
 
 pub fn add_routes(edit router: http.Router<Text>) {
   router.write("POST /clients", create)
@@ -19,7 +19,7 @@ pub fn add_routes(edit router: http.Router<Text>) {
 }
 
 data NewClient is Json { name: Name }
-data ClientView is Json { id: Text, name: Text, history: List<Entry> }
+pub data ClientView is Json { id: Text, name: Text, history: List<Entry> }
 
 fn create(caller: SignedIn<Text>, request: Request, new: NewClient) -> Response {
   database.write(request, caller, (state, tx) => {
@@ -44,10 +44,12 @@ fn list(caller: SignedIn<Text>, request: Request, wanted: Wanted) -> Page {
 }
 
 fn show(caller: SignedIn<Text>, request: Request, id: Str) -> ClientView {
-  database.read(request, state => {
-    client = access.viewer_for(caller).client(state, id)
-    ClientView { id, name: client.name, history: client.history }
-  })
+  database.read(request, state => reply_to_show(state, access.viewer_for(caller), id))
+}
+
+pub fn reply_to_show(state: State, viewer: Viewer, id: Str) -> ClientView {
+  client = viewer.client(state, id)
+  ClientView { id, name: client.name, history: client.history }
 }
 
 fn delete(caller: SignedIn<Text>, request: Request, id: Str) -> Response {

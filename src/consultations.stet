@@ -44,10 +44,11 @@ fn begin(caller: SignedIn<Text>, request: Request, id: Str, new: NewConsultation
 
 fn show(caller: SignedIn<Text>, request: Request, id: Str) -> ConsultationView {
   now = Clock.now()
-  database.read(request, state => {
-    viewer = access.viewer_for(caller)
-    view(state, viewer, viewer.client(state, id), now)
-  })
+  database.read(request, state => reply_to_show(state, access.viewer_for(caller), id, now))
+}
+
+pub fn reply_to_show(state: State, viewer: Viewer, id: Str, now: Moment) -> ConsultationView {
+  view(state, viewer, viewer.client(state, id), now)
 }
 
 fn answer(caller: SignedIn<Text>, request: Request, id: Str, given: Answer) -> Response {

@@ -24,6 +24,7 @@ import ./access
 import ./accounts
 import ./clients
 import ./consultations
+import ./privacy
 import ./products
 import ./state { database }
 

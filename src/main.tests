@@ -126,6 +126,22 @@ test "nobody else can tell that Ann has a client" with scenarios {
   })
 }
 
+test "nobody else can tell what Ann's products and consultations hold" with scenarios {
+  two_worlds.run(with_server, worlds => {
+    (ann, bo) = (set_up_customer("ann").people[0], set_up_customer("bo").people[0])
+    visit = new_visit(ann)
+    outsiders = [bo, anonymous()]
+    _ = worlds.secretly(owner: ann, outsiders, () => ann.post("/products", dye("Walnut")))
+    _ = worlds.secretly(owner: ann, outsiders, () => {
+      _ = visit.begin(100)
+      _ = visit.treated("bleach", 30)
+      _ = visit.nothing_else()
+      _ = visit.passed(span(0, 100), 10)
+      visit.start()
+    })
+  })
+}
+
 test "an old session needs the password to delete the account" with scenarios {
   with_server(() => {
     ann = sign_up("ann")

@@ -3,13 +3,13 @@ import json { Json }
 import server/http { Created, Reply, Request, Response, SignedIn }
 import server/private_rows { Private }
 import server/verbs { Verbs }
-import ./access
+import ./access { Viewer }
 import ./hair { Kind }
 import ./instructions { Instructions }
 import ./names { Name }
 import ./paging { Page, Summary, Wanted }
 import ./product { Product }
-import ./state { database }
+import ./state { database, State }
 
 pub fn add_routes(edit router: http.Router<Text>) {
   router.write("POST /products", create)
@@ -20,7 +20,7 @@ pub fn add_routes(edit router: http.Router<Text>) {
 }
 
 data NewProduct is Json { name: Name, kind: Kind, instructions: Instructions }
-data ProductView is Json { id: Text, name: Text, kind: Kind, instructions: Instructions }
+pub data ProductView is Json { id: Text, name: Text, kind: Kind, instructions: Instructions }
 
 fn view(id: Str, product: Product) -> ProductView {
   ProductView { id, name: product.name, kind: product.kind, instructions: product.instructions }
@@ -49,7 +49,11 @@ fn list(caller: SignedIn<Text>, request: Request, wanted: Wanted) -> Page {
 }
 
 fn show(caller: SignedIn<Text>, request: Request, id: Str) -> ProductView {
-  database.read(request, state => view(id, access.viewer_for(caller).product(state, id)))
+  database.read(request, state => reply_to_show(state, access.viewer_for(caller), id))
+}
+
+pub fn reply_to_show(state: State, viewer: Viewer, id: Str) -> ProductView {
+  view(id, viewer.product(state, id))
 }
 
 fn correct(caller: SignedIn<Text>, request: Request, id: Str, new: NewProduct) -> Response {
