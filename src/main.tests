@@ -8,6 +8,7 @@ import server/scenarios {
 }
 import server/two_worlds
 import ./hair { Span }
+import ./timers { Order }
 import ./samples { dye_instructions, span }
 
 fn with_server(scenario: fn()) { scenarios.run(main, scenario) }
@@ -456,5 +457,185 @@ test "hair grows by 6 to 18 mm in 30 days, unless the stylist says otherwise" wi
     _ = visit.stylist.post("{visit.client}/consultation", body.finish())
     _ = visit.treated("bleach", 30)
     expect visit.nothing_else().json_at("next.trials.0.span") == `{"from_mm":6,"to_mm":18}`
+  })
+}
+
+// The proofs stop at the handlers. So this sends generated requests, and compares each reply with a
+// model that works a millimeter at a time, on 12 mm of hair and `dye_instructions`.
+table PastKind  | minutes: Int? | limit: Int? | needs_trial: Bool {
+  permanent_dye | 20            | 35          | false
+  bleach        | 10            | 20          | false
+  relaxer       | 15            | 25          | true
+  keratin       | none          | none        | true
+  henna         | none          | none        | true
+}
+
+type DaysAgo = Int where 0 <= it <= 40
+type Mark = Int where 0 <= it <= 12
+type TrialMinutes = Int where 5 <= it <= 30
+type Stretch = (Mark, Mark)
+
+type Action =
+  | treated(PastKind, DaysAgo)
+  | remove_oldest_entry
+  | nothing_else
+  | passed(Stretch, TrialMinutes, TrialMinutes?)
+  | failed
+  | correct_product
+  | hurry
+  | begin_again
+  | crash
+
+type Actions = List<Action> where it.size <= 8
+
+data ModelTrial { span: Span, minutes: Int, limit: Int?, is_current: Bool = true }
+
+data Model {
+  history: List<(PastKind, Int)> = [],
+  known_days: Int = 0,
+  trials: List<ModelTrial> = [],
+  has_failed: Bool = false,
+  apply_minutes: Int = 5,
+}
+
+// The kinds that may be on a millimeter, and those that are sure to be.
+fn Model.kinds_at(self, mm: Int) -> (List<PastKind>, List<PastKind>) {
+  (
+    PastKind.all.filter(
+      it => @history.any(((kind, age)) => kind == it and 10 * age < 30 * (mm + 1))
+    ),
+    PastKind.all.filter(it => @history.any(((kind, age)) => kind == it and 15 * age <= 30 * mm)),
+  )
+}
+
+// The latest trial that covers every millimeter with the same history as this one.
+fn Model.trial_at(self, mm: Int) -> ModelTrial? {
+  @trials.last_where(
+    trial => trial.is_current and every other in 0..12 {
+      if @kinds_at(other) == @kinds_at(mm) { trial.span.from_mm <= other < trial.span.to_mm }
+    }
+  )
+}
+
+fn Model.awaits_trial(self, mm: Int) -> Bool {
+  (possible, certain) = @kinds_at(mm)
+  (possible != certain or possible.any(kind => kind.needs_trial)) and @trial_at(mm) is none
+}
+
+fn Model.minutes_at(self, mm: Int) -> Int {
+  @trial_at(mm)?.minutes else (@kinds_at(mm).0.filter_map(kind => kind.minutes).min() else 30)
+}
+
+fn Model.limit_at(self, mm: Int) -> Int {
+  entered = @trials.filter(it => it.span.from_mm <= mm < it.span.to_mm).filter_map(it => it.limit)
+  (@kinds_at(mm).0.filter_map(kind => kind.limit) + entered).min() else 45
+}
+
+fn Model.check(self, reply: Reply) {
+  next = reply.text_at("next.type")
+  if @known_days < 36 {
+    expect next == "ask" and reply.int_at("next.from_days_ago") == @known_days
+  } else if @kinds_at(11).0.has(:henna) {
+    expect reply.text_at("next.reasons.0.reason") == "restricted"
+  } else if @has_failed {
+    expect reply.text_at("next.reasons.0.reason") == "trial_failed"
+  } else if any mm in 0..12 { @awaits_trial(mm) } {
+    expect next == "test"
+  } else if next == "postpone" {
+    expect ["over_limit", "no_order"].has(reply.text_at("next.reasons.0.reason"))
+  } else {
+    @check_order(json.decode<Order>(reply.json_at("next")))
+  }
+}
+
+fn Model.check_order(self, order: Order) {
+  (passes, rinse) = (order.steps[..order.steps.size - 1], order.steps[order.steps.size - 1])
+  for mm in 0..12 {
+    own = passes.filter(pass => pass.sections.any(it => it.from_mm <= mm < it.to_mm))
+    expect own.size == 1 and own[0].end_minute - own[0].start_minute == @apply_minutes
+    expect rinse.start_minute - own[0].end_minute >= @minutes_at(mm)
+    expect rinse.end_minute - own[0].start_minute <= @limit_at(mm)
+  }
+}
+
+// Takes the action on both the server and the model.
+fn Model.act(edit self, visit: Visit, action: Action) {
+  match action {
+    :treated(kind, age) => {
+      expect visit.treated(kind.name, age).status() == 200
+      @history.push((kind, age))
+      @known_days = max(@known_days, age)
+    }
+    :remove_oldest_entry => if not @history.is_empty() {
+      id = visit.stylist.get(visit.client).text_at("history.0.id")
+      expect visit.stylist.delete("{visit.client}/history/{id}").status() == 204
+      _ = @history.remove(0)
+      @known_days = 0
+    }
+    :nothing_else => {
+      expect visit.nothing_else().status() == 200
+      @known_days = 36
+    }
+    :passed((one, other), minutes, limit) => {
+      tested = span(min(one, other), max(one, other))
+      body = json.object().put("outcome", "passed").put("span", tested).put("minutes", minutes)
+      status = visit.report(body.put("limit_minutes", limit).finish()).status()
+      expect status == if one == other { 400 } else { 200 }
+      if one != other {
+        @trials.push(ModelTrial { span: tested, minutes, limit: limit.map(it => Int(it)) })
+      }
+    }
+    :failed => {
+      expect visit.failed(span(0, 1)).status() == 200
+      @has_failed = true
+    }
+    :correct_product => {
+      expect visit.stylist.put("/products/{visit.product_id}", dye()).status() == 200
+      for edit trial in @trials { trial.is_current = false }
+    }
+    :hurry => {
+      pace = `{"apply_minutes":1,"rinse_minutes":2}`
+      expect visit.stylist.put("{visit.client}/consultation/pace", pace).status() == 200
+      @apply_minutes = 1
+    }
+    :begin_again => {
+      expect visit.begin(12).status() == 201
+      self = Model { history: @history }
+    }
+    :crash => {
+      power_loss()
+      start([])
+    }
+  }
+
+  @check(visit.show())
+}
+
+test "the server agrees with a model, and starts just the order that it showed" (actions: Actions)
+    with scenarios {
+  set_time_limit(5m)
+  with_server(() => {
+    visit = new_visit(sign_up("ann"))
+    _ = visit.begin(12)
+    var model = Model {}
+    for action in actions { model.act(visit, action) }
+
+    // Finish the consultation as a stylist would, so that most runs get as far as an order.
+    model.act(visit, :nothing_else)
+    while visit.show().text_at("next.type") == "test" {
+      asked = json.decode<Span>(visit.show().json_at("next.trials.0.span"))
+      model.act(visit, :passed((asked.from_mm, asked.to_mm), 10, none))
+    }
+
+    (shown, started) = (visit.show(), visit.start())
+    expect (started.status() == 200) == (shown.text_at("next.type") == "apply")
+    if started.status() != 200 { return }
+    steps = json.decode<Order>(shown.json_at("next")).steps
+    expect started.int_at("next.timers.size") == steps.size
+    for i, step in steps {
+      expect started.json_at("next.timers.{i}.sections") == json.encode(step.sections)
+      expect started.int_at("next.timers.{i}.seconds_until_start") == 60 * step.start_minute
+      expect started.is_time_near("next.timers.{i}.ends_at", 1m * step.end_minute)
+    }
   })
 }
