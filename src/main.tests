@@ -639,3 +639,49 @@ test "the server agrees with a model, and starts just the order that it showed" 
     }
   })
 }
+
+test "whatever fails, a failed trial or a start that was acknowledged stays saved" with scenarios {
+  with_server(() => {
+    visit = ready_visit()
+    replies = simulate(() => tasks.map_index(2, i => {
+      if i == 0 { visit.start() } else { visit.failed(span(0, 30)) }
+    }))
+
+    power_loss()
+    start([])
+    now = visit.show()
+    if replies[0].end is :status(200) {
+      expect now.text_at("next.timers.3.ends_at") == replies[0].text_at("next.timers.3.ends_at")
+    }
+
+    if replies[1].end is :status(200) {
+      expect now.text_at("next.reasons.0.reason") == "trial_failed"
+    }
+
+    // The timers and the product's entry are saved together or not at all.
+    has_started = now.text_at("next.type") is "follow_timers" | "done"
+    expect visit.stylist.get(visit.client).int_at("history.size") == if has_started { 3 } else { 2 }
+  })
+}
+
+test "a start that races a product's correction never uses the old trials with the new product"
+    with scenarios {
+  with_server(() => {
+    visit = ready_visit()
+    corrected = dye().replace(`"kind":"permanent_dye"`, `"kind":"bleach"`)
+    statuses = simulate(only: [], () => tasks.map_index(2, i => {
+      if i == 0 {
+        visit.start().status()
+      } else {
+        visit.stylist.put("/products/{visit.product_id}", corrected).status()
+      }
+    }))
+
+    expect statuses[1] == 200
+    if statuses[0] == 200 {
+      expect visit.stylist.get(visit.client).text_at("history.2.event.kind") == "permanent_dye"
+    } else {
+      expect statuses[0] == 409 and visit.show().int_at("next.trials.size") == 2
+    }
+  })
+}
