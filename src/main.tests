@@ -622,12 +622,16 @@ test "the server agrees with a model, and starts just the order that it showed" 
 
     // Finish the consultation as a stylist would, so that most runs get as far as an order.
     model.act(visit, :nothing_else)
-    while visit.show().text_at("next.type") == "test" {
-      asked = json.decode<Span>(visit.show().json_at("next.trials.0.span"))
-      model.act(visit, :passed((asked.from_mm, asked.to_mm), 10, none))
+    requests = visit.show()
+    if requests.text_at("next.type") == "test" {
+      for i in 0..requests.int_at("next.trials.size") {
+        asked = json.decode<Span>(requests.json_at("next.trials.{i}.span"))
+        model.act(visit, :passed((asked.from_mm, asked.to_mm), 10, none))
+      }
     }
 
     (shown, started) = (visit.show(), visit.start())
+    expect shown.text_at("next.type") != "test"
     expect (started.status() == 200) == (shown.text_at("next.type") == "apply")
     if started.status() != 200 { return }
     steps = json.decode<Order>(shown.json_at("next")).steps
