@@ -60,8 +60,6 @@ pub fn Span.overlaps(self, other: Span) -> Bool {
     @from_mm <= mm < @to_mm and other.from_mm <= mm < other.to_mm
   }
 
-  spec first = max(@from_mm, other.from_mm)
-  prove @from_mm <= first and other.from_mm <= first
   max(@from_mm, other.from_mm) < min(@to_mm, other.to_mm)
 }
 

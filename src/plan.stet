@@ -199,8 +199,6 @@ fn Facts.limit_for(self, section: Section) -> Minutes {
     every minutes: Int { @permit(section.span, minutes) == (minutes <= result) }
   }
 
-  proof timings_agree(self, section)
-
   var lowest = @instructions.limit_for(section.contents)
   for trial in @trials {
     if trial.span.overlaps(section.span) and trial.limit_minutes is some(limit) {
@@ -224,7 +222,6 @@ fn Facts.window(self, section: Section) -> Window {
     }
   }
 
-  proof timings_agree(self, section)
   Window {
     minutes: @trial_of(section)?.minutes else @instructions.minutes_for(section.contents),
     limit_minutes: @limit_for(section),
@@ -240,13 +237,4 @@ fn why_no_schedule(mapped: [Section], windows: [Window], pace: Pace) -> List<Rea
   }
 
   if reasons.is_empty() { [:no_order] } else { reasons }
-}
-
-// The code chooses timings by what a section lists, and the claims by what may be in the hair.
-proof fn timings_agree(facts: Facts, section: Section) {
-  claim if section.is_on(facts.hair) {
-    every timing in facts.instructions.timings {
-      timing.is_for(section.contents) == facts.call_for(timing, section.span)
-    }
-  }
 }

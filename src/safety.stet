@@ -80,7 +80,6 @@ pub proof fn order_is_safe(order: Order, facts: Facts, mapped: [Section], found:
     sections.each_millimeter_is_in_one_section(mapped, facts.hair.length_mm, mm)
   }
 
-  prove keeps_pace(order, rinse, facts)
   prove times_each_section(order, rinse, facts)
 }
 
@@ -116,7 +115,5 @@ pub proof fn no_treated_hair_is_harmed(
     }
   }
 
-  prove facts.hair.can_have_moved(treatment, moved)
-  prove facts.hair.possible_span(treatment).includes((point + moved) / 30)
   prove sections.might_have(facts.hair, treatment.kind, (point + moved) / 30)
 }

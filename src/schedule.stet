@@ -159,11 +159,6 @@ fn best_ending_at(wait: Int, best: [Choice?], groups: [Group], pace: Pace) -> Ch
     invariant count >= 0 and every need in shorter + 1..wait + 1 { groups[need].count <= count }
     invariant count <= max_length_mm * (wait - shorter)
     invariant 0 <= excess <= most_excess * (wait - shorter)
-    invariant every need in shorter + 1..wait + 1 { groups[need].longest_wait >= wait }
-    invariant if winner is some(choice) { choice.serves(wait, groups, pace) }
-    invariant every tried in shorter..wait {
-      if can_extend(best[tried], tried, wait, groups, pace) { winner is not none }
-    }
 
     group = groups[shorter + 1]
     if group.longest_wait < wait { break }

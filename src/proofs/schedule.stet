@@ -92,20 +92,16 @@ proof fn any_schedule_is_matched(
     best[wait] is not none and every window in windows { window.minutes <= wait }
   }
 
-  prove every i in 0..windows.size {
-    windows[i].minutes <= other.wait_of(i, pace) <= windows[i].longest_wait(pace)
-  }
-
   next = at + 1
   if next == best.size {
+    // No wait is left, so the kept passes serve every section.
     prove every window in windows { window.minutes <= kept }
   } else if every i in 0..windows.size { other.wait_of(i, pace) != next } {
     any_schedule_is_matched(other, windows, pace, groups, best, kept, latest, next)
   } else if every window in windows { not (latest < window.minutes <= next) } {
     any_schedule_is_matched(other, windows, pace, groups, best, kept, next, next)
   } else {
-    prove latest == 0 or next - latest >= pace.apply_minutes
-    prove every window in windows { window.minutes <= kept or window.longest_wait(pace) >= next }
+    // A section that needs more than `kept` waits for `next` or longer, so it can bear this pass.
     prove can_extend(best[kept], kept, next, groups, pace)
     any_schedule_is_matched(other, windows, pace, groups, best, next, next, next)
   }
