@@ -9,6 +9,8 @@
   enters others for a consultation. A colorist should confirm that default.
 - **Can a product go on part of the hair only?** Taken as no. A plan covers the whole length, so a
   restriction on the ends also postpones the roots.
+- **Does a wait of 14 days mean 14 full days?** Taken as calendar days in UTC, so a new consultation
+  just after midnight UTC can end a wait up to a day early. If that matters, enter a day more.
 
 ## Rules that must always hold
 1. The sections cover my client's hair from scalp to tip, in millimeters, with no gap or overlap.

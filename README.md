@@ -92,24 +92,59 @@ Lists take `?limit=` and `?from=`, which is the last page's `next`. A write that
 
 ## How sure is it?
 
-**Proved,** given that the recorded history is true and the hair grew within the range:
-- The sections cover the whole length, with no gaps or overlaps.
-- Wherever a recorded treatment can have moved to, the section there lists it.
-- There's no schedule if a treatment that might remain breaks a restriction, if a trial has failed,
-  or if a section with an uncertain history has no passed trial.
-- The questions stop only once all of today's hair has grown within the time that was answered for.
-  Working out that time from the answers is only tested.
-- A saved client or product can be read only for its own stylist, given that sign-in is right.
+What's proved about real hair takes it that the answers are true, that the hair grew within the
+range, and that a day is a whole calendar day.
 
-**Checked on every call:** a schedule keeps each section within its limit, gives it its minutes, and
-has no two passes at once. It's proved that no other schedule gets past that check, and that the
-limit is no higher than any that was entered for what might be on the section. Each change to the
-data is also checked to touch only the stylist's own rows.
+**Proved:**
+- **Answers** (`interview`, `Client.answer`). An answer is saved with just the dates, kind and lengths
+  that were told. It counts as answering for no day that it leaves open, and only a haircut is refused
+  for what it says.
+- **History** (`history.hair_on`). Every saved treatment and haircut is used, with the ages that its
+  dates give, and no other is.
+- **Questions** (`plan.decide`). They stop when the slowest growth and the haircuts leave no hair that's
+  older than the time answered for, and neither sooner nor later.
+- **The map** (`hair`, `sections`). Each millimeter is in just one section. Wherever a recorded
+  treatment can have moved to, the section there lists it, and it's only called present where it's
+  sure to be. Doubt reaches less than a millimeter beyond what the growth rates allow.
+- **Any order that's shown or started** (`safety.is_safe`):
+  - comes after the questions are over, with no failed trial, and with no treatment that might remain
+    and break a restriction
+  - has a passed trial, of the product as it now stands, for each section with an uncertain history,
+    a treatment with no timing, or a timing that asks for one
+  - puts every millimeter in just one pass, has one step at a time, and ends by rinsing all of it
+  - gives each section at least its minutes, and keeps it within every limit that was entered for it
+- **The plan isn't withheld** (`plan.decide`, `Client.start`). Trials are requested for just the sections
+  above. It postpones only for a restriction, a failed trial, or because no schedule exists at that
+  pace, and it never panics. Its advice is what's shown, until the consultation is a day old or its
+  product is deleted. An order that's shown can be started, if the history has room for the product.
+- **Timers** (`timers`, `views`). There's one for each step of the saved order, at that step's minutes
+  after the start. Starting adds the product to the history.
+- **For every route that saves** (`State.rules`):
+  - Timers are only saved with a safe order for the saved record and product. They don't change while
+    they run, unless their consultation or client is deleted.
+  - A consultation begins with nothing answered for or tested, and keeps its trials, their limits and a
+    failed trial. Losing a history entry begins the questions again.
+  - A corrected product gets a new revision, so earlier trials don't vouch for it.
+  - No change lets in a haircut that today's hair can't have grown from.
+  - A stylist changes only their own rows.
+- **Privacy** (`access`, `privacy`). A saved client or product can be read only for its own stylist.
+  Another stylist's rows make no difference to the reply or the refusal when a client, a product or a
+  consultation is fetched by its id. That says nothing of timing.
+
+**Where the proofs stop:** they trust sign-in and Stet's store. They start from the values that a handler
+passes on, and end at the reply's record, before it becomes JSON. The rules on every route can't see a
+request, so they wouldn't notice a new route that counted days as answered for with no answer.
+
+**Checked at run time:** the quotas on clients and products. The rules on owners, trials, revisions,
+lost history and running timers are also checked at every change, and each schedule against its limits.
 
 **Only tested:**
-- A schedule is found whenever there is one, with the fewest extra minutes (against a full search).
-- The map is no more doubtful than it has to be, in examples, and is true of simulated strands.
-- The other reasons for a trial, and which minutes a section gets.
-- Turning answers into dates, passing the saved record to the plan, and turning the plan into replies
-  and timers.
-- Saved data survives crashes and power losses, and the largest consultation works.
+- The handlers pass on the right request, caller, product and time, and the JSON is right (against a
+  model, and in examples).
+- The schedule has the fewest extra minutes (against a full search).
+- Which reason is given for a trial or a postponement, and its wording.
+- How far a haircut narrows the doubt about a treatment that it doesn't remove, and that neighboring
+  sections differ. The map is also compared with simulated strands.
+- Lists and writes give nothing away to another stylist.
+- Saved data survives crashes and power losses, requests that race act one at a time, and the largest
+  consultation works.

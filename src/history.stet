@@ -72,8 +72,7 @@ pub fn hair_on(today: Date, length_mm: Length, growth: Growth, entries: [Entry])
     }
   }
 
-  // No haircut is invented, shortened or moved, which could rule out a treatment that's still
-  // there.
+  // No haircut is invented, shortened or moved, which could hide a treatment that's still there.
   claim every cut in result.haircuts {
     any entry in entries { entry.event.is_haircut(cut, today) }
   }

@@ -4,9 +4,15 @@
 // What must never happen, and what stops it:
 // - The sections leave a gap or overlap. `sections.map` is proved not to.
 // - A treatment that might remain is overlooked, a doubtful section goes untested, or a section is
-//   scheduled past a limit. `plan.decide` is proved not to, and is the only source of schedules.
-// - The questions stop while older history might remain. See `interview.next_question`'s claim.
-// - Someone reads another stylist's rows. access.stet's claims refuse that, whichever route tries.
+//   scheduled past a limit. safety.stet says what rules those out. It's proved of each order that
+//   `views` shows, and by `State.rules` of each that any route saves.
+// - An answer or a haircut is misdated, or the questions stop while older history might remain. See
+//   the claims of `Client.answer`, `history.hair_on` and `interview.next_question`.
+// - A plan is postponed for no reason. `plan.decide` is proved not to.
+// - A trial, a limit or a failed trial is forgotten, or running timers move. `State.rules` refuses
+//   that, whichever route tries.
+// - Someone reads another stylist's rows. access.stet's claims refuse that, whichever route tries,
+//   and privacy.stet proves that fetching by id doesn't depend on them.
 // - Someone changes another stylist's rows. `State.rules` refuses that, whichever route tries.
 // - A stylist's rows are kept after they leave. `State.remove_member` won't compile until it lists
 //   every table.
