@@ -4,7 +4,7 @@ import tasks
 import server/access_test { Customer }
 import server/request_search
 import server/scenarios {
-  Reply, TestClient, anonymous, as_user, day, kill, power_loss, start, wait,
+  Reply, TestClient, anonymous, as_user, day, kill, move_clock, power_loss, start, wait,
 }
 import server/two_worlds
 import ./hair { Span }
@@ -309,6 +309,24 @@ test "a wait postpones the product until its last day has passed" with scenarios
     expect visit.show().text_at("next.reasons.0.reason") == "expired"
     _ = visit.begin(100)
     expect visit.nothing_else().text_at("next.type") == "test"
+  })
+}
+
+test "midnight doesn't end a day's wait after a product that went on an hour ago" with scenarios {
+  with_server(() => {
+    visit = new_visit(sign_up("ann"))
+    once_a_day = dye().replace(`"perm","wait_days":14`, `"permanent_dye","wait_days":1`)
+    expect visit.stylist.put("/products/{visit.product_id}", once_a_day).status() == 200
+    move_clock(14h + 10m)  // It's now 23:10.
+    _ = visit.begin(100)
+    _ = visit.nothing_else()
+    expect visit.start().status() == 200
+
+    move_clock(1h)
+    _ = visit.begin(100)
+    reply = visit.nothing_else()
+    expect reply.text_at("next.type") == "postpone"
+    expect reply.text_at("next.reasons.0.reason") == "restricted"
   })
 }
 
