@@ -1,6 +1,8 @@
 // What makes an order safe to follow. This is all claims, which are about the steps that the
 // stylist is given, and not about the schedule that they were made from.
+import time
 import ./hair { Span, Treatment }
+import ./history
 import ./plan { Facts }
 import ./schedule { Schedule }
 import ./sections { Section }
@@ -116,4 +118,25 @@ pub proof fn no_treated_hair_is_harmed(
   }
 
   prove sections.might_have(facts.hair, treatment.kind, (point + moved) / 30)
+}
+
+// A wait is real time, whatever the hours of the treatment and of the consultation.
+pub proof fn no_wait_is_cut_short(
+  order: Order,
+  facts: Facts,
+  treatment: Treatment,
+  treated_at: Moment,
+  began: Moment,
+) {
+  require is_safe(order, facts) and facts.hair.treatments.has(treatment)
+  require not facts.hair.possible_span(treatment).is_empty()
+  require history.days_since(time.date(treated_at), time.date(began)) >= treatment.ages.least
+
+  claim every it in facts.instructions.restrictions {
+    if it.over == treatment.kind or treatment.kind is :unknown {
+      it.wait_days is some(days) and began - treated_at >= 24h * days
+    }
+  }
+
+  history.days_since_is_within_a_day(treated_at, began)
 }
