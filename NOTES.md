@@ -9,8 +9,10 @@
   enters others for a consultation. A colorist should confirm that default.
 - **Can a product go on part of the hair only?** Taken as no. A plan covers the whole length, so a
   restriction on the ends also postpones the roots.
-- **Does a wait of 14 days mean 14 full days?** Taken as calendar days in UTC, so a new consultation
-  just after midnight UTC can end a wait up to a day early. If that matters, enter a day more.
+- **Does a wait of 14 days mean 14 full days?** Taken as yes. The history has dates and no hours, so
+  a wait counts from the end of the treatment's day in UTC, and can last up to a day longer than it
+  has to. A perm of 14 days ago waits one more day. Counting calendar days instead would let a day's
+  wait end minutes after the treatment.
 
 ## Rules that must always hold
 1. The sections cover my client's hair from scalp to tip, in millimeters, with no gap or overlap.

@@ -80,7 +80,8 @@ Lists take `?limit=` and `?from=`, which is the last page's `next`. A write that
   - `forgotten` says that there was nothing else until `days_ago`, and that anything may have come before.
   - `nothing_else` says that the record is complete.
 - **Instructions** give `minutes` for untreated hair, and `limit_minutes` for any hair. A restriction
-  without `wait_days` lasts until the treatment is cut away.
+  without `wait_days` lasts until the treatment is cut away. A wait counts from the end of the
+  treatment's day, in UTC.
 - **A trial** is asked for where the history is uncertain, where the instructions have no timing for
   a treatment, or where its timing says `"needs_trial": true`. A `passed` one may add a lower
   `limit_minutes`. A `failed` one has only its `span`.
@@ -108,7 +109,7 @@ range, and that a day is a whole calendar day.
   sure to be. Doubt reaches less than a millimeter beyond what the growth rates allow.
 - **Any order that's shown or started** (`safety.is_safe`):
   - comes after the questions are over, with no failed trial, and with no treatment that might remain
-    and break a restriction
+    and break a restriction. A wait has run in full, whatever the hour of the treatment
   - has a passed trial, of the product as it now stands, for each section with an uncertain history,
     a treatment with no timing, or a timing that asks for one
   - puts every millimeter in just one pass, has one step at a time, and ends by rinsing all of it

@@ -43,7 +43,8 @@ fn Restriction.conflict_with(self, hair: Hair, treatment: Treatment) -> Conflict
   span = hair.possible_span(treatment)
   if span.is_empty() or not might_be(treatment.kind, @over) { return none }
 
-  days_left = @wait_days.map(days => days - treatment.ages.least)
+  // An age of one day may be a few minutes across midnight, so the wait takes one more.
+  days_left = @wait_days.map(days => days + 1 - treatment.ages.least)
   if days_left is some(days) and days <= 0 { return none }
   Conflict { treatment: treatment.kind, restriction: @over, span, days_left }
 }
@@ -52,7 +53,7 @@ fn Restriction.conflict_with(self, hair: Hair, treatment: Treatment) -> Conflict
 pub spec fn might_break(hair: Hair, treatment: Treatment, restriction: Restriction) -> Bool {
   hair.possible_span(treatment).from_mm < hair.possible_span(treatment).to_mm
     and (treatment.kind == restriction.over or treatment.kind is :unknown)
-    and if restriction.wait_days is some(days) { treatment.ages.least < days }
+    and if restriction.wait_days is some(days) { treatment.ages.least <= days }
 }
 
 pub spec fn Instructions.allow(self, hair: Hair) -> Bool {

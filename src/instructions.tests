@@ -17,11 +17,12 @@ test "a restricted treatment counts while one millimeter of it might be left" {
   expect conflicts_with(treated(:bleach, 0)).is_empty()
 }
 
-test "a wait counts from the latest day that the treatment could have been" {
-  expect conflicts_with(treated(:perm, 13))[0].days_left == 1
-  expect conflicts_with(treated(:perm, 14)).is_empty()
+test "a wait counts from the end of the latest day that the treatment could have been" {
+  expect conflicts_with(treated(:perm, 13))[0].days_left == 2
+  expect conflicts_with(treated(:perm, 14))[0].days_left == 1
+  expect conflicts_with(treated(:perm, 15)).is_empty()
   vague = Treatment { ..treated(:perm, 0), ages: Ages { least: 10, most: 40 } }
-  expect conflicts_with(vague)[0].days_left == 4
+  expect conflicts_with(vague)[0].days_left == 5
 }
 
 test "an unknown treatment meets every restriction, and the longest is reported" {

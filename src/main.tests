@@ -302,7 +302,7 @@ test "a wait postpones the product until its last day has passed" with scenarios
   with_server(() => {
     visit = new_visit(sign_up("ann"))
     _ = visit.begin(100)
-    _ = visit.treated("perm", 13)
+    _ = visit.treated("perm", 14)
     expect visit.nothing_else().int_at("next.reasons.0.days_left") == 1
 
     wait(day)

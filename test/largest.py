@@ -67,7 +67,7 @@ try:
     # At a millimeter a day, these narrow bands make nearly every millimeter a section of its own.
     # They leave room for one more entry, which is the product's.
     for i in range(ENTRIES - 1):
-        call("POST", visit + "/answers", {"type": "treatment", "kind": KINDS[i % 9], "days_ago": 2 + 4 * i,
+        call("POST", visit + "/answers", {"type": "treatment", "kind": KINDS[i % 9], "days_ago": 3 + 4 * i,
                                           "give_or_take_days": 1, "to_mm": 3})
 
     limits = [12 + mm % 700 for mm in range(LENGTH)]
