@@ -330,6 +330,20 @@ test "midnight doesn't end a day's wait after a product that went on an hour ago
   })
 }
 
+test "an answer that's given the next day is dated from that day" with scenarios {
+  with_server(() => {
+    visit = new_visit(sign_up("ann"))
+    _ = visit.begin(100)
+    move_clock(23h)  // It's now 08:00 on March 2.
+    _ = visit.treated("perm", 13)
+
+    move_clock(17h)
+    _ = visit.begin(100)
+    expect visit.nothing_else().text_at("next.type") == "postpone"
+    expect visit.stylist.get(visit.client).text_at("history.0.event.period.latest") == "2027-02-17"
+  })
+}
+
 test "a forgotten past rules out a product that has restrictions" with scenarios {
   with_server(() => {
     visit = new_visit(sign_up("ann"))
