@@ -127,7 +127,8 @@ pub fn Client.begin(edit self, take new: Consultation) {
 // `entry_id` is for what the answer adds to the history. An answer is welcome even when no question
 // is open, since a client may remember something late.
 pub fn Client.answer(edit self, answer: Answer, entry_id: Str, now: Moment) {
-  // What the client said is added to the history, and nothing else is.
+  // What the client said is added to the history, dated from when they said it, and nothing else
+  // is.
   claim if succeeds {
     old @consultation is some(was)
       and if answer is :nothing_else {
@@ -135,19 +136,23 @@ pub fn Client.answer(edit self, answer: Answer, entry_id: Str, now: Moment) {
       } else {
         @history.last() is some(added)
           and @history == old @history + [added]
-          and answer.is_saved_as(added.event, time.date(was.began))
+          and answer.is_saved_as(added.event, time.date(max(now, was.began)))
       }
   }
 
-  // The known time grows by the days that the answer settles, and by no others.
+  // The known time grows by the days that the answer settles, and by no others. The client counts
+  // days from now, and the consultation from when it began.
   claim if succeeds {
     old @consultation is some(was)
       and @consultation is some(current)
       and current == Consultation { ..was, known_days: current.known_days }
       and was.known_days <= current.known_days
-      and (every age in was.known_days..current.known_days { answer.settles(age) })
-      and (not answer.settles(current.known_days)
-        or current.hair(@history).has_outgrown(current.known_days))
+      and (every age in was.known_days..current.known_days {
+        answer.settles(age + history.days_since(time.date(was.began), time.date(now)))
+      })
+      and (not answer.settles(
+        current.known_days + history.days_since(time.date(was.began), time.date(now))
+      ) or current.hair(@history).has_outgrown(current.known_days))
   }
 
   // No impossible haircut gets in, and only a haircut can be refused for what it says.

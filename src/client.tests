@@ -1,0 +1,52 @@
+import ./instructions { Instructions, Restriction }
+import ./interview { ForgottenAnswer, TreatmentAnswer }
+
+type MinuteOfDay = Int where 0 <= it < 1_440
+type FewDays = Int where 0 <= it <= 4
+
+const no_recent_perm = Product {
+  name: "Chestnut",
+  kind: :permanent_dye,
+  instructions: Instructions {
+    minutes: 30,
+    limit_minutes: 45,
+    restrictions: [Restriction { over: :perm, wait_days: 3 }],
+  },
+}
+
+fn new_consultation(began: Moment) -> Consultation {
+  Consultation {
+    began,
+    product_id: "0",
+    length_mm: 100,
+    growth: Growth { slowest: 10, fastest: 15 },
+    pace: Pace { apply_minutes: 5, rinse_minutes: 2 },
+  }
+}
+
+test "whenever it's told, a wait runs in full, and for at most a day more" (
+  begins: MinuteOfDay,
+  answered_after: MinuteOfDay,
+  days_ago: FewDays,
+  is_forgotten: Bool,
+) {
+  began = Moment.epoch() + 1m * begins
+  told_at = began + 1m * answered_after
+  answer: Answer = if is_forgotten {
+    :forgotten(ForgottenAnswer { days_ago })
+  } else {
+    :treatment(TreatmentAnswer { kind: :perm, days_ago })
+  }
+
+  var mia = Client { name: "Mia" }
+  mia.begin(new_consultation(began))
+  mia.answer(answer, "a", told_at)
+  for hours_later in 0..120 {
+    mia.begin(new_consultation(told_at + 1h * hours_later))
+    facts = mia.current().facts(mia.history, no_recent_perm)
+    is_allowed = facts.instructions.conflicts(facts.hair).is_empty()
+    waited = 24h * days_ago + 1h * hours_later
+    if waited < 72h { expect not is_allowed }
+    if waited >= 96h { expect is_allowed }
+  }
+}
