@@ -25,7 +25,8 @@
 7. What I was told is saved stays saved, including running timers.
 
 ## Other rules
-- Days are calendar days in UTC, counted from the day that the consultation began.
+- Days are calendar days in UTC. An answer's count from the day that it's given. The questions, the
+  map and the days left of a wait count from the day that the consultation began.
 - A section lists kinds of treatment, and not how often each was applied. Two bleachings are timed
   as one.
 - A haircut that today's hair couldn't have grown from is refused with 409, whether it's new or is

@@ -164,13 +164,15 @@ pub fn Client.answer(edit self, answer: Answer, entry_id: Str, now: Moment) {
   }
 
   var current = @open(now)
-  if answer.event(current.today()) is some(event) {
+  told_on = time.date(max(now, current.began))  // The clock may have been set back.
+  if answer.event(told_on) is some(event) {
     entry = Entry { id: entry_id, event }
     check_haircuts(current.hair([entry]))
     @record(entry)
   }
 
-  current.known_days = max(current.known_days, answer.settled_days(current.hair(@history)))
+  settled = answer.settled_days(current.hair(@history), history.age_of(current.today(), told_on))
+  current.known_days = max(current.known_days, settled)
   @consultation = current
 }
 

@@ -22,9 +22,9 @@ pub data Entry is Json { id: Text, event: Event }
 
 pub const whole_length = Span { from_mm: 0, to_mm: max_length_mm }
 
-// A day after `today` counts as today. That's a product that went on after midnight, in a
+// A day after `today` counts as today. That's something that was done after midnight, in a
 // consultation that began before it.
-fn age_of(day: Date, today: Date) -> Age { max(today.day_number() - day.day_number(), 0) }
+pub fn age_of(day: Date, today: Date) -> Age { max(today.day_number() - day.day_number(), 0) }
 
 fn Period.ages(self, today: Date) -> Ages {
   Ages { least: age_of(@latest, today), most: age_of(@earliest, today) }

@@ -106,14 +106,15 @@ pub spec fn Answer.settles(self, age: Int) -> Bool {
   }
 }
 
-// How many days back the answer completes the history.
-pub fn Answer.settled_days(self, hair: Hair) -> Age {
-  claim every age in 0..result { @settles(age) }
-  claim not @settles(result) or hair.has_outgrown(result)
+// How many days back the answer completes the history, if it's given `days_later` than the day from
+// which the hair's ages count.
+pub fn Answer.settled_days(self, hair: Hair, days_later: Age) -> Age {
+  claim every age in 0..result { @settles(age + days_later) }
+  claim not @settles(result + days_later) or hair.has_outgrown(result)
 
   match self {
-    :treatment(told) => least_age(told.days_ago, told.give_or_take_days)
-    :haircut(told) => least_age(told.days_ago, told.give_or_take_days)
+    :treatment(told) => max(least_age(told.days_ago, told.give_or_take_days) - days_later, 0)
+    :haircut(told) => max(least_age(told.days_ago, told.give_or_take_days) - days_later, 0)
     :forgotten(_) | :nothing_else => hair.horizon()
   }
 }

@@ -24,7 +24,8 @@ test "a shave ends the questions, and a longer cut shortens them" {
 
 test "a vague answer settles only the time since its latest day" {
   answer: Answer = :treatment(TreatmentAnswer { kind: :perm, days_ago: 100, give_or_take_days: 30 })
-  expect answer.settled_days(hair_of(100)) == 70
+  expect answer.settled_days(hair_of(100), 0) == 70
+  expect answer.settled_days(hair_of(100), 1) == 69
   expect hair_after(answer, 0).treatments[0].ages == Ages { least: 70, most: 130 }
   expect hair_after(answer, 10).treatments[0].ages == Ages { least: 80, most: 140 }
 }
@@ -37,7 +38,7 @@ test "a vague answer never reaches into the future" {
 
 test "a forgotten time might have left anything, until it has grown out" {
   answer: Answer = :forgotten(ForgottenAnswer { days_ago: 150 })
-  expect answer.settled_days(hair_of(100)) == 300
+  expect answer.settled_days(hair_of(100), 0) == 300
 
   (now, later) = (hair_after(answer, 0), hair_after(answer, 150))
   expect now.treatments[0].kind == :unknown and now.treatments[0].ages.most == max_age
