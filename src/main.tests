@@ -4,7 +4,8 @@ import tasks
 import server/access_test { Customer }
 import server/request_search
 import server/scenarios {
-  Reply, TestClient, anonymous, as_user, day, kill, move_clock, power_loss, start, wait,
+  Reply, TestClient, anonymous, as_user, count_files_containing, day, kill, move_clock, power_loss,
+  start, wait,
 }
 import server/two_worlds
 import ./hair { Span }
@@ -265,9 +266,7 @@ test "a consultation lasts a day, and the next one remembers the history" with s
   })
 }
 
-fn Visit.keyed_answer(self, i: Int) -> Reply {
-  Visit { ..self, stylist: @stylist.with_header("idempotency-key", "key-{i}") }.treated("perm", i)
-}
+fn Visit.keyed_answer(self, i: Int) -> Reply { @with_key("key-{i}").treated("perm", i) }
 
 // This runs many times, with crashes, power losses and disk faults.
 test "whatever fails, answers that are sent together are each saved once" with scenarios {
@@ -477,6 +476,27 @@ test "a failed trial and a start that are sent together are never both accepted"
     }))
 
     expect statuses.sorted() == [200, 409]
+  })
+}
+
+fn Visit.with_key(self, key: Str) -> Visit {
+  Visit { ..self, stylist: @stylist.with_header("idempotency-key", key) }
+}
+
+test "a start that's sent again doesn't wind the countdown back" with scenarios {
+  with_server(() => {
+    visit = ready_visit().with_key("k")
+    _ = visit.start()
+    wait(15m + 30s)
+    expect visit.start().int_at("next.timers.3.seconds_until_start") / 60 == 19
+  })
+}
+
+test "a consultation's replies aren't stored, since small requests can make large ones"
+    with scenarios {
+  with_server(() => {
+    expect ready_visit().with_key("k").nothing_else().contains("might_be_present")
+    expect count_files_containing("might_be_present") == 0
   })
 }
 
