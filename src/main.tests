@@ -5,7 +5,7 @@ import server/access_test { Customer }
 import server/request_search
 import server/scenarios {
   Reply, TestClient, anonymous, as_user, count_files_containing, day, kill, move_clock, power_loss,
-  start, wait,
+  start, stored_rows, wait,
 }
 import server/two_worlds
 import ./hair { Span }
@@ -489,6 +489,44 @@ test "a start that's sent again doesn't wind the countdown back" with scenarios 
     _ = visit.start()
     wait(15m + 30s)
     expect visit.start().int_at("next.timers.3.seconds_until_start") / 60 == 19
+  })
+}
+
+type Write = begin | answer | trial | pace | start
+type Meanwhile = time_passes | trial_fails | henna_is_remembered | product_is_corrected | dropped
+
+fn Visit.send(self, write: Write) -> Reply {
+  match write {
+    :begin => @begin(450)
+    :answer => @treated("permanent_dye", 400)
+    :trial => @passed(span(30, 45), 20)
+    :pace => @stylist.put("{@client}/consultation/pace", `{"apply_minutes":4,"rinse_minutes":2}`)
+    :start => @start()
+  }
+}
+
+test "whatever has happened since, a repeat saves nothing and shows what a fetch would"
+    with scenarios {
+  (write, meanwhile) = (each(Write.all), each(Meanwhile.all))
+  with_server(() => {
+    visit = ready_visit()
+    first = visit.with_key("k").send(write)
+    expect first.status() == if write is :begin { 201 } else { 200 }
+
+    wait(500ms)  // So that no countdown is about to tick.
+    match meanwhile {
+      :time_passes => move_clock(each(15m, 23h))  // A key lasts for a day.
+      :trial_fails => _ = visit.failed(span(0, 30))
+      :henna_is_remembered => _ = visit.treated("henna", 100)
+      :product_is_corrected => _ = visit.stylist.put("/products/{visit.product_id}", dye())
+      :dropped => _ = visit.stylist.delete("{visit.client}/consultation")
+    }
+
+    (fetched, saved) = (visit.show(), stored_rows("clients"))
+    repeat = visit.with_key("k").send(write)
+    expect repeat.status() == if meanwhile is :dropped { 404 } else { first.status() }
+    expect repeat.body == fetched.body
+    expect stored_rows("clients") == saved
   })
 }
 
