@@ -66,7 +66,8 @@ also has the map, in `sections`.
 | `PUT …/consultation/pace` | Changes the pace, and keeps the trials |
 
 Lists take `?limit=` and `?from=`, which is the last page's `next`. A write that repeats an
-`idempotency-key` header is saved once.
+`idempotency-key` header within a day is saved once. If its reply is a consultation, the repeat
+shows that as it is now, or gets 404 if it has been deleted.
 
 - **Lengths** are millimeters from the scalp, up to 2,000. `length_mm` is the longest hair, and
   `growth` is in millimeters per 30 days.
@@ -146,6 +147,7 @@ lost history and running timers are also checked at every change, and each sched
 - Which reason is given for a trial or a postponement, and its wording.
 - How far a haircut narrows the doubt about a treatment that it doesn't remove, and that neighboring
   sections differ. The map is also compared with simulated strands.
+- A repeated write never shows an old order or countdown.
 - Lists and writes give nothing away to another stylist.
 - Saved data survives crashes and power losses, requests that race act one at a time, and the largest
   consultation works.

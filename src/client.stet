@@ -113,6 +113,7 @@ spec fn can_have_followed(event: Event, length_mm: Int, growth: Growth, began: M
 // Replaces the last consultation. The history stays.
 pub fn Client.begin(edit self, take new: Consultation) {
   claim if succeeds { @consultation == old new and @history == old @history }
+  claim if succeeds { @is_possible() }
   claim succeeds
     == (not (old self).has_running_timers((old new).began) and (old new).fits(@history))
 

@@ -1,4 +1,5 @@
 // The routes of a consultation. Most reply with the whole of it, and with what to do next.
+import error
 import json { Json }
 import server/http { Request, Response, SignedIn }
 import server/private_rows { Private }
@@ -32,13 +33,10 @@ data NewConsultation is Json {
 }
 
 fn begin(caller: SignedIn<Text>, request: Request, id: Str, new: NewConsultation) -> Response {
-  database.write(request, caller, (state, tx) => {
-    viewer = access.writer_for(tx)
-    var record = viewer.client(state, id)
-    _ = viewer.product(state, new.product_id)
+  change(caller, request, id, 201, (record, state, tx) => {
+    _ = access.writer_for(tx).product(state, new.product_id)
     NewConsultation { product_id, length_mm, growth, pace } = new
     record.begin(Consultation { began: tx.now, product_id, length_mm, growth, pace })
-    http.json_of(201, save(edit state, tx, id, record))
   })
 }
 
@@ -52,11 +50,7 @@ pub fn reply_to_show(state: State, viewer: Viewer, id: Str, now: Moment) -> Cons
 }
 
 fn answer(caller: SignedIn<Text>, request: Request, id: Str, given: Answer) -> Response {
-  database.write(request, caller, (state, tx) => {
-    var record = access.writer_for(tx).client(state, id)
-    record.answer(given, tx.new_id(), tx.now)
-    http.json_of(200, save(edit state, tx, id, record))
-  })
+  change(caller, request, id, 200, (record, _, tx) => record.answer(given, tx.new_id(), tx.now))
 }
 
 data Passed { span: Span, minutes: Minutes, limit_minutes: Minutes? }
@@ -71,35 +65,23 @@ fn report_trial(
   id: Str,
   report: TrialReport,
 ) -> Response {
-  database.write(request, caller, (state, tx) => {
-    viewer = access.writer_for(tx)
-    var record = viewer.client(state, id)
-    match report {
-      :passed(Passed { span, minutes, limit_minutes }) => {
-        revision = viewer.product(state, record.current().product_id).revision
-        record.pass_trial(Trial { span, revision, minutes, limit_minutes }, tx.now)
-      }
-      :failed(Failed { span }) => record.fail_trial(span, tx.now)
+  change(caller, request, id, 200, (record, state, tx) => match report {
+    :passed(Passed { span, minutes, limit_minutes }) => {
+      revision = access.writer_for(tx).product(state, record.current().product_id).revision
+      record.pass_trial(Trial { span, revision, minutes, limit_minutes }, tx.now)
     }
-
-    http.json_of(200, save(edit state, tx, id, record))
+    :failed(Failed { span }) => record.fail_trial(span, tx.now)
   })
 }
 
 fn set_pace(caller: SignedIn<Text>, request: Request, id: Str, pace: Pace) -> Response {
-  database.write(request, caller, (state, tx) => {
-    var record = access.writer_for(tx).client(state, id)
-    record.set_pace(pace, tx.now)
-    http.json_of(200, save(edit state, tx, id, record))
-  })
+  change(caller, request, id, 200, (record, _, tx) => record.set_pace(pace, tx.now))
 }
 
 fn start(caller: SignedIn<Text>, request: Request, id: Str) -> Response {
-  database.write(request, caller, (state, tx) => {
-    viewer = access.writer_for(tx)
-    var record = viewer.client(state, id)
-    record.start(viewer.product(state, record.current().product_id), tx.new_id(), tx.now)
-    http.json_of(200, save(edit state, tx, id, record))
+  change(caller, request, id, 200, (record, state, tx) => {
+    used = access.writer_for(tx).product(state, record.current().product_id)
+    record.start(used, tx.new_id(), tx.now)
   })
 }
 
@@ -113,10 +95,25 @@ fn abandon(caller: SignedIn<Text>, request: Request, id: Str) -> Response {
   })
 }
 
-fn save(edit state: State, tx: Tx, id: Str, record: Client) -> ConsultationView {
-  viewer = access.writer_for(tx)
-  state.clients.put(viewer.key(id), Private(tx.user_id, record))
-  view(state, viewer, record, tx.now)
+// Saves an edit to the client, and replies with their consultation. That reply is never stored for
+// a repeat of the request, by which time its countdown or its order could be unsafe to follow.
+inline fn change(
+  caller: SignedIn<Text>,
+  request: Request,
+  id: Str,
+  status: u16,
+  make_edit: pure fn(edit Client, State, edit Tx) fails error.Error,
+) -> Response {
+  database.write(request, caller, (state, tx) => {
+    viewer = access.writer_for(tx)
+    var record = viewer.client(state, id)
+    make_edit(edit record, state, edit tx)
+    state.clients.put(viewer.key(id), Private(tx.user_id, record))
+    tx.mark_response_secret()
+    http.json_of(status, view(state, viewer, record, tx.now))
+  }) catch error.Error { code: "already_done", .. } {
+    http.json_of(status, show(caller, request, id))
+  }
 }
 
 // The product is read afresh each time, so that a correction to its instructions counts at once.

@@ -11,6 +11,7 @@
 // - A plan is postponed for no reason. `plan.decide` is proved not to.
 // - A trial, a limit or a failed trial is forgotten, or running timers move. `State.rules` refuses
 //   that, whichever route tries.
+// - A repeated request is shown an old order or countdown. `consultations.change` stores no reply.
 // - Someone reads another stylist's rows. access.stet's claims refuse that, whichever route tries,
 //   and privacy.stet proves that fetching by id doesn't depend on them.
 // - Someone changes another stylist's rows. `State.rules` refuses that, whichever route tries.
