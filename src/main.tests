@@ -424,6 +424,23 @@ test "only a consultation that has a schedule can start" with scenarios {
   })
 }
 
+test "a full history is a reason to postpone, until an entry is removed" with scenarios {
+  set_time_limit(2m)
+  with_server(() => {
+    visit = new_visit(sign_up("ann"))
+    _ = visit.begin(100)
+    for _ in 0..500 { _ = visit.treated("perm", 1_000) }
+    expect visit.show().text_at("next.type") == "postpone"
+    expect visit.show().text_at("next.reasons.0.reason") == "history_full"
+    expect visit.start().text_at("error") == "history_full"
+
+    oldest = visit.stylist.get(visit.client).text_at("history.0.id")
+    _ = visit.stylist.delete("{visit.client}/history/{oldest}")
+    expect visit.nothing_else().text_at("next.type") == "apply"
+    expect visit.start().text_at("next.type") == "follow_timers"
+  })
+}
+
 test "timers count down through a power loss, and the product joins the history" with scenarios {
   with_server(() => {
     visit = ready_visit()
