@@ -249,6 +249,13 @@ pub fn Client.set_pace(edit self, pace: Pace, now: Moment) {
   @consultation = Consultation { ..@open(now), pace }
 }
 
+pub spec fn Client.can_start(self, used: Product, now: Moment) -> Bool {
+  @is_open(now)
+    and @history.size < max_entries
+    and @consultation is some(current)
+    and plan.decide(current.facts(@history, used)).advice is :apply(_)
+}
+
 // Starts the timers, and adds the product to the history.
 pub fn Client.start(edit self, used: Product, entry_id: Str, now: Moment) {
   // The order that's saved is safe for what was on record, and starts now.
@@ -275,12 +282,7 @@ pub fn Client.start(edit self, used: Product, entry_id: Str, now: Moment) {
 
   claim if succeeds and (old self).is_possible() { @is_possible() }
 
-  // A schedule can always be started, if the history has room.
-  claim succeeds
-    == ((old self).is_open(now)
-      and old @history.size < max_entries
-      and old @consultation is some(was)
-      and plan.decide(was.facts(old @history, used)).advice is :apply(_))
+  claim succeeds == (old self).can_start(used, now)
 
   var current = @open(now)
   facts = current.facts(@history, used)

@@ -95,6 +95,11 @@ pub fn of_consultation(record: Client, used: Product?, now: Moment) -> Consultat
     }
   }
 
+  // An order is shown just when its timers can be started.
+  claim if succeeds {
+    (result.next is :apply(_)) == (used is some(chosen) and record.can_start(chosen, now))
+  }
+
   current = record.current()
   (mapped, next) = progress(record, used, now)
   ConsultationView {
