@@ -48,8 +48,8 @@ also has the map, in `sections`.
 |-|-|
 | `ask` | Put its `text` to the client, and send the answer |
 | `test` | Try the product on a strand for each of its `trials`, and report how each went |
-| `postpone` | Stop, for its `reasons`: `restricted`, `trial_failed`, `over_limit`, `no_order`, `product_deleted`, or `expired` after 24 hours |
-| `apply` | Read its `steps`, and start when you begin the first |
+| `postpone` | Stop, for its `reasons`: `restricted`, `trial_failed`, `over_limit`, `no_order`, `product_deleted`, `history_full`, or `expired` after 24 hours |
+| `apply` | Read its `steps`. When you're ready for the first, start, and go by the timers in that reply |
 | `follow_timers` | Do each of its `timers` at `starts_at`. Fetch the consultation for a fresh countdown |
 | `done` | The time for the rinse has ended |
 
@@ -118,7 +118,8 @@ range, and that a day is a whole calendar day.
 - **The plan isn't withheld** (`plan.decide`, `Client.start`). Trials are requested for just the sections
   above. It postpones only for a restriction, a failed trial, or because no schedule exists at that
   pace, and it never panics. Its advice is what's shown, until the consultation is a day old or its
-  product is deleted. An order that's shown can be started, if the history has room for the product.
+  product is deleted, except that an order waits for room in the history. An order is shown just when
+  it can be started.
 - **Timers** (`timers`, `views`). There's one for each step of the saved order, at that step's minutes
   after the start. Starting adds the product to the history.
 - **For every route that saves** (`State.rules`):

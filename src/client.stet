@@ -177,8 +177,10 @@ pub fn Client.answer(edit self, answer: Answer, entry_id: Str, now: Moment) {
   @consultation = current
 }
 
+pub fn Client.has_full_history(self) -> Bool { @history.size >= max_entries }
+
 fn Client.record(edit self, take entry: Entry) {
-  if @history.size >= max_entries {
+  if @has_full_history() {
     fail error.conflict("the history is full, so remove an old entry", code: "history_full")
   }
 

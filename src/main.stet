@@ -9,6 +9,7 @@
 // - An answer or a haircut is misdated, or the questions stop while older history might remain. See
 //   the claims of `Client.answer`, `history.hair_on` and `interview.next_question`.
 // - A plan is postponed for no reason. `plan.decide` is proved not to.
+// - An order is shown whose timers can't be started. `views.of_consultation` is proved not to.
 // - A trial, a limit or a failed trial is forgotten, or running timers move. `State.rules` refuses
 //   that, whichever route tries.
 // - A repeated request is shown an old order or countdown. `consultations.change` stores no reply.

@@ -14,7 +14,14 @@ import ./timers { Order, Timers }
 // Each treatment is in one of the two lists.
 data SectionView { span: Span, present: List<Kind>, might_be_present: List<Kind> }
 
-type ReasonCode = restricted | trial_failed | over_limit | no_order | expired | product_deleted
+type ReasonCode =
+  | restricted
+  | trial_failed
+  | over_limit
+  | no_order
+  | expired
+  | product_deleted
+  | history_full
 
 data ReasonView {
   reason: ReasonCode,
@@ -52,10 +59,12 @@ pub data ConsultationView {
 
 pub ConsultationView is Json
 
-spec fn ConsultationView.shows_plan_for(self, facts: Facts) -> Bool {
+// An order has to wait until the history has room for its product.
+spec fn ConsultationView.shows_plan_for(self, facts: Facts, is_full: Bool) -> Bool {
   opaque
   mapped = plan.decide(facts).sections
-  @next.shows_advice_for(facts)
+  must_wait = is_full and plan.decide(facts).advice is :apply(_)
+  (if must_wait { @next is :postpone(_) } else { @next.shows_advice_for(facts) })
     and @sections.size == mapped.size
     and every i, section in mapped { @sections[i].shows(section) }
 }
@@ -90,7 +99,7 @@ pub fn of_consultation(record: Client, used: Product?, now: Moment) -> Consultat
         else => false
       }
       (none, some(chosen)) if now - current.began < 24h =>
-        result.shows_plan_for(current.facts(record.history, chosen))
+        result.shows_plan_for(current.facts(record.history, chosen), record.has_full_history())
       (none, _) => result.next is :postpone(_)
     }
   }
@@ -132,7 +141,16 @@ fn progress(record: Client, used: Product?, now: Moment) -> (List<Section>, Next
       [],
       postponed(:product_deleted, "The product was deleted. Begin another consultation."),
     )
-  of_plan(current.facts(record.history, chosen))
+
+  (mapped, next) = of_plan(current.facts(record.history, chosen))
+  if next is :apply(_) and record.has_full_history() {
+    return (
+      mapped,
+      postponed(:history_full, "The history has no room for this product. Remove an old entry."),
+    )
+  }
+
+  (mapped, next)
 }
 
 fn postponed(reason: ReasonCode, text: Str) -> Next {
