@@ -108,9 +108,10 @@ inline fn change(
     viewer = access.writer_for(tx)
     var record = viewer.client(state, id)
     make_edit(edit record, state, edit tx)
+    shown = view(state, viewer, record, tx.now)
     state.clients.put(viewer.key(id), Private(tx.user_id, record))
     tx.mark_response_secret()
-    http.json_of(status, view(state, viewer, record, tx.now))
+    http.json_of(status, shown)
   }) catch error.Error { code: "already_done", .. } {
     http.json_of(status, show(caller, request, id))
   }
