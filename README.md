@@ -135,8 +135,9 @@ range, and that a day is a whole calendar day.
   consultation is fetched by its id. That says nothing of timing.
 
 **Where the proofs stop:** they trust sign-in and Stet's store. They start from the values that a handler
-passes on, and end at the reply's record, before it becomes JSON. The rules on every route can't see a
-request, so they wouldn't notice a new route that counted days as answered for with no answer.
+passes on, and end at the reply's record, before it becomes JSON. The compiler lets only
+src/client.stet count days as answered for, but nothing proves that a handler's answer is the one
+that was sent.
 
 **Checked at run time:** the quotas on clients and products. The rules on owners, trials, revisions,
 lost history and running timers are also checked at every change, and each schedule against its limits.

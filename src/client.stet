@@ -1,6 +1,7 @@
 // A client's record, and the ways in which a consultation changes it.
 import error
 import time { Date }
+import server/store
 import ./hair { Age, Growth, Hair, Length, max_length_mm, Span }
 import ./history { Entry, Event, Period, Treated }
 import ./interview { Answer }
@@ -17,17 +18,30 @@ const max_trials = 4_000  // That's two for every millimeter of the longest hair
 // The hair keeps growing, so a measurement is only good for so long.
 const consultation_lasts = 24h
 
-// One visit. The history is complete for the ages below `known_days`.
-pub data Consultation {
+// One visit.
+pub type Consultation {
+  pub began: Moment,
+  pub product_id: Text,
+  pub length_mm: Length,
+  pub growth: Growth,
+  pub pace: Pace,
+  // The history is complete for the ages below this. Only `Client.answer` may raise it.
+  pub readonly known_days: Age = 0,
+  pub trials: List<Trial> = [],
+  pub failed_trial: Span? = none,
+  pub application: Application? = none,
+}
+
+pub Consultation is store.Row
+
+pub fn Consultation.new(
   began: Moment,
-  product_id: Text,
+  take product_id: Text,
   length_mm: Length,
   growth: Growth,
   pace: Pace,
-  known_days: Age = 0,
-  trials: List<Trial> = [],
-  failed_trial: Span? = none,
-  application: Application? = none,
+) -> Consultation {
+  Consultation { began, product_id, length_mm, growth, pace }
 }
 
 pub data Client { name: Name, history: List<Entry> = [], consultation: Consultation? = none }

@@ -1,5 +1,6 @@
 import ./instructions { Instructions, Restriction }
 import ./interview { ForgottenAnswer, TreatmentAnswer }
+import ./samples { new_consultation }
 
 type MinuteOfDay = Int where 0 <= it < 1_440
 type FewDays = Int where 0 <= it <= 4
@@ -12,16 +13,6 @@ const no_recent_perm = Product {
     limit_minutes: 45,
     restrictions: [Restriction { over: :perm, wait_days: 3 }],
   },
-}
-
-fn new_consultation(began: Moment) -> Consultation {
-  Consultation {
-    began,
-    product_id: "0",
-    length_mm: 100,
-    growth: Growth { slowest: 10, fastest: 15 },
-    pace: Pace { apply_minutes: 5, rinse_minutes: 2 },
-  }
 }
 
 test "whenever it's told, a wait runs in full, and for at most a day more" (

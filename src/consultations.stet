@@ -35,8 +35,7 @@ data NewConsultation is Json {
 fn begin(caller: SignedIn<Text>, request: Request, id: Str, new: NewConsultation) -> Response {
   change(caller, request, id, 201, (record, state, tx) => {
     _ = access.writer_for(tx).product(state, new.product_id)
-    NewConsultation { product_id, length_mm, growth, pace } = new
-    record.begin(Consultation { began: tx.now, product_id, length_mm, growth, pace })
+    record.begin(Consultation(tx.now, new.product_id, new.length_mm, new.growth, new.pace))
   })
 }
 

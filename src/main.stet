@@ -7,7 +7,8 @@
 //   scheduled past a limit. safety.stet says what rules those out. It's proved of each order that
 //   `views` shows, and by `State.rules` of each that any route saves.
 // - An answer or a haircut is misdated, or the questions stop while older history might remain. See
-//   the claims of `Client.answer`, `history.hair_on` and `interview.next_question`.
+//   the claims of `Client.answer`, `history.hair_on` and `interview.next_question`. No other
+//   module can raise `Consultation.known_days`.
 // - A plan is postponed for no reason. `plan.decide` is proved not to.
 // - An order is shown whose timers can't be started. `views.of_consultation` is proved not to.
 // - A trial, a limit or a failed trial is forgotten, or running timers move. `State.rules` refuses

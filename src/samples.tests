@@ -1,8 +1,10 @@
 // Sample values that several modules' tests share.
+import ./client { Consultation }
 import ./hair {
   Age, Ages, Growth, Hair, Haircut, Kind, Length, max_length_mm, Millimeters, Span, Treatment,
 }
 import ./instructions { Instructions, Restriction, Timing }
+import ./schedule { Pace }
 
 pub fn span(from_mm: Millimeters, to_mm: Millimeters) -> Span { Span { from_mm, to_mm } }
 
@@ -38,4 +40,9 @@ pub fn dye_instructions() -> Instructions {
       Timing { over: :relaxer, minutes: 15, limit_minutes: 25, needs_trial: true },
     ],
   }
+}
+
+pub fn new_consultation(began: Moment) -> Consultation {
+  growth = Growth { slowest: 10, fastest: 15 }
+  Consultation(began, "0", 100, growth, Pace { apply_minutes: 5, rinse_minutes: 2 })
 }

@@ -1,10 +1,8 @@
 // These tests break each rule in `State.rules` on purpose, since the routes never do.
 import ./client { Consultation }
-import ./hair { Growth }
 import ./interview { ForgottenAnswer }
 import ./plan { Trial }
-import ./samples { dye_instructions, span }
-import ./schedule { Pace }
+import ./samples { dye_instructions, new_consultation, span }
 
 const chestnut = Product {
   name: "Chestnut",
@@ -72,16 +70,6 @@ test "a removed stylist's rows are deleted, and nobody else's are" {
 
 const nine_am = Moment.epoch() + 9h
 
-fn new_consultation(began: Moment) -> Consultation {
-  Consultation {
-    began,
-    product_id: "0",
-    length_mm: 100,
-    growth: Growth { slowest: 10, fastest: 15 },
-    pace: Pace { apply_minutes: 5, rinse_minutes: 2 },
-  }
-}
-
 // Her questions are over, and she has one entry and one trial.
 fn ready_client() -> Client {
   var mia = Client { name: "Mia" }
@@ -123,8 +111,15 @@ test "a new consultation inherits no answers and no trials" {
   (mia, new) = (ready_client(), new_consultation(nine_am + 1m))
   trials = mia.current().trials
   expect may_edit(mia, 1m, it => it.consultation = new)
-  expect not may_edit(mia, 1m, it => it.consultation = Consultation { ..new, known_days: 1 })
-  expect not may_edit(mia, 1m, it => it.consultation = Consultation { ..new, trials })
+  expect not may_edit(mia, 1m, it => {
+    it.consultation = new
+    it.answer(:forgotten(ForgottenAnswer { days_ago: 900 }), "b", nine_am + 1m)
+  })
+
+  expect not may_edit(mia, 1m, it => {
+    it.consultation = new
+    if edit it.consultation is some(visit) { visit.trials = trials }
+  })
 }
 
 test "timers are never moved, and are replaced only once they have ended" {
