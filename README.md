@@ -94,8 +94,8 @@ shows that as it is now, or gets 404 if it has been deleted.
 
 ## How sure is it?
 
-What's proved about real hair takes it that the answers are true, that the hair grew within the
-range, and that a day is a whole calendar day.
+What's proved about real hair takes it that the answers are true, that all of it grew at the same
+pace and within the range, and that it grew for whole calendar days.
 
 **Proved:**
 - **Answers** (`interview`, `Client.answer`). An answer is saved with just the dates, kind and lengths
@@ -109,12 +109,14 @@ range, and that a day is a whole calendar day.
   treatment can have moved to, the section there lists it, and it's only called present where it's
   sure to be. Doubt reaches less than a millimeter beyond what the growth rates allow.
 - **Any order that's shown or started** (`safety.is_safe`):
-  - comes after the questions are over, with no failed trial, and with no treatment that might remain
-    and break a restriction. A wait has run in full, whatever the hour of the treatment
+  - comes after the questions are over, with no failed trial in this consultation, and with no
+    treatment that might remain and break a restriction
+  - comes after each wait has run in full, whatever the hour of the treatment on its recorded day
   - has a passed trial, of the product as it now stands, for each section with an uncertain history,
     a treatment with no timing, or a timing that asks for one
   - puts every millimeter in just one pass, has one step at a time, and ends by rinsing all of it
-  - gives each section at least its minutes, and keeps it within every limit that was entered for it
+  - gives each section at least its minutes, and keeps it within every limit that had been entered
+    for it by then, in the product or in this consultation
 - **The plan isn't withheld** (`plan.decide`, `Client.start`). Trials are requested for just the sections
   above. It postpones only for a restriction, a failed trial, or because no schedule exists at that
   pace, and it never panics. Its advice is what's shown, until the consultation is a day old or its
@@ -146,7 +148,7 @@ lost history and running timers are also checked at every change, and each sched
 - The handlers pass on the right request, caller, product and time, and the JSON is right (against a
   model, and in examples).
 - The schedule has the fewest extra minutes (against a full search).
-- Which reason is given for a trial or a postponement, and its wording.
+- Which reason is given for a trial or a postponement, its wording and its `days_left`.
 - How far a haircut narrows the doubt about a treatment that it doesn't remove, and that neighboring
   sections differ. The map is also compared with simulated strands.
 - A repeated write never shows an old order or countdown.
