@@ -41,8 +41,8 @@
 7. What I was told is saved stays saved, including running timers.
 
 ## Other rules
-- Days are calendar days in UTC. An answer's count from the day that it's given. The questions, the
-  map and the days left of a wait count from the day that the consultation began.
+- Days are calendar days in UTC. An answer counts them from the day that it's given. The questions,
+  the map and the days left of a wait count from the day that the consultation began.
 - A haircut that today's hair couldn't have grown from is refused with 409, whether it's new or is
   already on record when a consultation begins.
 - An answer may be sent when no question is open, and the plan changes at once.

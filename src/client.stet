@@ -142,8 +142,7 @@ pub fn Client.begin(edit self, take new: Consultation) {
 // `entry_id` is for what the answer adds to the history. An answer is welcome even when no question
 // is open, since a client may remember something late.
 pub fn Client.answer(edit self, answer: Answer, entry_id: Str, now: Moment) {
-  // What the client said is added to the history, dated from when they said it, and nothing else
-  // is.
+  // The history gains just what the client said, dated from when they said it.
   claim if succeeds {
     old @consultation is some(was)
       and if answer is :nothing_else {
@@ -231,6 +230,8 @@ pub fn Client.pass_trial(edit self, take trial: Trial, now: Moment) {
     succeeds
   }
 
+  claim if succeeds and (old self).is_possible() { @is_possible() }
+
   var current = @open(now)
   current.check_span(trial.span)
   if current.trials.size >= max_trials {
@@ -248,6 +249,7 @@ pub fn Client.fail_trial(edit self, span: Span, now: Moment) {
   }
 
   claim succeeds == (old self).can_test(span, now)
+  claim if succeeds and (old self).is_possible() { @is_possible() }
 
   var current = @open(now)
   current.check_span(span)
@@ -261,11 +263,13 @@ pub fn Client.set_pace(edit self, pace: Pace, now: Moment) {
   }
 
   claim succeeds == (old self).is_open(now)
+  claim if succeeds and (old self).is_possible() { @is_possible() }
 
   @consultation = Consultation { ..@open(now), pace }
 }
 
 pub spec fn Client.can_start(self, used: Product, now: Moment) -> Bool {
+  opaque
   @is_open(now)
     and @history.size < max_entries
     and @consultation is some(current)
