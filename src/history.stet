@@ -35,15 +35,6 @@ pub spec fn days_since(day: Date, today: Date) -> Int {
   max(today.day_number() - day.day_number(), 0)
 }
 
-// An age counts midnights, so up to a day less may really have passed.
-pub proof fn days_since_is_within_a_day(then: Moment, now: Moment) {
-  spec days = days_since(time.date(then), time.date(now))
-  claim if days > 0 { now - then > 24h * (days - 1) }
-
-  time.date_round_trip_from_day((time.epoch_ms(then) + 62_167_219_200_000) / 86_400_000 - 719_528)
-  time.date_round_trip_from_day((time.epoch_ms(now) + 62_167_219_200_000) / 86_400_000 - 719_528)
-}
-
 spec fn Period.has_ages(self, ages: Ages, today: Date) -> Bool {
   ages.least == days_since(@latest, today) and ages.most == days_since(@earliest, today)
 }

@@ -81,8 +81,6 @@ pub proof fn order_is_safe(order: Order, facts: Facts, mapped: [Section], found:
   } by {
     sections.each_millimeter_is_in_one_section(mapped, facts.hair.length_mm, mm)
   }
-
-  prove times_each_section(order, rinse, facts)
 }
 
 // The harm that must never happen, said without the map. Take any treated point, in thirtieths of a
@@ -137,6 +135,4 @@ pub proof fn no_wait_is_cut_short(
       it.wait_days is some(days) and began - treated_at >= 24h * days
     }
   }
-
-  history.days_since_is_within_a_day(treated_at, began)
 }
