@@ -385,6 +385,36 @@ test "a failed trial stands, whatever is reported after it" with scenarios {
   })
 }
 
+// Its sections are 0 to 30, 30 to 45 and 45 to 300 mm, and the first and the last have failed.
+fn twice_failed_visit() -> Visit {
+  visit = new_visit(sign_up("ann"))
+  _ = visit.begin(300)
+  _ = visit.treated("permanent_dye", 90)
+  _ = visit.nothing_else()
+  for tested in [span(200, 300), span(0, 30), span(200, 300)] {
+    expect visit.failed(tested).status() == 200
+  }
+
+  visit
+}
+
+// The JSON of one field in each item of a list.
+fn each_at(reply: Reply, list: Str, field: Str) -> List<Text> {
+  List.filled_by(reply.int_at("{list}.size"), i => reply.json_at("{list}.{i}.{field}"))
+}
+
+fn spans_at(reply: Reply, list: Str) -> List<Span> {
+  each_at(reply, list, "span").map(it => json.decode<Span>(it))
+}
+
+test "each span that failed is a reason to postpone, once, in the order reported" with scenarios {
+  with_server(() => {
+    shown = twice_failed_visit().show()
+    expect spans_at(shown, "next.reasons") == [span(200, 300), span(0, 30)]
+    expect each_at(shown, "next.reasons", "reason") == [`"trial_failed"`, `"trial_failed"`]
+  })
+}
+
 test "correcting a product calls for new trials" with scenarios {
   with_server(() => {
     visit = village_visit()
