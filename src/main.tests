@@ -617,7 +617,7 @@ type Action =
   | remove_oldest_entry
   | nothing_else
   | passed(Stretch, TrialMinutes, TrialMinutes?)
-  | failed
+  | failed(Stretch)
   | correct_product
   | hurry
   | begin_again
@@ -631,7 +631,7 @@ data Model {
   history: List<(PastKind, Int)> = [],
   known_days: Int = 0,
   trials: List<ModelTrial> = [],
-  has_failed: Bool = false,
+  failed: List<Span> = [],
   apply_minutes: Int = 5,
 }
 
@@ -674,8 +674,9 @@ fn Model.check(self, reply: Reply) {
     expect next == "ask" and reply.int_at("next.from_days_ago") == @known_days
   } else if @kinds_at(11).0.has(:henna) {
     expect reply.text_at("next.reasons.0.reason") == "restricted"
-  } else if @has_failed {
-    expect reply.text_at("next.reasons.0.reason") == "trial_failed"
+  } else if not @failed.is_empty() {
+    expect each_at(reply, "next.reasons", "reason").all(it => it == `"trial_failed"`)
+    expect spans_at(reply, "next.reasons") == @failed
   } else if any mm in 0..12 { @awaits_trial(mm) } {
     expect next == "test"
   } else if next == "postpone" {
@@ -722,9 +723,10 @@ fn Model.act(edit self, visit: Visit, action: Action) {
         @trials.push(ModelTrial { span: tested, minutes, limit: limit.map(it => Int(it)) })
       }
     }
-    :failed => {
-      expect visit.failed(span(0, 1)).status() == 200
-      @has_failed = true
+    :failed((one, other)) => {
+      tested = span(min(one, other), max(one, other))
+      expect visit.failed(tested).status() == if one == other { 400 } else { 200 }
+      if one != other { @failed.push_unique(tested) }
     }
     :correct_product => {
       expect visit.stylist.put("/products/{visit.product_id}", dye()).status() == 200
