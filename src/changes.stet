@@ -8,7 +8,7 @@ import ./safety
 fn is_fresh(visit: Consultation, now: Moment) -> Bool {
   visit.began == now
     and visit.known_days == 0
-    and visit.trials.is_empty()
+    and visit.reports.is_empty()
     and visit.application is none
 }
 
@@ -18,8 +18,7 @@ fn continues(visit: Consultation, was: Consultation) -> Bool {
     and visit.product_id == was.product_id
     and visit.length_mm == was.length_mm
     and visit.growth == was.growth
-    and visit.trials.starts_with(was.trials)
-    and (was.failed_trial is none or visit.failed_trial is not none)
+    and visit.reports.starts_with(was.reports)
 }
 
 pub fn keeps_findings(before: Client?, after: Client, now: Moment) -> Bool {

@@ -18,6 +18,9 @@ const max_trials = 4_000  // That's two for every millimeter of the longest hair
 // The hair keeps growing, so a measurement is only good for so long.
 const consultation_lasts = 24h
 
+// How a trial strand came out.
+pub type Report = passed(Trial) | failed(Span)
+
 // One visit.
 pub type Consultation {
   pub began: Moment,
@@ -27,12 +30,43 @@ pub type Consultation {
   pub pace: Pace,
   // The history is complete for the ages below this. Only `Client.answer` may raise it.
   pub readonly known_days: Age = 0,
-  pub trials: List<Trial> = [],
-  pub failed_trial: Span? = none,
+  pub reports: List<Report> = [],  // Oldest first. A span that fails again isn't repeated.
   pub application: Application? = none,
 }
 
-pub Consultation is store.Row
+pub Consultation is store.Row {
+  version = 2
+
+  // Version 1 didn't say when its failure was reported, so that goes last.
+  fn upgrade(take old: ConsultationV1) -> Consultation {
+    var reports = old.trials.map(trial => Report.passed(trial))
+    if old.failed_trial is some(span) { reports.push(:failed(span)) }
+    Consultation {
+      began: old.began,
+      product_id: old.product_id,
+      length_mm: old.length_mm,
+      growth: old.growth,
+      pace: old.pace,
+      known_days: old.known_days,
+      reports,
+      application: old.application,
+    }
+  }
+}
+
+data ConsultationV1 {
+  began: Moment,
+  product_id: Text,
+  length_mm: Length,
+  growth: Growth,
+  pace: Pace,
+  known_days: Age = 0,
+  trials: List<Trial> = [],
+  failed_trial: Span? = none,
+  application: Application? = none,
+}
+
+pub ConsultationV1 is store.Row
 
 pub fn Consultation.new(
   began: Moment,
@@ -55,12 +89,24 @@ pub fn Consultation.hair(self, entries: [Entry]) -> Hair {
   history.hair_on(@today(), @length_mm, @growth, entries)
 }
 
+fn Consultation.passes(self) -> List<Trial> {
+  claim every trial: Trial { result.has(trial) == @reports.has(:passed(trial)) }
+
+  @reports.filter_map(report => if report is :passed(trial) { trial } else { none })
+}
+
+fn Consultation.failures(self) -> List<Span> {
+  claim every span: Span { result.has(span) == @reports.has(:failed(span)) }
+
+  @reports.filter_map(report => if report is :failed(span) { span } else { none })
+}
+
 pub fn Consultation.facts(self, entries: [Entry], used: Product) -> Facts {
   // Other claims rest on this, so it says that nothing on record is left out or swapped.
   claim result.hair == history.hair_on(time.date(@began), @length_mm, @growth, entries)
   claim result.known_days == @known_days and result.pace == @pace
   claim result.instructions == used.instructions and result.revision == used.revision
-  claim result.trials == @trials and result.failed_trial == @failed_trial
+  claim result.trials == @passes() and result.failures == @failures()
 
   Facts {
     hair: @hair(entries),
@@ -68,8 +114,8 @@ pub fn Consultation.facts(self, entries: [Entry], used: Product) -> Facts {
     instructions: used.instructions,
     revision: used.revision,
     pace: @pace,
-    trials: @trials,
-    failed_trial: @failed_trial,
+    trials: @passes(),
+    failures: @failures(),
   }
 }
 
@@ -220,13 +266,13 @@ pub fn Client.pass_trial(edit self, take trial: Trial, now: Moment) {
   claim if succeeds {
     old @consultation is some(was)
       and @consultation is some(current)
-      and current.trials == was.trials + [old trial]
-      and current == Consultation { ..was, trials: current.trials }
+      and current.reports == was.reports + [:passed(old trial)]
+      and current == Consultation { ..was, reports: current.reports }
   }
 
   claim if (old self).can_test((old trial).span, now)
       and old @consultation is some(was)
-      and was.trials.size < max_trials {
+      and was.passes().size < max_trials {
     succeeds
   }
 
@@ -234,18 +280,22 @@ pub fn Client.pass_trial(edit self, take trial: Trial, now: Moment) {
 
   var current = @open(now)
   current.check_span(trial.span)
-  if current.trials.size >= max_trials {
+  if current.passes().size >= max_trials {
     fail error.conflict("this consultation has too many trials", code: "too_many_trials")
   }
 
-  current.trials.push(trial)
+  current.reports.push(:passed(trial))
   @consultation = current
 }
 
 // Nothing undoes this but a new consultation.
 pub fn Client.fail_trial(edit self, span: Span, now: Moment) {
   claim if succeeds {
-    old @consultation is some(was) and @consultation == Consultation { ..was, failed_trial: span }
+    old @consultation is some(was)
+      and @consultation is some(current)
+      and current.reports
+        == if was.reports.has(:failed(span)) { was.reports } else { was.reports + [:failed(span)] }
+      and current == Consultation { ..was, reports: current.reports }
   }
 
   claim succeeds == (old self).can_test(span, now)
@@ -253,7 +303,7 @@ pub fn Client.fail_trial(edit self, span: Span, now: Moment) {
 
   var current = @open(now)
   current.check_span(span)
-  current.failed_trial = span
+  current.reports.push_unique(:failed(span))
   @consultation = current
 }
 

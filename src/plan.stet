@@ -16,7 +16,7 @@ pub data Facts {
   revision: Int,
   pace: Pace,
   trials: List<Trial>,
-  failed_trial: Span?,
+  failures: List<Span>,
 }
 
 pub type Reason = restricted(Conflict) | trial_failed(Span) | over_limit(Span, Window) | no_order
@@ -83,7 +83,7 @@ pub spec fn Facts.await_trial(self, span: Span) -> Bool {
 }
 
 pub spec fn Facts.rule_out_product(self) -> Bool {
-  not @instructions.allow(@hair) or @failed_trial is not none
+  not @instructions.allow(@hair) or not @failures.is_empty()
 }
 
 // Whether the stylist can keep to the schedule, and it gives each section its minutes without
@@ -113,6 +113,12 @@ pub fn decide(facts: Facts) -> Plan {
 
   // A product that's restricted, or that has failed a trial, goes on no hair at all.
   claim if result.advice is :test(_) | :apply(_) { not facts.rule_out_product() }
+
+  // Once the questions are over, each failure is given as a reason.
+  claim every span in facts.failures {
+    result.advice is :ask(_)
+      or (result.advice is :postpone(reasons) and reasons.has(:trial_failed(span)))
+  }
 
   // A schedule leaves no doubtful section untested, and times each one rightly.
   claim if result.advice is :apply(found) {
@@ -170,9 +176,8 @@ pub fn decide(facts: Facts) -> Plan {
 fn Facts.objections(self) -> List<Reason> {
   claim result.is_empty() == not @rule_out_product()
 
-  var reasons = @instructions.conflicts(@hair).map(conflict => Reason.restricted(conflict))
-  if @failed_trial is some(span) { reasons.push(:trial_failed(span)) }
-  reasons
+  @instructions.conflicts(@hair).map(conflict => Reason.restricted(conflict))
+    + @failures.map(span => Reason.trial_failed(span))
 }
 
 // The latest trial that vouches for the whole section.

@@ -9,7 +9,7 @@ fn facts_about(treatments: List<Treatment>, trials: List<Trial> = []) -> Facts {
     revision: 0,
     pace: Pace { apply_minutes: 5, rinse_minutes: 2 },
     trials,
-    failed_trial: none,
+    failures: [],
   }
 }
 
@@ -73,6 +73,6 @@ test "no trial overrides a restriction or a failed trial" {
   expect decide(facts_about([treated(:henna, 1349)], everywhere)).advice
     is :postpone([:restricted(_)])
   expect decide(facts_about([treated(:henna, 1350)], everywhere)).advice is :apply(_)
-  expect decide(Facts { ..village(everywhere), failed_trial: span(0, 30) }).advice
+  expect decide(Facts { ..village(everywhere), failures: [span(0, 30)] }).advice
     == :postpone([:trial_failed(span(0, 30))])
 }

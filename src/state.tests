@@ -94,13 +94,17 @@ fn may_edit_visit(mia: Client, make_edit: fn(edit Consultation)) -> Bool {
   may_edit(mia, 1m, it => if edit it.consultation is some(visit) { make_edit(edit visit) })
 }
 
-test "a consultation keeps its trials, its limits and its failure, and what they were about" {
+test "a consultation keeps its trials, its limits and its failures, and what they were about" {
   var mia = ready_client()
   mia.fail_trial(span(0, 10), nine_am)
   expect may_edit_visit(mia, visit => visit.pace.apply_minutes = 4)
-  expect not may_edit_visit(mia, visit => visit.failed_trial = none)
-  expect not may_edit_visit(mia, visit => visit.trials.clear())
-  expect not may_edit_visit(mia, visit => visit.trials[0].limit_minutes = none)
+  expect not may_edit_visit(mia, visit => visit.reports.truncate(1))
+  expect not may_edit_visit(mia, visit => visit.reports[1] = :failed(span(10, 20)))
+  expect not may_edit_visit(mia, visit => _ = visit.reports.remove(0))
+  expect not may_edit_visit(mia, visit => if edit visit.reports[0] is :passed(trial) {
+    trial.limit_minutes = none
+  })
+
   expect not may_edit_visit(mia, visit => visit.product_id = "1")
   expect not may_edit_visit(mia, visit => visit.length_mm = 200)
   expect not may_edit_visit(mia, visit => visit.growth.slowest = 1)
@@ -109,7 +113,7 @@ test "a consultation keeps its trials, its limits and its failure, and what they
 
 test "a new consultation inherits no answers and no trials" {
   (mia, new) = (ready_client(), new_consultation(nine_am + 1m))
-  trials = mia.current().trials
+  reports = mia.current().reports
   expect may_edit(mia, 1m, it => it.consultation = new)
   expect not may_edit(mia, 1m, it => {
     it.consultation = new
@@ -118,7 +122,7 @@ test "a new consultation inherits no answers and no trials" {
 
   expect not may_edit(mia, 1m, it => {
     it.consultation = new
-    if edit it.consultation is some(visit) { visit.trials = trials }
+    if edit it.consultation is some(visit) { visit.reports = reports }
   })
 }
 
