@@ -415,6 +415,45 @@ test "each span that failed is a reason to postpone, once, in the order reported
   })
 }
 
+// Begins a consultation, and has nothing to add to the history.
+fn Visit.consult(self, length_mm: Int) -> Reply {
+  expect @begin(length_mm).status() == 201
+  @nothing_else()
+}
+
+// 300 mm of untreated hair, which has failed a trial.
+fn failed_visit(tested: Span) -> Visit {
+  visit = new_visit(sign_up("ann"))
+  _ = visit.consult(300)
+  expect visit.failed(tested).status() == 200
+  visit
+}
+
+// Each trial that's asked for, with its `why` and its limit.
+fn requests_in(reply: Reply) -> List<(Span, Text, Int)> {
+  expect reply.text_at("next.type") == "test"
+  spans = spans_at(reply, "next.trials")
+  List.filled_by(spans.size, i => {
+    (spans[i], reply.text_at("next.trials.{i}.why"), reply.int_at("next.trials.{i}.limit_minutes"))
+  })
+}
+
+// The minutes at which each step of the order starts and ends.
+fn minutes_in(reply: Reply) -> List<(Int, Int)> {
+  expect reply.text_at("next.type") == "apply"
+  json.decode<Order>(reply.json_at("next")).steps.map(it => (Int(it.start_minute), it.end_minute))
+}
+
+test "hair that has failed needs a new pass in each later consultation" with scenarios {
+  with_server(() => {
+    visit = failed_visit(span(200, 300))
+    expect requests_in(visit.consult(310)) == [(span(0, 310), "failed_before", 45)]
+    expect visit.start().status() == 409
+    expect minutes_in(visit.passed(span(0, 310), 20)) == [(0, 5), (25, 27)]
+    expect requests_in(visit.consult(310)) == [(span(0, 310), "failed_before", 45)]
+  })
+}
+
 test "correcting a product calls for new trials" with scenarios {
   with_server(() => {
     visit = village_visit()
