@@ -421,6 +421,12 @@ fn Visit.consult(self, length_mm: Int) -> Reply {
   @nothing_else()
 }
 
+// A session may not last that long.
+fn Visit.come_back(edit self, days_later: Int) {
+  move_clock(24h * days_later)
+  @stylist = log_in(@stylist.name)
+}
+
 // 300 mm of untreated hair, which has failed a trial.
 fn failed_visit(tested: Span) -> Visit {
   visit = new_visit(sign_up("ann"))
@@ -659,18 +665,22 @@ type Action =
   | failed(Stretch)
   | correct_product
   | hurry
-  | begin_again
+  | begin_again(days_later: DaysAgo, deletes_first: Bool)
   | crash
 
 type Actions = List<Action> where it.size <= 8
 
 data ModelTrial { span: Span, minutes: Int, limit: Int?, is_current: Bool = true }
 
+// `span` is where it was, `age` days ago.
+data ModelEarlier { span: Span, age: Int = 0 }
+
 data Model {
   history: List<(PastKind, Int)> = [],
   known_days: Int = 0,
   trials: List<ModelTrial> = [],
   failed: List<Span> = [],
+  earlier: List<ModelEarlier> = [],
   apply_minutes: Int = 5,
 }
 
@@ -684,18 +694,32 @@ fn Model.kinds_at(self, mm: Int) -> (List<PastKind>, List<PastKind>) {
   )
 }
 
-// The latest trial that covers every millimeter with the same history as this one.
+// Every millimeter with the same history as this one.
+fn Model.section_at(self, mm: Int) -> List<Int> {
+  List.filled_by(12, other => Int(other)).filter(other => @kinds_at(other) == @kinds_at(mm))
+}
+
+// The latest trial that covers this millimeter's section.
 fn Model.trial_at(self, mm: Int) -> ModelTrial? {
+  section = @section_at(mm)
   @trials.last_where(
-    trial => trial.is_current and every other in 0..12 {
-      if @kinds_at(other) == @kinds_at(mm) { trial.span.from_mm <= other < trial.span.to_mm }
-    }
+    trial => trial.is_current and section.all(it => trial.span.from_mm <= it < trial.span.to_mm)
   )
+}
+
+// The earlier trials whose hair might be anywhere in this millimeter's section.
+fn Model.earlier_at(self, mm: Int) -> List<ModelEarlier> {
+  section = @section_at(mm)
+  @earlier.filter(trial => section.any(it => {
+    30 * trial.span.from_mm + 10 * trial.age < 30 * (it + 1)
+      and 30 * it < 30 * trial.span.to_mm + 15 * trial.age
+  }))
 }
 
 fn Model.awaits_trial(self, mm: Int) -> Bool {
   (possible, certain) = @kinds_at(mm)
-  (possible != certain or possible.any(kind => kind.needs_trial)) and @trial_at(mm) is none
+  is_doubtful = possible != certain or possible.any(kind => kind.needs_trial)
+  (is_doubtful or not @earlier_at(mm).is_empty()) and @trial_at(mm) is none
 }
 
 fn Model.minutes_at(self, mm: Int) -> Int {
@@ -717,11 +741,22 @@ fn Model.check(self, reply: Reply) {
     expect each_at(reply, "next.reasons", "reason").all(it => it == `"trial_failed"`)
     expect spans_at(reply, "next.reasons") == @failed
   } else if any mm in 0..12 { @awaits_trial(mm) } {
-    expect next == "test"
+    @check_requests(requests_in(reply))
   } else if next == "postpone" {
     expect ["over_limit", "no_order"].has(reply.text_at("next.reasons.0.reason"))
   } else {
     @check_order(json.decode<Order>(reply.json_at("next")))
+  }
+}
+
+fn Model.check_requests(self, requests: [(Span, Text, Int)]) {
+  for mm in 0..12 {
+    own = requests.filter(((asked, _, _)) => asked.from_mm <= mm < asked.to_mm)
+    expect own.size == if @awaits_trial(mm) { 1 } else { 0 }
+    for (_, why, limit) in own {
+      expect (why == "failed_before") == not @earlier_at(mm).is_empty()
+      expect limit == @section_at(mm).map(it => @limit_at(it)).min()
+    }
   }
 }
 
@@ -736,7 +771,7 @@ fn Model.check_order(self, order: Order) {
 }
 
 // Takes the action on both the server and the model.
-fn Model.act(edit self, visit: Visit, action: Action) {
+fn Model.act(edit self, edit visit: Visit, action: Action) {
   match action {
     :treated(kind, age) => {
       expect visit.treated(kind.name, age).status() == 200
@@ -776,9 +811,18 @@ fn Model.act(edit self, visit: Visit, action: Action) {
       expect visit.stylist.put("{visit.client}/consultation/pace", pace).status() == 200
       @apply_minutes = 1
     }
-    :begin_again => {
+    :begin_again(days, deletes_first) => {
+      visit.come_back(days)
+      if deletes_first {
+        expect visit.stylist.delete("{visit.client}/consultation").status() == 204
+      }
+
       expect visit.begin(12).status() == 201
-      self = Model { history: @history }
+      earlier = @earlier + @failed.map(tested => ModelEarlier { span: tested })
+      self = Model {
+        history: @history.map(((kind, age)) => (kind, age + days)),
+        earlier: earlier.map(it => ModelEarlier { ..it, age: it.age + days }),
+      }
     }
     :crash => {
       power_loss()
@@ -792,19 +836,42 @@ fn Model.act(edit self, visit: Visit, action: Action) {
 test "the server agrees with a model, and starts just the order that it showed" (actions: Actions)
     with scenarios {
   set_time_limit(5m)
+  compare_with_model(actions)
+}
+
+// Few of those runs get from a trial to a later consultation, so all of these do.
+data PastVisit { dyed: DaysAgo?, failed: Stretch, days_later: FewDays, is_deleted: Bool }
+type FewDays = Int where 0 <= it <= 9
+
+test "the server agrees with the model about the trials of past visits" (
+  first: PastVisit,
+  second: PastVisit?,
+) with scenarios {
+  set_time_limit(5m)
+  var actions = List<Action>()
+  for past in [some(first), second].filter_map(it => it) {
+    if past.dyed is some(age) { actions.push(:treated(:permanent_dye, age)) }
+    actions.push(:failed(past.failed))
+    actions.push(:begin_again(past.days_later, past.is_deleted))
+  }
+
+  compare_with_model(actions)
+}
+
+fn compare_with_model(actions: [Action]) {
   with_server(() => {
-    visit = new_visit(sign_up("ann"))
+    var visit = new_visit(sign_up("ann"))
     _ = visit.begin(12)
     var model = Model {}
-    for action in actions { model.act(visit, action) }
+    for action in actions { model.act(edit visit, action) }
 
     // Finish the consultation as a stylist would, so that most runs get as far as an order.
-    model.act(visit, :nothing_else)
+    model.act(edit visit, :nothing_else)
     requests = visit.show()
     if requests.text_at("next.type") == "test" {
       for i in 0..requests.int_at("next.trials.size") {
         asked = json.decode<Span>(requests.json_at("next.trials.{i}.span"))
-        model.act(visit, :passed((asked.from_mm, asked.to_mm), 10, none))
+        model.act(edit visit, :passed((asked.from_mm, asked.to_mm), 10, none))
       }
     }
 
