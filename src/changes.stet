@@ -54,5 +54,5 @@ pub spec fn starts_safely(before: Client?, after: Client, used: Product?, now: M
   visit.application == applied
     or (applied.started == now
       and used is some(product)
-      and safety.is_safe(applied.order, visit.facts(was.history, product)))
+      and safety.is_safe(applied.order, visit.facts(was.history, was.earlier_trials, product)))
 }

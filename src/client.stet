@@ -2,6 +2,7 @@
 import error
 import time { Date }
 import server/store
+import ./earlier { EarlierTrial }
 import ./hair { Age, Growth, Hair, Length, max_length_mm, Span }
 import ./history { Entry, Event, Period, Treated }
 import ./interview { Answer }
@@ -78,7 +79,12 @@ pub fn Consultation.new(
   Consultation { began, product_id, length_mm, growth, pace }
 }
 
-pub data Client { name: Name, history: List<Entry> = [], consultation: Consultation? = none }
+pub data Client {
+  name: Name,
+  history: List<Entry> = [],
+  earlier_trials: List<EarlierTrial> = [],  // Oldest first.
+  consultation: Consultation? = none,
+}
 
 // The day from which this consultation counts every age.
 pub fn Consultation.today(self) -> Date { time.date(@began) }
@@ -101,15 +107,24 @@ fn Consultation.failures(self) -> List<Span> {
   @reports.filter_map(report => if report is :failed(span) { span } else { none })
 }
 
-pub fn Consultation.facts(self, entries: [Entry], used: Product) -> Facts {
+pub fn Consultation.facts(
+  self,
+  entries: [Entry],
+  earlier_trials: [EarlierTrial],
+  used: Product,
+) -> Facts {
   // Other claims rest on this, so it says that nothing on record is left out or swapped.
   claim result.hair == history.hair_on(time.date(@began), @length_mm, @growth, entries)
   claim result.known_days == @known_days and result.pace == @pace
   claim result.instructions == used.instructions and result.revision == used.revision
   claim result.trials == @passes() and result.failures == @failures()
+  claim result.findings
+    == earlier.findings(earlier_trials, @product_id, result.hair, time.date(@began))
 
+  today = @hair(entries)
   Facts {
-    hair: @hair(entries),
+    findings: earlier.findings(earlier_trials, @product_id, today, @today()),
+    hair: today,
     known_days: @known_days,
     instructions: used.instructions,
     revision: used.revision,
@@ -170,8 +185,8 @@ spec fn can_have_followed(event: Event, length_mm: Int, growth: Growth, began: M
   }
 }
 
-// Replaces the last consultation. The history stays.
-pub fn Client.begin(edit self, take new: Consultation) {
+// Replaces the last consultation. The history stays. `id` is for the earlier trials that it leaves.
+pub fn Client.begin(edit self, take new: Consultation, id: Str) {
   claim if succeeds { @consultation == old new and @history == old @history }
   claim if succeeds { @is_possible() }
   claim succeeds
@@ -182,7 +197,21 @@ pub fn Client.begin(edit self, take new: Consultation) {
   }
 
   check_haircuts(new.hair(@history))
+  @keep_trials(id)
   @consultation = new
+}
+
+// Makes earlier trials of the failures in a consultation that's about to go.
+fn Client.keep_trials(edit self, id: Str) {
+  ending = @consultation else return
+  for i, span in ending.failures() {
+    @earlier_trials.push(EarlierTrial {
+      id: "{id}-{i}",
+      product_id: ending.product_id,
+      date: ending.today(),
+      span,
+    })
+  }
 }
 
 // `entry_id` is for what the answer adds to the history. An answer is welcome even when no question
@@ -288,7 +317,7 @@ pub fn Client.pass_trial(edit self, take trial: Trial, now: Moment) {
   @consultation = current
 }
 
-// Nothing undoes this but a new consultation.
+// Nothing undoes this in the same consultation, and in later ones it calls for a new trial.
 pub fn Client.fail_trial(edit self, span: Span, now: Moment) {
   claim if succeeds {
     old @consultation is some(was)
@@ -323,7 +352,7 @@ pub spec fn Client.can_start(self, used: Product, now: Moment) -> Bool {
   @is_open(now)
     and @history.size < max_entries
     and @consultation is some(current)
-    and plan.decide(current.facts(@history, used)).advice is :apply(_)
+    and plan.decide(current.facts(@history, @earlier_trials, used)).advice is :apply(_)
 }
 
 // Starts the timers, and adds the product to the history.
@@ -335,7 +364,7 @@ pub fn Client.start(edit self, used: Product, entry_id: Str, now: Moment) {
       and @consultation?.application is some(applied)
       and @consultation == Consultation { ..was, application: applied }
       and applied.started == now
-      and safety.is_safe(applied.order, was.facts(old @history, used))
+      and safety.is_safe(applied.order, was.facts(old @history, old @earlier_trials, used))
   }
 
   // The next visit will know of the product.
@@ -355,7 +384,7 @@ pub fn Client.start(edit self, used: Product, entry_id: Str, now: Moment) {
   claim succeeds == (old self).can_start(used, now)
 
   var current = @open(now)
-  facts = current.facts(@history, used)
+  facts = current.facts(@history, @earlier_trials, used)
   decided = plan.decide(facts)
   :apply(found) = decided.advice
     else fail error.conflict("the consultation has no schedule, and says why", code: "not_ready")
@@ -370,9 +399,11 @@ pub fn Client.start(edit self, used: Product, entry_id: Str, now: Moment) {
   @consultation = current
 }
 
-// Drops the consultation, even if its timers are running. The history stays.
-pub fn Client.abandon(edit self) {
+// Drops the consultation, even if its timers are running. The history stays. `id` is for the
+// earlier trials that it leaves.
+pub fn Client.abandon(edit self, id: Str) {
   _ = @current()
+  @keep_trials(id)
   @consultation = none
 }
 

@@ -30,11 +30,11 @@ test "whenever it's told, a wait runs in full, and for at most a day more" (
   }
 
   var mia = Client { name: "Mia" }
-  mia.begin(new_consultation(began))
+  mia.begin(new_consultation(began), "a")
   mia.answer(answer, "a", told_at)
   for hours_later in 0..120 {
-    mia.begin(new_consultation(told_at + 1h * hours_later))
-    facts = mia.current().facts(mia.history, no_recent_perm)
+    mia.begin(new_consultation(told_at + 1h * hours_later), "b")
+    facts = mia.current().facts(mia.history, mia.earlier_trials, no_recent_perm)
     is_allowed = facts.instructions.conflicts(facts.hair).is_empty()
     waited = 24h * days_ago + 1h * hours_later
     if waited < 72h { expect not is_allowed }

@@ -35,7 +35,8 @@ data NewConsultation is Json {
 fn begin(caller: SignedIn<Text>, request: Request, id: Str, new: NewConsultation) -> Response {
   change(caller, request, id, 201, (record, state, tx) => {
     _ = access.writer_for(tx).product(state, new.product_id)
-    record.begin(Consultation(tx.now, new.product_id, new.length_mm, new.growth, new.pace))
+    visit = Consultation(tx.now, new.product_id, new.length_mm, new.growth, new.pace)
+    record.begin(visit, tx.new_id())
   })
 }
 
@@ -88,7 +89,7 @@ fn abandon(caller: SignedIn<Text>, request: Request, id: Str) -> Response {
   database.write(request, caller, (state, tx) => {
     viewer = access.writer_for(tx)
     var record = viewer.client(state, id)
-    record.abandon()
+    record.abandon(tx.new_id())
     state.clients.put(viewer.key(id), Private(tx.user_id, record))
     http.empty(204)
   })

@@ -118,7 +118,8 @@ pub fn Instructions.minutes_for(self, contents: Contents) -> Minutes {
   applying.map(timing => timing.minutes).min() else @minutes
 }
 
-pub type Doubt = uncertain_history | no_timing | instructions_ask
+// Why a section needs a trial strand. The first that applies is given.
+pub type Doubt = failed_before | uncertain_history | no_timing | instructions_ask
 
 // Whether nobody can time the product over this kind of treatment without a trial strand.
 pub spec fn Instructions.leave_open(self, kind: Kind) -> Bool {

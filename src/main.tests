@@ -460,6 +460,71 @@ test "hair that has failed needs a new pass in each later consultation" with sce
   })
 }
 
+test "a failure outranks other doubts, and changes neither the questions nor the map"
+    with scenarios {
+  with_server(() => {
+    visit = twice_failed_visit()
+    mapped = visit.show().json_at("sections")
+    asked = visit.begin(300)
+    expect (asked.int_at("next.from_days_ago"), asked.int_at("next.to_days_ago")) == (0, 899)
+
+    shown = visit.nothing_else()
+    expect shown.json_at("sections") == mapped
+    expect requests_in(shown) == [
+      (span(0, 30), "failed_before", 45),
+      (span(30, 45), "uncertain_history", 35),
+      (span(45, 300), "failed_before", 35),
+    ]
+  })
+}
+
+test "a failure counts until its hair has surely been cut away" with scenarios {
+  with_server(() => {
+    var visit = failed_visit(span(280, 300))
+    visit.come_back(59)
+    expect requests_in(visit.consult(300)) == [(span(0, 300), "failed_before", 45)]
+    visit.come_back(1)
+    expect minutes_in(visit.consult(300)) == [(0, 5), (35, 37)]
+
+    // That length was a slip, and the hair is still there.
+    expect requests_in(visit.consult(301)) == [(span(0, 301), "failed_before", 45)]
+  })
+}
+
+test "a haircut removes a failure just if it left none of that hair" with scenarios {
+  left_mm = each(200, 201)
+  with_server(() => {
+    var visit = failed_visit(span(200, 300))
+    visit.come_back(60)
+    _ = visit.consult(230)
+    cut = json.object().put("type", "haircut").put("left_mm", left_mm).put("days_ago", 60)
+    expect visit.answer(cut.finish()).text_at("next.type")
+      == if left_mm == 200 { "apply" } else { "test" }
+  })
+}
+
+// The hair has failed with Chestnut, and since then had a consultation for another product.
+fn back_to_chestnut() -> Visit {
+  visit = failed_visit(span(200, 300))
+  twin = Visit { ..visit, product_id: visit.stylist.post("/products", dye()).text_at("id") }
+  expect minutes_in(twin.consult(300)) == [(0, 5), (35, 37)]
+
+  expect visit.stylist.put("/products/{visit.product_id}", dye("Conker")).status() == 200
+  kill()
+  start([])
+  expect requests_in(visit.consult(300)) == [(span(0, 300), "failed_before", 45)]
+  visit
+}
+
+test "a failure stays with its own product and client, through a correction and a restart"
+    with scenarios {
+  with_server(() => {
+    visit = back_to_chestnut()
+    other = Visit { ..new_visit(visit.stylist), product_id: visit.product_id }
+    expect minutes_in(other.consult(300)) == [(0, 5), (35, 37)]
+  })
+}
+
 test "correcting a product calls for new trials" with scenarios {
   with_server(() => {
     visit = village_visit()

@@ -17,6 +17,7 @@ pub data Facts {
   pace: Pace,
   trials: List<Trial>,
   failures: List<Span>,
+  findings: List<Span>,  // where the product might have failed in earlier consultations
 }
 
 pub type Reason = restricted(Conflict) | trial_failed(Span) | over_limit(Span, Window) | no_order
@@ -79,7 +80,9 @@ spec fn Facts.are_doubtful_at(self, mm: Int) -> Bool {
 }
 
 pub spec fn Facts.await_trial(self, span: Span) -> Bool {
-  (any mm in span.from_mm..span.to_mm { @are_doubtful_at(mm) }) and not @have_tested(span)
+  ((any mm in span.from_mm..span.to_mm { @are_doubtful_at(mm) })
+      or any finding in @findings { finding.overlaps(span) })
+    and not @have_tested(span)
 }
 
 pub spec fn Facts.rule_out_product(self) -> Bool {
@@ -194,9 +197,13 @@ fn Facts.trial_request(self, section: Section) -> TrialRequest? {
     request.span == section.span and @permit(section.span, request.limit_minutes)
   }
 
-  doubt = try @instructions.doubt_about(section.contents)
+  doubt = try (@earlier_doubt(section.span) else @instructions.doubt_about(section.contents))
   if @trial_of(section) is not none { return none }
   TrialRequest { span: section.span, doubt, limit_minutes: @limit_for(section) }
+}
+
+fn Facts.earlier_doubt(self, span: Span) -> Doubt? {
+  if @findings.any(finding => finding.overlaps(span)) { :failed_before } else { none }
 }
 
 fn Facts.limit_for(self, section: Section) -> Minutes {

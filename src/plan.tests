@@ -10,6 +10,7 @@ fn facts_about(treatments: List<Treatment>, trials: List<Trial> = []) -> Facts {
     pace: Pace { apply_minutes: 5, rinse_minutes: 2 },
     trials,
     failures: [],
+    findings: [],
   }
 }
 

@@ -73,7 +73,7 @@ const nine_am = Moment.epoch() + 9h
 // Her questions are over, and she has one entry and one trial.
 fn ready_client() -> Client {
   var mia = Client { name: "Mia" }
-  mia.begin(new_consultation(nine_am))
+  mia.begin(new_consultation(nine_am), "a")
   mia.answer(:forgotten(ForgottenAnswer { days_ago: 900 }), "a", nine_am)
   mia.pass_trial(Trial { span: span(0, 100), revision: 0, minutes: 10, limit_minutes: 20 }, nine_am)
   mia

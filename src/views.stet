@@ -98,8 +98,10 @@ pub fn of_consultation(record: Client, used: Product?, now: Moment) -> Consultat
         :done(shown) => shown.are_of(applied, now) and not applied.is_running(now)
         else => false
       }
-      (none, some(chosen)) if now - current.began < 24h =>
-        result.shows_plan_for(current.facts(record.history, chosen), record.has_full_history())
+      (none, some(chosen)) if now - current.began < 24h => result.shows_plan_for(
+        current.facts(record.history, record.earlier_trials, chosen),
+        record.has_full_history(),
+      )
       (none, _) => result.next is :postpone(_)
     }
   }
@@ -142,7 +144,7 @@ fn progress(record: Client, used: Product?, now: Moment) -> (List<Section>, Next
       postponed(:product_deleted, "The product was deleted. Begin another consultation."),
     )
 
-  (mapped, next) = of_plan(current.facts(record.history, chosen))
+  (mapped, next) = of_plan(current.facts(record.history, record.earlier_trials, chosen))
   if next is :apply(_) and record.has_full_history() {
     return (
       mapped,
