@@ -525,6 +525,23 @@ test "a failure stays with its own product and client, through a correction and 
   })
 }
 
+fn Visit.limited(self, tested: Span, minutes: Int, limit: Int) -> Reply {
+  body = json.object().put("outcome", "passed").put("span", tested).put("minutes", minutes)
+  @report(body.put("limit_minutes", limit).finish())
+}
+
+test "a trial's limit holds in later consultations, even after a new pass" with scenarios {
+  with_server(() => {
+    visit = new_visit(sign_up("ann"))
+    _ = visit.consult(300)
+    _ = visit.limited(span(0, 300), 10, 20)
+    expect visit.stylist.delete("{visit.client}/consultation").status() == 204
+    expect requests_in(visit.consult(310)) == [(span(0, 310), "limited_before", 20)]
+    expect visit.passed(span(0, 310), 14).text_at("next.reasons.0.reason") == "over_limit"
+    expect minutes_in(visit.passed(span(0, 310), 13)) == [(0, 5), (18, 20)]
+  })
+}
+
 test "correcting a product calls for new trials" with scenarios {
   with_server(() => {
     visit = village_visit()
