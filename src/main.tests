@@ -754,14 +754,15 @@ type Actions = List<Action> where it.size <= 8
 
 data ModelTrial { span: Span, minutes: Int, limit: Int?, is_current: Bool = true }
 
-// `span` is where it was, `age` days ago.
-data ModelEarlier { span: Span, age: Int = 0 }
+// `span` is where it was, `age` days ago. It failed if it has no limit.
+data ModelEarlier { span: Span, limit: Int?, age: Int = 0 }
 
 data Model {
   history: List<(PastKind, Int)> = [],
   known_days: Int = 0,
   trials: List<ModelTrial> = [],
   failed: List<Span> = [],
+  lasting: List<ModelEarlier> = [],  // what this consultation will leave
   earlier: List<ModelEarlier> = [],
   apply_minutes: Int = 5,
 }
@@ -810,7 +811,8 @@ fn Model.minutes_at(self, mm: Int) -> Int {
 
 fn Model.limit_at(self, mm: Int) -> Int {
   entered = @trials.filter(it => it.span.from_mm <= mm < it.span.to_mm).filter_map(it => it.limit)
-  (@kinds_at(mm).0.filter_map(kind => kind.limit) + entered).min() else 45
+  earlier = @earlier_at(mm).filter_map(it => it.limit)
+  (@kinds_at(mm).0.filter_map(kind => kind.limit) + entered + earlier).min() else 45
 }
 
 fn Model.check(self, reply: Reply) {
@@ -836,7 +838,9 @@ fn Model.check_requests(self, requests: [(Span, Text, Int)]) {
     own = requests.filter(((asked, _, _)) => asked.from_mm <= mm < asked.to_mm)
     expect own.size == if @awaits_trial(mm) { 1 } else { 0 }
     for (_, why, limit) in own {
-      expect (why == "failed_before") == not @earlier_at(mm).is_empty()
+      has_failed = @earlier_at(mm).any(it => it.limit is none)
+      expect (why == "failed_before") == has_failed
+      expect (why == "limited_before") == (not has_failed and not @earlier_at(mm).is_empty())
       expect limit == @section_at(mm).map(it => @limit_at(it)).min()
     }
   }
@@ -877,12 +881,16 @@ fn Model.act(edit self, edit visit: Visit, action: Action) {
       expect status == if one == other { 400 } else { 200 }
       if one != other {
         @trials.push(ModelTrial { span: tested, minutes, limit: limit.map(it => Int(it)) })
+        if limit is some(most) { @lasting.push(ModelEarlier { span: tested, limit: most }) }
       }
     }
     :failed((one, other)) => {
       tested = span(min(one, other), max(one, other))
       expect visit.failed(tested).status() == if one == other { 400 } else { 200 }
-      if one != other { @failed.push_unique(tested) }
+      if one != other and not @failed.has(tested) {
+        @failed.push(tested)
+        @lasting.push(ModelEarlier { span: tested, limit: none })
+      }
     }
     :correct_product => {
       expect visit.stylist.put("/products/{visit.product_id}", dye()).status() == 200
@@ -900,10 +908,9 @@ fn Model.act(edit self, edit visit: Visit, action: Action) {
       }
 
       expect visit.begin(12).status() == 201
-      earlier = @earlier + @failed.map(tested => ModelEarlier { span: tested })
       self = Model {
         history: @history.map(((kind, age)) => (kind, age + days)),
-        earlier: earlier.map(it => ModelEarlier { ..it, age: it.age + days }),
+        earlier: (@earlier + @lasting).map(it => ModelEarlier { ..it, age: it.age + days }),
       }
     }
     :crash => {
@@ -922,7 +929,14 @@ test "the server agrees with a model, and starts just the order that it showed" 
 }
 
 // Few of those runs get from a trial to a later consultation, so all of these do.
-data PastVisit { dyed: DaysAgo?, failed: Stretch, days_later: FewDays, is_deleted: Bool }
+data PastVisit {
+  dyed: DaysAgo?,
+  passed: (Stretch, TrialMinutes?),
+  failed: Stretch?,
+  days_later: FewDays,
+  is_deleted: Bool,
+}
+
 type FewDays = Int where 0 <= it <= 9
 
 test "the server agrees with the model about the trials of past visits" (
@@ -933,7 +947,8 @@ test "the server agrees with the model about the trials of past visits" (
   var actions = List<Action>()
   for past in [some(first), second].filter_map(it => it) {
     if past.dyed is some(age) { actions.push(:treated(:permanent_dye, age)) }
-    actions.push(:failed(past.failed))
+    actions.push(:passed(past.passed.0, 10, past.passed.1))
+    if past.failed is some(stretch) { actions.push(:failed(stretch)) }
     actions.push(:begin_again(past.days_later, past.is_deleted))
   }
 
