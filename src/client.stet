@@ -2,7 +2,7 @@
 import error
 import time { Date }
 import server/store
-import ./earlier { EarlierTrial }
+import ./earlier { EarlierTrial, Outcome }
 import ./hair { Age, Growth, Hair, Length, max_length_mm, Span }
 import ./history { Entry, Event, Period, Treated }
 import ./interview { Answer }
@@ -201,15 +201,21 @@ pub fn Client.begin(edit self, take new: Consultation, id: Str) {
   @consultation = new
 }
 
-// Makes earlier trials of the failures in a consultation that's about to go.
+// Makes earlier trials of the failures and the limits in a consultation that's about to go.
 fn Client.keep_trials(edit self, id: Str) {
   ending = @consultation else return
-  for i, span in ending.failures() {
+  for i, report in ending.reports {
+    (span, outcome) = match report {
+      :passed(trial) => (trial.span, Outcome.limited(trial.limit_minutes else continue))
+      :failed(failed) => (failed, Outcome.failed)
+    }
+
     @earlier_trials.push(EarlierTrial {
       id: "{id}-{i}",
       product_id: ending.product_id,
       date: ending.today(),
       span,
+      outcome,
     })
   }
 }

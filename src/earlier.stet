@@ -2,10 +2,16 @@
 import time { Date }
 import ./hair { Ages, Hair, Span, Treatment }
 import ./history
+import ./instructions { Minutes }
 
-// A trial that failed. `date` is the day that its consultation began, and `span` is where it was
-// then.
-pub data EarlierTrial { id: Text, product_id: Text, date: Date, span: Span }
+// The trial failed, or it passed and was given a limit.
+pub type Outcome = failed | limited(Minutes)
+
+// `date` is the day that its consultation began, and `span` is where it was then.
+pub data EarlierTrial { id: Text, product_id: Text, date: Date, span: Span, outcome: Outcome }
+
+// An earlier trial, as it might lie on today's hair. The span is empty once that's been cut away.
+pub data Finding { span: Span, outcome: Outcome }
 
 // Every millimeter that a treatment might be on today, had it gone on the trial's span on its day.
 pub spec fn EarlierTrial.span_on(self, hair: Hair, today: Date) -> Span {
@@ -17,13 +23,13 @@ pub spec fn EarlierTrial.span_on(self, hair: Hair, today: Date) -> Span {
   })
 }
 
-// Where the product's earlier trials might be today. The span is empty for one that has been cut
-// away.
-pub fn findings(trials: [EarlierTrial], product_id: Str, hair: Hair, today: Date) -> List<Span> {
+pub fn findings(trials: [EarlierTrial], product_id: Str, hair: Hair, today: Date) -> List<Finding> {
   // Each trial of this product counts, and no other does.
-  claim every span: Span {
-    result.has(span) == any trial in trials {
-      trial.product_id == product_id and span == trial.span_on(hair, today)
+  claim every finding: Finding {
+    result.has(finding) == any trial in trials {
+      trial.product_id == product_id
+        and finding.span == trial.span_on(hair, today)
+        and finding.outcome == trial.outcome
     }
   }
 
@@ -31,6 +37,7 @@ pub fn findings(trials: [EarlierTrial], product_id: Str, hair: Hair, today: Date
     if trial.product_id != product_id { return none }
     age = history.age_of(trial.date, today)
     ages = Ages { least: age, most: age }
-    hair.possible_span(Treatment { kind: :unknown, ages, applied: trial.span })
+    span = hair.possible_span(Treatment { kind: :unknown, ages, applied: trial.span })
+    Finding { span, outcome: trial.outcome }
   })
 }

@@ -119,7 +119,7 @@ pub fn Instructions.minutes_for(self, contents: Contents) -> Minutes {
 }
 
 // Why a section needs a trial strand. The first that applies is given.
-pub type Doubt = failed_before | uncertain_history | no_timing | instructions_ask
+pub type Doubt = failed_before | limited_before | uncertain_history | no_timing | instructions_ask
 
 // Whether nobody can time the product over this kind of treatment without a trial strand.
 pub spec fn Instructions.leave_open(self, kind: Kind) -> Bool {

@@ -1,4 +1,5 @@
 // Decides what the stylist should do next: ask, postpone, test or apply.
+import ./earlier { Finding }
 import ./hair { Age, Hair, Kind, Span }
 import ./instructions { Conflict, Doubt, Instructions, Minutes, Timing }
 import ./interview { Question }
@@ -6,7 +7,7 @@ import ./schedule { Pace, Schedule, Window }
 import ./sections { Section }
 
 // A trial strand that came out well after `minutes`. It only vouches for that revision of the
-// product, but a limit that was entered with it holds for the rest of the consultation.
+// product, but a limit that was entered with it holds for every revision.
 pub data Trial { span: Span, revision: Int, minutes: Minutes, limit_minutes: Minutes? }
 
 pub data Facts {
@@ -17,7 +18,7 @@ pub data Facts {
   pace: Pace,
   trials: List<Trial>,
   failures: List<Span>,
-  findings: List<Span>,  // where the product might have failed in earlier consultations
+  findings: List<Finding>,  // from this product's trials in earlier consultations
 }
 
 pub type Reason = restricted(Conflict) | trial_failed(Span) | over_limit(Span, Window) | no_order
@@ -46,8 +47,11 @@ pub spec fn Facts.permit(self, span: Span, minutes: Int) -> Bool {
     and (every timing in @instructions.timings {
       if @call_for(timing, span) { minutes <= timing.limit_minutes }
     })
-    and every trial in @trials {
+    and (every trial in @trials {
       if trial.span.overlaps(span) and trial.limit_minutes is some(limit) { minutes <= limit }
+    })
+    and every finding in @findings {
+      if finding.span.overlaps(span) and finding.outcome is :limited(limit) { minutes <= limit }
     }
 }
 
@@ -81,8 +85,16 @@ spec fn Facts.are_doubtful_at(self, mm: Int) -> Bool {
 
 pub spec fn Facts.await_trial(self, span: Span) -> Bool {
   ((any mm in span.from_mm..span.to_mm { @are_doubtful_at(mm) })
-      or any finding in @findings { finding.overlaps(span) })
+      or any finding in @findings { finding.span.overlaps(span) })
     and not @have_tested(span)
+}
+
+// Whether `doubt` names a failure that might be on this stretch, or else a limit, if there is one.
+spec fn Facts.are_recalled_by(self, span: Span, doubt: Doubt) -> Bool {
+  has_failed = any it in @findings { it.span.overlaps(span) and it.outcome is :failed }
+  has_limit = any it in @findings { it.span.overlaps(span) and it.outcome is :limited(_) }
+  (doubt is :failed_before) == has_failed
+    and (doubt is :limited_before) == (has_limit and not has_failed)
 }
 
 pub spec fn Facts.rule_out_product(self) -> Bool {
@@ -135,6 +147,7 @@ pub fn decide(facts: Facts) -> Plan {
       and (every request in requests {
         facts.await_trial(request.span)
           and facts.permit(request.span, request.limit_minutes)
+          and facts.are_recalled_by(request.span, request.doubt)
           and any section in result.sections { section.span == request.span }
       })
       and every section in result.sections {
@@ -194,7 +207,9 @@ fn Facts.trial_of(self, section: Section) -> Trial? {
 fn Facts.trial_request(self, section: Section) -> TrialRequest? {
   claim if section.is_on(@hair) { (result is not none) == @await_trial(section.span) }
   claim if section.is_on(@hair) and result is some(request) {
-    request.span == section.span and @permit(section.span, request.limit_minutes)
+    request.span == section.span
+      and @permit(section.span, request.limit_minutes)
+      and @are_recalled_by(section.span, request.doubt)
   }
 
   doubt = try (@earlier_doubt(section.span) else @instructions.doubt_about(section.contents))
@@ -203,7 +218,13 @@ fn Facts.trial_request(self, section: Section) -> TrialRequest? {
 }
 
 fn Facts.earlier_doubt(self, span: Span) -> Doubt? {
-  if @findings.any(finding => finding.overlaps(span)) { :failed_before } else { none }
+  if @findings.any(it => it.span.overlaps(span) and it.outcome is :failed) {
+    :failed_before
+  } else if @findings.any(it => it.span.overlaps(span)) {
+    :limited_before
+  } else {
+    none
+  }
 }
 
 fn Facts.limit_for(self, section: Section) -> Minutes {
@@ -214,6 +235,12 @@ fn Facts.limit_for(self, section: Section) -> Minutes {
   var lowest = @instructions.limit_for(section.contents)
   for trial in @trials {
     if trial.span.overlaps(section.span) and trial.limit_minutes is some(limit) {
+      lowest = min(lowest, limit)
+    }
+  }
+
+  for finding in @findings {
+    if finding.span.overlaps(section.span) and finding.outcome is :limited(limit) {
       lowest = min(lowest, limit)
     }
   }

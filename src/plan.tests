@@ -77,3 +77,18 @@ test "no trial overrides a restriction or a failed trial" {
   expect decide(Facts { ..village(everywhere), failures: [span(0, 30)] }).advice
     == :postpone([:trial_failed(span(0, 30))])
 }
+
+test "an earlier trial counts for each section that it overlaps, and the lowest limit holds" {
+  findings = [
+    Finding { span: span(29, 45), outcome: :limited(40) },
+    Finding { span: span(0, 30), outcome: :limited(25) },
+    Finding { span: span(44, 46), outcome: :failed },
+    Finding { span: span(450, 450), outcome: :limited(1) },
+  ]
+
+  expect decide(Facts { ..village([passed(240, 360, 10)]), findings }).advice == :test([
+    TrialRequest { span: span(0, 30), doubt: :limited_before, limit_minutes: 25 },
+    TrialRequest { span: span(30, 45), doubt: :failed_before, limit_minutes: 35 },
+    TrialRequest { span: span(45, 240), doubt: :failed_before, limit_minutes: 35 },
+  ])
+}

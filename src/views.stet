@@ -75,8 +75,8 @@ spec fn Next.shows_advice_for(self, facts: Facts) -> Bool {
     :ask(question) => self == :ask(question)
     :postpone(reasons) => self is :postpone(shown) and shown.reasons.size == reasons.size
     :test(requests) => self is :test(shown)
-      and shown.trials.map(it => (it.span, it.limit_minutes))
-        == requests.map(it => (it.span, Int(it.limit_minutes)))
+      and shown.trials.map(it => (it.span, it.why, it.limit_minutes))
+        == requests.map(it => (it.span, it.doubt, Int(it.limit_minutes)))
     :apply(_) => self is :apply(order) and safety.is_safe(order, facts)
   }
 }
