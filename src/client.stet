@@ -291,6 +291,23 @@ pub fn Client.remove_entry(edit self, entry_id: Str) {
   if edit @consultation is some(current) { current.known_days = 0 }
 }
 
+pub fn Client.remove_earlier_trial(edit self, trial_id: Str) {
+  claim succeeds == any trial in old @earlier_trials { trial.id == trial_id }
+
+  // It removes that trial, and leaves the others, the answers and the timers as they are.
+  claim if succeeds {
+    any i, trial in old @earlier_trials {
+      trial.id == trial_id
+        and @earlier_trials == (old @earlier_trials)[..i] + (old @earlier_trials)[i + 1..]
+    }
+  }
+
+  claim self == Client { ..old self, earlier_trials: @earlier_trials }
+  claim if (old self).is_possible() { @is_possible() }
+
+  _ = @earlier_trials.remove(error.found(@earlier_trials.find_where(trial => trial.id == trial_id)))
+}
+
 spec fn Client.can_test(self, span: Span, now: Moment) -> Bool {
   @is_open(now)
     and @consultation is some(current)

@@ -1,10 +1,13 @@
 // The routes for a stylist's clients.
 import json { Json }
+import time { Date }
 import server/http { Created, Reply, Request, Response, SignedIn }
 import server/private_rows { Private }
 import server/verbs { Verbs }
 import ./access { Viewer }
 import ./client { Client }
+import ./earlier { EarlierTrial }
+import ./hair { Span }
 import ./history { Entry }
 import ./names { Name }
 import ./paging { Page, Summary, Wanted }
@@ -16,10 +19,39 @@ pub fn add_routes(edit router: http.Router<Text>) {
   router.read("GET /clients/:id", show)
   router.write("DELETE /clients/:id", delete)
   router.write("DELETE /clients/:id/history/:entry", remove_entry)
+  router.write("DELETE /clients/:id/earlier_trials/:trial", remove_earlier_trial)
 }
 
 data NewClient is Json { name: Name }
-pub data ClientView is Json { id: Text, name: Text, history: List<Entry> }
+
+pub data ClientView is Json {
+  id: Text,
+  name: Text,
+  history: List<Entry>,
+  earlier_trials: List<EarlierTrialView>,
+}
+
+type ReportedOutcome = passed | failed
+
+data EarlierTrialView {
+  id: Text,
+  product_id: Text,
+  date: Date,
+  span: Span,
+  outcome: ReportedOutcome,
+  limit_minutes: Int?,
+}
+
+fn of_trial(trial: EarlierTrial) -> EarlierTrialView {
+  EarlierTrialView {
+    id: trial.id,
+    product_id: trial.product_id,
+    date: trial.date,
+    span: trial.span,
+    outcome: if trial.outcome is :failed { :failed } else { :passed },
+    limit_minutes: if trial.outcome is :limited(limit) { limit } else { none },
+  }
+}
 
 fn create(caller: SignedIn<Text>, request: Request, new: NewClient) -> Response {
   database.write(request, caller, (state, tx) => {
@@ -49,7 +81,12 @@ fn show(caller: SignedIn<Text>, request: Request, id: Str) -> ClientView {
 
 pub fn reply_to_show(state: State, viewer: Viewer, id: Str) -> ClientView {
   client = viewer.client(state, id)
-  ClientView { id, name: client.name, history: client.history }
+  ClientView {
+    id,
+    name: client.name,
+    history: client.history,
+    earlier_trials: client.earlier_trials.map(of_trial),
+  }
 }
 
 fn delete(caller: SignedIn<Text>, request: Request, id: Str) -> Response {
@@ -66,6 +103,16 @@ fn remove_entry(caller: SignedIn<Text>, request: Request, id: Str, entry: Str) -
     viewer = access.writer_for(tx)
     var client = viewer.client(state, id)
     client.remove_entry(entry)
+    state.clients.put(viewer.key(id), Private(tx.user_id, client))
+    http.empty(204)
+  })
+}
+
+fn remove_earlier_trial(caller: SignedIn<Text>, request: Request, id: Str, trial: Str) -> Response {
+  database.write(request, caller, (state, tx) => {
+    viewer = access.writer_for(tx)
+    var client = viewer.client(state, id)
+    client.remove_earlier_trial(trial)
     state.clients.put(viewer.key(id), Private(tx.user_id, client))
     http.empty(204)
   })

@@ -96,6 +96,8 @@ fn set_up_customer(name: Str) -> Customer {
   visit = new_visit(owner)
   expect owner.put("/products/{visit.product_id}", dye("{name}'s brown")).status() == 200
   expect visit.begin(100).status() == 201
+  expect visit.failed(span(40, 60)).status() == 200
+  expect visit.begin(100).status() == 201
   expect visit.treated("keratin", 60).status() == 200
   expect visit.nothing_else().status() == 200
   expect visit.passed(span(20, 100), 15).status() == 200
@@ -136,11 +138,15 @@ test "nobody else can tell what Ann's products and consultations hold" with scen
     _ = worlds.secretly(owner: ann, outsiders, () => ann.post("/products", dye("Walnut")))
     _ = worlds.secretly(owner: ann, outsiders, () => {
       _ = visit.begin(100)
+      _ = visit.failed(span(0, 10))
+      _ = visit.begin(100)
       _ = visit.treated("bleach", 30)
       _ = visit.nothing_else()
       _ = visit.passed(span(0, 100), 10)
       visit.start()
     })
+
+    _ = worlds.secretly(owner: ann, outsiders, () => ann.delete(visit.earlier_trial(0)))
   })
 }
 
@@ -475,6 +481,8 @@ test "a failure outranks other doubts, and changes neither the questions nor the
       (span(30, 45), "uncertain_history", 35),
       (span(45, 300), "failed_before", 35),
     ]
+
+    expect visit.earlier_spans() == [span(200, 300), span(0, 30)]
   })
 }
 
@@ -539,6 +547,71 @@ test "a trial's limit holds in later consultations, even after a new pass" with 
     expect requests_in(visit.consult(310)) == [(span(0, 310), "limited_before", 20)]
     expect visit.passed(span(0, 310), 14).text_at("next.reasons.0.reason") == "over_limit"
     expect minutes_in(visit.passed(span(0, 310), 13)) == [(0, 5), (18, 20)]
+  })
+}
+
+fn Visit.earlier_spans(self) -> List<Span> { spans_at(@stylist.get(@client), "earlier_trials") }
+
+// The path of one of the client's earlier trials.
+fn Visit.earlier_trial(self, i: Int) -> Text {
+  "{@client}/earlier_trials/{@stylist.get(@client).text_at("earlier_trials.{i}.id")}"
+}
+
+test "earlier trials are listed as they were reported, and dated from when their consultation began"
+    with scenarios {
+  with_server(() => {
+    visit = new_visit(sign_up("ann"))
+    _ = visit.begin(300)
+    move_clock(23h)  // It's now 08:00 on March 2.
+    _ = visit.limited(span(0, 100), 10, 20)
+    _ = visit.passed(span(0, 300), 10)
+    _ = visit.failed(span(200, 300))
+    _ = visit.limited(span(0, 100), 10, 20)
+    expect visit.earlier_spans() == []
+
+    _ = visit.begin(300)
+    _ = visit.failed(span(200, 300))
+    _ = visit.stylist.delete("/products/{visit.product_id}")
+    _ = visit.stylist.delete("{visit.client}/consultation")
+    shown = visit.stylist.get(visit.client)
+    expect Set.of(each_at(shown, "earlier_trials", "id")).size == 4
+    for i, rest in [
+      `"date":"2027-03-01","span":{"from_mm":0,"to_mm":100},"outcome":"passed","limit_minutes":20}`,
+      `"date":"2027-03-01","span":{"from_mm":200,"to_mm":300},"outcome":"failed"}`,
+      `"date":"2027-03-01","span":{"from_mm":0,"to_mm":100},"outcome":"passed","limit_minutes":20}`,
+      `"date":"2027-03-02","span":{"from_mm":200,"to_mm":300},"outcome":"failed"}`,
+    ] {
+      id = shown.json_at("earlier_trials.{i}.id")
+      expect shown.json_at("earlier_trials.{i}")
+        == "\{\"id\":{id},\"product_id\":\"{visit.product_id}\",{rest}"
+    }
+  })
+}
+
+test "only its stylist can remove an earlier trial, and the plan then changes at once"
+    with scenarios {
+  with_server(() => {
+    visit = back_to_chestnut()
+    (path, saved) = (visit.earlier_trial(0), stored_rows("clients"))
+    expect sign_up("bo").delete(path).status() == 404
+    expect stored_rows("clients") == saved
+
+    expect visit.stylist.delete(path).status() == 204
+    expect minutes_in(visit.show()) == [(0, 5), (35, 37)]
+    expect visit.stylist.delete(path).status() == 404
+  })
+}
+
+test "removing an earlier limit doesn't move running timers" with scenarios {
+  with_server(() => {
+    visit = new_visit(sign_up("ann"))
+    _ = visit.begin(300)
+    _ = visit.limited(span(0, 300), 10, 20)
+    _ = visit.consult(300)
+    _ = visit.passed(span(0, 300), 13)
+    ends = each_at(visit.start(), "next.timers", "ends_at")
+    expect visit.stylist.delete(visit.earlier_trial(0)).status() == 204
+    expect each_at(visit.show(), "next.timers", "ends_at") == ends
   })
 }
 
@@ -742,6 +815,7 @@ type Stretch = (Mark, Mark)
 type Action =
   | treated(PastKind, DaysAgo)
   | remove_oldest_entry
+  | remove_oldest_earlier_trial
   | nothing_else
   | passed(Stretch, TrialMinutes, TrialMinutes?)
   | failed(Stretch)
@@ -870,6 +944,10 @@ fn Model.act(edit self, edit visit: Visit, action: Action) {
       _ = @history.remove(0)
       @known_days = 0
     }
+    :remove_oldest_earlier_trial => if not @earlier.is_empty() {
+      expect visit.stylist.delete(visit.earlier_trial(0)).status() == 204
+      _ = @earlier.remove(0)
+    }
     :nothing_else => {
       expect visit.nothing_else().status() == 200
       @known_days = 36
@@ -920,6 +998,7 @@ fn Model.act(edit self, edit visit: Visit, action: Action) {
   }
 
   @check(visit.show())
+  expect visit.earlier_spans() == @earlier.map(it => it.span)
 }
 
 test "the server agrees with a model, and starts just the order that it showed" (actions: Actions)
@@ -942,6 +1021,7 @@ type FewDays = Int where 0 <= it <= 9
 test "the server agrees with the model about the trials of past visits" (
   first: PastVisit,
   second: PastVisit?,
+  then: Action?,
 ) with scenarios {
   set_time_limit(5m)
   var actions = List<Action>()
@@ -952,6 +1032,7 @@ test "the server agrees with the model about the trials of past visits" (
     actions.push(:begin_again(past.days_later, past.is_deleted))
   }
 
+  if then is some(action) { actions.push(action) }
   compare_with_model(actions)
 }
 
