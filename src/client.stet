@@ -2,7 +2,7 @@
 import error
 import time { Date }
 import server/store
-import ./earlier { EarlierTrial, Outcome }
+import ./earlier { EarlierTrial, Finding }
 import ./hair { Age, Growth, Hair, Length, max_length_mm, Span }
 import ./history { Entry, Event, Period, Treated }
 import ./interview { Answer }
@@ -15,6 +15,13 @@ import ./timers { Application }
 
 const max_entries = 500
 const max_trials = 4_000  // That's two for every millimeter of the longest hair.
+
+// Past this many, a failure is only saved if it's on hair that hasn't failed yet.
+const max_failures = 1_000
+
+// A consultation can't begin with more. This has room for all that one with `max_trials` limits and
+// `max_failures` leaves.
+const max_earlier_trials = 5_000
 
 // The hair keeps growing, so a measurement is only good for so long.
 const consultation_lasts = 24h
@@ -107,6 +114,14 @@ fn Consultation.failures(self) -> List<Span> {
   @reports.filter_map(report => if report is :failed(span) { span } else { none })
 }
 
+// Its failures and its limits, which will outlast it.
+fn Consultation.findings(self) -> List<Finding> {
+  @reports.filter_map(report => match report {
+    :passed(trial) => Finding { span: trial.span, outcome: :limited(try trial.limit_minutes) }
+    :failed(span) => Finding { span, outcome: :failed }
+  })
+}
+
 pub fn Consultation.facts(
   self,
   entries: [Entry],
@@ -190,7 +205,10 @@ pub fn Client.begin(edit self, take new: Consultation, id: Str) {
   claim if succeeds { @consultation == old new and @history == old @history }
   claim if succeeds { @is_possible() }
   claim succeeds
-    == (not (old self).has_running_timers((old new).began) and (old new).fits(@history))
+    == (not (old self).has_running_timers((old new).began)
+      and (old new).fits(@history)
+      and old @earlier_trials.size + (old @consultation?.findings().size else 0)
+        <= max_earlier_trials)
 
   if @consultation?.application is some(running) and running.is_running(new.began) {
     fail error.conflict("the last consultation's timers are still running", code: "timers_running")
@@ -198,24 +216,26 @@ pub fn Client.begin(edit self, take new: Consultation, id: Str) {
 
   check_haircuts(new.hair(@history))
   @keep_trials(id)
+  if @earlier_trials.size > max_earlier_trials {
+    fail error.conflict(
+      "the client would have too many earlier trials, so delete any consultation and remove some",
+      code: "too_many_earlier_trials",
+    )
+  }
+
   @consultation = new
 }
 
 // Makes earlier trials of the failures and the limits in a consultation that's about to go.
 fn Client.keep_trials(edit self, id: Str) {
   ending = @consultation else return
-  for i, report in ending.reports {
-    (span, outcome) = match report {
-      :passed(trial) => (trial.span, Outcome.limited(trial.limit_minutes else continue))
-      :failed(failed) => (failed, Outcome.failed)
-    }
-
+  for i, finding in ending.findings() {
     @earlier_trials.push(EarlierTrial {
       id: "{id}-{i}",
       product_id: ending.product_id,
       date: ending.today(),
-      span,
-      outcome,
+      span: finding.span,
+      outcome: finding.outcome,
     })
   }
 }
@@ -350,12 +370,34 @@ pub fn Client.fail_trial(edit self, span: Span, now: Moment) {
       and current == Consultation { ..was, reports: current.reports }
   }
 
-  claim succeeds == (old self).can_test(span, now)
+  claim if succeeds { (old self).can_test(span, now) }
+  claim if (old self).can_test(span, now)
+      and old @consultation is some(was)
+      and was.failures().size < max_failures {
+    succeeds
+  }
+
+  // Even if the quota refuses the report, all of that hair is on record as having failed.
+  claim if (old self).can_test(span, now) {
+    @consultation is some(current) and every mm in span.from_mm..span.to_mm {
+      any failed in current.failures() { failed.includes(mm) }
+    }
+  }
+
   claim if succeeds and (old self).is_possible() { @is_possible() }
 
   var current = @open(now)
   current.check_span(span)
-  current.reports.push_unique(:failed(span))
+  failures = current.failures()
+  if failures.has(span) { return }
+  if failures.size >= max_failures and span.is_within(failures) {
+    fail error.conflict(
+      "this consultation has too many failed trials, and all of that hair has failed already",
+      code: "too_many_trials",
+    )
+  }
+
+  current.reports.push(:failed(span))
   @consultation = current
 }
 

@@ -67,6 +67,15 @@ pub fn Span.covers(self, other: Span) -> Bool {
   @from_mm <= other.from_mm and other.to_mm <= @to_mm
 }
 
+// Whether each of its millimeters is in one of the others.
+pub fn Span.is_within(self, others: [Span]) -> Bool {
+  for mm in @from_mm..@to_mm {
+    if not others.any(other => other.has(mm)) { return false }
+  }
+
+  true
+}
+
 pub fn Span.is_empty(self) -> Bool { @from_mm == @to_mm }
 
 // Whether the hair can have grown by `ticks` in the last `age` days. This is how hair behaves, and

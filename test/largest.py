@@ -4,12 +4,16 @@
 import http.client
 import json
 import os
+import re
 import subprocess
+import sys
 import time
 
 KINDS = ["permanent_dye", "demi_permanent_dye", "semi_permanent_dye", "bleach", "henna",
          "metallic_dye", "perm", "relaxer", "keratin"]
 LENGTH, ENTRIES, TRIALS, RULES, LIMIT = 2000, 500, 4000, 50, 720
+WITH_EARLIER = "--with-earlier-trials" in sys.argv  # That takes over a minute, so it's run from slow/.
+FAILURES, EARLIER = 1000, 5000 if WITH_EARLIER else 0
 headers = {"Content-Type": "application/json"}
 slowest = {}
 
@@ -28,7 +32,7 @@ def call(method, path, body=None, status=200):
     response = connection.getresponse()
     text = response.read()
     connection.close()
-    route = f"{method} {path.split('/')[-1]}"
+    route = f"{method} {re.sub('[0-9a-f]{32}[-0-9]*', ':id', path)}"
     slowest[route] = max(slowest.get(route, 0), time.monotonic() - began)
     assert response.status == status, (path, response.status, text[:500])
     return json.loads(text) if text else None
@@ -54,6 +58,18 @@ def check_schedule(view, limits):
     assert all(rinse["end_minute"] - minute <= limits[mm] for mm, minute in applied)
 
 
+def leave_earlier_trials(visit, new_visit):
+    """Fills a consultation with as many limits and failures as the next one can begin with."""
+    call("POST", visit, new_visit, 201)
+    for i in range(TRIALS):
+        call("POST", visit + "/trials", {"outcome": "passed", "span": span(i % LENGTH, i % LENGTH + 1),
+                                         "minutes": 1, "limit_minutes": LIMIT - 1})
+    for i in range(FAILURES):
+        call("POST", visit + "/trials", {"outcome": "failed", "span": span(2 * i, 2 * i + 2)})
+    refusal = call("POST", visit + "/trials", {"outcome": "failed", "span": span(0, LENGTH)}, 409)
+    assert refusal["error"] == "too_many_trials"
+
+
 server = start()
 try:
     token = call("POST", "/join", {"name": "ann", "password": "a long password"})["token"]
@@ -61,8 +77,12 @@ try:
     product_id = call("POST", "/products", product(1), 201)["id"]
     client = "/clients/" + call("POST", "/clients", {"name": "Mia"}, 201)["id"]
     visit = client + "/consultation"
-    call("POST", visit, {"product_id": product_id, "length_mm": LENGTH, "growth": {"slowest": 30, "fastest": 30},
-                         "pace": {"apply_minutes": 1, "rinse_minutes": 1}}, 201)
+    new_visit = {"product_id": product_id, "length_mm": LENGTH, "growth": {"slowest": 30, "fastest": 30},
+                 "pace": {"apply_minutes": 1, "rinse_minutes": 1}}
+    if WITH_EARLIER:
+        leave_earlier_trials(visit, new_visit)
+    call("POST", visit, new_visit, 201)
+    assert len(call("GET", client)["earlier_trials"]) == EARLIER
 
     # At a millimeter a day, these narrow bands make nearly every millimeter a section of its own.
     # They leave room for one more entry, which is the product's.
@@ -95,6 +115,14 @@ try:
     # Every entry is now a reason to postpone, and the history has no room for another.
     strict_id = call("POST", "/products", product(36500), 201)["id"]
     call("DELETE", visit, status=204)
+
+    # Deleting is never refused, and drops nothing. Past the quota, some have to be removed.
+    earlier = call("GET", client)["earlier_trials"]
+    assert len(earlier) == EARLIER + TRIALS
+    if WITH_EARLIER:
+        assert call("POST", visit, new_visit, 409)["error"] == "too_many_earlier_trials"
+        for trial in earlier[:TRIALS]:
+            call("DELETE", f"{client}/earlier_trials/{trial['id']}", status=204)
     call("POST", visit, {"product_id": strict_id, "length_mm": LENGTH, "growth": {"slowest": 1, "fastest": 60},
                          "pace": {"apply_minutes": 120, "rinse_minutes": 120}}, 201)
     assert len(call("POST", visit + "/answers", {"type": "nothing_else"})["next"]["reasons"]) == ENTRIES
