@@ -1,6 +1,8 @@
 // How a saved row may change, whichever route changes it. `State.rules` applies these.
 // They don't call the methods that make the changes, since a slip there would then be here too.
-import ./client { Client, Consultation }
+import time
+import ./client { Client, Consultation, Report }
+import ./earlier { EarlierTrial }
 import ./product { Product }
 import ./safety
 
@@ -24,6 +26,42 @@ fn continues(visit: Consultation, was: Consultation) -> Bool {
 pub fn keeps_findings(before: Client?, after: Client, now: Moment) -> Bool {
   visit = after.consultation else return true
   is_fresh(visit, now) or (before?.consultation is some(was) and continues(visit, was))
+}
+
+fn is_lasting(report: Report) -> Bool {
+  report is not :passed(trial) or trial.limit_minutes is not none
+}
+
+fn is_record_of(kept: EarlierTrial, report: Report, visit: Consultation) -> Bool {
+  kept.product_id == visit.product_id and kept.date == time.date(visit.began) and match report {
+    :passed(trial) =>
+      kept.span == trial.span and kept.outcome is :limited(limit) and trial.limit_minutes == limit
+    :failed(span) => kept.span == span and kept.outcome is :failed
+  }
+}
+
+// A consultation that ends adds an earlier trial for each failure and each limit, in order.
+pub fn leaves_earlier_trials(before: Client?, after: Client) -> Bool {
+  was = before else return true
+  ended = was.consultation else return true
+  if after.consultation is some(visit) and continues(visit, ended) { return true }
+
+  lasting = ended.reports.filter(is_lasting)
+  count = was.earlier_trials.size
+  after.earlier_trials.size == count + lasting.size
+    and every i, report in lasting { is_record_of(after.earlier_trials[count + i], report, ended) }
+}
+
+// An earlier trial is never altered, and is lost only by a change that does nothing else.
+pub fn keeps_earlier_trials(before: Client?, after: Client) -> Bool {
+  was = before else return true
+  (had, has) = (was.earlier_trials, after.earlier_trials)
+  if has.starts_with(had) { return true }
+  if has.size != had.size - 1 or after != Client { ..was, earlier_trials: has } { return false }
+
+  var gap = 0
+  while gap < has.size and has[gap] == had[gap] { gap += 1 }
+  every i in gap..has.size { has[i] == had[i + 1] }
 }
 
 // Running timers go only with their whole consultation.

@@ -53,6 +53,14 @@ pub State is saved_state.Stored {
     )
     tx.guard_rule("a consultation begins afresh, and keeps its trials", findings)
 
+    left = all_saved(before.clients, clients, viewer, changes.leaves_earlier_trials)
+    kept_left = tx.keeps_rule("a consultation's failures and limits outlast it", left)
+    proved require kept_left
+
+    earlier = all_saved(before.clients, clients, viewer, changes.keeps_earlier_trials)
+    kept_earlier = tx.keeps_rule("an earlier trial is only ever removed by itself", earlier)
+    proved require kept_earlier
+
     timers =
       all_saved(before.clients, clients, viewer, (was, row) => changes.keeps_timers(was, row, now))
     kept_timers = tx.keeps_rule("running timers are never moved or replaced", timers)

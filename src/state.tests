@@ -1,8 +1,11 @@
 // These tests break each rule in `State.rules` on purpose, since the routes never do.
+import time
 import ./client { Consultation }
+import ./earlier { EarlierTrial }
 import ./interview { ForgottenAnswer }
 import ./plan { Trial }
 import ./samples { dye_instructions, new_consultation, span }
+import ./schedule { Pace }
 
 const chestnut = Product {
   name: "Chestnut",
@@ -114,14 +117,14 @@ test "a consultation keeps its trials, its limits and its failures, and what the
 test "a new consultation inherits no answers and no trials" {
   (mia, new) = (ready_client(), new_consultation(nine_am + 1m))
   reports = mia.current().reports
-  expect may_edit(mia, 1m, it => it.consultation = new)
+  expect may_edit(mia, 1m, it => it.begin(new, "c"))
   expect not may_edit(mia, 1m, it => {
-    it.consultation = new
+    it.begin(new, "c")
     it.answer(:forgotten(ForgottenAnswer { days_ago: 900 }), "b", nine_am + 1m)
   })
 
   expect not may_edit(mia, 1m, it => {
-    it.consultation = new
+    it.begin(new, "c")
     if edit it.consultation is some(visit) { visit.reports = reports }
   })
 }
@@ -134,9 +137,61 @@ test "timers are never moved, and are replaced only once they have ended" {
     it.started += 1m
   })
 
-  expect not may_edit(mia, 16m, it => it.consultation = new_consultation(nine_am + 16m))
-  expect may_edit(mia, 17m, it => it.consultation = new_consultation(nine_am + 17m))
-  expect may_edit(mia, 1m, it => it.consultation = none)
+  for later in [16m, 17m] {
+    is_replaced = may_edit(mia, later, it => {
+      it.abandon("c")
+      it.consultation = new_consultation(nine_am + later)
+    })
+
+    expect is_replaced == (later == 17m)
+  }
+
+  expect may_edit(mia, 1m, it => it.abandon("c"))
+}
+
+// Returns whether the rules let Ann end a consultation, with this edit to the earlier trials.
+fn may_leave(mia: Client, make_edit: fn(edit List<EarlierTrial>)) -> Bool {
+  begins_again = each(false, true)
+  may_edit(mia, 1m, it => {
+    it.abandon("c")
+    if begins_again { it.consultation = new_consultation(nine_am + 1m) }
+    make_edit(edit it.earlier_trials)
+  })
+}
+
+test "a consultation can't end without leaving its limits and failures, just as they were" {
+  var mia = ready_client()
+  mia.fail_trial(span(0, 10), nine_am)
+  expect may_leave(mia, _ => {})
+  i = each(0, 1)
+  expect not match each(0..5) {
+    0 => may_leave(mia, left => _ = left.remove(i))
+    1 => may_leave(mia, left => left[i].product_id = "1")
+    2 => may_leave(mia, left => left[i].date = time.date(nine_am - 24h))
+    3 => may_leave(mia, left => left[i].span.from_mm = 1)
+    else => may_leave(mia, left => left[i].outcome = :limited(21))
+  }
+}
+
+test "an earlier trial is never altered, and goes only by itself" {
+  var mia = ready_client()
+  for to_mm in 1..3 { mia.fail_trial(span(0, to_mm), nine_am) }
+  mia.begin(new_consultation(nine_am), "c")
+  for i in 0..3 {
+    expect may_edit(mia, 1m, it => it.remove_earlier_trial("c-{i}"))
+  }
+
+  expect not may_edit(mia, 1m, it => it.earlier_trials.truncate(1))
+  expect not may_edit(mia, 1m, it => it.earlier_trials[0].outcome = :limited(21))
+  expect not may_edit(mia, 1m, it => {
+    it.remove_earlier_trial("c-0")
+    it.earlier_trials[1].span.to_mm = 1
+  })
+
+  expect not may_edit(mia, 1m, it => {
+    it.remove_earlier_trial("c-0")
+    it.set_pace(Pace { apply_minutes: 4, rinse_minutes: 2 }, nine_am)
+  })
 }
 
 test "an entry can't be removed or changed unless the questions begin again" {
