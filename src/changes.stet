@@ -1,10 +1,9 @@
 // How a saved row may change, whichever route changes it. `State.rules` applies these.
 // They don't call the methods that make the changes, since a slip there would then be here too.
 import time
-import ./client { Client, Consultation, Report }
+import ./client { Client, Consultation }
 import ./earlier { EarlierTrial }
 import ./product { Product }
-import ./safety
 
 // Whether it has only just begun, so that nothing counts as answered for, tested or applied.
 fn is_fresh(visit: Consultation, now: Moment) -> Bool {
@@ -28,28 +27,23 @@ pub fn keeps_findings(before: Client?, after: Client, now: Moment) -> Bool {
   is_fresh(visit, now) or (before?.consultation is some(was) and continues(visit, was))
 }
 
-fn is_lasting(report: Report) -> Bool {
-  report is not :passed(trial) or trial.limit_minutes is not none
-}
-
-fn is_record_of(kept: EarlierTrial, report: Report, visit: Consultation) -> Bool {
-  kept.product_id == visit.product_id and kept.date == time.date(visit.began) and match report {
-    :passed(trial) =>
-      kept.span == trial.span and kept.outcome is :limited(limit) and trial.limit_minutes == limit
-    :failed(span) => kept.span == span and kept.outcome is :failed
+// Whether `has` is `had`, and then an earlier trial for each of the consultation's findings.
+pub fn adds_findings(had: [EarlierTrial], has: [EarlierTrial], ended: Consultation) -> Bool {
+  findings = ended.findings()
+  has.starts_with(had) and has.size - had.size == findings.size and every i, finding in findings {
+    has[had.size + i].product_id == ended.product_id
+      and has[had.size + i].date == time.date(ended.began)
+      and has[had.size + i].span == finding.span
+      and has[had.size + i].outcome == finding.outcome
   }
 }
 
-// A consultation that ends adds an earlier trial for each failure and each limit, in order.
+// A consultation that ends leaves its failures and its limits with the client.
 pub fn leaves_earlier_trials(before: Client?, after: Client) -> Bool {
   was = before else return true
   ended = was.consultation else return true
-  if after.consultation is some(visit) and continues(visit, ended) { return true }
-
-  lasting = ended.reports.filter(is_lasting)
-  count = was.earlier_trials.size
-  after.earlier_trials.size == count + lasting.size
-    and every i, report in lasting { is_record_of(after.earlier_trials[count + i], report, ended) }
+  (after.consultation is some(visit) and continues(visit, ended))
+    or adds_findings(was.earlier_trials, after.earlier_trials, ended)
 }
 
 // An earlier trial is never altered, and is lost only by a change that does nothing else.
@@ -62,6 +56,11 @@ pub fn keeps_earlier_trials(before: Client?, after: Client) -> Bool {
   var gap = 0
   while gap < has.size and has[gap] == had[gap] { gap += 1 }
   every i in gap..has.size { has[i] == had[i + 1] }
+}
+
+pub spec fn loses_no_trial(before: Client, after: Client) -> Bool {
+  opaque
+  leaves_earlier_trials(before, after) and keeps_earlier_trials(before, after)
 }
 
 // Running timers go only with their whole consultation.
@@ -90,7 +89,5 @@ pub spec fn starts_safely(before: Client?, after: Client, used: Product?, now: M
   was = before else return false
   visit = was.consultation else return false
   visit.application == applied
-    or (applied.started == now
-      and used is some(product)
-      and safety.is_safe(applied.order, visit.facts(was.history, was.earlier_trials, product)))
+    or (applied.started == now and used is some(product) and was.may_follow(applied.order, product))
 }

@@ -2,6 +2,7 @@
 import error
 import time { Date }
 import server/store
+import ./changes
 import ./earlier { EarlierTrial, Finding }
 import ./hair { Age, Growth, Hair, Length, max_length_mm, Span }
 import ./history { Entry, Event, Period, Treated }
@@ -11,7 +12,7 @@ import ./plan { Facts, Trial }
 import ./product { Product }
 import ./safety
 import ./schedule { Pace }
-import ./timers { Application }
+import ./timers { Application, Order }
 
 const max_entries = 500
 const max_trials = 4_000  // That's two for every millimeter of the longest hair.
@@ -115,7 +116,19 @@ fn Consultation.failures(self) -> List<Span> {
 }
 
 // Its failures and its limits, which will outlast it.
-fn Consultation.findings(self) -> List<Finding> {
+pub fn Consultation.findings(self) -> List<Finding> {
+  // `State.rules` rests on this, so it says that none is left out or made up.
+  claim every finding: Finding {
+    result.has(finding) == any report in @reports {
+      match report {
+        :passed(trial) => trial.span == finding.span
+          and finding.outcome is :limited(limit)
+          and trial.limit_minutes == limit
+        :failed(span) => span == finding.span and finding.outcome is :failed
+      }
+    }
+  }
+
   @reports.filter_map(report => match report {
     :passed(trial) => Finding { span: trial.span, outcome: :limited(try trial.limit_minutes) }
     :failed(span) => Finding { span, outcome: :failed }
@@ -204,6 +217,7 @@ spec fn can_have_followed(event: Event, length_mm: Int, growth: Growth, began: M
 pub fn Client.begin(edit self, take new: Consultation, id: Str) {
   claim if succeeds { @consultation == old new and @history == old @history }
   claim if succeeds { @is_possible() }
+  claim if succeeds { changes.loses_no_trial(old self, self) }
   claim succeeds
     == (not (old self).has_running_timers((old new).began)
       and (old new).fits(@history)
@@ -226,18 +240,43 @@ pub fn Client.begin(edit self, take new: Consultation, id: Str) {
   @consultation = new
 }
 
+// Whether it has the earlier trials that `was` had, and those that any consultation of theirs
+// leaves.
+spec fn Client.keeps_trials_of(self, was: Client) -> Bool {
+  match was.consultation {
+    some(ended) => changes.adds_findings(was.earlier_trials, @earlier_trials, ended)
+    none => @earlier_trials == was.earlier_trials
+  }
+}
+
 // Makes earlier trials of the failures and the limits in a consultation that's about to go.
 fn Client.keep_trials(edit self, id: Str) {
+  claim @keeps_trials_of(old self)
+
   ending = @consultation else return
-  for i, finding in ending.findings() {
-    @earlier_trials.push(EarlierTrial {
-      id: "{id}-{i}",
-      product_id: ending.product_id,
-      date: ending.today(),
-      span: finding.span,
-      outcome: finding.outcome,
-    })
-  }
+  findings = ending.findings()
+  @earlier_trials += List.filled_by(findings.size, i => EarlierTrial {
+    id: "{id}-{i}",
+    product_id: ending.product_id,
+    date: ending.today(),
+    span: findings[i].span,
+    outcome: findings[i].outcome,
+  })
+}
+
+// Whether the days from `from_age` to `known_days` are just those that the answer settles. The
+// client counts days from now, and the consultation from when it began.
+spec fn Consultation.is_settled_by(
+  self,
+  answer: Answer,
+  from_age: Int,
+  entries: [Entry],
+  now: Moment,
+) -> Bool {
+  opaque
+  later = history.days_since(time.date(@began), time.date(now))
+  (every age in from_age..@known_days { answer.settles(age + later) })
+    and (not answer.settles(@known_days + later) or @hair(entries).has_outgrown(@known_days))
 }
 
 // `entry_id` is for what the answer adds to the history. An answer is welcome even when no question
@@ -255,23 +294,18 @@ pub fn Client.answer(edit self, answer: Answer, entry_id: Str, now: Moment) {
       }
   }
 
-  // The known time grows by the days that the answer settles, and by no others. The client counts
-  // days from now, and the consultation from when it began.
+  // The known time grows by the days that the answer settles, and by no others.
   claim if succeeds {
     old @consultation is some(was)
       and @consultation is some(current)
       and current == Consultation { ..was, known_days: current.known_days }
       and was.known_days <= current.known_days
-      and (every age in was.known_days..current.known_days {
-        answer.settles(age + history.days_since(time.date(was.began), time.date(now)))
-      })
-      and (not answer.settles(
-        current.known_days + history.days_since(time.date(was.began), time.date(now))
-      ) or current.hair(@history).has_outgrown(current.known_days))
+      and current.is_settled_by(answer, was.known_days, @history, now)
   }
 
   // No impossible haircut gets in, and only a haircut can be refused for what it says.
   claim if succeeds and (old self).is_possible() { @is_possible() }
+  claim if succeeds { changes.loses_no_trial(old self, self) }
   claim if (old self).is_open(now)
       and old @history.size < max_entries
       and answer is not :haircut(_) {
@@ -306,6 +340,7 @@ pub fn Client.remove_entry(edit self, entry_id: Str) {
   claim if succeeds and @consultation is some(current) { current.known_days == 0 }
   claim every entry in old @history { entry.id == entry_id or @history.has(entry) }
   claim if (old self).is_possible() { @is_possible() }
+  claim if succeeds { changes.loses_no_trial(old self, self) }
 
   _ = @history.remove(error.found(@history.find_where(entry => entry.id == entry_id)))
   if edit @consultation is some(current) { current.known_days = 0 }
@@ -324,6 +359,7 @@ pub fn Client.remove_earlier_trial(edit self, trial_id: Str) {
 
   claim self == Client { ..old self, earlier_trials: @earlier_trials }
   claim if (old self).is_possible() { @is_possible() }
+  claim if succeeds { changes.loses_no_trial(old self, self) }
 
   _ = @earlier_trials.remove(error.found(@earlier_trials.find_where(trial => trial.id == trial_id)))
 }
@@ -349,6 +385,7 @@ pub fn Client.pass_trial(edit self, take trial: Trial, now: Moment) {
   }
 
   claim if succeeds and (old self).is_possible() { @is_possible() }
+  claim if succeeds { changes.loses_no_trial(old self, self) }
 
   var current = @open(now)
   current.check_span(trial.span)
@@ -385,6 +422,7 @@ pub fn Client.fail_trial(edit self, span: Span, now: Moment) {
   }
 
   claim if succeeds and (old self).is_possible() { @is_possible() }
+  claim if succeeds { changes.loses_no_trial(old self, self) }
 
   var current = @open(now)
   current.check_span(span)
@@ -408,6 +446,7 @@ pub fn Client.set_pace(edit self, pace: Pace, now: Moment) {
 
   claim succeeds == (old self).is_open(now)
   claim if succeeds and (old self).is_possible() { @is_possible() }
+  claim if succeeds { changes.loses_no_trial(old self, self) }
 
   @consultation = Consultation { ..@open(now), pace }
 }
@@ -420,6 +459,23 @@ pub spec fn Client.can_start(self, used: Product, now: Moment) -> Bool {
     and plan.decide(current.facts(@history, @earlier_trials, used)).advice is :apply(_)
 }
 
+// Whether the order is safe for all that's on record.
+pub spec fn Client.may_follow(self, order: Order, used: Product) -> Bool {
+  opaque
+  @consultation is some(visit)
+    and safety.is_safe(order, visit.facts(@history, @earlier_trials, used))
+}
+
+spec fn is_use_of(event: Event, used: Product, now: Moment) -> Bool {
+  opaque
+  event is :treatment(told)
+    and told.kind == used.kind
+    and told.applied.from_mm == 0
+    and told.applied.to_mm == max_length_mm
+    and told.period.earliest == time.date(now)
+    and told.period.latest == time.date(now)
+}
+
 // Starts the timers, and adds the product to the history.
 pub fn Client.start(edit self, used: Product, entry_id: Str, now: Moment) {
   // The order that's saved is safe for what was on record, and starts now.
@@ -429,22 +485,19 @@ pub fn Client.start(edit self, used: Product, entry_id: Str, now: Moment) {
       and @consultation?.application is some(applied)
       and @consultation == Consultation { ..was, application: applied }
       and applied.started == now
-      and safety.is_safe(applied.order, was.facts(old @history, old @earlier_trials, used))
+      and (old self).may_follow(applied.order, used)
   }
 
   // The next visit will know of the product.
   claim if succeeds {
     @history.last() is some(added)
       and @history == old @history + [added]
-      and added.event is :treatment(told)
-      and told.kind == used.kind
-      and told.applied.from_mm == 0
-      and told.applied.to_mm == max_length_mm
-      and told.period.earliest == time.date(now)
-      and told.period.latest == time.date(now)
+      and is_use_of(added.event, used, now)
   }
 
   claim if succeeds and (old self).is_possible() { @is_possible() }
+  claim if succeeds { changes.loses_no_trial(old self, self) }
+  claim if succeeds { changes.starts_safely(old self, self, used, now) }
 
   claim succeeds == (old self).can_start(used, now)
 
@@ -467,6 +520,10 @@ pub fn Client.start(edit self, used: Product, entry_id: Str, now: Moment) {
 // Drops the consultation, even if its timers are running. The history stays. `id` is for the
 // earlier trials that it leaves.
 pub fn Client.abandon(edit self, id: Str) {
+  claim succeeds == (old @consultation is not none)
+  claim if succeeds { @consultation is none }
+  claim if succeeds { changes.loses_no_trial(old self, self) }
+
   _ = @current()
   @keep_trials(id)
   @consultation = none

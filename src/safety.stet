@@ -1,9 +1,12 @@
 // What makes an order safe to follow. This is all claims, which are about the steps that the
 // stylist is given, and not about the schedule that they were made from.
 import time
+import ./client { Client, Consultation }
+import ./earlier { EarlierTrial, Finding }
 import ./hair { Span, Treatment }
 import ./history
 import ./plan { Facts }
+import ./product { Product }
 import ./schedule { Schedule }
 import ./sections { Section }
 import ./timers { Order, Step }
@@ -49,7 +52,7 @@ spec fn times_each_section(order: Order, rinse: Step, facts: Facts) -> Bool {
   }
 }
 
-// Rules 2 to 5 of NOTES.md.
+// Rules 2 to 7 of NOTES.md.
 pub spec fn is_safe(order: Order, facts: Facts) -> Bool {
   opaque
   facts.hair.has_outgrown(facts.known_days)
@@ -116,6 +119,53 @@ pub proof fn no_treated_hair_is_harmed(
   }
 
   prove sections.might_have(facts.hair, treatment.kind, (point + moved) / 30)
+}
+
+// The same for any point of an earlier trial of this product, said from the client's record.
+pub proof fn no_earlier_trial_is_overlooked(
+  order: Order,
+  record: Client,
+  visit: Consultation,
+  used: Product,
+  trial: EarlierTrial,
+  point: Int,
+  moved: Int,
+) {
+  require is_safe(order, visit.facts(record.history, record.earlier_trials, used))
+  require record.earlier_trials.has(trial) and trial.product_id == visit.product_id
+  require 30 * trial.span.from_mm <= point < 30 * trial.span.to_mm
+  require visit.hair(record.history)
+    .can_have_grown(history.days_since(trial.date, time.date(visit.began)), moved)
+  require point + moved < 30 * visit.length_mm
+
+  // The product as it now stands has passed a trial there, in this consultation.
+  claim any report in visit.reports {
+    report is :passed(it)
+      and it.revision == used.revision
+      and it.span.includes((point + moved) / 30)
+  }
+
+  // It's rinsed within the earlier limit.
+  claim every pass in order.passes() {
+    if covers(pass, (point + moved) / 30) and trial.outcome is :limited(limit) {
+      order.steps[order.steps.size - 1].end_minute - pass.start_minute <= limit
+    }
+  }
+
+  facts = visit.facts(record.history, record.earlier_trials, used)
+  mm = (point + moved) / 30
+  finding = Finding {
+    span: trial.span_on(facts.hair, time.date(visit.began)),
+    outcome: trial.outcome,
+  }
+
+  prove facts.findings.has(finding)
+  prove finding.span.includes(mm) and 0 <= mm < facts.hair.length_mm
+  prove every span: Span {
+    if span.includes(mm) { finding.span.overlaps(span) }
+  }
+
+  prove any it in facts.trials { it.revision == used.revision and it.span.includes(mm) }
 }
 
 // A wait is real time, whatever the hours of the treatment and of the consultation.

@@ -54,12 +54,10 @@ pub State is saved_state.Stored {
     tx.guard_rule("a consultation begins afresh, and keeps its trials", findings)
 
     left = all_saved(before.clients, clients, viewer, changes.leaves_earlier_trials)
-    kept_left = tx.keeps_rule("a consultation's failures and limits outlast it", left)
-    proved require kept_left
+    tx.guard_rule("a consultation's failures and limits outlast it", left)
 
     earlier = all_saved(before.clients, clients, viewer, changes.keeps_earlier_trials)
-    kept_earlier = tx.keeps_rule("an earlier trial is only ever removed by itself", earlier)
-    proved require kept_earlier
+    tx.guard_rule("an earlier trial is only ever removed by itself", earlier)
 
     timers =
       all_saved(before.clients, clients, viewer, (was, row) => changes.keeps_timers(was, row, now))
@@ -85,12 +83,19 @@ pub State is saved_state.Stored {
       message: "You have too many products.",
     )
 
-    // These never run, and are proved for every route. The first two are `findings` and `questions`
-    // again, which the prover can't follow through `keeps_rule`.
+    // These never run, and are proved for every route. The first three are `findings`, `left` with
+    // `earlier`, and `questions` again, which the prover can't follow through `keeps_rule`.
     if not tx.skips_proof {
       proved require every id: Text {
         if after.edited_client(before, viewer, id) is some(row) {
           changes.keeps_findings(own_row(before.clients, viewer, id), row, now)
+        }
+      }
+
+      proved require every id: Text {
+        if after.edited_client(before, viewer, id) is some(row)
+            and own_row(before.clients, viewer, id) is some(was) {
+          changes.loses_no_trial(was, row)
         }
       }
 

@@ -1,6 +1,6 @@
 // What a stylist is shown of a consultation.
 import json { Json }
-import ./client { Client }
+import ./client { Client, Consultation }
 import ./hair { Growth, Kind, Span }
 import ./instructions { Conflict, Doubt }
 import ./interview { Question }
@@ -60,10 +60,16 @@ pub data ConsultationView {
 pub ConsultationView is Json
 
 // An order has to wait until the history has room for its product.
-spec fn ConsultationView.shows_plan_for(self, facts: Facts, is_full: Bool) -> Bool {
+spec fn ConsultationView.shows_plan_for(
+  self,
+  record: Client,
+  visit: Consultation,
+  used: Product,
+) -> Bool {
   opaque
+  facts = visit.facts(record.history, record.earlier_trials, used)
   mapped = plan.decide(facts).sections
-  must_wait = is_full and plan.decide(facts).advice is :apply(_)
+  must_wait = record.has_full_history() and plan.decide(facts).advice is :apply(_)
   (if must_wait { @next is :postpone(_) } else { @next.shows_advice_for(facts) })
     and @sections.size == mapped.size
     and every i, section in mapped { @sections[i].shows(section) }
@@ -98,10 +104,8 @@ pub fn of_consultation(record: Client, used: Product?, now: Moment) -> Consultat
         :done(shown) => shown.are_of(applied, now) and not applied.is_running(now)
         else => false
       }
-      (none, some(chosen)) if now - current.began < 24h => result.shows_plan_for(
-        current.facts(record.history, record.earlier_trials, chosen),
-        record.has_full_history(),
-      )
+      (none, some(chosen)) if now - current.began < 24h =>
+        result.shows_plan_for(record, current, chosen)
       (none, _) => result.next is :postpone(_)
     }
   }
