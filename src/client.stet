@@ -229,14 +229,14 @@ pub fn Client.begin(edit self, take new: Consultation, id: Str) {
   }
 
   check_haircuts(new.hair(@history))
-  @keep_trials(id)
-  if @earlier_trials.size > max_earlier_trials {
+  if @earlier_trials.size + (@consultation?.findings().size else 0) > max_earlier_trials {
     fail error.conflict(
       "the client would have too many earlier trials, so delete any consultation and remove some",
       code: "too_many_earlier_trials",
     )
   }
 
+  @keep_trials(id)
   @consultation = new
 }
 

@@ -85,8 +85,7 @@ test "too many earlier trials stop a consultation from beginning, and none is dr
   var mia = much_tested_client()
   mia.begin(new_consultation(noon), "a")
   mia.fail_trial(span(0, 10), noon)
-  var refused = copy mia
-  expect refused.begin(new_consultation(noon), "b") fails error.Error {
+  expect mia.begin(new_consultation(noon), "b") fails error.Error {
     code: "too_many_earlier_trials",
     ..,
   }
