@@ -1112,3 +1112,39 @@ test "a start that races a product's correction never uses the old trials with t
     }
   })
 }
+
+test "whatever fails, a failure that races the end of its consultation is kept just once"
+    with scenarios {
+  deletes = each(false, true)
+  with_server(() => {
+    visit = failed_visit(span(200, 300))
+    replies = simulate(() => tasks.map_index(2, i => {
+      if i == 0 {
+        visit.failed(span(0, 30))
+      } else if deletes {
+        visit.stylist.delete("{visit.client}/consultation")
+      } else {
+        visit.begin(300)
+      }
+    }))
+
+    power_loss()
+    start([])
+    expect visit.begin(300).status() == 201
+    kept = visit.earlier_spans()
+    expect kept == [span(200, 300), span(0, 30)]
+      or (kept == [span(200, 300)] and replies[0].end is not :status(200))
+  })
+}
+
+test "when two requests remove the same earlier trial, only that one goes" with scenarios {
+  with_server(() => {
+    visit = twice_failed_visit()
+    _ = visit.begin(300)
+    path = visit.earlier_trial(0)
+    statuses =
+      simulate(only: [], () => tasks.map_index(2, _ => visit.stylist.delete(path).status()))
+    expect statuses.sorted() == [204, 404]
+    expect visit.earlier_spans() == [span(0, 30)]
+  })
+}
