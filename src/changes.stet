@@ -22,7 +22,7 @@ fn continues(visit: Consultation, was: Consultation) -> Bool {
     and visit.reports.starts_with(was.reports)
 }
 
-pub fn keeps_findings(before: Client?, after: Client, now: Moment) -> Bool {
+pub fn keeps_reports(before: Client?, after: Client, now: Moment) -> Bool {
   visit = after.consultation else return true
   is_fresh(visit, now) or (before?.consultation is some(was) and continues(visit, was))
 }

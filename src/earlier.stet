@@ -10,7 +10,8 @@ pub type Outcome = failed | limited(Minutes)
 // `date` is the day that its consultation began, and `span` is where it was then.
 pub data EarlierTrial { id: Text, product_id: Text, date: Date, span: Span, outcome: Outcome }
 
-// An earlier trial, as it might lie on today's hair. The span is empty once that's been cut away.
+// A failure or a limit, and where it might be on today's hair. That's empty once it's been cut
+// away.
 pub data Finding { span: Span, outcome: Outcome }
 
 // Every millimeter that a treatment might be on today, had it gone on the trial's span on its day.

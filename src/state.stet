@@ -45,13 +45,9 @@ pub State is saved_state.Stored {
 
     viewer = access.writer_for(tx)
     now = tx.now
-    findings = all_saved(
-      before.clients,
-      clients,
-      viewer,
-      (was, row) => changes.keeps_findings(was, row, now),
-    )
-    tx.guard_rule("a consultation begins afresh, and keeps its trials", findings)
+    reports =
+      all_saved(before.clients, clients, viewer, (was, row) => changes.keeps_reports(was, row, now))
+    tx.guard_rule("a consultation begins afresh, and keeps its trials", reports)
 
     left = all_saved(before.clients, clients, viewer, changes.leaves_earlier_trials)
     tx.guard_rule("a consultation's failures and limits outlast it", left)
@@ -83,12 +79,12 @@ pub State is saved_state.Stored {
       message: "You have too many products.",
     )
 
-    // These never run, and are proved for every route. The first three are `findings`, `left` with
+    // These never run, and are proved for every route. The first three are `reports`, `left` with
     // `earlier`, and `questions` again, which the prover can't follow through `keeps_rule`.
     if not tx.skips_proof {
       proved require every id: Text {
         if after.edited_client(before, viewer, id) is some(row) {
-          changes.keeps_findings(own_row(before.clients, viewer, id), row, now)
+          changes.keeps_reports(own_row(before.clients, viewer, id), row, now)
         }
       }
 
