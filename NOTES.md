@@ -1,33 +1,7 @@
 # Notes
 
 ## Open questions
-- **Should a failed trial outlast its consultation?** Taken as no, and the same for a limit that was
-  entered with a trial. So beginning again, even just to correct the length, forgets both, and hair
-  that isn't doubtful gets an order at once. They could instead stay with the client and the product,
-  until a new trial passes or that hair is cut away.
-- **Are a trial's minutes also a limit?** Taken as no: they're the least that the section gets. Hair
-  that passed at 20 minutes may stay on for as long as the entered limits allow, such as 37 minutes
-  with applying and rinsing. A stylist who means "no longer" has to enter `limit_minutes`.
-- **Does all of a client's hair grow at one pace?** Taken as yes, so a haircut can narrow the doubt.
-  Bleach of 100 days ago may begin anywhere from 20 to 60 mm, but if the hair was then cut to 100 mm
-  and is now 160, it begins at 60 and gets no trial. That's wrong for slower strands, or if the length
-  was overstated. Haircuts could instead only remove treatments, which would mean more trials.
-- **Should lowering a product's limit move running timers?** Taken as no, and there's no warning. The
-  timers keep to the limits that were on record at the start.
-- **Is hair that was bleached twice doubtful?** Taken as no. A section lists kinds of treatment, and
-  not how often each was applied, so two bleachings are timed as one. `needs_trial` covers both.
-- **Who is "the owner" of the product instructions?** Taken to be the stylist. Each account enters
-  its own products, and shares nothing with other accounts.
-- **Who enters a section's limit?** Both readings hold. The product's instructions give limits by
-  past treatment, the stylist may enter a lower one with a trial strand, and the lowest counts.
-- **Which growth rates?** The spec gives none. They are 6 to 18 mm in 30 days, unless the stylist
-  enters others for a consultation. A colorist should confirm that default.
-- **Can a product go on part of the hair only?** Taken as no. A plan covers the whole length, so a
-  restriction on the ends also postpones the roots.
-- **Does a wait of 14 days mean 14 full days?** Taken as yes. The history has dates and no hours, so
-  a wait counts from the end of the treatment's day in UTC, and can last up to a day longer than it
-  has to. A perm of 14 days ago waits one more day. Counting calendar days instead would let a day's
-  wait end minutes after the treatment.
+None.
 
 ## Rules that must always hold
 1. The sections cover my client's hair from scalp to tip, in millimeters, with no gap or overlap.
@@ -37,8 +11,12 @@
 4. The questions stop only when everything older has been cut away, or my client has no more to tell.
 5. I'm never given a schedule while a doubtful section is untested, or after a trial strand failed
    in that consultation.
-6. Nobody else can see or change my clients and products.
-7. What I was told is saved stays saved, including running timers.
+6. I'm never given an order for a product over hair where it may have failed before, unless a trial
+   there has passed in this consultation, or I removed the earlier one.
+7. A limit that I entered with a trial holds for that product while that hair might remain, unless I
+   remove it.
+8. Nobody else can see or change my clients, their earlier trials or my products.
+9. What I was told is saved stays saved, including running timers.
 
 ## Other rules
 - Days are calendar days in UTC. An answer counts them from the day that it's given. The questions,
@@ -52,8 +30,14 @@
   section may be given one.
 - Any correction to a product calls for new trials. A limit that was entered with a trial still holds.
   A trial counts for the product as it stands when the trial is reported.
+- A span that fails twice in a consultation leaves one earlier trial. Each pass with a limit leaves
+  its own. They're listed in the order reported, and a later consultation's repeats are added to them.
+- An earlier trial stays listed after its hair is cut away or its product is deleted, and counts
+  again if a corrected length or haircut brings that hair back. A product that's entered anew has none.
+- A trial can't be reported once its consultation has expired, so it takes a new one.
 - Once the timers have started, the consultation can't be changed, and changing or deleting the
   product doesn't move them. Another consultation can begin when they end, or when this one is deleted.
 - A product joins the history when its timers start, even if the consultation is then deleted. It's
   dated from that start, and not from the rinse.
+- The owner of a product's instructions is the stylist. Accounts share nothing.
 - Anyone who can reach the service can sign up.

@@ -5,7 +5,8 @@ stylist through testing and timing each section. It asks about treatments and ha
 history has been cut away, maps them onto today's hair, and asks for trial strands where there's
 doubt. It ends with an application order and timers, or with a reason to postpone.
 
-It knows only the product instructions that the stylist enters, and doesn't track allergy tests.
+It knows only the product instructions that the stylist enters, and doesn't track allergy tests. A plan
+covers the whole length, so a restriction on the ends also postpones the roots.
 
 ## Running it
 
@@ -13,6 +14,7 @@ It knows only the product instructions that the stylist enters, and doesn't trac
     tmp/main
 
 It listens on `HOST` and `PORT` (127.0.0.1:8080), and keeps its data in the folder `DATA` (data/).
+A build from before there were earlier trials can't read what this one saves, so going back takes a backup.
 
 ## A consultation
 
@@ -48,7 +50,7 @@ also has the map, in `sections`.
 |-|-|
 | `ask` | Put its `text` to the client, and send the answer |
 | `test` | Try the product on a strand for each of its `trials`, and report how each went |
-| `postpone` | Stop, for its `reasons`: `restricted`, `trial_failed`, `over_limit`, `no_order`, `product_deleted`, `history_full`, or `expired` after 24 hours |
+| `postpone` | Stop, for its `reasons`: `restricted`, `trial_failed` for each span that failed, `over_limit`, `no_order`, `product_deleted`, `history_full`, or `expired` after 24 hours |
 | `apply` | Read its `steps`. When you're ready for the first, start, and go by the timers in that reply |
 | `follow_timers` | Do each of its `timers` at `starts_at`. Fetch the consultation for a fresh countdown |
 | `done` | The time for the rinse has ended |
@@ -59,8 +61,9 @@ also has the map, in `sections`.
 |-|-|
 | `POST /join`, `/login`, `/logout`; `DELETE /me` | Accounts. The other routes take the bearer token |
 | `POST`, `GET /products`; `GET`, `PUT`, `DELETE /products/:id` | Products |
-| `POST`, `GET /clients`; `GET`, `DELETE /clients/:id` | Clients, and the history that carries over between visits |
+| `POST`, `GET /clients`; `GET`, `DELETE /clients/:id` | Clients, and the `history` and `earlier_trials` that carry over between visits |
 | `DELETE /clients/:id/history/:entry` | Removes a mistaken entry |
+| `DELETE /clients/:id/earlier_trials/:trial` | Removes a mistaken earlier trial. The plan changes at once |
 | `POST`, `GET`, `DELETE /clients/:id/consultation` | Begins, shows or drops the client's consultation |
 | `POST …/consultation/answers`, `/trials`, `/start` | As above |
 | `PUT …/consultation/pace` | Changes the pace, and keeps the trials |
@@ -70,7 +73,8 @@ Lists take `?limit=` and `?from=`, which is the last page's `next`. A write that
 shows that as it is now, or gets 404 if it has been deleted.
 
 - **Lengths** are millimeters from the scalp, up to 2,000. `length_mm` is the longest hair, and
-  `growth` is in millimeters per 30 days.
+  `growth` is in millimeters per 30 days. All of a client's hair is taken to grow at one pace, which is
+  from 6 to 18 unless you say otherwise.
 - **Kinds** are `permanent_dye`, `demi_permanent_dye`, `semi_permanent_dye`, `bleach`, `henna`,
   `metallic_dye`, `perm`, `relaxer`, `keratin` and `unknown`, which counts as any of the others.
 - **Answers** go from the most recent to the oldest.
@@ -81,16 +85,32 @@ shows that as it is now, or gets 404 if it has been deleted.
   - `forgotten` says that there was nothing else until `days_ago`, and that anything may have come before.
   - `nothing_else` says that the record is complete.
 - **Instructions** give `minutes` for untreated hair, and `limit_minutes` for any hair. A restriction
-  without `wait_days` lasts until the treatment is cut away. A wait counts from the end of the
-  treatment's day, in UTC.
+  without `wait_days` lasts until the treatment is cut away. A wait runs in full days, from
+  the end of the treatment's day in UTC. Two bleachings are timed as one, as are two of any kind, so
+  put `"needs_trial": true` in the timing if that matters.
 - **A trial** is asked for where the history is uncertain, where the instructions have no timing for
   a treatment, or where its timing says `"needs_trial": true`. A `passed` one may add a lower
-  `limit_minutes`. A `failed` one has only its `span`.
+  `limit_minutes`. A `failed` one has only its `span`. A trial's `minutes` are the least that the
+  section gets, and not a limit.
+- **Limits** come from the instructions and from trials, and the lowest counts. **Lowering a limit
+  doesn't move timers that are running,** and there's no warning, so rinse sooner yourself.
+- **Earlier trials** are the failures, and the passes with a limit, of consultations that were replaced
+  or deleted. Each has an `id`, a `product_id`, the `date` that its consultation began, its `span` on
+  that day, an `outcome` of `failed` or `passed`, and any `limit_minutes`. The oldest is first.
+  - One moves along the hair as a treatment would, and counts for its product until it's surely cut
+    away or you remove it. Correcting the product clears none.
+  - A section that it might be on needs a passed trial in each consultation. The request's `why` is
+    `failed_before` if any failed there, and otherwise `limited_before`.
+  - That section keeps to the earlier limit, even after a new pass.
 - **The pace** is how long one pass over the head takes, and how long the rinse does. A section gets
   its minutes between the end of its pass and the start of the rinse. Its limit counts from the start
   of its pass to the end of the rinse.
 - **Quotas** are 2,000 clients and 500 products for a stylist, 500 history entries for a client, and
-  4,000 trials in a consultation.
+  4,000 passed trials in a consultation.
+  - After 1,000 failed spans in a consultation, a new span gets 409 `too_many_trials` if all of its hair
+    has already failed there. A failure on any other hair is always saved.
+  - Beginning a consultation gets 409 `too_many_earlier_trials` if the client would have over 5,000.
+    Delete the current one, which the quota never refuses, and remove some. None is dropped for you.
 
 ## How sure is it?
 
@@ -108,17 +128,23 @@ pace and within the range, and that it grew for whole calendar days.
 - **The map** (`hair`, `sections`). Each millimeter is in just one section. Wherever a recorded
   treatment can have moved to, the section there lists it, and it's only called present where it's
   sure to be. Doubt reaches less than a millimeter beyond what the growth rates allow.
+- **Earlier trials** (`earlier.findings`, `safety.no_earlier_trial_is_overlooked`). Wherever the hair of
+  one can have moved to, an order for its product comes after a new pass there, and keeps to its limit.
+  Other products' trials don't count. Removing one changes nothing else on record.
+- **Failures** (`Client.fail_trial`, `plan.decide`). All the hair that's reported as failed in an open
+  consultation is on record as failed, even at the quota. Once the questions are over, the plan has a
+  reason for each saved span.
 - **Any order that's shown or started** (`safety.is_safe`):
   - comes after the questions are over, with no failed trial in this consultation, and with no
     treatment that might remain and break a restriction
   - comes after each wait has run in full, whatever the hour of the treatment on its recorded day
   - has a passed trial, of the product as it now stands, for each section with an uncertain history,
-    a treatment with no timing, or a timing that asks for one
+    a treatment with no timing, a timing that asks for one, or an earlier trial
   - puts every millimeter in just one pass, has one step at a time, and ends by rinsing all of it
   - gives each section at least its minutes, and keeps it within every limit that had been entered
-    for it by then, in the product or in this consultation
+    for it by then, in the product, in this consultation or with an earlier trial
 - **The plan isn't withheld** (`plan.decide`, `Client.start`). Trials are requested for just the sections
-  above. It postpones only for a restriction, a failed trial, or because no schedule exists at that
+  above, with `failed_before` or `limited_before` just where those apply. It postpones only for a restriction, a failed trial, or because no schedule exists at that
   pace, and it never panics. Its advice is what's shown, until the consultation is a day old or its
   product is deleted, except that an order waits for room in the history. An order is shown just when
   it can be started.
@@ -127,8 +153,10 @@ pace and within the range, and that it grew for whole calendar days.
 - **For every route that saves** (`State.rules`):
   - Timers are only saved with a safe order for the saved record and product. They don't change while
     they run, unless their consultation or client is deleted.
-  - A consultation begins with nothing answered for or tested, and keeps its trials, their limits and a
-    failed trial. Losing a history entry begins the questions again.
+  - A consultation begins with nothing answered for or tested, and keeps its trials, their limits and its
+    failures. Losing a history entry begins the questions again.
+  - A consultation that's replaced or deleted leaves its failures and limits as earlier trials, with its
+    product and date. One of those is never altered, and goes only by itself or with its client.
   - A corrected product gets a new revision, so earlier trials don't vouch for it.
   - No change lets in a haircut that today's hair can't have grown from.
   - A stylist changes only their own rows.
@@ -141,17 +169,21 @@ passes on, and end at the reply's record, before it becomes JSON. The compiler l
 src/client.stet count days as answered for, but nothing proves that a handler's answer is the one
 that was sent.
 
-**Checked at run time:** the quotas on clients and products. The rules on owners, trials, revisions,
-lost history and running timers are also checked at every change, and each schedule against its limits.
+**Checked at run time:** the quotas on clients and products. The rules on owners, trials, earlier
+trials, revisions, lost history and running timers are also checked at every change, and each schedule against its limits.
 
 **Only tested:**
 - The handlers pass on the right request, caller, product and time, and the JSON is right (against a
   model, and in examples).
 - The schedule has the fewest extra minutes (against a full search).
-- Which reason is given for a trial or a postponement, its wording and its `days_left`.
+- Which other reason is given for a trial or a postponement, how the reasons are ordered and shown,
+  their wording and their `days_left`.
+- How earlier trials are listed, that their ids differ, and that a consultation which an older build
+  saved keeps its trials.
 - How far a haircut narrows the doubt about a treatment that it doesn't remove, and that neighboring
   sections differ. The map is also compared with simulated strands.
 - A repeated write never shows an old order or countdown.
 - Lists and writes give nothing away to another stylist.
 - Saved data survives crashes and power losses, requests that race act one at a time, and the largest
-  consultation works.
+  consultation works. With the most earlier trials, that's slow/largest_with_earlier_trials.sh, which
+  the gate doesn't run.
