@@ -6,28 +6,36 @@ None.
 ## Rules that must always hold
 1. The sections cover my client's hair from scalp to tip, in millimeters, with no gap or overlap.
 2. A treatment that might still be in the hair counts as being there, so I'm never given a schedule
-   for a product that mustn't go over it.
-3. No schedule leaves a section processing longer than a limit that was entered for it.
+   that's nearer to it than its restriction allows, however I choose or change the target. A
+   restriction with no clearance holds wherever the treatment is.
+3. No schedule leaves any hair in my target processing longer than a limit that was entered for it.
 4. The questions stop only when everything older has been cut away, or my client has no more to tell.
-5. I'm never given a schedule while a doubtful section is untested, or after a trial strand failed
-   in that consultation.
+5. I'm never given a schedule while a doubtful part of my target is untested, or after a trial strand
+   failed anywhere in that consultation.
 6. I'm never given an order for a product over hair where it may have failed before, unless a trial
    there has passed in this consultation, or I removed the earlier one.
 7. A limit that I entered with a trial holds for that product while that hair might remain, unless I
    remove it.
 8. Nobody else can see or change my clients, their earlier trials or my products.
 9. What I was told is saved stays saved, including running timers.
+10. An order covers each millimeter of my target just once, and no other hair, and the history records
+    where it went.
 
 ## Other rules
 - Days are calendar days in UTC. An answer counts them from the day that it's given. The questions,
-  the map and the days left of a wait count from the day that the consultation began.
+  the map, the target, clearances and the days left of a wait are as of the day that the consultation
+  began.
 - A haircut that today's hair couldn't have grown from is refused with 409, whether it's new or is
   already on record when a consultation begins.
 - An answer may be sent when no question is open, and the plan changes at once.
 - Removing an entry from the history begins the questions again. The other entries stay.
-- Where several timings apply to a section, it gets the fewest minutes.
-- A trial vouches for each section that it wholly covers, and the latest one gives the minutes. Any
-  section may be given one.
+- A target needs both of its ends. A bad one gets 400 even if the consultation can't be changed. A new
+  consultation doesn't inherit the last one's.
+- If the target breaks several restrictions that last equally long, the reason gives one with no
+  clearance, or else the one with the widest.
+- Where several timings apply to a part, it gets the fewest minutes.
+- A trial vouches for each part that it wholly covers, and the latest one gives the minutes. Any
+  hair may be given one.
 - Any correction to a product calls for new trials. A limit that was entered with a trial still holds.
   A trial counts for the product as it stands when the trial is reported.
 - A span that fails twice in a consultation leaves one earlier trial. Each pass with a limit leaves
