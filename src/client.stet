@@ -153,6 +153,7 @@ pub fn Consultation.facts(
   Facts {
     findings: earlier.findings(earlier_trials, @product_id, today, @today()),
     hair: today,
+    target: Span { from_mm: 0, to_mm: @length_mm },
     known_days: @known_days,
     instructions: used.instructions,
     revision: used.revision,
@@ -511,8 +512,8 @@ pub fn Client.start(edit self, used: Product, entry_id: Str, now: Moment) {
   applied = Treated { kind: used.kind, period, applied: history.whole_length }
   @record(Entry { id: entry_id, event: :treatment(applied) })
 
-  order = timers.order(decided.sections, found, current.pace)
-  proof safety.order_is_safe(order, facts, decided.sections, found)
+  order = timers.order(decided.parts, found, current.pace)
+  proof safety.order_is_safe(order, facts, decided.parts, found)
   current.application = Application { started: now, order }
   @consultation = current
 }

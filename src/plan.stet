@@ -12,6 +12,7 @@ pub data Trial { span: Span, revision: Int, minutes: Minutes, limit_minutes: Min
 
 pub data Facts {
   hair: Hair,
+  target: Span,
   known_days: Age,
   instructions: Instructions,
   revision: Int,
@@ -19,7 +20,7 @@ pub data Facts {
   trials: List<Trial>,
   failures: List<Span>,
   findings: List<Finding>,  // from this product's trials in earlier consultations
-}
+} where target.from_mm < target.to_mm <= hair.length_mm
 
 pub type Reason = restricted(Conflict) | trial_failed(Span) | over_limit(Span, Window) | no_order
 
@@ -31,8 +32,9 @@ pub type Advice =
   | test(List<TrialRequest>)
   | apply(Schedule)
 
-// There are no sections while a question is open, since they would leave treatments out.
-pub data Plan { sections: List<Section> = [], advice: Advice }
+// There are no sections while a question is open, since they would leave treatments out. `parts`
+// are the sections cut to the target, and are what's tested and timed.
+pub data Plan { sections: List<Section> = [], parts: List<Section> = [], advice: Advice }
 
 // Whether the timing is for something that might be on this stretch.
 spec fn Facts.call_for(self, timing: Timing, span: Span) -> Bool {
@@ -101,13 +103,13 @@ pub spec fn Facts.rule_out_product(self) -> Bool {
   not @instructions.allow(@hair) or not @failures.is_empty()
 }
 
-// Whether the stylist can keep to the schedule, and it gives each section its minutes without
+// Whether the stylist can keep to the schedule, and it gives each part its minutes without
 // leaving it processing for longer than a limit.
-pub spec fn Facts.are_timed_by(self, mapped: [Section], found: Schedule) -> Bool {
-  found.starts.size == mapped.size and found.is_at(@pace) and every i in 0..mapped.size {
-    @permit(mapped[i].span, found.rinse_ends - found.starts[i])
+pub spec fn Facts.are_timed_by(self, parts: [Section], found: Schedule) -> Bool {
+  found.starts.size == parts.size and found.is_at(@pace) and every i in 0..parts.size {
+    @permit(parts[i].span, found.rinse_ends - found.starts[i])
       and @are_satisfied_by(
-        mapped[i].span,
+        parts[i].span,
         found.rinse_starts - found.starts[i] - @pace.apply_minutes,
       )
   }
@@ -123,7 +125,9 @@ pub fn decide(facts: Facts) -> Plan {
   claim if result.advice is :ask(_) {
     result.sections.is_empty()
   } else {
-    sections.is_map_of(result.sections, facts.hair) and facts.known_days >= facts.hair.horizon()
+    sections.is_map_of(result.sections, facts.hair)
+      and facts.known_days >= facts.hair.horizon()
+      and sections.are_parts_of(result.parts, result.sections, facts.target)
   }
 
   // A product that's restricted, or that has failed a trial, goes on no hair at all.
@@ -135,35 +139,35 @@ pub fn decide(facts: Facts) -> Plan {
       or (result.advice is :postpone(reasons) and reasons.has(:trial_failed(span)))
   }
 
-  // A schedule leaves no doubtful section untested, and times each one rightly.
+  // A schedule leaves no doubtful part untested, and times each one rightly.
   claim if result.advice is :apply(found) {
-    facts.are_timed_by(result.sections, found)
-      and every section in result.sections { not facts.await_trial(section.span) }
+    facts.are_timed_by(result.parts, found)
+      and every piece in result.parts { not facts.await_trial(piece.span) }
   }
 
-  // Trials are requested for just the sections that await one, and within their limits.
+  // Trials are requested for just the parts that await one, and within their limits.
   claim if result.advice is :test(requests) {
     not requests.is_empty()
       and (every request in requests {
         facts.await_trial(request.span)
           and facts.permit(request.span, request.limit_minutes)
           and facts.are_recalled_by(request.span, request.doubt)
-          and any section in result.sections { section.span == request.span }
+          and any piece in result.parts { piece.span == request.span }
       })
-      and every section in result.sections {
-        if facts.await_trial(section.span) {
-          any it in requests { it.span == section.span }
+      and every piece in result.parts {
+        if facts.await_trial(piece.span) {
+          any it in requests { it.span == piece.span }
         }
       }
   }
 
   // It postpones only if the product is ruled out, or if the trials are done and no schedule at all
-  // would time every section rightly.
+  // would time every part rightly.
   claim if result.advice is :postpone(reasons) {
     not reasons.is_empty()
       and (facts.rule_out_product()
-        or ((every section in result.sections { not facts.await_trial(section.span) })
-          and every other: Schedule { not facts.are_timed_by(result.sections, other) }))
+        or ((every piece in result.parts { not facts.await_trial(piece.span) })
+          and every other: Schedule { not facts.are_timed_by(result.parts, other) }))
   }
 
   if interview.next_question(facts.hair, facts.known_days) is some(question) {
@@ -171,21 +175,21 @@ pub fn decide(facts: Facts) -> Plan {
   }
 
   mapped = sections.map(facts.hair)
-  postpone = facts.objections()
-  if not postpone.is_empty() {
-    return Plan { sections: mapped, advice: :postpone(postpone) }
-  }
+  parts = sections.parts_in(facts.target, mapped)
+  Plan { sections: mapped, parts, advice: facts.advice_for(parts) }
+}
 
-  requests = mapped.filter_map(section => facts.trial_request(section))
-  if not requests.is_empty() { return Plan { sections: mapped, advice: :test(requests) } }
+fn Facts.advice_for(self, parts: [Section]) -> Advice {
+  postpone = @objections()
+  if not postpone.is_empty() { return :postpone(postpone) }
 
-  windows = mapped.map(section => facts.window(section))
-  found = schedule.find(windows, facts.pace) else return Plan {
-    sections: mapped,
-    advice: :postpone(why_no_schedule(mapped, windows, facts.pace)),
-  }
+  requests = parts.filter_map(piece => @trial_request(piece))
+  if not requests.is_empty() { return :test(requests) }
 
-  Plan { sections: mapped, advice: :apply(found) }
+  windows = parts.map(piece => @window(piece))
+  found =
+    schedule.find(windows, @pace) else return :postpone(why_no_schedule(parts, windows, @pace))
+  :apply(found)
 }
 
 // The reasons not to use the product at all, even on a trial strand.
@@ -267,11 +271,11 @@ fn Facts.window(self, section: Section) -> Window {
   }
 }
 
-fn why_no_schedule(mapped: [Section], windows: [Window], pace: Pace) -> List<Reason> {
+fn why_no_schedule(parts: [Section], windows: [Window], pace: Pace) -> List<Reason> {
   var reasons = List<Reason>()
   for i, window in windows {
     if window.minutes > window.longest_wait(pace) {
-      reasons.push(:over_limit(mapped[i].span, window))
+      reasons.push(:over_limit(parts[i].span, window))
     }
   }
 

@@ -4,6 +4,7 @@ import ./samples { dye_instructions, hair_of, span, treated }
 fn facts_about(treatments: List<Treatment>, trials: List<Trial> = []) -> Facts {
   Facts {
     hair: hair_of(450, treatments),
+    target: span(0, 450),
     known_days: max_age,
     instructions: dye_instructions(),
     revision: 0,
@@ -91,4 +92,31 @@ test "an earlier trial counts for each section that it overlaps, and the lowest 
     TrialRequest { span: span(30, 45), doubt: :failed_before, limit_minutes: 35 },
     TrialRequest { span: span(45, 240), doubt: :failed_before, limit_minutes: 35 },
   ])
+}
+
+fn Facts.aimed_at(self, from_mm: Millimeters, to_mm: Millimeters) -> Facts {
+  Facts { ..self, target: span(from_mm, to_mm) }
+}
+
+test "only the target's parts need trials, and a pass need only cover a part" {
+  expect requested(village([]).aimed_at(40, 250)) == [span(40, 45), span(240, 250)]
+  expect requested(village([passed(40, 45, 20)]).aimed_at(40, 250)) == [span(240, 250)]
+  expect requested(village([passed(40, 45, 20)]).aimed_at(39, 240)) == [span(39, 45)]
+  expect decide(village([]).aimed_at(45, 240)).advice
+    == :apply(Schedule { starts: [0], rinse_starts: 25, rinse_ends: 27 })
+}
+
+test "a limit counts for a part that it overlaps, and not for the rest of its section" {
+  limited = facts_about([], [passed(100, 200, 10, 20)])
+  expect decide(limited.aimed_at(0, 100)).advice is :apply(Schedule { rinse_ends: 37, .. })
+  expect decide(limited.aimed_at(200, 450)).advice is :apply(Schedule { rinse_ends: 37, .. })
+  expect decide(limited.aimed_at(50, 101)).advice
+    == :postpone([:over_limit(span(50, 101), Window { minutes: 30, limit_minutes: 20 })])
+}
+
+test "a failure or a restriction outside the target still postpones" {
+  expect decide(Facts { ..facts_about([]), failures: [span(400, 450)] }.aimed_at(0, 30)).advice
+    == :postpone([:trial_failed(span(400, 450))])
+  expect decide(facts_about([treated(:henna, 1349)]).aimed_at(0, 30)).advice
+    is :postpone([:restricted(_)])
 }

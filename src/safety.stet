@@ -15,9 +15,9 @@ spec fn covers(step: Step, mm: Int) -> Bool {
   any span in step.sections { span.includes(mm) }
 }
 
-// Whether every millimeter is in just one pass, and is rinsed.
-spec fn covers_once(order: Order, rinse: Step, length_mm: Int) -> Bool {
-  every mm in 0..length_mm {
+// Whether every millimeter of the target is in just one pass, and is rinsed.
+spec fn covers_once(order: Order, rinse: Step, target: Span) -> Bool {
+  every mm in target.from_mm..target.to_mm {
     covers(rinse, mm)
       and (any pass in order.passes() { covers(pass, mm) })
       and every j in 0..order.steps.size - 1 {
@@ -25,6 +25,15 @@ spec fn covers_once(order: Order, rinse: Step, length_mm: Int) -> Bool {
           not (covers(order.steps[i], mm) and covers(order.steps[j], mm))
         }
       }
+  }
+}
+
+// Whether no step touches any hair outside the target.
+spec fn stays_within(order: Order, target: Span) -> Bool {
+  every step in order.steps {
+    every span in step.sections {
+      target.from_mm <= span.from_mm and span.to_mm <= target.to_mm
+    }
   }
 }
 
@@ -40,9 +49,9 @@ spec fn keeps_pace(order: Order, rinse: Step, facts: Facts) -> Bool {
     }
 }
 
-// Whether every section has had any trial that it needs, gets its minutes and stays within its
+// Whether every part has had any trial that it needs, gets its minutes and stays within its
 // limits.
-spec fn times_each_section(order: Order, rinse: Step, facts: Facts) -> Bool {
+spec fn times_each_part(order: Order, rinse: Step, facts: Facts) -> Bool {
   every pass in order.passes() {
     every span in pass.sections {
       not facts.await_trial(span)
@@ -52,28 +61,30 @@ spec fn times_each_section(order: Order, rinse: Step, facts: Facts) -> Bool {
   }
 }
 
-// Rules 2 to 7 of NOTES.md.
+// Rules 2 to 7 of NOTES.md, and what rule 10 says of an order.
 pub spec fn is_safe(order: Order, facts: Facts) -> Bool {
   opaque
   facts.hair.has_outgrown(facts.known_days)
     and not facts.rule_out_product()
     and order.steps.last() is some(rinse)
-    and covers_once(order, rinse, facts.hair.length_mm)
+    and covers_once(order, rinse, facts.target)
+    and stays_within(order, facts.target)
     and keeps_pace(order, rinse, facts)
-    and times_each_section(order, rinse, facts)
+    and times_each_part(order, rinse, facts)
 }
 
 // An order is safe if it follows a schedule that has what `plan.decide` claims.
-pub proof fn order_is_safe(order: Order, facts: Facts, mapped: [Section], found: Schedule) {
-  require order.follows(mapped, found, facts.pace)
+pub proof fn order_is_safe(order: Order, facts: Facts, parts: [Section], found: Schedule) {
+  require order.follows(parts, found, facts.pace)
   require facts.hair.has_outgrown(facts.known_days) and not facts.rule_out_product()
-  require sections.tiles(mapped, facts.hair.length_mm) and facts.are_timed_by(mapped, found)
-  require every section in mapped { not facts.await_trial(section.span) }
+  require sections.tiles(parts, facts.target.from_mm, facts.target.to_mm)
+  require facts.are_timed_by(parts, found)
+  require every piece in parts { not facts.await_trial(piece.span) }
 
   claim is_safe(order, facts)
 
   rinse = order.steps[order.steps.size - 1]
-  prove every mm in 0..facts.hair.length_mm {
+  prove every mm in facts.target.from_mm..facts.target.to_mm {
     covers(rinse, mm)
       and (any pass in order.passes() { covers(pass, mm) })
       and every j in 0..order.steps.size - 1 {
@@ -82,7 +93,7 @@ pub proof fn order_is_safe(order: Order, facts: Facts, mapped: [Section], found:
         }
       }
   } by {
-    sections.each_millimeter_is_in_one_section(mapped, facts.hair.length_mm, mm)
+    sections.each_millimeter_is_in_one_section(parts, facts.target.from_mm, facts.target.to_mm, mm)
   }
 }
 
@@ -138,11 +149,15 @@ pub proof fn no_earlier_trial_is_overlooked(
     .can_have_grown(history.days_since(trial.date, time.date(visit.began)), moved)
   require point + moved < 30 * visit.length_mm
 
-  // The product as it now stands has passed a trial there, in this consultation.
-  claim any report in visit.reports {
-    report is :passed(it)
-      and it.revision == used.revision
-      and it.span.includes((point + moved) / 30)
+  // If the product goes there, it has passed a trial there as it now stands, in this consultation.
+  claim every pass in order.passes() {
+    if covers(pass, (point + moved) / 30) {
+      any report in visit.reports {
+        report is :passed(it)
+          and it.revision == used.revision
+          and it.span.includes((point + moved) / 30)
+      }
+    }
   }
 
   // It's rinsed within the earlier limit.
@@ -165,7 +180,11 @@ pub proof fn no_earlier_trial_is_overlooked(
     if span.includes(mm) { finding.span.overlaps(span) }
   }
 
-  prove any it in facts.trials { it.revision == used.revision and it.span.includes(mm) }
+  prove every pass in order.passes() {
+    if covers(pass, mm) {
+      any it in facts.trials { it.revision == used.revision and it.span.includes(mm) }
+    }
+  }
 }
 
 // A wait is real time, whatever the hours of the treatment and of the consultation.

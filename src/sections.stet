@@ -17,19 +17,24 @@ pub spec fn Contents.are_in_one_order(self) -> Bool {
 // A treatment, as it lies on today's hair.
 data Trace { kind: Kind, possible: Span, certain: Span }
 
-// Whether the sections run from the scalp to `length_mm`, each starting where the last one ended.
-pub spec fn tiles(sections: [Section], length_mm: Int) -> Bool {
+// Whether the sections run from `from_mm` to `to_mm`, each starting where the last one ended.
+pub spec fn tiles(sections: [Section], from_mm: Int, to_mm: Int) -> Bool {
   sections.size > 0
-    and sections[0].span.from_mm == 0
-    and sections[sections.size - 1].span.to_mm == length_mm
+    and sections[0].span.from_mm == from_mm
+    and sections[sections.size - 1].span.to_mm == to_mm
     and (every section in sections { section.span.from_mm < section.span.to_mm })
     and every i in 1..sections.size { sections[i - 1].span.to_mm == sections[i].span.from_mm }
 }
 
-// Each millimeter of the hair is in one section, and in only one.
-pub proof fn each_millimeter_is_in_one_section(sections: [Section], length_mm: Int, mm: Int) {
-  require tiles(sections, length_mm) and 0 <= mm < length_mm
-  claim any section in sections { section.span.includes(mm) }
+// Each millimeter of a tiled stretch is in just one section, and no other millimeter is in any.
+pub proof fn each_millimeter_is_in_one_section(
+  sections: [Section],
+  from_mm: Int,
+  to_mm: Int,
+  mm: Int,
+) {
+  require tiles(sections, from_mm, to_mm)
+  claim (from_mm <= mm < to_mm) == any section in sections { section.span.includes(mm) }
   claim every j in 0..sections.size {
     every i in 0..j {
       not (sections[i].span.includes(mm) and sections[j].span.includes(mm))
@@ -39,18 +44,18 @@ pub proof fn each_millimeter_is_in_one_section(sections: [Section], length_mm: I
   prove every j in 0..sections.size {
     every i in 0..j { sections[i].span.to_mm <= sections[j].span.from_mm }
   } by {
-    earlier_sections_end_first(sections, length_mm, j)
+    earlier_sections_end_first(sections, from_mm, to_mm, j)
   }
 
   reached = sections.find_where(section => mm < section.span.to_mm)
-  prove reached is some(at) and sections[at].span.includes(mm)
+  prove if from_mm <= mm < to_mm { reached is some(at) and sections[at].span.includes(mm) }
 }
 
-proof fn earlier_sections_end_first(sections: [Section], length_mm: Int, j: Int) {
-  require tiles(sections, length_mm) and 0 <= j < sections.size
+proof fn earlier_sections_end_first(sections: [Section], from_mm: Int, to_mm: Int, j: Int) {
+  require tiles(sections, from_mm, to_mm) and 0 <= j < sections.size
   claim every i in 0..j { sections[i].span.to_mm <= sections[j].span.from_mm }
 
-  if j > 0 { earlier_sections_end_first(sections, length_mm, j - 1) }
+  if j > 0 { earlier_sections_end_first(sections, from_mm, to_mm, j - 1) }
 }
 
 // Whether a treatment of this kind might be on this millimeter.
@@ -78,7 +83,7 @@ pub spec fn Section.is_on(self, hair: Hair) -> Bool {
 }
 
 pub spec fn is_map_of(sections: [Section], hair: Hair) -> Bool {
-  tiles(sections, hair.length_mm) and every section in sections { section.is_on(hair) }
+  tiles(sections, 0, hair.length_mm) and every section in sections { section.is_on(hair) }
 }
 
 pub fn map(hair: Hair) -> List<Section> {
@@ -112,7 +117,7 @@ pub fn map(hair: Hair) -> List<Section> {
 
   var sections = List<Section>()
   for mm in 0..hair.length_mm {
-    invariant if mm == 0 { sections.is_empty() } else { tiles(sections, mm) }
+    invariant if mm == 0 { sections.is_empty() } else { tiles(sections, 0, mm) }
     invariant sections.size <= mm
 
     contents = contents_at(traces, mm)
@@ -125,6 +130,36 @@ pub fn map(hair: Hair) -> List<Section> {
   }
 
   sections
+}
+
+// Whether the parts cover the target, and each is all that the target has of some section.
+pub spec fn are_parts_of(parts: [Section], mapped: [Section], target: Span) -> Bool {
+  tiles(parts, target.from_mm, target.to_mm) and every piece in parts {
+    any section in mapped {
+      piece.contents == section.contents
+        and piece.span.from_mm == max(section.span.from_mm, target.from_mm)
+        and piece.span.to_mm == min(section.span.to_mm, target.to_mm)
+    }
+  }
+}
+
+// What's left of each section when it's cut to the target.
+pub fn parts_in(target: Span, mapped: [Section]) -> List<Section> {
+  proved require mapped.last() is some(tip)
+    and tiles(mapped, 0, tip.span.to_mm)
+    and target.from_mm < target.to_mm <= tip.span.to_mm
+  claim are_parts_of(result, mapped, target) and result.size <= mapped.size
+
+  var parts = List<Section>()
+  for section in mapped {
+    from_mm = max(section.span.from_mm, target.from_mm)
+    to_mm = min(section.span.to_mm, target.to_mm)
+    if from_mm < to_mm {
+      parts.push(Section { ..section, span: Span { from_mm, to_mm } })
+    }
+  }
+
+  parts
 }
 
 fn contents_at(traces: [Trace], mm: Int) -> Contents {

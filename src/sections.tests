@@ -23,6 +23,14 @@ test "fresh roots, dyed middles and ends that were bleached two years ago" {
   ]
 }
 
+test "a target cuts the sections that it overlaps, and leaves out those that it only touches" {
+  mapped = map(hair_of(450, [treated(:perm, 90)]))
+  expect parts_in(span(0, 450), mapped) == mapped
+  expect parts_in(span(30, 45), mapped) == [mapped[1]]
+  expect parts_in(span(29, 40), mapped) == [section(29, 30, [], []), section(30, 40, [:perm], [])]
+  expect parts_in(span(100, 101), mapped) == [section(100, 101, [:perm], [:perm])]
+}
+
 test "repeats of one treatment don't divide the hair further" {
   expect map(hair_of(450, [treated(:henna, 0), treated(:henna, 90)])).size == 1
 }

@@ -11,52 +11,52 @@ pub data Step { action: Action, sections: List<Span>, start_minute: Elapsed, end
 
 pub data Order is Json { steps: List<Step> }
 
-// Whether each section is in the pass that the schedule gives it and in no other, the passes are in
+// Whether each part is in the pass that the schedule gives it and in no other, the passes are in
 // order, and the last step is the schedule's rinse.
-pub spec fn Order.follows(self, mapped: [Section], found: Schedule, pace: Pace) -> Bool {
-  found.starts.size == mapped.size
+pub spec fn Order.follows(self, parts: [Section], found: Schedule, pace: Pace) -> Bool {
+  found.starts.size == parts.size
     and @steps.last() is some(rinse)
     and rinse.action is :rinse
-    and rinse.sections == mapped.map(section => section.span)
+    and rinse.sections == parts.map(section => section.span)
     and rinse.start_minute == found.rinse_starts
     and rinse.end_minute == found.rinse_ends
-    and (every pass in @passes() { pass.is_pass_of(mapped, found, pace) })
+    and (every pass in @passes() { pass.is_pass_of(parts, found, pace) })
     and (every j in 0..@steps.size - 1 {
       every i in 0..j { @steps[i].start_minute < @steps[j].start_minute }
     })
-    and every i in 0..mapped.size {
-      any pass in @passes() { pass.sections.has(mapped[i].span) }
+    and every i in 0..parts.size {
+      any pass in @passes() { pass.sections.has(parts[i].span) }
     }
 }
 
 pub spec fn Order.passes(self) -> [Step] { @steps[..max(@steps.size - 1, 0)] }
 
-spec fn Step.is_pass_of(self, mapped: [Section], found: Schedule, pace: Pace) -> Bool {
-  found.starts.size == mapped.size
+spec fn Step.is_pass_of(self, parts: [Section], found: Schedule, pace: Pace) -> Bool {
+  found.starts.size == parts.size
     and @action is :apply
     and found.starts.has(@start_minute)
     and @end_minute == @start_minute + pace.apply_minutes
     and every span in @sections {
-      any i in 0..mapped.size { mapped[i].span == span and found.starts[i] == @start_minute }
+      any i in 0..parts.size { parts[i].span == span and found.starts[i] == @start_minute }
     }
 }
 
-pub fn order(mapped: [Section], found: Schedule, pace: Pace) -> Order {
-  require found.starts.size == mapped.size
-  claim result.follows(mapped, found, pace)
+pub fn order(parts: [Section], found: Schedule, pace: Pace) -> Order {
+  require found.starts.size == parts.size
+  claim result.follows(parts, found, pace)
 
   var starts = found.starts.sorted()
   starts.dedup()
   var steps = starts.map(start => Step {
     action: :apply,
-    sections: spans_starting_at(start, mapped, found),
+    sections: spans_starting_at(start, parts, found),
     start_minute: start,
     end_minute: start + pace.apply_minutes,
   })
 
   steps.push(Step {
     action: :rinse,
-    sections: mapped.map(section => section.span),
+    sections: parts.map(section => section.span),
     start_minute: found.rinse_starts,
     end_minute: found.rinse_ends,
   })
@@ -64,18 +64,18 @@ pub fn order(mapped: [Section], found: Schedule, pace: Pace) -> Order {
   Order { steps }
 }
 
-fn spans_starting_at(start: Elapsed, mapped: [Section], found: Schedule) -> List<Span> {
-  require found.starts.size == mapped.size
+fn spans_starting_at(start: Elapsed, parts: [Section], found: Schedule) -> List<Span> {
+  require found.starts.size == parts.size
   claim every span in result {
-    any i in 0..mapped.size { mapped[i].span == span and found.starts[i] == start }
+    any i in 0..parts.size { parts[i].span == span and found.starts[i] == start }
   }
 
-  claim every i in 0..mapped.size {
-    if found.starts[i] == start { result.has(mapped[i].span) }
+  claim every i in 0..parts.size {
+    if found.starts[i] == start { result.has(parts[i].span) }
   }
 
   var spans = List<Span>()
-  for i, section in mapped {
+  for i, section in parts {
     if found.starts[i] == start { spans.push(section.span) }
   }
 

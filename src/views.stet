@@ -172,8 +172,8 @@ fn of_plan(facts: Facts) -> (List<Section>, Next) {
     :postpone(reasons) => :postpone(Postponement { reasons: reasons.map(of_reason) })
     :test(requests) => :test(Trials { trials: requests.map(of_request) })
     :apply(found) => {
-      order = timers.order(decided.sections, found, facts.pace)
-      proof safety.order_is_safe(order, facts, decided.sections, found)
+      order = timers.order(decided.parts, found, facts.pace)
+      proof safety.order_is_safe(order, facts, decided.parts, found)
       :apply(order)
     }
   }
