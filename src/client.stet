@@ -41,7 +41,8 @@ pub type Consultation {
   pub readonly known_days: Age = 0,
   pub reports: List<Report> = [],  // Oldest first. A span that fails again isn't repeated.
   pub application: Application? = none,
-}
+  pub chosen_target: Span? = none,  // None is the whole length.
+} where chosen_target is not some(span) or span.from_mm < span.to_mm <= length_mm
 
 pub Consultation is store.Row {
   version = 2
@@ -97,6 +98,19 @@ pub data Client {
 // The day from which this consultation counts every age.
 pub fn Consultation.today(self) -> Date { time.date(@began) }
 
+// Where the product goes.
+pub fn Consultation.target(self) -> Span {
+  @chosen_target else Span { from_mm: 0, to_mm: @length_mm }
+}
+
+pub fn Consultation.aim_at(edit self, target: Span) {
+  claim succeeds == (target.from_mm < target.to_mm <= @length_mm)
+  claim if succeeds { self == Consultation { ..old self, chosen_target: target } }
+
+  @check_span(target)
+  @chosen_target = target
+}
+
 pub fn Consultation.has_expired(self, now: Moment) -> Bool { now - @began >= consultation_lasts }
 
 pub fn Consultation.hair(self, entries: [Entry]) -> Hair {
@@ -144,6 +158,7 @@ pub fn Consultation.facts(
   // Other claims rest on this, so it says that nothing on record is left out or swapped.
   claim result.hair == history.hair_on(time.date(@began), @length_mm, @growth, entries)
   claim result.known_days == @known_days and result.pace == @pace
+  claim result.target == (@chosen_target else Span { from_mm: 0, to_mm: @length_mm })
   claim result.instructions == used.instructions and result.revision == used.revision
   claim result.trials == @passes() and result.failures == @failures()
   claim result.findings
@@ -153,7 +168,7 @@ pub fn Consultation.facts(
   Facts {
     findings: earlier.findings(earlier_trials, @product_id, today, @today()),
     hair: today,
-    target: Span { from_mm: 0, to_mm: @length_mm },
+    target: @target(),
     known_days: @known_days,
     instructions: used.instructions,
     revision: used.revision,
@@ -467,14 +482,23 @@ pub spec fn Client.may_follow(self, order: Order, used: Product) -> Bool {
     and safety.is_safe(order, visit.facts(@history, @earlier_trials, used))
 }
 
-spec fn is_use_of(event: Event, used: Product, now: Moment) -> Bool {
+spec fn is_use_of(event: Event, used: Product, visit: Consultation, now: Moment) -> Bool {
   opaque
+  target = visit.target()
   event is :treatment(told)
     and told.kind == used.kind
-    and told.applied.from_mm == 0
-    and told.applied.to_mm == max_length_mm
+    and told.applied.from_mm == target.from_mm
+    and told.applied.to_mm
+      == (if target.to_mm < visit.length_mm { target.to_mm } else { max_length_mm })
     and told.period.earliest == time.date(now)
     and told.period.latest == time.date(now)
+}
+
+// A target that reaches the tips takes in all the hair there is, even if the length was measured
+// short.
+fn Consultation.treated_span(self) -> Span {
+  target = @target()
+  if target.to_mm == @length_mm { Span { ..target, to_mm: max_length_mm } } else { target }
 }
 
 // Starts the timers, and adds the product to the history.
@@ -489,11 +513,12 @@ pub fn Client.start(edit self, used: Product, entry_id: Str, now: Moment) {
       and (old self).may_follow(applied.order, used)
   }
 
-  // The next visit will know of the product.
+  // The next visit will know of the product, and where it went.
   claim if succeeds {
-    @history.last() is some(added)
+    old @consultation is some(was)
+      and @history.last() is some(added)
       and @history == old @history + [added]
-      and is_use_of(added.event, used, now)
+      and is_use_of(added.event, used, was, now)
   }
 
   claim if succeeds and (old self).is_possible() { @is_possible() }
@@ -509,7 +534,7 @@ pub fn Client.start(edit self, used: Product, entry_id: Str, now: Moment) {
     else fail error.conflict("the consultation has no schedule, and says why", code: "not_ready")
 
   period = Period { earliest: time.date(now), latest: time.date(now) }
-  applied = Treated { kind: used.kind, period, applied: history.whole_length }
+  applied = Treated { kind: used.kind, period, applied: current.treated_span() }
   @record(Entry { id: entry_id, event: :treatment(applied) })
 
   order = timers.order(decided.parts, found, current.pace)

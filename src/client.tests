@@ -47,6 +47,7 @@ test "a consultation that version 1 saved keeps its trials, its failure and all 
 ) {
   visit = Consultation.upgrade(saved)
   expect visit.failures().size <= 1
+  expect visit.target() == span(0, saved.length_mm)
   expect saved == ConsultationV1 {
     began: visit.began,
     product_id: visit.product_id,

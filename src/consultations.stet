@@ -30,12 +30,14 @@ data NewConsultation is Json {
   length_mm: Length,
   growth: Growth = Growth { slowest: 6, fastest: 18 },
   pace: Pace,
+  target: Span? = none,
 }
 
 fn begin(caller: SignedIn<Text>, request: Request, id: Str, new: NewConsultation) -> Response {
   change(caller, request, id, 201, (record, state, tx) => {
     _ = access.writer_for(tx).product(state, new.product_id)
-    visit = Consultation(tx.now, new.product_id, new.length_mm, new.growth, new.pace)
+    var visit = Consultation(tx.now, new.product_id, new.length_mm, new.growth, new.pace)
+    if new.target is some(target) { visit.aim_at(target) }
     record.begin(visit, tx.new_id())
   })
 }

@@ -20,7 +20,7 @@ pub Event is Json { tag = :member("type") }
 
 pub data Entry is Json { id: Text, event: Event }
 
-pub const whole_length = Span { from_mm: 0, to_mm: max_length_mm }
+const whole_length = Span { from_mm: 0, to_mm: max_length_mm }
 
 // A day after `today` counts as today. That's something that was done after midnight, in a
 // consultation that began before it.

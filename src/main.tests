@@ -42,7 +42,7 @@ fn new_visit(stylist: TestClient) -> Visit {
 }
 
 // The hair grows by 10 to 15 mm in 30 days.
-fn Visit.begin(self, length_mm: Int) -> Reply {
+fn Visit.begin(self, length_mm: Int, target: Span? = none) -> Reply {
   growth = json.object().put("slowest", 10).put("fastest", 15)
   pace = json.object().put("apply_minutes", 5).put("rinse_minutes", 2)
   body = json.object()
@@ -50,7 +50,8 @@ fn Visit.begin(self, length_mm: Int) -> Reply {
     .put("length_mm", length_mm)
     .object("growth", growth)
     .object("pace", pace)
-  @stylist.post("{@client}/consultation", body.finish())
+  aimed = if target is some(chosen) { body.put("target", chosen) } else { body }
+  @stylist.post("{@client}/consultation", aimed.finish())
 }
 
 fn Visit.show(self) -> Reply { @stylist.get("{@client}/consultation") }
@@ -422,8 +423,8 @@ test "each span that failed is a reason to postpone, once, in the order reported
 }
 
 // Begins a consultation, and has nothing to add to the history.
-fn Visit.consult(self, length_mm: Int) -> Reply {
-  expect @begin(length_mm).status() == 201
+fn Visit.consult(self, length_mm: Int, target: Span? = none) -> Reply {
+  expect @begin(length_mm, target).status() == 201
   @nothing_else()
 }
 
@@ -794,6 +795,50 @@ test "hair grows by 6 to 18 mm in 30 days, unless the stylist says otherwise" wi
     _ = visit.stylist.post("{visit.client}/consultation", body.finish())
     _ = visit.treated("bleach", 30)
     expect visit.nothing_else().json_at("next.trials.0.span") == `{"from_mm":6,"to_mm":18}`
+  })
+}
+
+fn target_in(reply: Reply) -> Span { json.decode<Span>(reply.json_at("target")) }
+
+// The parts of each step in the order.
+fn parts_in(reply: Reply) -> List<List<Span>> {
+  each_at(reply, "next.steps", "sections").map(it => json.decode<List<Span>>(it))
+}
+
+// Where the history's newest entry went.
+fn Visit.last_applied(self) -> Span {
+  shown = @stylist.get(@client)
+  json.decode<Span>(shown.json_at("history.{shown.int_at("history.size") - 1}.event.applied"))
+}
+
+test "a consultation that's begun without a target is for the whole length" with scenarios {
+  with_server(() => {
+    visit = new_visit(sign_up("ann"))
+    expect target_in(visit.begin(300, span(10, 30))) == span(10, 30)
+    expect target_in(visit.begin(300)) == span(0, 300)
+  })
+}
+
+test "an order covers the target alone, and so does its entry, which runs on past the tips"
+    with scenarios {
+  (target, recorded) = each(
+    (span(0, 30), span(0, 30)),
+    (span(100, 299), span(100, 299)),
+    (span(100, 300), span(100, 2_000)),
+    (span(0, 300), span(0, 2_000)),
+  )
+
+  with_server(() => {
+    visit = new_visit(sign_up("ann"))
+    expect visit.begin(300, target).int_at("next.to_days_ago") == 899
+    shown = visit.nothing_else()
+    expect spans_at(shown, "sections") == [span(0, 300)]
+    expect parts_in(shown) == [[target], [target]]
+
+    started = visit.start()
+    expect target_in(started) == target
+    expect each_at(started, "next.timers", "sections") == each_at(shown, "next.steps", "sections")
+    expect visit.last_applied() == recorded
   })
 }
 

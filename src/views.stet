@@ -53,6 +53,7 @@ pub data ConsultationView {
   length_mm: Int,
   growth: Growth,
   pace: Pace,
+  target: Span,
   sections: List<SectionView>,
   next: Next,
 }
@@ -96,6 +97,7 @@ spec fn SectionView.shows(self, section: Section) -> Bool {
 // `used` is the consultation's product, or none if that has been deleted.
 pub fn of_consultation(record: Client, used: Product?, now: Moment) -> ConsultationView {
   claim succeeds == (record.consultation is not none)
+  claim if succeeds { result.target == record.consultation?.target() }
   claim if succeeds and record.consultation is some(current) {
     match (current.application, used) {
       // Once the timers have started, they are all that's shown.
@@ -123,6 +125,7 @@ pub fn of_consultation(record: Client, used: Product?, now: Moment) -> Consultat
     length_mm: current.length_mm,
     growth: current.growth,
     pace: current.pace,
+    target: current.target(),
     sections: mapped.map(of_section),
     next,
   }
