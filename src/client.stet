@@ -380,7 +380,7 @@ pub fn Client.remove_earlier_trial(edit self, trial_id: Str) {
   _ = @earlier_trials.remove(error.found(@earlier_trials.find_where(trial => trial.id == trial_id)))
 }
 
-spec fn Client.can_test(self, span: Span, now: Moment) -> Bool {
+spec fn Client.is_open_for(self, span: Span, now: Moment) -> Bool {
   @is_open(now)
     and @consultation is some(current)
     and span.from_mm < span.to_mm <= current.length_mm
@@ -394,7 +394,7 @@ pub fn Client.pass_trial(edit self, take trial: Trial, now: Moment) {
       and current == Consultation { ..was, reports: current.reports }
   }
 
-  claim if (old self).can_test((old trial).span, now)
+  claim if (old self).is_open_for((old trial).span, now)
       and old @consultation is some(was)
       and was.passes().size < max_trials {
     succeeds
@@ -423,15 +423,15 @@ pub fn Client.fail_trial(edit self, span: Span, now: Moment) {
       and current == Consultation { ..was, reports: current.reports }
   }
 
-  claim if succeeds { (old self).can_test(span, now) }
-  claim if (old self).can_test(span, now)
+  claim if succeeds { (old self).is_open_for(span, now) }
+  claim if (old self).is_open_for(span, now)
       and old @consultation is some(was)
       and was.failures().size < max_failures {
     succeeds
   }
 
   // Even if the quota refuses the report, all of that hair is on record as having failed.
-  claim if (old self).can_test(span, now) {
+  claim if (old self).is_open_for(span, now) {
     @consultation is some(current) and every mm in span.from_mm..span.to_mm {
       any failed in current.failures() { failed.includes(mm) }
     }
@@ -465,6 +465,26 @@ pub fn Client.set_pace(edit self, pace: Pace, now: Moment) {
   claim if succeeds { changes.loses_no_trial(old self, self) }
 
   @consultation = Consultation { ..@open(now), pace }
+}
+
+pub fn Client.set_target(edit self, target: Span, now: Moment) {
+  // The answers, the trials and the history all stay.
+  claim if succeeds {
+    old @consultation is some(was)
+      and self == Client { ..old self, consultation: @consultation }
+      and @consultation is some(current)
+      and current.chosen_target == target
+      and was == Consultation { ..current, chosen_target: was.chosen_target }
+  }
+
+  claim succeeds == (old self).is_open_for(target, now)
+  claim if succeeds and (old self).is_possible() { @is_possible() }
+  claim if succeeds { changes.loses_no_trial(old self, self) }
+
+  @current().check_span(target)  // A bad one gets 400, even if it's too late for a good one.
+  var current = @open(now)
+  current.aim_at(target)
+  @consultation = current
 }
 
 pub spec fn Client.can_start(self, used: Product, now: Moment) -> Bool {

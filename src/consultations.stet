@@ -21,6 +21,7 @@ pub fn add_routes(edit router: http.Router<Text>) {
   router.write("POST /clients/:id/consultation/answers", answer)
   router.write("POST /clients/:id/consultation/trials", report_trial)
   router.write("PUT /clients/:id/consultation/pace", set_pace)
+  router.write("PUT /clients/:id/consultation/target", set_target)
   router.write("POST /clients/:id/consultation/start", start)
   router.write("DELETE /clients/:id/consultation", abandon)
 }
@@ -78,6 +79,10 @@ fn report_trial(
 
 fn set_pace(caller: SignedIn<Text>, request: Request, id: Str, pace: Pace) -> Response {
   change(caller, request, id, 200, (record, _, tx) => record.set_pace(pace, tx.now))
+}
+
+fn set_target(caller: SignedIn<Text>, request: Request, id: Str, target: Span) -> Response {
+  change(caller, request, id, 200, (record, _, tx) => record.set_target(target, tx.now))
 }
 
 fn start(caller: SignedIn<Text>, request: Request, id: Str) -> Response {

@@ -78,6 +78,10 @@ fn Visit.failed(self, tested: Span) -> Reply {
   @report(json.object().put("outcome", "failed").put("span", tested).finish())
 }
 
+fn Visit.aim(self, target: Span) -> Reply {
+  @stylist.put("{@client}/consultation/target", json.encode(target))
+}
+
 fn Visit.start(self) -> Reply { @stylist.post("{@client}/consultation/start", "") }
 
 // Fresh roots, dyed middles and bleached ends, with doubt at 30 to 45 mm and at 240 to 360 mm.
@@ -102,6 +106,7 @@ fn set_up_customer(name: Str) -> Customer {
   expect visit.treated("keratin", 60).status() == 200
   expect visit.nothing_else().status() == 200
   expect visit.passed(span(20, 100), 15).status() == 200
+  expect visit.aim(span(10, 90)).status() == 200
   _ = owner.get(visit.client)
 
   started = new_visit(owner)
@@ -144,6 +149,7 @@ test "nobody else can tell what Ann's products and consultations hold" with scen
       _ = visit.treated("bleach", 30)
       _ = visit.nothing_else()
       _ = visit.passed(span(0, 100), 10)
+      _ = visit.aim(span(0, 30))
       visit.start()
     })
 
@@ -740,7 +746,7 @@ test "a start that's sent again doesn't wind the countdown back" with scenarios 
   })
 }
 
-type Write = begin | answer | trial | pace | start
+type Write = begin | answer | trial | pace | target | start
 type Meanwhile = time_passes | trial_fails | henna_is_remembered | product_is_corrected | dropped
 
 fn Visit.send(self, write: Write) -> Reply {
@@ -749,6 +755,7 @@ fn Visit.send(self, write: Write) -> Reply {
     :answer => @treated("permanent_dye", 400)
     :trial => @passed(span(30, 45), 20)
     :pace => @stylist.put("{@client}/consultation/pace", `{"apply_minutes":4,"rinse_minutes":2}`)
+    :target => @aim(span(0, 45))
     :start => @start()
   }
 }
@@ -839,6 +846,122 @@ test "an order covers the target alone, and so does its entry, which runs on pas
     expect target_in(started) == target
     expect each_at(started, "next.timers", "sections") == each_at(shown, "next.steps", "sections")
     expect visit.last_applied() == recorded
+  })
+}
+
+test "a wider target needs a wider trial, and the next visit maps the touch-up" with scenarios {
+  with_server(() => {
+    var visit = new_visit(sign_up("ann"))
+    _ = visit.begin(300, span(0, 18))
+    _ = visit.treated("permanent_dye", 42)
+    expect spans_at(visit.nothing_else(), "next.trials") == [span(14, 18)]
+    expect visit.passed(span(14, 18), 20).text_at("next.type") == "apply"
+    expect spans_at(visit.aim(span(0, 21)), "next.trials") == [span(14, 21)]
+    expect visit.start().status() == 409
+
+    shown = visit.passed(span(14, 21), 20)
+    expect parts_in(shown) == [[span(0, 14)], [span(14, 21)], [span(0, 14), span(14, 21)]]
+    expect minutes_in(shown) == [(0, 5), (10, 15), (35, 37)]
+    expect each_at(visit.start(), "next.timers", "seconds_until_start") == ["0", "600", "2100"]
+    expect visit.aim(span(0, 18)).status() == 409
+    expect visit.last_applied() == span(0, 21)
+
+    visit.come_back(42)
+    later = visit.consult(315, span(0, 21))
+    expect spans_at(later, "sections")
+      == [span(0, 14), span(14, 21), span(21, 35), span(35, 42), span(42, 315)]
+    expect spans_at(later, "next.trials") == [span(14, 21)]
+  })
+}
+
+test "a failure postpones any target, and later counts only for one that overlaps it"
+    with scenarios {
+  with_server(() => {
+    visit = new_visit(sign_up("ann"))
+    _ = visit.consult(300)
+    _ = visit.limited(span(250, 300), 10, 20)
+    _ = visit.failed(span(200, 300))
+    expect each_at(visit.aim(span(0, 30)), "next.reasons", "reason") == [`"trial_failed"`]
+
+    expect minutes_in(visit.consult(300, span(0, 200))) == [(0, 5), (35, 37)]
+    expect requests_in(visit.aim(span(0, 201))) == [(span(0, 201), "failed_before", 45)]
+    expect requests_in(visit.aim(span(0, 251))) == [(span(0, 251), "failed_before", 20)]
+  })
+}
+
+test "a bad target or another stylist's changes nothing, and a target outlasts a restart"
+    with scenarios {
+  with_server(() => {
+    visit = new_visit(sign_up("ann"))
+    _ = visit.begin(450, span(375, 450))
+    _ = visit.treated("permanent_dye", 90)
+    _ = visit.answer(`{"type":"treatment","kind":"bleach","days_ago":720,"give_or_take_days":30}`)
+    shown = visit.nothing_else()
+    expect parts_in(shown) == [[span(375, 450)], [span(375, 450)]]
+    expect minutes_in(shown) == [(0, 5), (15, 17)]
+
+    saved = stored_rows("clients")
+    for target in [
+      `{"from_mm":20,"to_mm":20}`,
+      `{"from_mm":30,"to_mm":20}`,
+      `{"from_mm":0,"to_mm":451}`,
+      `{"to_mm":20}`,
+    ] {
+      new = `{"product_id":"`
+        + visit.product_id
+        + `","length_mm":450,"target":`
+        + target
+        + `,"pace":{"apply_minutes":5,"rinse_minutes":2}}`
+      expect visit.stylist.put("{visit.client}/consultation/target", target).status() == 400
+      expect visit.stylist.post("{visit.client}/consultation", new).status() == 400
+    }
+
+    expect Visit { ..visit, stylist: sign_up("bo") }.aim(span(0, 30)).status() == 404
+    expect stored_rows("clients") == saved
+    kill()
+    start([])
+    expect visit.show().body == shown.body
+  })
+}
+
+test "a change of target is refused whenever a change of pace is" with scenarios {
+  code = each("no_consultation", "expired", "already_applied")
+  with_server(() => {
+    visit = ready_visit()
+    match code {
+      "no_consultation" => _ = visit.stylist.delete("{visit.client}/consultation")
+      "expired" => wait(day)
+      else => _ = visit.start()
+    }
+
+    expect [visit.send(:pace), visit.send(:target)].all(it => it.text_at("error") == code)
+    expect visit.aim(span(0, 451)).status() == if code == "no_consultation" { 404 } else { 400 }
+  })
+}
+
+test "whatever fails, a start that races changes of target times and records just one"
+    with scenarios {
+  with_server(() => {
+    visit = village_visit()
+    _ = visit.aim(span(0, 10))
+    replies = simulate(() => tasks.map_index(3, i => match i {
+      0 => visit.start()
+      1 => visit.aim(span(0, 30))
+      else => visit.aim(span(0, 45))  // This needs a trial, so it can't start.
+    }))
+
+    power_loss()
+    start([])
+    now = visit.show()
+    if replies[0].end is :status(200) { expect target_in(now) == target_in(replies[0]) }
+    if replies[1..].any(it => it.end is :status(200)) { expect target_in(now) != span(0, 10) }
+    if now.text_at("next.type") is "follow_timers" | "done" {
+      expect target_in(now) != span(0, 45) and visit.last_applied() == target_in(now)
+      expect json.decode<List<Span>>(now.json_at("next.timers.0.sections")) == [target_in(now)]
+    } else {
+      expect replies[0].end is not :status(200)
+      expect visit.stylist.get(visit.client).int_at("history.size") == 2
+    }
   })
 }
 
