@@ -35,7 +35,7 @@ test "whenever it's told, a wait runs in full, and for at most a day more" (
   for hours_later in 0..120 {
     mia.begin(new_consultation(told_at + 1h * hours_later), "b")
     facts = mia.current().facts(mia.history, mia.earlier_trials, no_recent_perm)
-    is_allowed = facts.instructions.conflicts(facts.hair).is_empty()
+    is_allowed = facts.instructions.conflicts(facts.hair, facts.target).is_empty()
     waited = 24h * days_ago + 1h * hours_later
     if waited < 72h { expect not is_allowed }
     if waited >= 96h { expect is_allowed }

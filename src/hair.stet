@@ -67,6 +67,11 @@ pub fn Span.covers(self, other: Span) -> Bool {
   @from_mm <= other.from_mm and other.to_mm <= @to_mm
 }
 
+// How much hair lies between the two. It's 0 if they touch, and less if they overlap.
+pub fn Span.gap_to(self, other: Span) -> Int {
+  max(@from_mm, other.from_mm) - min(@to_mm, other.to_mm)
+}
+
 // Whether each of its millimeters is in one of the others.
 pub fn Span.is_within(self, others: [Span]) -> Bool {
   for mm in @from_mm..@to_mm {

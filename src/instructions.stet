@@ -1,13 +1,14 @@
 // A product's instructions, as the stylist entered them, and what they say about some hair.
 import json { Json }
-import ./hair { Hair, Kind, Span, Treatment }
+import ./hair { Hair, Kind, max_length_mm, Millimeters, Span, Treatment }
 import ./sections { Contents }
 
 pub type Minutes = Int where 1 <= it <= 720
 pub type WaitDays = Int where 1 <= it <= 36_500
 
-// The product mustn't go over this treatment: ever, or until `wait_days` have passed since it.
-pub data Restriction { over: Kind, wait_days: WaitDays? }
+// The product mustn't go over this treatment: ever, or until `wait_days` have passed since it. With
+// a clearance it may go on hair that's at least that far away, and without one it may go on none.
+pub data Restriction { over: Kind, wait_days: WaitDays?, clearance_mm: Millimeters? = none }
 
 // How long the product needs over this treatment, and the longest that it may stay there.
 pub data Timing { over: Kind, minutes: Minutes, limit_minutes: Minutes, needs_trial: Bool = false }
@@ -36,8 +37,20 @@ fn might_be(kind: Kind, named: Kind) -> Bool {
   kind == named or kind is :unknown
 }
 
-// A treatment that rules the product out. Without `days_left`, it does so until it's cut away.
-pub data Conflict { treatment: Kind, restriction: Kind, span: Span, days_left: Int? }
+// A treatment that keeps the product off some of the hair, or all of it. Without `days_left`, it
+// does so until it's cut away.
+pub data Conflict {
+  treatment: Kind,
+  restriction: Kind,
+  span: Span,
+  days_left: Int?,
+  clearance_mm: Millimeters?,
+}
+
+// How far from the treatment the product has to stay. No hair is `max_length_mm` from any other.
+fn Conflict.reach(self) -> Millimeters { @clearance_mm else max_length_mm }
+
+fn Conflict.rules_out(self, target: Span) -> Bool { @span.gap_to(target) < @reach() }
 
 fn Restriction.conflict_with(self, hair: Hair, treatment: Treatment) -> Conflict? {
   span = hair.possible_span(treatment)
@@ -46,30 +59,51 @@ fn Restriction.conflict_with(self, hair: Hair, treatment: Treatment) -> Conflict
   // An age of one day may be a few minutes across midnight, so the wait takes one more.
   days_left = @wait_days.map(days => days + 1 - treatment.ages.least)
   if days_left is some(days) and days <= 0 { return none }
-  Conflict { treatment: treatment.kind, restriction: @over, span, days_left }
-}
-
-// Whether some of the treatment might be left, might be what's restricted, and might be too recent.
-pub spec fn might_break(hair: Hair, treatment: Treatment, restriction: Restriction) -> Bool {
-  hair.possible_span(treatment).from_mm < hair.possible_span(treatment).to_mm
-    and (treatment.kind == restriction.over or treatment.kind is :unknown)
-    and if restriction.wait_days is some(days) { treatment.ages.least <= days }
-}
-
-pub spec fn Instructions.allow(self, hair: Hair) -> Bool {
-  every treatment in hair.treatments {
-    every restriction in @restrictions { not might_break(hair, treatment, restriction) }
+  Conflict {
+    treatment: treatment.kind,
+    restriction: @over,
+    span,
+    days_left,
+    clearance_mm: @clearance_mm,
   }
 }
 
-// Lists each treatment that rules the product out, once, with the restriction that lasts longest.
-pub fn Instructions.conflicts(self, hair: Hair) -> List<Conflict> {
-  claim result.is_empty() == @allow(hair)
+// Whether some of the treatment might be left, might be what's restricted, might be too recent, and
+// might be too near the target.
+pub spec fn might_break(
+  hair: Hair,
+  treatment: Treatment,
+  restriction: Restriction,
+  target: Span,
+) -> Bool {
+  span = hair.possible_span(treatment)
+  span.from_mm < span.to_mm
+    and (treatment.kind == restriction.over or treatment.kind is :unknown)
+    and (if restriction.wait_days is some(days) { treatment.ages.least <= days })
+    and if restriction.clearance_mm is some(clearance) {
+      span.from_mm < target.to_mm + clearance and target.from_mm < span.to_mm + clearance
+    }
+}
+
+pub spec fn Instructions.allow(self, hair: Hair, target: Span) -> Bool {
+  every treatment in hair.treatments {
+    every restriction in @restrictions { not might_break(hair, treatment, restriction, target) }
+  }
+}
+
+// Lists each treatment that rules the target out, once, with the broken restriction that lasts
+// longest. Of those that last equally long, it gives the strictest.
+pub fn Instructions.conflicts(self, hair: Hair, target: Span) -> List<Conflict> {
+  require target.from_mm < target.to_mm
+  claim result.is_empty() == @allow(hair, target)
 
   hair.treatments.filter_map(treatment => {
     @restrictions
       .filter_map(restriction => restriction.conflict_with(hair, treatment))
-      .max_by(conflict => (conflict.days_left is none, conflict.days_left else 0))
+      .filter(conflict => conflict.rules_out(target))
+      .max_by(
+        it => (it.days_left is none, it.days_left else 0, it.clearance_mm is none, it.reach())
+      )
   })
 }
 

@@ -2,7 +2,7 @@ import ./hair { Ages }
 import ./samples { dye_instructions, hair_of, span, treated }
 
 fn conflicts_with(treatment: Treatment) -> List<Conflict> {
-  dye_instructions().conflicts(hair_of(100, [treatment]))
+  dye_instructions().conflicts(hair_of(100, [treatment]), span(0, 100))
 }
 
 fn surely(kinds: List<Kind>) -> Contents { Contents { possible: kinds, certain: kinds } }
@@ -10,8 +10,15 @@ fn surely(kinds: List<Kind>) -> Contents { Contents { possible: kinds, certain: 
 fn maybe(kinds: List<Kind>) -> Contents { Contents { possible: kinds, certain: [] } }
 
 test "a restricted treatment counts while one millimeter of it might be left" {
-  expect conflicts_with(treated(:henna, 299))
-    == [Conflict { treatment: :henna, restriction: :henna, span: span(99, 100), days_left: none }]
+  expect conflicts_with(treated(:henna, 299)) == [
+    Conflict {
+      treatment: :henna,
+      restriction: :henna,
+      span: span(99, 100),
+      days_left: none,
+      clearance_mm: none,
+    },
+  ]
 
   expect conflicts_with(treated(:henna, 300)).is_empty()
   expect conflicts_with(treated(:bleach, 0)).is_empty()
@@ -26,8 +33,66 @@ test "a wait counts from the end of the latest day that the treatment could have
 }
 
 test "an unknown treatment meets every restriction, and the longest is reported" {
-  expect conflicts_with(treated(:unknown, 3))
-    == [Conflict { treatment: :unknown, restriction: :henna, span: span(1, 100), days_left: none }]
+  expect conflicts_with(treated(:unknown, 3)) == [
+    Conflict {
+      treatment: :unknown,
+      restriction: :henna,
+      span: span(1, 100),
+      days_left: none,
+      clearance_mm: none,
+    },
+  ]
+}
+
+fn restricting(restrictions: Restrictions) -> Instructions {
+  Instructions { ..dye_instructions(), restrictions }
+}
+
+fn on_henna(clearance_mm: Millimeters?, wait_days: WaitDays? = none) -> Restriction {
+  Restriction { over: :henna, wait_days, clearance_mm }
+}
+
+// The henna might be on 100 to 170 mm.
+const banded = hair_of(300, [Treatment { ..treated(:henna, 300), applied: span(0, 20) }])
+
+test "a target may come as near as the clearance from either side, and no nearer" {
+  mm = each(0, 20)
+  rules = restricting([on_henna(mm)])
+  expect rules.conflicts(banded, span(0, 100 - mm)).is_empty()
+  expect rules.conflicts(banded, span(170 + mm, 300)).is_empty()
+  for target in [span(0, 101 - mm), span(169 + mm, 300), span(120, 121), span(0, 300)] {
+    expect rules.conflicts(banded, target).map(it => it.span) == [span(100, 170)]
+  }
+}
+
+test "a restriction with no clearance holds from one end of the longest hair to the other" {
+  tip = hair_of(2_000, [Treatment { ..treated(:henna, 0), applied: span(1_999, 2_000) }])
+  expect restricting([on_henna(none)]).conflicts(tip, span(0, 1)).size == 1
+  expect restricting([on_henna(1_998)]).conflicts(tip, span(0, 1)).is_empty()
+}
+
+test "a treatment that's cut away, or has had its wait, needs no clearance" {
+  gone = hair_of(300, [treated(:henna, 900)])
+  expect restricting([on_henna(2_000)]).conflicts(gone, span(0, 300)).is_empty()
+  expect restricting([on_henna(20, 299)]).conflicts(banded, span(0, 300)).is_empty()
+}
+
+test "of the restrictions that the target breaks, the longest is reported, and then the strictest" {
+  (restrictions, to_mm, days_left, clearance_mm) = each<(
+    List<Restriction>,
+    Millimeters,
+    Int?,
+    Millimeters?,
+  )>(
+    ([on_henna(10), on_henna(50, 309)], 90, 10, 50),
+    ([on_henna(10), on_henna(50, 309)], 91, none, 10),
+    ([on_henna(10), on_henna(50)], 91, none, 50),
+    ([on_henna(2_000), on_henna(none)], 91, none, none),
+  )
+
+  rules = restricting(each(restrictions, restrictions.reversed()))
+  expect rules.conflicts(banded, span(0, to_mm)).map(it => (it.days_left, it.clearance_mm))
+    == [(days_left, clearance_mm)]
 }
 
 test "a section gets the lowest limit of anything that might be on it" {

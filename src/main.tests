@@ -218,6 +218,8 @@ test "instructions that contradict themselves, or misspell a restriction, are re
       `{"minutes":30,"limit_minutes":45}`,
       `{"minutes":30,"limit_minutes":45,"restrictions":[{"over":"hena"}]}`,
       `{"minutes":30,"limit_minutes":45,"restrictions":[{"over":"perm","wait":14}]}`,
+      `{"minutes":30,"limit_minutes":45,"restrictions":[{"over":"perm","clearance_mm":-1}]}`,
+      `{"minutes":30,"limit_minutes":45,"restrictions":[{"over":"perm","clearance_mm":2001}]}`,
       `{"minutes":30,"limit_minutes":45,"restrictions":[],"timings":[{"over":"perm","minutes":9,"limit_minutes":8}]}`,
       `{"minutes":30,"limit_minutes":45,"restrictions":[],"timings":[{"over":"perm","minutes":50,"limit_minutes":60}]}`,
     ] {
@@ -962,6 +964,102 @@ test "whatever fails, a start that races changes of target times and records jus
       expect replies[0].end is not :status(200)
       expect visit.stylist.get(visit.client).int_at("history.size") == 2
     }
+  })
+}
+
+// Chestnut, with a clearance on its henna restriction.
+fn auburn(clearance_mm: Int = 20) -> Text {
+  dye("Auburn").replace(`"over":"henna"`, "\"over\":\"henna\",\"clearance_mm\":{clearance_mm}")
+}
+
+fn Visit.with_product(self, body: Str) -> Visit {
+  Visit { ..self, product_id: @stylist.post("/products", body).text_at("id") }
+}
+
+// The span of each reason, all of which have to be restrictions.
+fn restricted_in(reply: Reply) -> List<Span> {
+  expect each_at(reply, "next.reasons", "reason").all(it => it == `"restricted"`)
+  spans_at(reply, "next.reasons")
+}
+
+test "old henna at the tips lets the roots be done, if the product has a clearance" with scenarios {
+  with_server(() => {
+    chestnut = new_visit(sign_up("ann"))
+    _ = chestnut.begin(300, span(0, 45))
+    _ = chestnut.treated("permanent_dye", 90)
+    _ = chestnut.treated("henna", 600)
+    roots = chestnut.nothing_else()
+    expect restricted_in(roots) == [span(200, 300)]
+    expect spans_at(roots, "sections") == [span(0, 30), span(30, 45), span(45, 200), span(200, 300)]
+
+    visit = chestnut.with_product(auburn())
+    whole = visit.consult(300)
+    expect restricted_in(whole) == [span(200, 300)]
+    expect whole.text_at("next.reasons.0.text")
+      == "The hair from 200 to 300 mm may have henna on it. The product needs a clearance of 20 mm from henna."
+
+    (near, clear) = (visit.aim(span(0, 181)), visit.aim(span(0, 180)))
+    expect restricted_in(near) == [span(200, 300)]
+    expect requests_in(clear) == [(span(30, 45), "uncertain_history", 35)]
+
+    ready = visit.passed(span(30, 45), 20)
+    parts = [span(0, 30), span(30, 45), span(45, 180)]
+    expect parts_in(ready) == [copy parts[..1], copy parts[1..], parts]
+    expect minutes_in(ready) == [(0, 5), (10, 15), (35, 37)]
+    expect [whole, near, clear, ready].all(
+      it => it.json_at("sections") == roots.json_at("sections")
+    )
+
+    expect restricted_in(visit.aim(span(0, 181))) == [span(200, 300)]
+    expect visit.start().status() == 409
+  })
+}
+
+test "the ends can be done beyond a band of henna" with scenarios {
+  with_server(() => {
+    visit = new_visit(sign_up("ann")).with_product(auburn())
+    _ = visit.begin(300, span(189, 300))
+    _ = visit.answer(`{"type":"treatment","kind":"henna","days_ago":300,"to_mm":20}`)
+    shown = visit.nothing_else()
+    expect restricted_in(shown) == [span(100, 170)]
+
+    ready = visit.aim(span(190, 300))
+    expect parts_in(ready) == [[span(190, 300)], [span(190, 300)]]
+    expect minutes_in(ready) == [(0, 5), (35, 37)]
+    expect visit.start().status() == 200
+    expect visit.last_applied() == span(190, 2_000)
+  })
+}
+
+test "a forgotten past keeps a clearance, and a restriction that has none holds anywhere"
+    with scenarios {
+  with_server(() => {
+    visit = new_visit(sign_up("ann")).with_product(auburn())
+    _ = visit.begin(300, span(0, 30))
+    ready = visit.answer(`{"type":"forgotten","days_ago":600}`)
+    expect parts_in(ready) == [[span(0, 30)], [span(0, 30)]]
+
+    permed = visit.answer(`{"type":"treatment","kind":"perm","days_ago":10,"from_mm":250}`)
+    expect restricted_in(permed) == [span(253, 300)]
+    expect permed.int_at("next.reasons.0.days_left") == 5
+    expect permed.text_at("next.reasons.0.text")
+      == "The hair from 253 to 300 mm may have perm on it. The product can't go over perm for another 5 days."
+  })
+}
+
+test "a corrected clearance counts at once, and is told along with its wait" with scenarios {
+  with_server(() => {
+    visit = new_visit(sign_up("ann")).with_product(auburn())
+    _ = visit.begin(300, span(0, 180))
+    expect visit.answer(`{"type":"forgotten","days_ago":600}`).text_at("next.type") == "apply"
+
+    path = "/products/{visit.product_id}"
+    _ = visit.stylist.put(path, auburn(21).replace(`"henna"`, `"henna","wait_days":600`))
+    expect visit.stylist.get(path).json_at("instructions.restrictions")
+      == `[{"over":"henna","wait_days":600,"clearance_mm":21},{"over":"perm","wait_days":14}]`
+    expect visit.show().text_at("next.reasons.0.text")
+      == "The hair from 200 to 300 mm may have an unknown treatment on it. The product needs a clearance of 21 mm from henna for another 1 day."
+    expect visit.start().status() == 409
   })
 }
 

@@ -100,7 +100,7 @@ spec fn Facts.are_recalled_by(self, span: Span, doubt: Doubt) -> Bool {
 }
 
 pub spec fn Facts.rule_out_product(self) -> Bool {
-  not @instructions.allow(@hair) or not @failures.is_empty()
+  not @instructions.allow(@hair, @target) or not @failures.is_empty()
 }
 
 // Whether the stylist can keep to the schedule, and it gives each part its minutes without
@@ -130,7 +130,7 @@ pub fn decide(facts: Facts) -> Plan {
       and sections.are_parts_of(result.parts, result.sections, facts.target)
   }
 
-  // A product that's restricted, or that has failed a trial, goes on no hair at all.
+  // A product that's restricted on the target, or that has failed a trial, goes on no hair at all.
   claim if result.advice is :test(_) | :apply(_) { not facts.rule_out_product() }
 
   // Once the questions are over, each failure is given as a reason.
@@ -196,7 +196,7 @@ fn Facts.advice_for(self, parts: [Section]) -> Advice {
 fn Facts.objections(self) -> List<Reason> {
   claim result.is_empty() == not @rule_out_product()
 
-  @instructions.conflicts(@hair).map(conflict => Reason.restricted(conflict))
+  @instructions.conflicts(@hair, @target).map(conflict => Reason.restricted(conflict))
     + @failures.map(span => Reason.trial_failed(span))
 }
 

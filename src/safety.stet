@@ -97,6 +97,17 @@ pub proof fn order_is_safe(order: Order, facts: Facts, parts: [Section], found: 
   }
 }
 
+// Whether `clearance_mm` of hair lies between every step and the thirtieth of a millimeter at
+// `point`.
+spec fn keeps_clear(order: Order, point: Int, clearance_mm: Int) -> Bool {
+  every step in order.steps {
+    every span in step.sections {
+      point - 30 * span.to_mm >= 30 * clearance_mm
+        or 30 * span.from_mm - (point + 1) >= 30 * clearance_mm
+    }
+  }
+}
+
 // The harm that must never happen, said without the map. Take any treated point, in thirtieths of a
 // millimeter, and any way in which the hair can have grown that leaves it on the head.
 pub proof fn no_treated_hair_is_harmed(
@@ -112,10 +123,11 @@ pub proof fn no_treated_hair_is_harmed(
   require treatment.ages.least <= age <= treatment.ages.most
   require facts.hair.can_have_grown(age, moved) and point + moved < 30 * facts.hair.length_mm
 
-  // The product isn't one that mustn't go over it.
+  // Any restriction on it has run its wait, or has a clearance that every step keeps.
   claim every it in facts.instructions.restrictions {
     if it.over == treatment.kind or treatment.kind is :unknown {
-      it.wait_days is some(days) and age >= days
+      (it.wait_days is some(days) and age >= days)
+        or (it.clearance_mm is some(clearance) and keeps_clear(order, point + moved, clearance))
     }
   }
 
@@ -187,7 +199,8 @@ pub proof fn no_earlier_trial_is_overlooked(
   }
 }
 
-// A wait is real time, whatever the hours of the treatment and of the consultation.
+// A wait is real time, whatever the hours of the treatment and of the consultation. Only a
+// clearance lets the product go on sooner.
 pub proof fn no_wait_is_cut_short(
   order: Order,
   facts: Facts,
@@ -199,9 +212,14 @@ pub proof fn no_wait_is_cut_short(
   require not facts.hair.possible_span(treatment).is_empty()
   require history.days_since(time.date(treated_at), time.date(began)) >= treatment.ages.least
 
+  spec span = facts.hair.possible_span(treatment)
   claim every it in facts.instructions.restrictions {
     if it.over == treatment.kind or treatment.kind is :unknown {
-      it.wait_days is some(days) and began - treated_at >= 24h * days
+      (it.wait_days is some(days) and began - treated_at >= 24h * days)
+        or (it.clearance_mm is some(clearance)
+          and every point in 30 * span.from_mm..30 * span.to_mm {
+            keeps_clear(order, point, clearance)
+          })
     }
   }
 }

@@ -220,10 +220,14 @@ fn of_reason(reason: Reason) -> ReasonView {
 fn of_conflict(conflict: Conflict) -> ReasonView {
   found = "The hair {place(conflict.span)} may have {in_words(conflict.treatment)} on it"
   restricted = in_words(conflict.restriction)
-  text = match conflict.days_left {
-    some(days) =>
-      "{found}. The product can't go over {restricted} for another {days.with_noun("day", "days")}."
-    none => "{found}. The product must never go over {restricted}, so that has to be cut away."
+  wait = conflict.days_left.map(days => "for another {days.with_noun("day", "days")}")
+  text = match (conflict.clearance_mm, wait) {
+    (some(mm), some(how_long)) =>
+      "{found}. The product needs a clearance of {mm} mm from {restricted} {how_long}."
+    (some(mm), none) => "{found}. The product needs a clearance of {mm} mm from {restricted}."
+    (none, some(how_long)) => "{found}. The product can't go over {restricted} {how_long}."
+    (none, none) =>
+      "{found}. The product must never go over {restricted}, so that has to be cut away."
   }
 
   ReasonView {
