@@ -91,6 +91,10 @@ pub spec fn Instructions.allow(self, hair: Hair, target: Span) -> Bool {
   }
 }
 
+fn Instructions.conflicts_with(self, hair: Hair, treatment: Treatment) -> List<Conflict> {
+  @restrictions.filter_map(restriction => restriction.conflict_with(hair, treatment))
+}
+
 // Lists each treatment that rules the target out, once, with the broken restriction that lasts
 // longest. Of those that last equally long, it gives the strictest.
 pub fn Instructions.conflicts(self, hair: Hair, target: Span) -> List<Conflict> {
@@ -98,13 +102,43 @@ pub fn Instructions.conflicts(self, hair: Hair, target: Span) -> List<Conflict> 
   claim result.is_empty() == @allow(hair, target)
 
   hair.treatments.filter_map(treatment => {
-    @restrictions
-      .filter_map(restriction => restriction.conflict_with(hair, treatment))
+    @conflicts_with(hair, treatment)
       .filter(conflict => conflict.rules_out(target))
       .max_by(
         it => (it.days_left is none, it.days_left else 0, it.clearance_mm is none, it.reach())
       )
   })
+}
+
+// Whether the spans are stretches of the hair, from scalp to tip, with some hair between each two.
+spec fn are_apart(spans: [Span], length_mm: Int) -> Bool {
+  (every span in spans { span.from_mm < span.to_mm <= length_mm }) and every j in 0..spans.size {
+    every i in 0..j { spans[i].to_mm < spans[j].from_mm }
+  }
+}
+
+// The longest spans in which a target would break no restriction.
+pub fn Instructions.allowed_spans(self, hair: Hair) -> List<Span> {
+  claim are_apart(result, hair.length_mm)
+  claim every target: Span {
+    if target.from_mm < target.to_mm <= hair.length_mm {
+      @allow(hair, target) == any span in result {
+        span.from_mm <= target.from_mm and target.to_mm <= span.to_mm
+      }
+    }
+  }
+
+  widest = hair.treatments.filter_map(
+    treatment => @conflicts_with(hair, treatment).max_by(it => it.reach())
+  )
+  var spans = List<Span>()
+  for mm in 0..hair.length_mm {
+    here = Span { from_mm: mm, to_mm: mm + 1 }
+    if widest.any(conflict => conflict.rules_out(here)) { continue }
+    if spans.last()?.to_mm == mm { spans[spans.size - 1].to_mm = mm + 1 } else { spans.push(here) }
+  }
+
+  spans
 }
 
 // Whether the timing is for something that might be on the hair.

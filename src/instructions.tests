@@ -95,6 +95,22 @@ test "of the restrictions that the target breaks, the longest is reported, and t
     == [(days_left, clearance_mm)]
 }
 
+test "the allowed spans keep each treatment's widest clearance, and may be one millimeter" {
+  expect restricting([]).allowed_spans(banded) == [span(0, 300)]
+  expect restricting([on_henna(0)]).allowed_spans(banded) == [span(0, 100), span(170, 300)]
+  expect restricting([on_henna(10), on_henna(99, 300)]).allowed_spans(banded)
+    == [span(0, 1), span(269, 300)]
+  expect restricting([on_henna(130)]).allowed_spans(banded) == []
+  expect restricting([on_henna(0), on_henna(none, 300)]).allowed_spans(banded) == []
+}
+
+test "bands in any order leave just the hair that's clear of them all" {
+  bands = [span(200, 210), span(50, 60), span(80, 90), span(55, 58), span(111, 120)]
+  striped = hair_of(300, bands.map(applied => Treatment { ..treated(:henna, 0), applied }))
+  expect restricting([on_henna(10)]).allowed_spans(striped)
+    == [span(0, 40), span(100, 101), span(130, 190), span(220, 300)]
+}
+
 test "a section gets the lowest limit of anything that might be on it" {
   expect dye_instructions().limit_for(surely([])) == 45
   expect dye_instructions().limit_for(surely([:keratin])) == 45

@@ -671,6 +671,7 @@ test "a full history is a reason to postpone, until an entry is removed" with sc
     for _ in 0..500 { _ = visit.treated("perm", 1_000) }
     expect visit.show().text_at("next.type") == "postpone"
     expect visit.show().text_at("next.reasons.0.reason") == "history_full"
+    expect allowed_in(visit.show()) == [span(0, 100)]
     expect visit.start().text_at("error") == "history_full"
 
     oldest = visit.stylist.get(visit.client).text_at("history.0.id")
@@ -976,6 +977,8 @@ fn Visit.with_product(self, body: Str) -> Visit {
   Visit { ..self, product_id: @stylist.post("/products", body).text_at("id") }
 }
 
+fn allowed_in(reply: Reply) -> List<Span> { json.decode<List<Span>>(reply.json_at("allowed")) }
+
 // The span of each reason, all of which have to be restrictions.
 fn restricted_in(reply: Reply) -> List<Span> {
   expect each_at(reply, "next.reasons", "reason").all(it => it == `"restricted"`)
@@ -989,7 +992,7 @@ test "old henna at the tips lets the roots be done, if the product has a clearan
     _ = chestnut.treated("permanent_dye", 90)
     _ = chestnut.treated("henna", 600)
     roots = chestnut.nothing_else()
-    expect restricted_in(roots) == [span(200, 300)]
+    expect restricted_in(roots) == [span(200, 300)] and allowed_in(roots) == []
     expect spans_at(roots, "sections") == [span(0, 30), span(30, 45), span(45, 200), span(200, 300)]
 
     visit = chestnut.with_product(auburn())
@@ -1009,6 +1012,7 @@ test "old henna at the tips lets the roots be done, if the product has a clearan
     expect [whole, near, clear, ready].all(
       it => it.json_at("sections") == roots.json_at("sections")
     )
+    expect [whole, near, clear, ready].all(it => allowed_in(it) == [span(0, 180)])
 
     expect restricted_in(visit.aim(span(0, 181))) == [span(200, 300)]
     expect visit.start().status() == 409
@@ -1022,6 +1026,7 @@ test "the ends can be done beyond a band of henna" with scenarios {
     _ = visit.answer(`{"type":"treatment","kind":"henna","days_ago":300,"to_mm":20}`)
     shown = visit.nothing_else()
     expect restricted_in(shown) == [span(100, 170)]
+    expect allowed_in(shown) == [span(0, 80), span(190, 300)]
 
     ready = visit.aim(span(190, 300))
     expect parts_in(ready) == [[span(190, 300)], [span(190, 300)]]
@@ -1038,9 +1043,10 @@ test "a forgotten past keeps a clearance, and a restriction that has none holds 
     _ = visit.begin(300, span(0, 30))
     ready = visit.answer(`{"type":"forgotten","days_ago":600}`)
     expect parts_in(ready) == [[span(0, 30)], [span(0, 30)]]
+    expect allowed_in(ready) == [span(0, 180)]
 
     permed = visit.answer(`{"type":"treatment","kind":"perm","days_ago":10,"from_mm":250}`)
-    expect restricted_in(permed) == [span(253, 300)]
+    expect restricted_in(permed) == [span(253, 300)] and allowed_in(permed) == []
     expect permed.int_at("next.reasons.0.days_left") == 5
     expect permed.text_at("next.reasons.0.text")
       == "The hair from 253 to 300 mm may have perm on it. The product can't go over perm for another 5 days."
@@ -1060,6 +1066,25 @@ test "a corrected clearance counts at once, and is told along with its wait" wit
     expect visit.show().text_at("next.reasons.0.text")
       == "The hair from 200 to 300 mm may have an unknown treatment on it. The product needs a clearance of 21 mm from henna for another 1 day."
     expect visit.start().status() == 409
+  })
+}
+
+test "the allowed spans ignore trials, and are shown only with the sections" with scenarios {
+  ending = each("expired", "product_deleted", "started")
+  with_server(() => {
+    visit = failed_visit(span(200, 300))
+    expect allowed_in(visit.show()) == [span(0, 300)]
+    expect allowed_in(visit.begin(300, span(0, 30))) == []
+    expect allowed_in(visit.nothing_else()) == [span(0, 300)]
+    match ending {
+      "expired" => wait(day)
+      "product_deleted" => _ = visit.stylist.delete("/products/{visit.product_id}")
+      else => _ = visit.start()
+    }
+
+    shown = visit.show()
+    expect shown.int_at("sections.size") == 0 and allowed_in(shown) == []
+    expect target_in(shown) == span(0, 30)
   })
 }
 

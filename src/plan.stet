@@ -32,9 +32,13 @@ pub type Advice =
   | test(List<TrialRequest>)
   | apply(Schedule)
 
-// There are no sections while a question is open, since they would leave treatments out. `parts`
-// are the sections cut to the target, and are what's tested and timed.
-pub data Plan { sections: List<Section> = [], parts: List<Section> = [], advice: Advice }
+// The lists are empty while a question is open, since they would leave treatments out.
+pub data Plan {
+  sections: List<Section> = [],
+  parts: List<Section> = [],  // the sections cut to the target, which are what's tested and timed
+  allowed: List<Span> = [],   // where a target would break no restriction
+  advice: Advice,
+}
 
 // Whether the timing is for something that might be on this stretch.
 spec fn Facts.call_for(self, timing: Timing, span: Span) -> Bool {
@@ -123,11 +127,12 @@ pub fn decide(facts: Facts) -> Plan {
   // It asks until all older history has been cut away, and then it maps the hair.
   claim (result.advice is :ask(_)) == not facts.hair.has_outgrown(facts.known_days)
   claim if result.advice is :ask(_) {
-    result.sections.is_empty()
+    result.sections.is_empty() and result.allowed.is_empty()
   } else {
     sections.is_map_of(result.sections, facts.hair)
       and facts.known_days >= facts.hair.horizon()
       and sections.are_parts_of(result.parts, result.sections, facts.target)
+      and result.allowed == facts.instructions.allowed_spans(facts.hair)
   }
 
   // A product that's restricted on the target, or that has failed a trial, goes on no hair at all.
@@ -176,7 +181,8 @@ pub fn decide(facts: Facts) -> Plan {
 
   mapped = sections.map(facts.hair)
   parts = sections.parts_in(facts.target, mapped)
-  Plan { sections: mapped, parts, advice: facts.advice_for(parts) }
+  allowed = facts.instructions.allowed_spans(facts.hair)
+  Plan { sections: mapped, parts, allowed, advice: facts.advice_for(parts) }
 }
 
 fn Facts.advice_for(self, parts: [Section]) -> Advice {

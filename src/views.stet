@@ -55,6 +55,7 @@ pub data ConsultationView {
   pace: Pace,
   target: Span,
   sections: List<SectionView>,
+  allowed: List<Span>,
   next: Next,
 }
 
@@ -72,6 +73,7 @@ spec fn ConsultationView.shows_plan_for(
   mapped = plan.decide(facts).sections
   must_wait = record.has_full_history() and plan.decide(facts).advice is :apply(_)
   (if must_wait { @next is :postpone(_) } else { @next.shows_advice_for(facts) })
+    and @allowed == plan.decide(facts).allowed
     and @sections.size == mapped.size
     and every i, section in mapped { @sections[i].shows(section) }
 }
@@ -112,13 +114,15 @@ pub fn of_consultation(record: Client, used: Product?, now: Moment) -> Consultat
     }
   }
 
+  claim if succeeds and result.sections.is_empty() { result.allowed.is_empty() }
+
   // An order is shown just when its timers can be started.
   claim if succeeds {
     (result.next is :apply(_)) == (used is some(chosen) and record.can_start(chosen, now))
   }
 
   current = record.current()
-  (mapped, next) = progress(record, used, now)
+  reached = progress(record, used, now)
   ConsultationView {
     began: current.began,
     product_id: current.product_id,
@@ -126,48 +130,54 @@ pub fn of_consultation(record: Client, used: Product?, now: Moment) -> Consultat
     growth: current.growth,
     pace: current.pace,
     target: current.target(),
-    sections: mapped.map(of_section),
-    next,
+    sections: reached.sections.map(of_section),
+    allowed: reached.allowed,
+    next: reached.next,
   }
 }
 
-fn progress(record: Client, used: Product?, now: Moment) -> (List<Section>, Next) {
+// There are no sections and no allowed spans unless the hair is mapped.
+data Progress { sections: List<Section> = [], allowed: List<Span> = [], next: Next }
+
+fn progress(record: Client, used: Product?, now: Moment) -> Progress {
   current = record.current()
   if current.application is some(applied) {
     shown = applied.timers(now)
-    return ([], if applied.is_running(now) { :follow_timers(shown) } else { :done(shown) })
+    return Progress {
+      next: if applied.is_running(now) { :follow_timers(shown) } else { :done(shown) },
+    }
   }
 
   if current.has_expired(now) {
-    return (
-      [],
-      postponed(:expired, "The consultation is a day old. Measure the hair and begin another."),
-    )
+    return Progress {
+      next: postponed(
+        :expired,
+        "The consultation is a day old. Measure the hair and begin another.",
+      ),
+    }
   }
 
-  chosen = used
-    else return (
-      [],
-      postponed(:product_deleted, "The product was deleted. Begin another consultation."),
-    )
-
-  (mapped, next) = of_plan(current.facts(record.history, record.earlier_trials, chosen))
-  if next is :apply(_) and record.has_full_history() {
-    return (
-      mapped,
-      postponed(:history_full, "The history has no room for this product. Remove an old entry."),
-    )
+  chosen = used else return Progress {
+    next: postponed(:product_deleted, "The product was deleted. Begin another consultation."),
   }
 
-  (mapped, next)
+  var planned = of_plan(current.facts(record.history, record.earlier_trials, chosen))
+  if planned.next is :apply(_) and record.has_full_history() {
+    planned.next =
+      postponed(:history_full, "The history has no room for this product. Remove an old entry.")
+  }
+
+  planned
 }
 
 fn postponed(reason: ReasonCode, text: Str) -> Next {
   :postpone(Postponement { reasons: [ReasonView { reason, text }] })
 }
 
-fn of_plan(facts: Facts) -> (List<Section>, Next) {
-  claim result.0 == plan.decide(facts).sections and result.1.shows_advice_for(facts)
+fn of_plan(facts: Facts) -> Progress {
+  claim result.sections == plan.decide(facts).sections
+    and result.allowed == plan.decide(facts).allowed
+  claim result.next.shows_advice_for(facts)
 
   decided = plan.decide(facts)
   next: Next = match decided.advice {
@@ -181,7 +191,7 @@ fn of_plan(facts: Facts) -> (List<Section>, Next) {
     }
   }
 
-  (decided.sections, next)
+  Progress { sections: decided.sections, allowed: decided.allowed, next }
 }
 
 fn of_section(section: Section) -> SectionView {
