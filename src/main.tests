@@ -1102,20 +1102,28 @@ type DaysAgo = Int where 0 <= it <= 40
 type Mark = Int where 0 <= it <= 12
 type TrialMinutes = Int where 5 <= it <= 30
 type Stretch = (Mark, Mark)
+type Clearance = Int where 0 <= it <= 4
+
+fn between(ends: Stretch) -> Span { span(min(ends.0, ends.1), max(ends.0, ends.1)) }
 
 type Action =
   | treated(PastKind, DaysAgo)
+  | treated_band(PastKind, FewDays, Stretch)
   | remove_oldest_entry
   | remove_oldest_earlier_trial
   | nothing_else
   | passed(Stretch, TrialMinutes, TrialMinutes?)
   | failed(Stretch)
-  | correct_product
+  | correct_product(henna_clearance: Clearance?)
+  | aim(Stretch)
   | hurry
   | begin_again(days_later: DaysAgo, deletes_first: Bool)
   | crash
 
 type Actions = List<Action> where it.size <= 8
+
+// `span` is where it went, `age` days ago.
+data ModelTreatment { kind: PastKind, age: Int, span: Span }
 
 data ModelTrial { span: Span, minutes: Int, limit: Int?, is_current: Bool = true }
 
@@ -1123,48 +1131,83 @@ data ModelTrial { span: Span, minutes: Int, limit: Int?, is_current: Bool = true
 data ModelEarlier { span: Span, limit: Int?, age: Int = 0 }
 
 data Model {
-  history: List<(PastKind, Int)> = [],
+  history: List<ModelTreatment> = [],
   known_days: Int = 0,
   trials: List<ModelTrial> = [],
   failed: List<Span> = [],
   lasting: List<ModelEarlier> = [],  // what this consultation will leave
   earlier: List<ModelEarlier> = [],
   apply_minutes: Int = 5,
+  target: Span = span(0, 12),
+  henna_clearance: Int? = none,
+}
+
+fn millimeters(stretch: Span) -> List<Int> {
+  List.filled_by(stretch.to_mm - stretch.from_mm, i => stretch.from_mm + i)
+}
+
+// Whether some of the hair that was on `was`, `age` days ago, might now be on this millimeter.
+fn might_reach(was: Span, age: Int, mm: Int) -> Bool {
+  30 * was.from_mm + 10 * age < 30 * (mm + 1) and 30 * mm < 30 * was.to_mm + 15 * age
+}
+
+fn must_cover(was: Span, age: Int, mm: Int) -> Bool {
+  30 * was.from_mm + 15 * age <= 30 * mm and 30 * (mm + 1) <= 30 * was.to_mm + 10 * age
 }
 
 // The kinds that may be on a millimeter, and those that are sure to be.
 fn Model.kinds_at(self, mm: Int) -> (List<PastKind>, List<PastKind>) {
   (
     PastKind.all.filter(
-      it => @history.any(((kind, age)) => kind == it and 10 * age < 30 * (mm + 1))
+      kind => @history.any(it => it.kind == kind and might_reach(it.span, it.age, mm))
     ),
-    PastKind.all.filter(it => @history.any(((kind, age)) => kind == it and 15 * age <= 30 * mm)),
+    PastKind.all.filter(
+      kind => @history.any(it => it.kind == kind and must_cover(it.span, it.age, mm))
+    ),
   )
 }
 
-// Every millimeter with the same history as this one.
-fn Model.section_at(self, mm: Int) -> List<Int> {
-  List.filled_by(12, other => Int(other)).filter(other => @kinds_at(other) == @kinds_at(mm))
+// Each run of millimeters in the stretch that have the same history.
+fn Model.runs_in(self, stretch: Span) -> List<Span> {
+  var runs = List<Span>()
+  for mm in millimeters(stretch) {
+    is_new = runs.is_empty() or @kinds_at(mm) != @kinds_at(mm - 1)
+    from_mm = if is_new { mm } else { runs.pop()?.from_mm else panic("there's a run") }
+    runs.push(span(from_mm, mm + 1))
+  }
+
+  runs
 }
 
-// The latest trial that covers this millimeter's section.
+// Every millimeter in the same part of the target as this one.
+fn Model.part_at(self, mm: Int) -> List<Int> {
+  @runs_in(@target).map(millimeters).first_where(it => it.has(mm)) else []
+}
+
+// Whether henna might be too near this millimeter.
+fn Model.is_restricted(self, mm: Int) -> Bool {
+  millimeters(span(0, 12)).any(other => {
+    is_near = @henna_clearance is not some(clearance) or (other - mm).abs() - 1 < clearance
+    is_near and @kinds_at(other).0.has(:henna)
+  })
+}
+
+// The latest trial that covers this millimeter's part.
 fn Model.trial_at(self, mm: Int) -> ModelTrial? {
-  section = @section_at(mm)
+  piece = @part_at(mm)
   @trials.last_where(
-    trial => trial.is_current and section.all(it => trial.span.from_mm <= it < trial.span.to_mm)
+    trial => trial.is_current and piece.all(it => trial.span.from_mm <= it < trial.span.to_mm)
   )
 }
 
-// The earlier trials whose hair might be anywhere in this millimeter's section.
+// The earlier trials whose hair might be anywhere in this millimeter's part.
 fn Model.earlier_at(self, mm: Int) -> List<ModelEarlier> {
-  section = @section_at(mm)
-  @earlier.filter(trial => section.any(it => {
-    30 * trial.span.from_mm + 10 * trial.age < 30 * (it + 1)
-      and 30 * it < 30 * trial.span.to_mm + 15 * trial.age
-  }))
+  piece = @part_at(mm)
+  @earlier.filter(trial => piece.any(it => might_reach(trial.span, trial.age, it)))
 }
 
 fn Model.awaits_trial(self, mm: Int) -> Bool {
+  if not millimeters(@target).has(mm) { return false }
   (possible, certain) = @kinds_at(mm)
   is_doubtful = possible != certain or possible.any(kind => kind.needs_trial)
   (is_doubtful or not @earlier_at(mm).is_empty()) and @trial_at(mm) is none
@@ -1182,9 +1225,16 @@ fn Model.limit_at(self, mm: Int) -> Int {
 
 fn Model.check(self, reply: Reply) {
   next = reply.text_at("next.type")
+  expect target_in(reply) == @target
   if @known_days < 36 {
     expect next == "ask" and reply.int_at("next.from_days_ago") == @known_days
-  } else if @kinds_at(11).0.has(:henna) {
+    expect allowed_in(reply) == []
+    return
+  }
+
+  expect spans_at(reply, "sections") == @runs_in(span(0, 12))
+  @check_allowed(allowed_in(reply))
+  if millimeters(@target).any(mm => @is_restricted(mm)) {
     expect reply.text_at("next.reasons.0.reason") == "restricted"
   } else if not @failed.is_empty() {
     expect each_at(reply, "next.reasons", "reason").all(it => it == `"trial_failed"`)
@@ -1198,22 +1248,31 @@ fn Model.check(self, reply: Reply) {
   }
 }
 
+fn Model.check_allowed(self, allowed: [Span]) {
+  expect allowed.flat_map(millimeters)
+    == millimeters(span(0, 12)).filter(mm => not @is_restricted(mm))
+  for i in 1..allowed.size { expect allowed[i - 1].to_mm < allowed[i].from_mm }
+}
+
 fn Model.check_requests(self, requests: [(Span, Text, Int)]) {
   for mm in 0..12 {
     own = requests.filter(((asked, _, _)) => asked.from_mm <= mm < asked.to_mm)
     expect own.size == if @awaits_trial(mm) { 1 } else { 0 }
-    for (_, why, limit) in own {
+    for (asked, why, limit) in own {
+      expect millimeters(asked) == @part_at(mm)
       has_failed = @earlier_at(mm).any(it => it.limit is none)
       expect (why == "failed_before") == has_failed
       expect (why == "limited_before") == (not has_failed and not @earlier_at(mm).is_empty())
-      expect limit == @section_at(mm).map(it => @limit_at(it)).min()
+      expect limit == @part_at(mm).map(it => @limit_at(it)).min()
     }
   }
 }
 
 fn Model.check_order(self, order: Order) {
   (passes, rinse) = (order.steps[..order.steps.size - 1], order.steps[order.steps.size - 1])
-  for mm in 0..12 {
+  expect rinse.sections == @runs_in(@target)
+  expect passes.flat_map(pass => pass.sections).sorted_by(it => it.from_mm) == rinse.sections
+  for mm in millimeters(@target) {
     own = passes.filter(pass => pass.sections.any(it => it.from_mm <= mm < it.to_mm))
     expect own.size == 1 and own[0].end_minute - own[0].start_minute == @apply_minutes
     expect rinse.start_minute - own[0].end_minute >= @minutes_at(mm)
@@ -1226,8 +1285,19 @@ fn Model.act(edit self, edit visit: Visit, action: Action) {
   match action {
     :treated(kind, age) => {
       expect visit.treated(kind.name, age).status() == 200
-      @history.push((kind, age))
+      @history.push(ModelTreatment { kind, age, span: span(0, 2_000) })
       @known_days = max(@known_days, age)
+    }
+    :treated_band(kind, age, ends) => {
+      band = between(ends)
+      body = json.object().put("type", "treatment").put("kind", kind.name).put("days_ago", age)
+      status =
+        visit.answer(body.put("from_mm", band.from_mm).put("to_mm", band.to_mm).finish()).status()
+      expect status == if ends.0 == ends.1 { 400 } else { 200 }
+      if ends.0 != ends.1 {
+        @history.push(ModelTreatment { kind, age, span: band })
+        @known_days = max(@known_days, age)
+      }
     }
     :remove_oldest_entry => if not @history.is_empty() {
       id = visit.stylist.get(visit.client).text_at("history.0.id")
@@ -1244,7 +1314,7 @@ fn Model.act(edit self, edit visit: Visit, action: Action) {
       @known_days = 36
     }
     :passed((one, other), minutes, limit) => {
-      tested = span(min(one, other), max(one, other))
+      tested = between((one, other))
       body = json.object().put("outcome", "passed").put("span", tested).put("minutes", minutes)
       status = visit.report(body.put("limit_minutes", limit).finish()).status()
       expect status == if one == other { 400 } else { 200 }
@@ -1254,16 +1324,22 @@ fn Model.act(edit self, edit visit: Visit, action: Action) {
       }
     }
     :failed((one, other)) => {
-      tested = span(min(one, other), max(one, other))
+      tested = between((one, other))
       expect visit.failed(tested).status() == if one == other { 400 } else { 200 }
       if one != other and not @failed.has(tested) {
         @failed.push(tested)
         @lasting.push(ModelEarlier { span: tested, limit: none })
       }
     }
-    :correct_product => {
-      expect visit.stylist.put("/products/{visit.product_id}", dye()).status() == 200
+    :correct_product(clearance) => {
+      corrected = if clearance is some(mm) { auburn(mm) } else { dye() }
+      expect visit.stylist.put("/products/{visit.product_id}", corrected).status() == 200
       for edit trial in @trials { trial.is_current = false }
+      @henna_clearance = clearance
+    }
+    :aim(ends) => {
+      expect visit.aim(between(ends)).status() == if ends.0 == ends.1 { 400 } else { 200 }
+      if ends.0 != ends.1 { @target = between(ends) }
     }
     :hurry => {
       pace = `{"apply_minutes":1,"rinse_minutes":2}`
@@ -1278,7 +1354,8 @@ fn Model.act(edit self, edit visit: Visit, action: Action) {
 
       expect visit.begin(12).status() == 201
       self = Model {
-        history: @history.map(((kind, age)) => (kind, age + days)),
+        history: @history.map(it => ModelTreatment { ..it, age: it.age + days }),
+        henna_clearance: @henna_clearance,
         earlier: (@earlier + @lasting).map(it => ModelEarlier { ..it, age: it.age + days }),
       }
     }
@@ -1327,6 +1404,26 @@ test "the server agrees with the model about the trials of past visits" (
   compare_with_model(actions)
 }
 
+// Few of those runs have a target among bands of treatments, so all of these do.
+type Bands = List<(PastKind, FewDays, Stretch)> where it.size <= 2
+
+test "the server agrees with the model about targets and clearances" (
+  clearance: Clearance,
+  henna: (FewDays, Stretch)?,
+  bands: Bands,
+  passed: (Stretch, TrialMinutes?),
+  days_later: FewDays?,
+  targets: (Stretch, Stretch),
+) with scenarios {
+  set_time_limit(5m)
+  var actions: List<Action> = [:correct_product(clearance)]
+  if henna is some((age, ends)) { actions.push(:treated_band(:henna, age, ends)) }
+  for (kind, age, ends) in bands { actions.push(:treated_band(kind, age, ends)) }
+  actions += [:aim(targets.0), :nothing_else, :passed(passed.0, 10, passed.1)]
+  if days_later is some(days) { actions.push(:begin_again(days, false)) }
+  compare_with_model(actions + [:aim(targets.1)])
+}
+
 fn compare_with_model(actions: [Action]) {
   with_server(() => {
     var visit = new_visit(sign_up("ann"))
@@ -1355,6 +1452,13 @@ fn compare_with_model(actions: [Action]) {
       expect started.int_at("next.timers.{i}.seconds_until_start") == 60 * step.start_minute
       expect started.is_time_near("next.timers.{i}.ends_at", 1m * step.end_minute)
     }
+
+    // The next visit maps the product from where it went.
+    went =
+      span(model.target.from_mm, if model.target.to_mm == 12 { 2_000 } else { model.target.to_mm })
+    model.history.push(ModelTreatment { kind: :permanent_dye, age: 0, span: went })
+    model.act(edit visit, :begin_again(4, false))
+    model.act(edit visit, :nothing_else)
   })
 }
 
