@@ -49,12 +49,12 @@ def product(wait_days):
     return {"name": "é" * 200, "kind": "henna", "instructions": instructions}
 
 
-def check_schedule(view, limits):
-    """Every millimeter is applied once, and is rinsed within its limit."""
+def check_schedule(view, limits, target):
+    """Every millimeter of the target is applied once, and is rinsed within its limit."""
     *passes, rinse = view["next"]["steps"]
     applied = [(mm, step["start_minute"]) for step in passes for part in step["sections"]
                for mm in range(part["from_mm"], part["to_mm"])]
-    assert sorted(mm for mm, _ in applied) == list(range(LENGTH))
+    assert sorted(mm for mm, _ in applied) == list(range(target["from_mm"], target["to_mm"]))
     assert all(rinse["end_minute"] - minute <= limits[mm] for mm, minute in applied)
 
 
@@ -68,6 +68,25 @@ def leave_earlier_trials(visit, new_visit):
         call("POST", visit + "/trials", {"outcome": "failed", "span": span(2 * i, 2 * i + 2)})
     refusal = call("POST", visit + "/trials", {"outcome": "failed", "span": span(0, LENGTH)}, 409)
     assert refusal["error"] == "too_many_trials"
+
+
+def touch_up_between_bands(new_visit):
+    """Every restriction applies to every entry, and each band leaves one allowed millimeter beside it."""
+    wary = product(None)
+    wary["instructions"]["restrictions"] = [{"over": "henna", "clearance_mm": i % 2} for i in range(RULES)]
+    client = "/clients/" + call("POST", "/clients", {"name": "Noor"}, 201)["id"]
+    visit = client + "/consultation"
+    call("POST", visit, {**new_visit, "product_id": call("POST", "/products", wary, 201)["id"],
+                         "target": span(1, LENGTH)}, 201)
+    for i in range(ENTRIES - 1):
+        call("POST", visit + "/answers", {"type": "treatment", "kind": "henna", "days_ago": 2 + 4 * i, "to_mm": 1})
+
+    view = call("POST", visit + "/answers", {"type": "nothing_else"})
+    assert len(view["next"]["reasons"]) == ENTRIES - 1
+    assert view["allowed"] == [span(mm, mm + 1) for mm in range(0, LENGTH - 4, 4)] + [span(LENGTH - 4, LENGTH)]
+    call("PUT", visit + "/target", span(1000, 1001))
+    call("POST", visit + "/start")
+    assert call("GET", client)["history"][-1]["event"]["applied"] == span(1000, 1001)
 
 
 server = start()
@@ -102,8 +121,10 @@ try:
     view = call("POST", visit + "/answers", {"type": "nothing_else"})
     assert len(view["sections"]) > LENGTH - 10
     assert view["next"]["type"] == "apply", view["next"]["type"]
-    check_schedule(view, limits)
+    check_schedule(view, limits, span(0, LENGTH))
     assert call("GET", visit) == view
+    check_schedule(call("PUT", visit + "/target", span(1, LENGTH - 1)), limits, span(1, LENGTH - 1))
+    assert call("PUT", visit + "/target", span(0, LENGTH)) == view
 
     ends = [timer["ends_at"] for timer in call("POST", visit + "/start")["next"]["timers"]]
     server.kill()
@@ -127,6 +148,8 @@ try:
                          "pace": {"apply_minutes": 120, "rinse_minutes": 120}}, 201)
     assert len(call("POST", visit + "/answers", {"type": "nothing_else"})["next"]["reasons"]) == ENTRIES
     assert call("POST", visit + "/answers", {"type": "forgotten", "days_ago": 36500}, 409)["error"] == "history_full"
+
+    touch_up_between_bands(new_visit)
 
     server.terminate()
     assert server.wait(timeout=30) == 0
