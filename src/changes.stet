@@ -3,10 +3,12 @@
 import time
 import ./client { Client, Consultation }
 import ./earlier { EarlierTrial }
+import ./hair { max_length_mm }
+import ./history { Event }
 import ./product { Product }
 
 // Whether it has only just begun, so that nothing counts as answered for, tested or applied.
-fn is_fresh(visit: Consultation, now: Moment) -> Bool {
+pub fn is_fresh(visit: Consultation, now: Moment) -> Bool {
   visit.began == now
     and visit.known_days == 0
     and visit.reports.is_empty()
@@ -58,11 +60,6 @@ pub fn keeps_earlier_trials(before: Client?, after: Client) -> Bool {
   every i in gap..has.size { has[i] == had[i + 1] }
 }
 
-pub spec fn loses_no_trial(before: Client, after: Client) -> Bool {
-  opaque
-  leaves_earlier_trials(before, after) and keeps_earlier_trials(before, after)
-}
-
 // Running timers go only with their whole consultation.
 pub fn keeps_timers(before: Client?, after: Client, now: Moment) -> Bool {
   applied = before?.consultation?.application else return true
@@ -82,12 +79,41 @@ pub fn renumbers_correction(before: Product?, after: Product) -> Bool {
   before is not some(was) or was == after or after.revision > was.revision
 }
 
-// Whether any timers that it gains start now, and are safe for the record and the product that were
-// saved before.
-pub spec fn starts_safely(before: Client?, after: Client, used: Product?, now: Moment) -> Bool {
+// Whether the event says that the product went on the consultation's target today.
+pub spec fn is_use_of(event: Event, used: Product, visit: Consultation, now: Moment) -> Bool {
+  opaque
+  target = visit.target()
+  event is :treatment(told)
+    and told.kind == used.kind
+    and told.applied.from_mm == target.from_mm
+    and told.applied.to_mm
+      == (if target.to_mm < visit.length_mm { target.to_mm } else { max_length_mm })
+    and told.period.earliest == time.date(now)
+    and told.period.latest == time.date(now)
+}
+
+// Whether any timers that it gains start now, are safe for the record and the product that were
+// saved before, and come with an entry for where the product went. Their target never changes.
+spec fn starts_safely(before: Client?, after: Client, used: Product?, now: Moment) -> Bool {
   applied = after.consultation?.application else return true
   was = before else return false
   visit = was.consultation else return false
+  if after.consultation?.chosen_target != visit.chosen_target { return false }
   visit.application == applied
-    or (applied.started == now and used is some(product) and was.may_follow(applied.order, product))
+    or (applied.started == now
+      and used is some(product)
+      and was.may_follow(applied.order, product)
+      and after.history.last() is some(added)
+      and is_use_of(added.event, product, visit, now))
+}
+
+// Each edit of a client claims this, and `State.rules` asks for it. It's opaque so that a route's
+// proof only has to match the two, since that gets lost if it looks inside.
+pub spec fn is_sound(before: Client?, after: Client, used: Product?, now: Moment) -> Bool {
+  opaque
+  keeps_reports(before, after, now)
+    and leaves_earlier_trials(before, after)
+    and keeps_earlier_trials(before, after)
+    and asks_again_after_loss(before, after)
+    and starts_safely(before, after, used, now)
 }

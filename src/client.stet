@@ -233,7 +233,10 @@ spec fn can_have_followed(event: Event, length_mm: Int, growth: Growth, began: M
 pub fn Client.begin(edit self, take new: Consultation, id: Str) {
   claim if succeeds { @consultation == old new and @history == old @history }
   claim if succeeds { @is_possible() }
-  claim if succeeds { changes.loses_no_trial(old self, self) }
+  claim if succeeds and changes.is_fresh(old new, (old new).began) {
+    every used: Product? { changes.is_sound(old self, self, used, (old new).began) }
+  }
+
   claim succeeds
     == (not (old self).has_running_timers((old new).began)
       and (old new).fits(@history)
@@ -321,7 +324,10 @@ pub fn Client.answer(edit self, answer: Answer, entry_id: Str, now: Moment) {
 
   // No impossible haircut gets in, and only a haircut can be refused for what it says.
   claim if succeeds and (old self).is_possible() { @is_possible() }
-  claim if succeeds { changes.loses_no_trial(old self, self) }
+  claim if succeeds {
+    every used: Product? { changes.is_sound(old self, self, used, now) }
+  }
+
   claim if (old self).is_open(now)
       and old @history.size < max_entries
       and answer is not :haircut(_) {
@@ -356,7 +362,9 @@ pub fn Client.remove_entry(edit self, entry_id: Str) {
   claim if succeeds and @consultation is some(current) { current.known_days == 0 }
   claim every entry in old @history { entry.id == entry_id or @history.has(entry) }
   claim if (old self).is_possible() { @is_possible() }
-  claim if succeeds { changes.loses_no_trial(old self, self) }
+  claim if succeeds {
+    every used: Product?, now: Moment { changes.is_sound(old self, self, used, now) }
+  }
 
   _ = @history.remove(error.found(@history.find_where(entry => entry.id == entry_id)))
   if edit @consultation is some(current) { current.known_days = 0 }
@@ -375,7 +383,9 @@ pub fn Client.remove_earlier_trial(edit self, trial_id: Str) {
 
   claim self == Client { ..old self, earlier_trials: @earlier_trials }
   claim if (old self).is_possible() { @is_possible() }
-  claim if succeeds { changes.loses_no_trial(old self, self) }
+  claim if succeeds {
+    every used: Product?, now: Moment { changes.is_sound(old self, self, used, now) }
+  }
 
   _ = @earlier_trials.remove(error.found(@earlier_trials.find_where(trial => trial.id == trial_id)))
 }
@@ -401,7 +411,9 @@ pub fn Client.pass_trial(edit self, take trial: Trial, now: Moment) {
   }
 
   claim if succeeds and (old self).is_possible() { @is_possible() }
-  claim if succeeds { changes.loses_no_trial(old self, self) }
+  claim if succeeds {
+    every used: Product? { changes.is_sound(old self, self, used, now) }
+  }
 
   var current = @open(now)
   current.check_span(trial.span)
@@ -438,7 +450,9 @@ pub fn Client.fail_trial(edit self, span: Span, now: Moment) {
   }
 
   claim if succeeds and (old self).is_possible() { @is_possible() }
-  claim if succeeds { changes.loses_no_trial(old self, self) }
+  claim if succeeds {
+    every used: Product? { changes.is_sound(old self, self, used, now) }
+  }
 
   var current = @open(now)
   current.check_span(span)
@@ -462,7 +476,9 @@ pub fn Client.set_pace(edit self, pace: Pace, now: Moment) {
 
   claim succeeds == (old self).is_open(now)
   claim if succeeds and (old self).is_possible() { @is_possible() }
-  claim if succeeds { changes.loses_no_trial(old self, self) }
+  claim if succeeds {
+    every used: Product? { changes.is_sound(old self, self, used, now) }
+  }
 
   @consultation = Consultation { ..@open(now), pace }
 }
@@ -479,7 +495,9 @@ pub fn Client.set_target(edit self, target: Span, now: Moment) {
 
   claim succeeds == (old self).is_open_for(target, now)
   claim if succeeds and (old self).is_possible() { @is_possible() }
-  claim if succeeds { changes.loses_no_trial(old self, self) }
+  claim if succeeds {
+    every used: Product? { changes.is_sound(old self, self, used, now) }
+  }
 
   @current().check_span(target)  // A bad one gets 400, even if it's too late for a good one.
   var current = @open(now)
@@ -500,18 +518,6 @@ pub spec fn Client.may_follow(self, order: Order, used: Product) -> Bool {
   opaque
   @consultation is some(visit)
     and safety.is_safe(order, visit.facts(@history, @earlier_trials, used))
-}
-
-spec fn is_use_of(event: Event, used: Product, visit: Consultation, now: Moment) -> Bool {
-  opaque
-  target = visit.target()
-  event is :treatment(told)
-    and told.kind == used.kind
-    and told.applied.from_mm == target.from_mm
-    and told.applied.to_mm
-      == (if target.to_mm < visit.length_mm { target.to_mm } else { max_length_mm })
-    and told.period.earliest == time.date(now)
-    and told.period.latest == time.date(now)
 }
 
 // A target that reaches the tips takes in all the hair there is, even if the length was measured
@@ -538,12 +544,11 @@ pub fn Client.start(edit self, used: Product, entry_id: Str, now: Moment) {
     old @consultation is some(was)
       and @history.last() is some(added)
       and @history == old @history + [added]
-      and is_use_of(added.event, used, was, now)
+      and changes.is_use_of(added.event, used, was, now)
   }
 
   claim if succeeds and (old self).is_possible() { @is_possible() }
-  claim if succeeds { changes.loses_no_trial(old self, self) }
-  claim if succeeds { changes.starts_safely(old self, self, used, now) }
+  claim if succeeds { changes.is_sound(old self, self, used, now) }
 
   claim succeeds == (old self).can_start(used, now)
 
@@ -568,7 +573,9 @@ pub fn Client.start(edit self, used: Product, entry_id: Str, now: Moment) {
 pub fn Client.abandon(edit self, id: Str) {
   claim succeeds == (old @consultation is not none)
   claim if succeeds { @consultation is none }
-  claim if succeeds { changes.loses_no_trial(old self, self) }
+  claim if succeeds {
+    every used: Product?, now: Moment { changes.is_sound(old self, self, used, now) }
+  }
 
   _ = @current()
   @keep_trials(id)

@@ -115,6 +115,9 @@ inline fn change(
     viewer = access.writer_for(tx)
     var record = viewer.client(state, id)
     make_edit(edit record, state, edit tx)
+
+    // The proof of `State.rules` needs this step for the routes that also read a product.
+    prove state.may_save(viewer, id, record, tx.now)
     shown = view(state, viewer, record, tx.now)
     state.clients.put(viewer.key(id), Private(tx.user_id, record))
     tx.mark_response_secret()

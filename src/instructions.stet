@@ -1,6 +1,6 @@
 // A product's instructions, as the stylist entered them, and what they say about some hair.
 import json { Json }
-import ./hair { Hair, Kind, max_length_mm, Millimeters, Span, Treatment }
+import ./hair { Hair, Kind, Length, max_length_mm, Millimeters, Span, Treatment }
 import ./sections { Contents }
 
 pub type Minutes = Int where 1 <= it <= 720
@@ -131,10 +131,42 @@ pub fn Instructions.allowed_spans(self, hair: Hair) -> List<Span> {
   widest = hair.treatments.filter_map(
     treatment => @conflicts_with(hair, treatment).max_by(it => it.reach())
   )
+  spans_clear_of(widest, hair.length_mm)
+}
+
+spec fn Conflict.is_near(self, from_mm: Int, to_mm: Int) -> Bool {
+  @span.from_mm < to_mm + @reach() and from_mm < @span.to_mm + @reach()
+}
+
+fn spans_clear_of(conflicts: [Conflict], length_mm: Length) -> List<Span> {
+  proved require every it in conflicts { it.span.from_mm < it.span.to_mm }
+  claim are_apart(result, length_mm)
+  claim every target: Span {
+    if target.from_mm < target.to_mm <= length_mm {
+      (every it in conflicts { not it.is_near(target.from_mm, target.to_mm) })
+        == any span in result {
+          span.from_mm <= target.from_mm and target.to_mm <= span.to_mm
+        }
+    }
+  }
+
   var spans = List<Span>()
-  for mm in 0..hair.length_mm {
+  for mm in 0..length_mm {
+    invariant are_apart(spans, mm)
+    invariant every span in spans {
+      every it in conflicts { not it.is_near(span.from_mm, span.to_mm) }
+    }
+
+    invariant every span in spans {
+      span.to_mm == mm or any it in conflicts { it.is_near(span.to_mm, span.to_mm + 1) }
+    }
+
+    invariant every at in 0..mm {
+      (any it in conflicts { it.is_near(at, at + 1) }) or any span in spans { span.includes(at) }
+    }
+
     here = Span { from_mm: mm, to_mm: mm + 1 }
-    if widest.any(conflict => conflict.rules_out(here)) { continue }
+    if conflicts.any(conflict => conflict.rules_out(here)) { continue }
     if spans.last()?.to_mm == mm { spans[spans.size - 1].to_mm = mm + 1 } else { spans.push(here) }
   }
 

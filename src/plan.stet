@@ -182,6 +182,7 @@ pub fn decide(facts: Facts) -> Plan {
   mapped = sections.map(facts.hair)
   parts = sections.parts_in(facts.target, mapped)
   allowed = facts.instructions.allowed_spans(facts.hair)
+  prove every piece in parts { piece.is_on(facts.hair) }
   Plan { sections: mapped, parts, allowed, advice: facts.advice_for(parts) }
 }
 

@@ -83,6 +83,9 @@ pub proof fn order_is_safe(order: Order, facts: Facts, parts: [Section], found: 
 
   claim is_safe(order, facts)
 
+  sections.no_section_sticks_out(parts, facts.target.from_mm, facts.target.to_mm)
+  prove stays_within(order, facts.target)
+
   rinse = order.steps[order.steps.size - 1]
   prove every mm in facts.target.from_mm..facts.target.to_mm {
     covers(rinse, mm)

@@ -51,6 +51,18 @@ pub proof fn each_millimeter_is_in_one_section(
   prove if from_mm <= mm < to_mm { reached is some(at) and sections[at].span.includes(mm) }
 }
 
+pub proof fn no_section_sticks_out(sections: [Section], from_mm: Int, to_mm: Int) {
+  require tiles(sections, from_mm, to_mm)
+  claim every section in sections {
+    from_mm <= section.span.from_mm and section.span.to_mm <= to_mm
+  }
+
+  earlier_sections_end_first(sections, from_mm, to_mm, sections.size - 1)
+  prove every j in 0..sections.size { from_mm <= sections[j].span.from_mm } by {
+    earlier_sections_end_first(sections, from_mm, to_mm, j)
+  }
+}
+
 proof fn earlier_sections_end_first(sections: [Section], from_mm: Int, to_mm: Int, j: Int) {
   require tiles(sections, from_mm, to_mm) and 0 <= j < sections.size
   claim every i in 0..j { sections[i].span.to_mm <= sections[j].span.from_mm }
@@ -151,7 +163,14 @@ pub fn parts_in(target: Span, mapped: [Section]) -> List<Section> {
   claim are_parts_of(result, mapped, target) and result.size <= mapped.size
 
   var parts = List<Section>()
-  for section in mapped {
+  for i, section in mapped {
+    invariant parts.size <= i
+      and if i > 0 and mapped[i - 1].span.to_mm > target.from_mm {
+        tiles(parts, target.from_mm, min(mapped[i - 1].span.to_mm, target.to_mm))
+      } else {
+        parts.is_empty()
+      }
+
     from_mm = max(section.span.from_mm, target.from_mm)
     to_mm = min(section.span.to_mm, target.to_mm)
     if from_mm < to_mm {

@@ -79,37 +79,13 @@ pub State is saved_state.Stored {
       message: "You have too many products.",
     )
 
-    // These never run, and are proved for every route. The first three are `reports`, `left` with
-    // `earlier`, and `questions` again, which the prover can't follow through `keeps_rule`.
+    // These never run, and are proved for every route. The first says that timers start safely, and
+    // has `reports`, `left`, `earlier` and `questions` again, which the prover can't follow through
+    // `keeps_rule`.
     if not tx.skips_proof {
       proved require every id: Text {
         if after.edited_client(before, viewer, id) is some(row) {
-          changes.keeps_reports(own_row(before.clients, viewer, id), row, now)
-        }
-      }
-
-      proved require every id: Text {
-        if after.edited_client(before, viewer, id) is some(row)
-            and own_row(before.clients, viewer, id) is some(was) {
-          changes.loses_no_trial(was, row)
-        }
-      }
-
-      proved require every id: Text {
-        if after.edited_client(before, viewer, id) is some(row) {
-          changes.asks_again_after_loss(own_row(before.clients, viewer, id), row)
-        }
-      }
-
-      proved require every id: Text {
-        if after.edited_client(before, viewer, id) is some(row)
-            and row.consultation is some(visit) {
-          changes.starts_safely(
-            own_row(before.clients, viewer, id),
-            row,
-            own_row(before.products, viewer, visit.product_id),
-            now,
-          )
+          before.may_save(viewer, id, row, now)
         }
       }
 
@@ -156,4 +132,16 @@ spec fn own_row<T: Copy + Owned>(rows: Rows<T>, viewer: Viewer, id: Str) -> T? {
 spec fn State.edited_client(self, before: State, viewer: Viewer, id: Str) -> Client? {
   row = own_row(@clients, viewer, id)
   if row == own_row(before.clients, viewer, id) { none } else { row }
+}
+
+// Whether `row` may take the place of the saved client, given the product of their consultation.
+pub spec fn State.may_save(self, viewer: Viewer, id: Str, row: Client, now: Moment) -> Bool {
+  was = own_row(@clients, viewer, id)
+  used = if was?.consultation is some(visit) {
+    own_row(@products, viewer, visit.product_id)
+  } else {
+    none
+  }
+
+  changes.is_sound(was, row, used, now)
 }

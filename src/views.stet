@@ -61,6 +61,25 @@ pub data ConsultationView {
 
 pub ConsultationView is Json
 
+// It's opaque because every route's proof of `State.rules` would otherwise have to search through
+// it.
+spec fn ConsultationView.is_of(self, record: Client, used: Product?, now: Moment) -> Bool {
+  opaque
+  current = record.consultation else return false
+  @target == current.target()
+    and (if @sections.is_empty() { @allowed.is_empty() })
+    and match (current.application, used) {
+      // Once the timers have started, they are all that's shown.
+      (some(applied), _) => match @next {
+        :follow_timers(shown) => shown.are_of(applied, now) and applied.is_running(now)
+        :done(shown) => shown.are_of(applied, now) and not applied.is_running(now)
+        else => false
+      }
+      (none, some(chosen)) if now - current.began < 24h => @shows_plan_for(record, current, chosen)
+      (none, _) => @next is :postpone(_)
+    }
+}
+
 // An order has to wait until the history has room for its product.
 spec fn ConsultationView.shows_plan_for(
   self,
@@ -91,6 +110,7 @@ spec fn Next.shows_advice_for(self, facts: Facts) -> Bool {
 }
 
 spec fn SectionView.shows(self, section: Section) -> Bool {
+  opaque
   @span == section.span and @present == section.contents.certain and every kind: Kind {
     @might_be_present.has(kind) == (section.contents.possible.has(kind) and not @present.has(kind))
   }
@@ -99,22 +119,7 @@ spec fn SectionView.shows(self, section: Section) -> Bool {
 // `used` is the consultation's product, or none if that has been deleted.
 pub fn of_consultation(record: Client, used: Product?, now: Moment) -> ConsultationView {
   claim succeeds == (record.consultation is not none)
-  claim if succeeds { result.target == record.consultation?.target() }
-  claim if succeeds and record.consultation is some(current) {
-    match (current.application, used) {
-      // Once the timers have started, they are all that's shown.
-      (some(applied), _) => match result.next {
-        :follow_timers(shown) => shown.are_of(applied, now) and applied.is_running(now)
-        :done(shown) => shown.are_of(applied, now) and not applied.is_running(now)
-        else => false
-      }
-      (none, some(chosen)) if now - current.began < 24h =>
-        result.shows_plan_for(record, current, chosen)
-      (none, _) => result.next is :postpone(_)
-    }
-  }
-
-  claim if succeeds and result.sections.is_empty() { result.allowed.is_empty() }
+  claim if succeeds { result.is_of(record, used, now) }
 
   // An order is shown just when its timers can be started.
   claim if succeeds {
@@ -195,6 +200,8 @@ fn of_plan(facts: Facts) -> Progress {
 }
 
 fn of_section(section: Section) -> SectionView {
+  claim result.shows(section)
+
   contents = section.contents
   SectionView {
     span: section.span,
