@@ -82,7 +82,7 @@ pub spec fn Facts.are_satisfied_by(self, span: Span, minutes: Int) -> Bool {
 }
 
 // Whether nobody can say what's on this millimeter, or how to time the product over it.
-spec fn Facts.are_doubtful_at(self, mm: Int) -> Bool {
+pub spec fn Facts.are_doubtful_at(self, mm: Int) -> Bool {
   any kind: Kind {
     sections.might_have(@hair, kind, mm) != sections.surely_has(@hair, kind, mm)
       or (sections.might_have(@hair, kind, mm) and @instructions.leave_open(kind))

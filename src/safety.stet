@@ -202,6 +202,27 @@ pub proof fn no_earlier_trial_is_overlooked(
   }
 }
 
+// Take any millimeter of the target. However the sections were cut, it escapes no trial and no
+// limit.
+pub proof fn no_targeted_hair_is_overlooked(order: Order, facts: Facts, mm: Int) {
+  require is_safe(order, facts) and facts.target.includes(mm)
+
+  // If it's in doubt, the product as it now stands has passed a trial on that very millimeter.
+  claim if facts.are_doubtful_at(mm) {
+    any it in facts.trials { it.revision == facts.revision and it.span.includes(mm) }
+  }
+
+  // It's rinsed within the product's limit, and that of any trial there.
+  claim every pass in order.passes() {
+    if covers(pass, mm) {
+      minutes = order.steps[order.steps.size - 1].end_minute - pass.start_minute
+      minutes <= facts.instructions.limit_minutes and every it in facts.trials {
+        if it.span.includes(mm) and it.limit_minutes is some(limit) { minutes <= limit }
+      }
+    }
+  }
+}
+
 // A wait is real time, whatever the hours of the treatment and of the consultation. Only a
 // clearance lets the product go on sooner.
 pub proof fn no_wait_is_cut_short(
