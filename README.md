@@ -6,7 +6,7 @@ history has been cut away, maps them onto today's hair, and asks for trial stran
 doubt. It ends with an application order and timers, or with a reason to postpone.
 
 It knows only the product instructions that the stylist enters, and doesn't track allergy tests. A plan
-covers the whole length, so a restriction on the ends also postpones the roots.
+is for one stretch of the hair, its *target*, such as the roots or the whole length.
 
 ## Running it
 
@@ -14,7 +14,7 @@ covers the whole length, so a restriction on the ends also postpones the roots.
     tmp/main
 
 It listens on `HOST` and `PORT` (127.0.0.1:8080), and keeps its data in the folder `DATA` (data/).
-A build from before there were earlier trials can't read what this one saves, so going back takes a backup.
+A build from before there were targets can't read what this one saves, so going back takes a backup.
 
 ## A consultation
 
@@ -44,7 +44,7 @@ post $visit/start ''  # Roots now, middles at minute 10, ends at 20, and rinse a
 ```
 
 Each reply has `next`, whose `type` says what to do. Between the last question and the start, it
-also has the map, in `sections`.
+also has the map, in `sections`, and the spans where the product may go, in `allowed`.
 
 | `next.type` | What to do |
 |-|-|
@@ -54,6 +54,25 @@ also has the map, in `sections`.
 | `apply` | Read its `steps`. When you're ready for the first, start, and go by the timers in that reply |
 | `follow_timers` | Do each of its `timers` at `starts_at`. Fetch the consultation for a fresh countdown |
 | `done` | The time for the rinse has ended |
+
+## A root touch-up
+
+This client has old henna at the tips, and the product may go on hair that's 20 mm clear of henna.
+
+```sh
+product=$(post /products '{"name": "Auburn", "kind": "permanent_dye", "instructions": {
+  "minutes": 30, "limit_minutes": 45, "restrictions": [{"over": "henna", "clearance_mm": 20}],
+  "timings": [{"over": "permanent_dye", "minutes": 20, "limit_minutes": 35}]}}' | field id)
+visit=/clients/$(post /clients '{"name": "Noor"}' | field id)/consultation
+
+post $visit '{"product_id": "'$product'", "length_mm": 300, "growth": {"slowest": 10, "fastest": 15},
+  "pace": {"apply_minutes": 5, "rinse_minutes": 2}, "target": {"from_mm": 0, "to_mm": 45}}'
+post $visit/answers '{"type": "treatment", "kind": "permanent_dye", "days_ago": 90}'
+post $visit/answers '{"type": "treatment", "kind": "henna", "days_ago": 600}'
+post $visit/answers '{"type": "nothing_else"}'  # 0-180 mm is allowed. It asks for a trial at 30-45 mm.
+post $visit/trials '{"outcome": "passed", "span": {"from_mm": 30, "to_mm": 45}, "minutes": 20}'
+post $visit/start ''  # 0-30 mm now, 30-45 mm at minute 10, and rinse at 35. The history has 0-45 mm.
+```
 
 ## Routes
 
@@ -67,6 +86,7 @@ also has the map, in `sections`.
 | `POST`, `GET`, `DELETE /clients/:id/consultation` | Begins, shows or drops the client's consultation |
 | `POST …/consultation/answers`, `/trials`, `/start` | As above |
 | `PUT …/consultation/pace` | Changes the pace, and keeps the trials |
+| `PUT …/consultation/target` | Changes the target to `from_mm` and `to_mm`, and keeps the answers and the trials |
 
 Lists take `?limit=` and `?from=`, which is the last page's `next`. A write that repeats an
 `idempotency-key` header within a day is saved once. If its reply is a consultation, the repeat
@@ -75,6 +95,12 @@ shows that as it is now, or gets 404 if it has been deleted.
 - **Lengths** are millimeters from the scalp, up to 2,000. `length_mm` is the longest hair, and
   `growth` is in millimeters per 30 days. All of a client's hair is taken to grow at one pace, which is
   from 6 to 18 unless you say otherwise.
+- **The target** is where the product goes, and is the whole length unless you give one. Every reply
+  shows it. One that's empty, backwards or past `length_mm` gets 400.
+  - The questions and `sections` cover the whole length. Each section is cut to the target, and what's
+    left is a *part*. Trial requests, `over_limit` reasons, steps and timers list parts.
+  - Other hair needs no trial and sets no limit, but a failure anywhere in this consultation postpones it.
+  - Starting records the product on the target alone, or up to 2,000 if that ends at `length_mm`.
 - **Kinds** are `permanent_dye`, `demi_permanent_dye`, `semi_permanent_dye`, `bleach`, `henna`,
   `metallic_dye`, `perm`, `relaxer`, `keratin` and `unknown`, which counts as any of the others.
 - **Answers** go from the most recent to the oldest.
@@ -88,10 +114,15 @@ shows that as it is now, or gets 404 if it has been deleted.
   without `wait_days` lasts until the treatment is cut away. A wait runs in full days, from
   the end of the treatment's day in UTC. Two bleachings are timed as one, as are two of any kind, so
   put `"needs_trial": true` in the timing if that matters.
+- **A clearance** is a restriction's `clearance_mm`, from 0 to 2,000. The product may be used if that
+  much hair lies between the target and everywhere that the treatment might be. With 0 they may touch.
+  A restriction without one holds wherever the treatment is, so henna on the ends postpones the roots.
+- **`allowed`** lists the longest spans in which a target would break no restriction, from scalp to tip.
+  It takes no account of the current target, trials or limits, and is empty when `sections` is.
 - **A trial** is asked for where the history is uncertain, where the instructions have no timing for
   a treatment, or where its timing says `"needs_trial": true`. A `passed` one may add a lower
   `limit_minutes`. A `failed` one has only its `span`. A trial's `minutes` are the least that the
-  section gets, and not a limit.
+  part gets, and not a limit.
 - **Limits** come from the instructions and from trials, and the lowest counts. **Lowering a limit
   doesn't move timers that are running,** and there's no warning, so rinse sooner yourself.
 - **Earlier trials** are the failures, and the passes with a limit, of consultations that were replaced
@@ -99,10 +130,10 @@ shows that as it is now, or gets 404 if it has been deleted.
   that day, an `outcome` of `failed` or `passed`, and any `limit_minutes`. The oldest is first.
   - One moves along the hair as a treatment would, and counts for its product until it's surely cut
     away or you remove it. Correcting the product clears none.
-  - A section that it might be on needs a passed trial in each consultation. The request's `why` is
+  - A part that it might be on needs a passed trial in each consultation. The request's `why` is
     `failed_before` if any failed there, and otherwise `limited_before`.
-  - That section keeps to the earlier limit, even after a new pass.
-- **The pace** is how long one pass over the head takes, and how long the rinse does. A section gets
+  - That part keeps to the earlier limit, even after a new pass.
+- **The pace** is how long one pass over the head takes, and how long the rinse does. A part gets
   its minutes between the end of its pass and the start of the rinse. Its limit counts from the start
   of its pass to the end of the rinse.
 - **Quotas** are 2,000 clients and 500 products for a stylist, 500 history entries for a client, and
@@ -115,7 +146,8 @@ shows that as it is now, or gets 404 if it has been deleted.
 ## How sure is it?
 
 What's proved about real hair takes it that the answers are true, that all of it grew at the same
-pace and within the range, and that it grew for whole calendar days.
+pace and within the range, and that it grew for whole calendar days. Distances are those of the day
+that the consultation began.
 
 **Proved:**
 - **Answers** (`interview`, `Client.answer`). An answer is saved with just the dates, kind and lengths
@@ -128,31 +160,38 @@ pace and within the range, and that it grew for whole calendar days.
 - **The map** (`hair`, `sections`). Each millimeter is in just one section. Wherever a recorded
   treatment can have moved to, the section there lists it, and it's only called present where it's
   sure to be. Doubt reaches less than a millimeter beyond what the growth rates allow.
+- **The target** (`Client.set_target`, `sections.parts_in`). It can be changed just while the pace can, to
+  any stretch of the hair, and that changes nothing else on record. The parts are the sections cut to it.
+- **Allowed spans** (`Instructions.allowed_spans`). A target breaks no restriction just if it's inside one.
+  They're in order, and no two touch.
 - **Earlier trials** (`earlier.findings`, `safety.no_earlier_trial_is_overlooked`). Wherever the hair of
-  one can have moved to, an order for its product comes after a new pass there, and keeps to its limit.
-  Other products' trials don't count. Removing one changes nothing else on record.
+  one can have moved to, an order that puts its product there comes after a new pass there, and keeps to its
+  limit. Other products' trials don't count. Removing one changes nothing else on record.
 - **Failures** (`Client.fail_trial`, `plan.decide`). All the hair that's reported as failed in an open
   consultation is on record as failed, even at the quota. Once the questions are over, the plan has a
   reason for each saved span.
 - **Any order that's shown or started** (`safety.is_safe`):
-  - comes after the questions are over, with no failed trial in this consultation, and with no
-    treatment that might remain and break a restriction
-  - comes after each wait has run in full, whatever the hour of the treatment on its recorded day
-  - has a passed trial, of the product as it now stands, for each section with an uncertain history,
+  - comes after the questions are over, with no failed trial in this consultation
+  - keeps a restriction's clearance from wherever its treatment can have moved to, and isn't given at
+    all if there's no clearance and the treatment might remain. That ends only when any wait has run in full,
+    whatever the hour of the treatment on its recorded day
+  - has a passed trial, of the product as it now stands, for each part with an uncertain history,
     a treatment with no timing, a timing that asks for one, or an earlier trial
-  - puts every millimeter in just one pass, has one step at a time, and ends by rinsing all of it
-  - gives each section at least its minutes, and keeps it within every limit that had been entered
+  - puts every millimeter of the target in just one pass, touches no other hair, has one step at a time,
+    and ends by rinsing all of the target
+  - gives each part at least its minutes, and keeps it within every limit that had been entered
     for it by then, in the product, in this consultation or with an earlier trial
-- **The plan isn't withheld** (`plan.decide`, `Client.start`). Trials are requested for just the sections
+- **The plan isn't withheld** (`plan.decide`, `Client.start`). Trials are requested for just the parts
   above, with `failed_before` or `limited_before` just where those apply. It postpones only for a restriction, a failed trial, or because no schedule exists at that
   pace, and it never panics. Its advice is what's shown, until the consultation is a day old or its
   product is deleted, except that an order waits for room in the history. An order is shown just when
   it can be started.
 - **Timers** (`timers`, `views`). There's one for each step of the saved order, at that step's minutes
-  after the start. Starting adds the product to the history.
+  after the start. Starting adds the product to the history, on the target.
 - **For every route that saves** (`State.rules`):
-  - Timers are only saved with a safe order for the saved record and product. They don't change while
-    they run, unless their consultation or client is deleted.
+  - Timers are only saved with a safe order for the saved record and product, and with a history entry
+    for the target. They don't change while they run, unless their consultation or client is deleted,
+    and their target never does.
   - A consultation begins with nothing answered for or tested, and keeps its trials, their limits and its
     failures. Losing a history entry begins the questions again.
   - A consultation that's replaced or deleted leaves its failures and limits as earlier trials, with its
@@ -177,9 +216,9 @@ trials, revisions, lost history and running timers are also checked at every cha
   model, and in examples).
 - The schedule has the fewest extra minutes (against a full search).
 - Which other reason is given for a trial or a postponement, how the reasons are ordered and shown,
-  their wording and their `days_left`.
+  their wording and their `days_left`, and which restriction a reason names.
 - How earlier trials are listed, that their ids differ, and that a consultation which an older build
-  saved keeps its trials.
+  saved keeps its trials and is for the whole length.
 - How far a haircut narrows the doubt about a treatment that it doesn't remove, and that neighboring
   sections differ. The map is also compared with simulated strands.
 - A repeated write never shows an old order or countdown.

@@ -3,9 +3,13 @@
 //
 // What must never happen, and what stops it:
 // - The sections leave a gap or overlap. `sections.map` is proved not to.
-// - A treatment that might remain is overlooked, a doubtful section goes untested, or a section is
-//   scheduled past a limit. safety.stet says what rules those out. It's proved of each order that
+// - A treatment that might remain is overlooked, an order comes nearer to one than its restriction
+//   allows, a doubtful part goes untested, a part is scheduled past a limit, or an order misses or
+//   leaves its target. safety.stet says what rules those out. It's proved of each order that
 //   `views` shows, and by `State.rules` of each that any route saves.
+// - A target isn't a stretch of the hair. A `Consultation` can't hold one.
+// - The history doesn't say where a product went. `State.rules` is proved to save timers only with
+//   an entry for their target, which then can't change.
 // - An answer or a haircut is misdated, or the questions stop while older history might remain. See
 //   the claims of `Client.answer`, `history.hair_on` and `interview.next_question`. No other
 //   module can raise `Consultation.known_days`.
