@@ -56,11 +56,6 @@ pub proof fn no_section_sticks_out(sections: [Section], from_mm: Int, to_mm: Int
   claim every section in sections {
     from_mm <= section.span.from_mm and section.span.to_mm <= to_mm
   }
-
-  earlier_sections_end_first(sections, from_mm, to_mm, sections.size - 1)
-  prove every j in 0..sections.size { from_mm <= sections[j].span.from_mm } by {
-    earlier_sections_end_first(sections, from_mm, to_mm, j)
-  }
 }
 
 proof fn earlier_sections_end_first(sections: [Section], from_mm: Int, to_mm: Int, j: Int) {
