@@ -233,6 +233,7 @@ spec fn can_have_followed(event: Event, length_mm: Int, growth: Growth, began: M
 pub fn Client.begin(edit self, take new: Consultation, id: Str) {
   claim if succeeds { @consultation == old new and @history == old @history }
   claim if succeeds { @is_possible() }
+  claim if succeeds { @keeps_trials_of(old self) }
   claim if succeeds and changes.is_fresh(old new, (old new).began) {
     every used: Product? { changes.is_sound(old self, self, used, (old new).began) }
   }
