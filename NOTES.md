@@ -1,14 +1,19 @@
 # Notes
 
 ## Open questions
-None.
+- The ticket lets me put the rinse off whenever the timers run, which could leave hair processing past
+  a limit. Rules 2, 3 and 7 outrank it, so just those requests get 409. Is that what you want?
+- Should a limit that I raise or remove after the start give me more time? For now it doesn't, which
+  is the safer choice. One that I lower counts for as long as it's on record, so no longer once I
+  correct it back or delete the product.
 
 ## Rules that must always hold
 1. The sections cover my client's hair from scalp to tip, in millimeters, with no gap or overlap.
 2. A treatment that might still be in the hair counts as being there, so I'm never given a schedule
    that's nearer to it than its restriction allows, however I choose or change the target. A
    restriction with no clearance holds wherever the treatment is.
-3. No schedule leaves any hair in my target processing longer than a limit that was entered for it.
+3. No schedule leaves any hair in my target processing longer than a limit that was entered for it,
+   however often I put the rinse off.
 4. The questions stop only when everything older has been cut away, or my client has no more to tell.
 5. I'm never given a schedule while a doubtful part of my target is untested, or after a trial strand
    failed anywhere in that consultation.
@@ -17,9 +22,11 @@ None.
 7. A limit that I entered with a trial holds for that product while that hair might remain, unless I
    remove it.
 8. Nobody else can see or change my clients, their earlier trials or my products.
-9. What I was told is saved stays saved, including running timers.
+9. What I was told is saved stays saved, including running timers and a rinse's new time.
 10. An order covers each millimeter of my target just once, and no other hair, and the history records
     where it went.
+11. Putting off the rinse never moves a pass, and never makes the rinse sooner, shorter or longer. A
+    request that's repeated with its `idempotency-key` moves it only once.
 
 ## Other rules
 - Days are calendar days in UTC. An answer counts them from the day that it's given. The questions,
@@ -43,8 +50,16 @@ None.
 - An earlier trial stays listed after its hair is cut away or its product is deleted, and counts
   again if a corrected length or haircut brings that hair back. A product that's entered anew has none.
 - A trial can't be reported once its consultation has expired, so it takes a new one.
-- Once the timers have started, the consultation can't be changed, and changing or deleting the
-  product doesn't move them. Another consultation can begin when they end, or when this one is deleted.
+- Once the timers have started, the consultation can't be changed except to put the rinse off, and
+  changing or deleting the product doesn't move them. Another consultation can begin when they end, or
+  when this one is deleted.
+- The rinse is put off by all the minutes that I ask for, or not at all. Bad `minutes` get 400 even if
+  it can't be put off. It can be while the timers run, even if the consultation is over a day old.
+- A later rinse keeps to the limits that held at the start, and to the limits and restrictions on record
+  now. The product's own entry in the history doesn't count. If the product was deleted, those from the
+  start count alone.
+- Timers that an older build started keep to what's on record when their rinse is first put off. That's
+  refused if the product was deleted or a history entry removed, since their limits can't be known.
 - A product joins the history when its timers start, even if the consultation is then deleted. It's
   dated from that start, and not from the rinse.
 - The owner of a product's instructions is the stylist. Accounts share nothing.
