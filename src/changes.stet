@@ -6,6 +6,7 @@ import ./earlier { EarlierTrial }
 import ./hair { max_length_mm }
 import ./history { Event }
 import ./product { Product }
+import ./timers { Application }
 
 // Whether it has only just begun, so that nothing counts as answered for, tested or applied.
 pub fn is_fresh(visit: Consultation, now: Moment) -> Bool {
@@ -60,11 +61,29 @@ pub fn keeps_earlier_trials(before: Client?, after: Client) -> Bool {
   every i in gap..has.size { has[i] == had[i + 1] }
 }
 
-// Running timers go only with their whole consultation.
+// Whether just the rinse has moved, to a later time that's within the limits from the start.
+fn puts_off_rinse(was: Application, applied: Application) -> Bool {
+  (had, has) = (was.order.steps, applied.order.steps)
+  old_rinse = had.last() else return false
+  rinse = has.last() else return false
+  applied.started == was.started
+    and has[..has.size - 1] == had[..had.size - 1]
+    and rinse.action == old_rinse.action
+    and rinse.sections == old_rinse.sections
+    and rinse.start_minute > old_rinse.start_minute
+    and rinse.end_minute - rinse.start_minute == old_rinse.end_minute - old_rinse.start_minute
+    and applied.latest_end == was.latest_end
+    and applied.latest_end is some(latest)
+    and rinse.end_minute <= latest
+}
+
+// Running timers go only with their whole consultation, and only their rinse can be put off.
 pub fn keeps_timers(before: Client?, after: Client, now: Moment) -> Bool {
   applied = before?.consultation?.application else return true
   visit = after.consultation else return true
-  visit.application == applied or not applied.is_running(now)
+  visit.application == applied
+    or not applied.is_running(now)
+    or (visit.application is some(moved) and puts_off_rinse(applied, moved))
 }
 
 // The time that was answered for may rest on any entry.

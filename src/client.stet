@@ -3,6 +3,7 @@ import error
 import time { Date }
 import server/store
 import ./changes
+import ./deadline
 import ./earlier { EarlierTrial, Finding }
 import ./hair { Age, Growth, Hair, Length, max_length_mm, Span }
 import ./history { Entry, Event, Period, Treated }
@@ -12,7 +13,7 @@ import ./plan { Facts, Trial }
 import ./product { Product }
 import ./safety
 import ./schedule { Pace }
-import ./timers { Application, Order }
+import ./timers { Application, ExtraMinutes, Order }
 
 const max_entries = 500
 const max_trials = 4_000  // That's two for every millimeter of the longest hair.
@@ -565,8 +566,44 @@ pub fn Client.start(edit self, used: Product, entry_id: Str, now: Moment) {
 
   order = timers.order(decided.parts, found, current.pace)
   proof safety.order_is_safe(order, facts, decided.parts, found)
-  current.application = Application { started: now, order }
+  current.application = Application {
+    started: now,
+    order,
+    latest_end: deadline.latest_end(order, facts),
+  }
+
   @consultation = current
+}
+
+// Puts the rinse off, unless that would leave some hair processing past a limit.
+pub fn Client.extend(edit self, minutes: ExtraMinutes, now: Moment) {
+  var current = @current()
+  var applied = current.application else fail error.conflict(
+    "the timers haven't started, so there's no rinse to put off",
+    code: "not_started",
+  )
+
+  if not applied.is_running(now) {
+    fail error.conflict("the time for the rinse has ended", code: "timers_done")
+  }
+
+  latest_end = applied.latest_end else fail error.conflict(
+    "the limits of these timers aren't known, so rinse on time",
+    code: "limits_unknown",
+  )
+
+  check_spare(latest_end - applied.rinse().end_minute, minutes)
+  applied.put_off_rinse(minutes)
+  current.application = applied
+  @consultation = current
+}
+
+fn check_spare(spare: Int, minutes: ExtraMinutes) {
+  if minutes <= spare { return }
+  fail error.conflict(
+    "some hair would process past its limit, so the rinse can be put off by {max(spare, 0)} min at most",
+    code: "over_limit",
+  )
 }
 
 // Drops the consultation, even if its timers are running. The history stays. `id` is for the

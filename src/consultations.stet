@@ -13,6 +13,7 @@ import ./interview { Answer }
 import ./plan { Trial }
 import ./schedule { Pace }
 import ./state { database, State }
+import ./timers { ExtraMinutes }
 import ./views { ConsultationView }
 
 pub fn add_routes(edit router: http.Router<Text>) {
@@ -23,6 +24,7 @@ pub fn add_routes(edit router: http.Router<Text>) {
   router.write("PUT /clients/:id/consultation/pace", set_pace)
   router.write("PUT /clients/:id/consultation/target", set_target)
   router.write("POST /clients/:id/consultation/start", start)
+  router.write("POST /clients/:id/consultation/extend", extend)
   router.write("DELETE /clients/:id/consultation", abandon)
 }
 
@@ -90,6 +92,12 @@ fn start(caller: SignedIn<Text>, request: Request, id: Str) -> Response {
     used = access.writer_for(tx).product(state, record.current().product_id)
     record.start(used, tx.new_id(), tx.now)
   })
+}
+
+data Extension is Json { minutes: ExtraMinutes }
+
+fn extend(caller: SignedIn<Text>, request: Request, id: Str, wanted: Extension) -> Response {
+  change(caller, request, id, 200, (record, _, tx) => record.extend(wanted.minutes, tx.now))
 }
 
 fn abandon(caller: SignedIn<Text>, request: Request, id: Str) -> Response {

@@ -84,6 +84,10 @@ fn Visit.aim(self, target: Span) -> Reply {
 
 fn Visit.start(self) -> Reply { @stylist.post("{@client}/consultation/start", "") }
 
+fn Visit.extend(self, minutes: Int) -> Reply {
+  @stylist.post("{@client}/consultation/extend", json.object().put("minutes", minutes).finish())
+}
+
 // Fresh roots, dyed middles and bleached ends, with doubt at 30 to 45 mm and at 240 to 360 mm.
 fn village_visit() -> Visit {
   visit = new_visit(sign_up("ann"))
@@ -113,6 +117,7 @@ fn set_up_customer(name: Str) -> Customer {
   _ = started.begin(100)
   _ = started.nothing_else()
   expect started.start().status() == 200
+  expect started.extend(1).status() == 200
   Customer { people: [owner], leavers: [(spare, spare.new_request("POST", "/logout", ""))] }
 }
 
@@ -150,10 +155,15 @@ test "nobody else can tell what Ann's products and consultations hold" with scen
       _ = visit.nothing_else()
       _ = visit.passed(span(0, 100), 10)
       _ = visit.aim(span(0, 30))
-      visit.start()
+      _ = visit.start()
+      visit.extend(1)
     })
 
     _ = worlds.secretly(owner: ann, outsiders, () => ann.delete(visit.earlier_trial(0)))
+
+    // Unless the server is left idle here, the random digits of a later id can differ between the
+    // worlds, whatever the secret's writes were.
+    wait(10s)
   })
 }
 
@@ -1085,6 +1095,176 @@ test "the allowed spans ignore trials, and are shown only with the sections" wit
     shown = visit.show()
     expect shown.int_at("sections.size") == 0 and allowed_in(shown) == []
     expect target_in(shown) == span(0, 30)
+  })
+}
+
+// 300 mm of untreated hair, whose rinse is from minute 35 to 37 and has to end by 45.
+fn started_visit() -> Visit {
+  visit = new_visit(sign_up("ann"))
+  _ = visit.consult(300)
+  expect visit.start().status() == 200
+  visit
+}
+
+// The minutes at which each timer starts and ends, counting from the start of the first.
+fn timers_in(reply: Reply) -> List<(Int, Int)> {
+  starts = each_at(reply, "next.timers", "starts_at").map(it => json.decode<Moment>(it))
+  ends = each_at(reply, "next.timers", "ends_at").map(it => json.decode<Moment>(it))
+  List.filled_by(
+    starts.size,
+    i => (whole_minutes(starts[i] - starts[0]), whole_minutes(ends[i] - starts[0])),
+  )
+}
+
+fn whole_minutes(time: Duration) -> Int {
+  expect time.micros() % 60_000_000 == 0
+  time.seconds() / 60
+}
+
+// Moves the clock to just before this minute of the timers, so that a request is handled within a
+// second of it.
+fn Visit.go_to_minute(self, minute: Int) {
+  started = json.decode<Moment>(@show().json_at("next.timers.0.starts_at"))
+  move_clock(started + 1m * minute - 500ms - Moment.from_ms(scenarios.checkpoint().at))
+}
+
+test "a rinse that's put off has a new countdown, and outlasts a restart" with scenarios {
+  with_server(() => {
+    visit = started_visit()
+    (before, record) = (visit.show(), visit.stylist.get(visit.client))
+    visit.go_to_minute(33)
+    extended = visit.extend(5)
+    expect extended.status() == 200 and timers_in(extended) == [(0, 5), (40, 42)]
+    expect extended.int_at("next.timers.1.seconds_until_start") == 420
+    expect extended.json_at("next.timers.0") == before.json_at("next.timers.0")
+    expect visit.show().body == extended.body
+    expect record.int_at("history.size") == 1
+      and visit.stylist.get(visit.client).body == record.body
+
+    kill()
+    start([])
+    expect each_at(visit.show(), "next.timers", "ends_at")
+      == each_at(extended, "next.timers", "ends_at")
+  })
+}
+
+test "extra minutes add up, once for each idempotency key" with scenarios {
+  with_server(() => {
+    visit = started_visit()
+    for _ in 0..2 {
+      expect timers_in(visit.with_key("a").extend(2)) == [(0, 5), (37, 39)]
+    }
+
+    expect timers_in(visit.with_key("b").extend(3)) == [(0, 5), (40, 42)]
+    expect timers_in(visit.with_key("a").extend(2)) == [(0, 5), (40, 42)]
+  })
+}
+
+test "a rinse that's due can be put off, and the timers run until the new one ends" with scenarios {
+  with_server(() => {
+    visit = started_visit()
+    visit.go_to_minute(36)
+    expect timers_in(visit.extend(4)) == [(0, 5), (39, 41)]
+    for minute in [38, 41] {
+      visit.go_to_minute(minute)
+      expect visit.show().text_at("next.type") == "follow_timers"
+      expect visit.begin(300).status() == 409
+    }
+
+    wait(500ms)
+    expect visit.show().text_at("next.type") == "done"
+    refusal = visit.extend(1)
+    expect refusal.status() == 409 and refusal.text_at("error") == "timers_done"
+    expect visit.begin(300).status() == 201
+  })
+}
+
+test "putting off a touch-up's rinse leaves its passes, its parts and its entry" with scenarios {
+  with_server(() => {
+    visit = new_visit(sign_up("ann")).with_product(auburn())
+    _ = visit.begin(300, span(0, 45))
+    _ = visit.treated("permanent_dye", 90)
+    _ = visit.treated("henna", 600)
+    _ = visit.nothing_else()
+    _ = visit.passed(span(30, 45), 20)
+    _ = visit.start()
+    visit.go_to_minute(2)
+    extended = visit.extend(3)
+    expect timers_in(extended) == [(0, 5), (10, 15), (38, 40)]
+    expect each_at(extended, "next.timers", "sections").map(it => json.decode<List<Span>>(it))
+      == [[span(0, 30)], [span(30, 45)], [span(0, 30), span(30, 45)]]
+    expect visit.last_applied() == span(0, 45)
+    expect [visit.send(:pace), visit.send(:target)].all(it => it.status() == 409)
+  })
+}
+
+test "there's no rinse to put off before the start" with scenarios {
+  with_server(() => {
+    visit = new_visit(sign_up("ann"))
+    expect visit.extend(2).status() == 404
+    _ = visit.consult(300)
+    refusal = visit.extend(2)
+    expect refusal.status() == 409 and refusal.text_at("error") == "not_started"
+    expect minutes_in(visit.show()) == [(0, 5), (35, 37)]
+  })
+}
+
+test "bad minutes or another stylist's request leave the rinse where it was" with scenarios {
+  with_server(() => {
+    visit = started_visit()
+    for body in [
+      `{"minutes":0}`,
+      `{"minutes":-5}`,
+      `{"minutes":31}`,
+      `{"minutes":2.5}`,
+      `{"minutes":"2"}`,
+      `{}`,
+      "",
+    ] {
+      expect visit.stylist.post("{visit.client}/consultation/extend", body).status() == 400
+    }
+
+    expect Visit { ..visit, stylist: sign_up("bo") }.extend(2).status() == 404
+    expect timers_in(visit.show()) == [(0, 5), (35, 37)]
+  })
+}
+
+// Puts the rinse off by all the minutes that it should have to spare, and sees that it has no more.
+fn Visit.use_up(self, spare: Int) {
+  saved = stored_rows("clients")
+  refusal = @extend(spare + 1)
+  expect refusal.status() == 409 and refusal.text_at("error") == "over_limit"
+  expect refusal.contains("by {spare} min at most")
+  expect stored_rows("clients") == saved
+  if spare > 0 {
+    expect @extend(spare).status() == 200
+    @use_up(0)
+  }
+}
+
+test "the rinse can be put off as far as the first limit that any part would reach" with scenarios {
+  with_server(() => {
+    visit = ready_visit()  // Its bleached ends go on at minute 20, and can bear 20.
+    _ = visit.start()
+    visit.use_up(3)
+    expect timers_in(visit.show()).last() == (38, 40)
+  })
+}
+
+test "a trial's limit stops the rinse from being put off, in its own consultation or a later one"
+    with scenarios {
+  is_earlier = each(false, true)
+  with_server(() => {
+    visit = new_visit(sign_up("ann"))
+    _ = visit.consult(300)
+    _ = visit.limited(span(290, 300), 10, 39)
+    if is_earlier {
+      _ = visit.consult(300)
+      _ = visit.passed(span(0, 300), 30)
+    }
+
+    _ = visit.start()
+    visit.use_up(2)
   })
 }
 

@@ -57,7 +57,10 @@ pub State is saved_state.Stored {
 
     timers =
       all_saved(before.clients, clients, viewer, (was, row) => changes.keeps_timers(was, row, now))
-    kept_timers = tx.keeps_rule("running timers are never moved or replaced", timers)
+    kept_timers = tx.keeps_rule(
+      "running timers stay, except that the rinse can be put off within its limits",
+      timers,
+    )
     proved require kept_timers
 
     questions = all_saved(before.clients, clients, viewer, changes.asks_again_after_loss)

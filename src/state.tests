@@ -6,6 +6,7 @@ import ./interview { ForgottenAnswer }
 import ./plan { Trial }
 import ./samples { dye_instructions, new_consultation, span }
 import ./schedule { Pace }
+import ./timers { Application }
 
 const chestnut = Product {
   name: "Chestnut",
@@ -129,7 +130,7 @@ test "a new consultation inherits no answers and no trials" {
   })
 }
 
-test "timers are never moved, and are replaced only once they have ended" {
+test "timers never move as a whole, and are replaced only once they have ended" {
   var mia = ready_client()
   mia.start(chestnut, "b", nine_am)
   expect not may_edit_visit(mia, visit => visit.application = none)
@@ -147,6 +148,34 @@ test "timers are never moved, and are replaced only once they have ended" {
   }
 
   expect may_edit(mia, 1m, it => it.abandon("c"))
+}
+
+// Returns whether the rules let Ann put the rinse off, with this edit to the timers. It's from
+// minute 15 to 17, and has to end by 20.
+fn may_put_off(minutes: Int, make_edit: fn(edit Application)) -> Bool {
+  var mia = ready_client()
+  mia.start(chestnut, "b", nine_am)
+  may_edit_visit(mia, visit => if edit visit.application is some(it) {
+    it.order.steps[1].start_minute += minutes
+    it.order.steps[1].end_minute += minutes
+    make_edit(edit it)
+  })
+}
+
+test "a rinse can be put off within its limits, if nothing else about the timers changes" {
+  for minutes in -2..6 {
+    expect may_put_off(minutes, _ => {}) == (0 <= minutes <= 3)
+  }
+
+  expect not match each(0..7) {
+    0 => may_put_off(2, it => it.started += 1m)
+    1 => may_put_off(2, it => it.order.steps[0].start_minute += 1)
+    2 => may_put_off(2, it => it.order.steps[1].end_minute += 1)
+    3 => may_put_off(2, it => it.order.steps[1].end_minute -= 1)
+    4 => may_put_off(2, it => it.order.steps[1].sections.clear())
+    5 => may_put_off(2, it => it.order.steps[1].action = :apply)
+    else => may_put_off(2, it => it.latest_end = 21)
+  }
 }
 
 // Returns whether the rules let Ann end a consultation, with this edit to the earlier trials.

@@ -82,8 +82,20 @@ fn spans_starting_at(start: Elapsed, parts: [Section], found: Schedule) -> List<
   spans
 }
 
-// The order is fixed once the product is on the hair, whatever else is changed later.
-pub data Application { started: Moment, order: Order }
+pub type ExtraMinutes = Int where 1 <= it <= 30
+
+// Once the product is on the hair, only the rinse can move, whatever else is changed later.
+// `latest_end` is the minute by which the limits at the start needed the rinse to end. An older
+// build didn't save it.
+pub data Application { started: Moment, order: Order, latest_end: Int? = none }
+
+pub fn Application.rinse(self) -> Step { @order.steps.last() else panic("an order has a rinse") }
+
+pub fn Application.put_off_rinse(edit self, minutes: ExtraMinutes) {
+  edit rinse = @order.steps[@order.steps.size - 1]
+  rinse.start_minute += minutes
+  rinse.end_minute += minutes
+}
 
 // `seconds_until_start` is 0 once the step is due.
 data Timer {
