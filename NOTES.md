@@ -58,8 +58,8 @@
 - A later rinse keeps to the limits that held at the start, and to the limits and restrictions on record
   now. The product's own entry in the history doesn't count. If the product was deleted, those from the
   start count alone.
-- Timers that an older build started keep to what's on record when their rinse is first put off. That's
-  refused if the product was deleted or a history entry removed, since their limits can't be known.
+- Timers that an older build started keep to what's on record now. Their rinse can't be put off if the
+  product was deleted or a history entry removed, since their limits can't then be known.
 - A product joins the history when its timers start, even if the consultation is then deleted. It's
   dated from that start, and not from the rinse.
 - The owner of a product's instructions is the stylist. Accounts share nothing.

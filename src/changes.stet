@@ -73,8 +73,8 @@ fn puts_off_rinse(was: Application, applied: Application) -> Bool {
     and rinse.start_minute > old_rinse.start_minute
     and rinse.end_minute - rinse.start_minute == old_rinse.end_minute - old_rinse.start_minute
     and applied.latest_end == was.latest_end
-    and applied.latest_end is some(latest)
-    and rinse.end_minute <= latest
+    and applied.entry_id == was.entry_id
+    and (was.latest_end is not some(latest) or rinse.end_minute <= latest)
 }
 
 // Running timers go only with their whole consultation, and only their rinse can be put off.

@@ -570,13 +570,26 @@ pub fn Client.start(edit self, used: Product, entry_id: Str, now: Moment) {
     started: now,
     order,
     latest_end: deadline.latest_end(order, facts),
+    entry_id,
   }
 
   @consultation = current
 }
 
-// Puts the rinse off, unless that would leave some hair processing past a limit.
-pub fn Client.extend(edit self, minutes: ExtraMinutes, now: Moment) {
+// What's on record now about the hair that the product went on, so without the product's own entry.
+// It's none if the product was deleted, or if nobody can say which entry that is.
+pub fn Client.facts_under_timers(self, used: Product?) -> Facts? {
+  visit = try @consultation
+  applied = try visit.application
+
+  // An older build's entry is the last, unless any was removed, which begins the questions again.
+  own_id = try (applied.entry_id else if visit.known_days > 0 { @history.last()?.id } else { none })
+  visit.facts(@history.filter(entry => entry.id != own_id), @earlier_trials, try used)
+}
+
+// Puts the rinse off, if the limits at the start and all that's on record now allow it. `used` is
+// the consultation's product, or none if that has been deleted.
+pub fn Client.extend(edit self, minutes: ExtraMinutes, used: Product?, now: Moment) {
   var current = @current()
   var applied = current.application else fail error.conflict(
     "the timers haven't started, so there's no rinse to put off",
@@ -587,12 +600,25 @@ pub fn Client.extend(edit self, minutes: ExtraMinutes, now: Moment) {
     fail error.conflict("the time for the rinse has ended", code: "timers_done")
   }
 
-  latest_end = applied.latest_end else fail error.conflict(
+  var latest_end = applied.latest_end
+  if @facts_under_timers(used) is some(facts) {
+    if not facts.instructions.conflicts(facts.hair, facts.target).is_empty() {
+      fail error.conflict(
+        "a restriction now rules the product out, so it can't stay on longer",
+        code: "restricted",
+      )
+    }
+
+    on_record = deadline.latest_end(applied.order, facts)
+    latest_end = min(on_record, latest_end else on_record)
+  }
+
+  latest = latest_end else fail error.conflict(
     "the limits of these timers aren't known, so rinse on time",
     code: "limits_unknown",
   )
 
-  check_spare(latest_end - applied.rinse().end_minute, minutes)
+  check_spare(latest - applied.rinse().end_minute, minutes)
   applied.put_off_rinse(minutes)
   current.application = applied
   @consultation = current

@@ -1,6 +1,6 @@
 import ./instructions { Instructions, Restriction }
 import ./interview { ForgottenAnswer, TreatmentAnswer }
-import ./samples { new_consultation, span }
+import ./samples { dye_instructions, new_consultation, span }
 
 type MinuteOfDay = Int where 0 <= it < 1_440
 type FewDays = Int where 0 <= it <= 4
@@ -95,4 +95,22 @@ test "too many earlier trials stop a consultation from beginning, and none is dr
   expect mia.earlier_trials.size == 5_001
   mia.remove_earlier_trial("a-0")
   mia.begin(new_consultation(noon), "c")
+}
+
+test "timers that an older build started keep to the limits on record, if those can be known" {
+  used = Product { ..no_recent_perm, instructions: dye_instructions() }
+  var mia = Client { name: "Mia" }
+  mia.begin(new_consultation(noon), "a")
+  mia.answer(:treatment(TreatmentAnswer { kind: :bleach, days_ago: 900 }), "b", noon)
+  mia.start(used, "c", noon)
+  if edit mia.consultation is some(visit) and edit visit.application is some(applied) {
+    applied = Application { started: applied.started, order: applied.order }
+  }
+
+  expect mia.extend(9, used, noon) fails error.Error { code: "over_limit", .. }
+  mia.extend(7, used, noon)
+  expect mia.current().application?.rinse().end_minute == 44
+  expect mia.extend(1, none, noon) fails error.Error { code: "limits_unknown", .. }
+  mia.remove_entry(each("b", "c"))
+  expect mia.extend(1, used, noon) fails error.Error { code: "limits_unknown", .. }
 }

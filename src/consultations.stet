@@ -97,7 +97,10 @@ fn start(caller: SignedIn<Text>, request: Request, id: Str) -> Response {
 data Extension is Json { minutes: ExtraMinutes }
 
 fn extend(caller: SignedIn<Text>, request: Request, id: Str, wanted: Extension) -> Response {
-  change(caller, request, id, 200, (record, _, tx) => record.extend(wanted.minutes, tx.now))
+  change(caller, request, id, 200, (record, state, tx) => {
+    used = access.writer_for(tx).find_product(state, record.current().product_id)
+    record.extend(wanted.minutes, used, tx.now)
+  })
 }
 
 fn abandon(caller: SignedIn<Text>, request: Request, id: Str) -> Response {

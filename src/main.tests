@@ -1268,6 +1268,91 @@ test "a trial's limit stops the rinse from being put off, in its own consultatio
   })
 }
 
+fn Visit.correct(self, from: Str, to: Str) {
+  expect dye().contains(from)
+  expect @stylist.put("/products/{@product_id}", dye().replace(from, to)).status() == 200
+}
+
+fn Visit.remove_entry(self, i: Int) {
+  id = @stylist.get(@client).text_at("history.{i}.id")
+  expect @stylist.delete("{@client}/history/{id}").status() == 204
+}
+
+test "a limit that's lowered after the start counts for a later rinse, and moves nothing itself"
+    with scenarios {
+  (from, to, spare) = each(
+    (`"limit_minutes":45`, `"limit_minutes":39`, 2),
+    (`"limit_minutes":45`, `"limit_minutes":35`, 0),
+    (`"limit_minutes":35`, `"limit_minutes":28`, 1),  // The roots had no dye until the start.
+    (`"Chestnut"`, `"Conker"`, 3),
+  )
+
+  with_server(() => {
+    visit = ready_visit()
+    _ = visit.start()
+    visit.correct(from, to)
+    expect timers_in(visit.show()).last() == (35, 37)
+    visit.use_up(spare)
+  })
+}
+
+test "nothing that's raised or removed after the start gives the rinse more time" with scenarios {
+  with_server(() => {
+    visit = ready_visit()
+    _ = visit.start()
+    match each(0..4) {
+      0 => visit.correct(`"limit_minutes":20`, `"limit_minutes":40`)
+      1 => _ = visit.stylist.delete("/products/{visit.product_id}")
+      2 => visit.remove_entry(1)     // the bleach
+      else => visit.remove_entry(2)  // the product's own
+    }
+
+    power_loss()
+    start([])
+    visit.use_up(3)
+  })
+}
+
+test "removing a haircut brings back a limit or a restriction for a later rinse" with scenarios {
+  (kind, code) = each(("bleach", "over_limit"), ("henna", "restricted"))
+  with_server(() => {
+    visit = new_visit(sign_up("ann"))
+    _ = visit.begin(100)
+    _ = visit.answer(`{"type":"haircut","left_mm":0,"days_ago":240}`)
+    _ = visit.treated(kind, 250)
+    _ = visit.start()
+    expect visit.extend(1).status() == 200
+    visit.remove_entry(0)
+    expect visit.extend(1).text_at("error") == code
+  })
+}
+
+test "a restriction that's added after the start stops a later rinse, if the hair breaks it"
+    with scenarios {
+  with_server(() => {
+    untreated = started_visit()
+    dyed = Visit { ..new_visit(untreated.stylist), product_id: untreated.product_id }
+    _ = dyed.consult(300)
+    _ = dyed.treated("permanent_dye", 0)
+    _ = dyed.start()
+    dyed.correct(`"henna"`, `"permanent_dye"`)
+    refusal = dyed.extend(1)
+    expect refusal.status() == 409 and refusal.text_at("error") == "restricted"
+    untreated.use_up(8)
+  })
+}
+
+test "a rinse can be put off after its consultation is a day old" with scenarios {
+  with_server(() => {
+    visit = new_visit(sign_up("ann"))
+    _ = visit.consult(300)
+    move_clock(day - 1m)
+    _ = visit.start()
+    wait(30m)
+    visit.use_up(8)
+  })
+}
+
 // The proofs stop at the handlers. So this sends generated requests, and compares each reply with a
 // model that works a millimeter at a time, on 12 mm of hair and `dye_instructions`.
 table PastKind  | minutes: Int? | limit: Int? | needs_trial: Bool {

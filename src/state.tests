@@ -167,13 +167,14 @@ test "a rinse can be put off within its limits, if nothing else about the timers
     expect may_put_off(minutes, _ => {}) == (0 <= minutes <= 3)
   }
 
-  expect not match each(0..7) {
+  expect not match each(0..8) {
     0 => may_put_off(2, it => it.started += 1m)
     1 => may_put_off(2, it => it.order.steps[0].start_minute += 1)
     2 => may_put_off(2, it => it.order.steps[1].end_minute += 1)
     3 => may_put_off(2, it => it.order.steps[1].end_minute -= 1)
     4 => may_put_off(2, it => it.order.steps[1].sections.clear())
     5 => may_put_off(2, it => it.order.steps[1].action = :apply)
+    6 => may_put_off(2, it => it.entry_id = "a")
     else => may_put_off(2, it => it.latest_end = 21)
   }
 }

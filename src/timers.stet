@@ -85,9 +85,13 @@ fn spans_starting_at(start: Elapsed, parts: [Section], found: Schedule) -> List<
 pub type ExtraMinutes = Int where 1 <= it <= 30
 
 // Once the product is on the hair, only the rinse can move, whatever else is changed later.
-// `latest_end` is the minute by which the limits at the start needed the rinse to end. An older
-// build didn't save it.
-pub data Application { started: Moment, order: Order, latest_end: Int? = none }
+pub data Application {
+  started: Moment,
+  order: Order,
+  // An older build saved neither of these.
+  latest_end: Int? = none,  // the minute by which the limits at the start needed the rinse to end
+  entry_id: Text? = none,   // the product's own entry in the history
+}
 
 pub fn Application.rinse(self) -> Step { @order.steps.last() else panic("an order has a rinse") }
 
