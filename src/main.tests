@@ -759,7 +759,7 @@ test "a start that's sent again doesn't wind the countdown back" with scenarios 
   })
 }
 
-type Write = begin | answer | trial | pace | target | start
+type Write = begin | answer | trial | pace | target | start | extend
 type Meanwhile = time_passes | trial_fails | henna_is_remembered | product_is_corrected | dropped
 
 fn Visit.send(self, write: Write) -> Reply {
@@ -770,6 +770,7 @@ fn Visit.send(self, write: Write) -> Reply {
     :pace => @stylist.put("{@client}/consultation/pace", `{"apply_minutes":4,"rinse_minutes":2}`)
     :target => @aim(span(0, 45))
     :start => @start()
+    :extend => @extend(1)
   }
 }
 
@@ -778,6 +779,7 @@ test "whatever has happened since, a repeat saves nothing and shows what a fetch
   (write, meanwhile) = (each(Write.all), each(Meanwhile.all))
   with_server(() => {
     visit = ready_visit()
+    if write is :extend { _ = visit.start() }
     first = visit.with_key("k").send(write)
     expect first.status() == if write is :begin { 201 } else { 200 }
 
@@ -1545,6 +1547,23 @@ fn Model.check_order(self, order: Order) {
   }
 }
 
+// Each request is granted just if every millimeter can bear it, and moves only the rinse.
+fn Model.check_extensions(self, visit: Visit, order: Order) {
+  passes = order.steps[..order.steps.size - 1]
+  var times = order.steps.map(it => (Int(it.start_minute), it.end_minute))
+  for minutes in [16, 8, 4, 2, 1] {  // These add up to any limit that it might have.
+    (starts, ends) = times[passes.size]
+    is_bearable = passes.all(pass => {
+      pass.sections.flat_map(millimeters)
+        .all(mm => ends + minutes - pass.start_minute <= @limit_at(mm))
+    })
+
+    expect visit.extend(minutes).status() == if is_bearable { 200 } else { 409 }
+    if is_bearable { times[passes.size] = (starts + minutes, ends + minutes) }
+    expect timers_in(visit.show()) == times
+  }
+}
+
 // Takes the action on both the server and the model.
 fn Model.act(edit self, edit visit: Visit, action: Action) {
   match action {
@@ -1718,6 +1737,8 @@ fn compare_with_model(actions: [Action]) {
       expect started.is_time_near("next.timers.{i}.ends_at", 1m * step.end_minute)
     }
 
+    model.check_extensions(visit, Order { steps })
+
     // The next visit maps the product from where it went.
     went =
       span(model.target.from_mm, if model.target.to_mm == 12 { 2_000 } else { model.target.to_mm })
@@ -1806,5 +1827,37 @@ test "when two requests remove the same earlier trial, only that one goes" with 
       simulate(only: [], () => tasks.map_index(2, _ => visit.stylist.delete(path).status()))
     expect statuses.sorted() == [204, 404]
     expect visit.earlier_spans() == [span(0, 30)]
+  })
+}
+
+fn Visit.keyed_extension(self, i: Int) -> Reply { @with_key("key-{i}").extend(1 << i) }
+
+// The minutes are 1, 2 and 4, so the bits of their total say which requests were saved.
+test "whatever fails, extensions that are sent together are each saved once" with scenarios {
+  with_server(() => {
+    visit = started_visit()
+    replies = simulate(() => tasks.map_index(3, i => visit.keyed_extension(i)))
+    power_loss()
+    start([])
+    saved = timers_in(visit.show())[1].0 - 35
+    for i, reply in replies {
+      if reply.end is :status(200) { expect (saved >> i) % 2 == 1 }
+    }
+
+    visit.go_to_minute(30)  // The faults may have taken a while.
+    expect tasks.map_index(3, i => visit.keyed_extension(i)).all(reply => reply.status() == 200)
+    expect timers_in(visit.show()) == [(0, 5), (42, 44)]
+  })
+}
+
+test "extensions that race never go past a limit together, and a twin counts once" with scenarios {
+  with_server(() => {
+    visit = started_visit()
+    _ = simulate(only: [], () => tasks.map_index(2, _ => visit.with_key("k").extend(2)))
+    expect timers_in(visit.show()) == [(0, 5), (37, 39)]
+
+    statuses = simulate(only: [], () => tasks.map_index(3, _ => visit.extend(3).status()))
+    expect statuses.sorted() == [200, 200, 409]
+    expect timers_in(visit.show()) == [(0, 5), (43, 45)]
   })
 }

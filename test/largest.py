@@ -58,6 +58,20 @@ def check_schedule(view, limits, target):
     assert all(rinse["end_minute"] - minute <= limits[mm] for mm, minute in applied)
 
 
+def put_off_rinse(visit, view, limits, ends):
+    """Puts the rinse off a minute at a time, as far as the limits go. Returns when the timers then end."""
+    *passes, rinse = view["next"]["steps"]
+    latest = min(step["start_minute"] + limits[mm] for step in passes for part in step["sections"]
+                 for mm in range(part["from_mm"], part["to_mm"]))
+    assert latest > rinse["end_minute"]
+    for _ in range(latest - rinse["end_minute"]):
+        later = [timer["ends_at"] for timer in call("POST", visit + "/extend", {"minutes": 1})["next"]["timers"]]
+        assert later[:-1] == ends[:-1] and later[-1] > ends[-1]
+        ends = later
+    assert call("POST", visit + "/extend", {"minutes": 1}, 409)["error"] == "over_limit"
+    return ends
+
+
 def leave_earlier_trials(visit, new_visit):
     """Fills a consultation with as many limits and failures as the next one can begin with."""
     call("POST", visit, new_visit, 201)
@@ -86,6 +100,7 @@ def touch_up_between_bands(new_visit):
     assert view["allowed"] == [span(mm, mm + 1) for mm in range(0, LENGTH - 4, 4)] + [span(LENGTH - 4, LENGTH)]
     call("PUT", visit + "/target", span(1000, 1001))
     call("POST", visit + "/start")
+    call("POST", visit + "/extend", {"minutes": 30})
     assert call("GET", client)["history"][-1]["event"]["applied"] == span(1000, 1001)
 
 
@@ -127,6 +142,7 @@ try:
     assert call("PUT", visit + "/target", span(0, LENGTH)) == view
 
     ends = [timer["ends_at"] for timer in call("POST", visit + "/start")["next"]["timers"]]
+    ends = put_off_rinse(visit, view, limits, ends)
     server.kill()
     server.wait()
     server = start()
