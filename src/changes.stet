@@ -62,7 +62,7 @@ pub fn keeps_earlier_trials(before: Client?, after: Client) -> Bool {
 }
 
 // Whether just the rinse has moved, to a later time that's within the limits from the start.
-fn puts_off_rinse(was: Application, applied: Application) -> Bool {
+pub fn puts_off_rinse(was: Application, applied: Application) -> Bool {
   (had, has) = (was.order.steps, applied.order.steps)
   old_rinse = had.last() else return false
   rinse = has.last() else return false
@@ -71,7 +71,7 @@ fn puts_off_rinse(was: Application, applied: Application) -> Bool {
     and rinse.action == old_rinse.action
     and rinse.sections == old_rinse.sections
     and rinse.start_minute > old_rinse.start_minute
-    and rinse.end_minute - rinse.start_minute == old_rinse.end_minute - old_rinse.start_minute
+    and i128(rinse.end_minute) - old_rinse.end_minute == rinse.start_minute - old_rinse.start_minute
     and applied.latest_end == was.latest_end
     and applied.entry_id == was.entry_id
     and (was.latest_end is not some(latest) or rinse.end_minute <= latest)
@@ -112,17 +112,24 @@ pub spec fn is_use_of(event: Event, used: Product, visit: Consultation, now: Mom
 }
 
 // Whether any timers that it gains start now, are safe for the record and the product that were
-// saved before, and come with an entry for where the product went. Their target never changes.
+// saved before, and come with an entry for where the product went. Their target never changes, and
+// their rinse is only put off as far as the hair can bear.
 spec fn starts_safely(before: Client?, after: Client, used: Product?, now: Moment) -> Bool {
   applied = after.consultation?.application else return true
   was = before else return false
   visit = was.consultation else return false
   if after.consultation?.chosen_target != visit.chosen_target { return false }
   visit.application == applied
+    or (visit.application is some(running)
+      and puts_off_rinse(running, applied)
+      and applied.order.steps.last() is some(rinse)
+      and was.may_rinse_until(rinse.end_minute, used))
     or (applied.started == now
       and used is some(product)
       and was.may_follow(applied.order, product)
+      and was.sets_deadline(applied, product)
       and after.history.last() is some(added)
+      and applied.entry_id == added.id
       and is_use_of(added.event, product, visit, now))
 }
 
@@ -133,6 +140,7 @@ pub spec fn is_sound(before: Client?, after: Client, used: Product?, now: Moment
   keeps_reports(before, after, now)
     and leaves_earlier_trials(before, after)
     and keeps_earlier_trials(before, after)
+    and keeps_timers(before, after, now)
     and asks_again_after_loss(before, after)
     and starts_safely(before, after, used, now)
 }

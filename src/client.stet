@@ -522,6 +522,15 @@ pub spec fn Client.may_follow(self, order: Order, used: Product) -> Bool {
     and safety.is_safe(order, visit.facts(@history, @earlier_trials, used))
 }
 
+// Whether the timers have the last minute at which their rinse would be within every limit on
+// record.
+pub spec fn Client.sets_deadline(self, applied: Application, used: Product) -> Bool {
+  opaque
+  visit = @consultation else return false
+  applied.latest_end
+    == deadline.latest_end(applied.order, visit.facts(@history, @earlier_trials, used))
+}
+
 // A target that reaches the tips takes in all the hair there is, even if the length was measured
 // short.
 fn Consultation.treated_span(self) -> Span {
@@ -539,6 +548,7 @@ pub fn Client.start(edit self, used: Product, entry_id: Str, now: Moment) {
       and @consultation == Consultation { ..was, application: applied }
       and applied.started == now
       and (old self).may_follow(applied.order, used)
+      and (old self).sets_deadline(applied, used)
   }
 
   // The next visit will know of the product, and where it went.
@@ -579,6 +589,17 @@ pub fn Client.start(edit self, used: Product, entry_id: Str, now: Moment) {
 // What's on record now about the hair that the product went on, so without the product's own entry.
 // It's none if the product was deleted, or if nobody can say which entry that is.
 pub fn Client.facts_under_timers(self, used: Product?) -> Facts? {
+  // Other claims rest on this, so it says that no other entry is left out.
+  claim if @consultation is some(visit) and visit.application is some(applied) {
+    match (used, applied.entry_id, @history.last()) {
+      (some(product), some(id), _) =>
+        result == visit.facts(@history.filter(entry => entry.id != id), @earlier_trials, product)
+      (some(product), none, some(last)) if visit.known_days > 0 => result
+        == visit.facts(@history.filter(entry => entry.id != last.id), @earlier_trials, product)
+      else => result is none
+    }
+  }
+
   visit = try @consultation
   applied = try visit.application
 
@@ -587,9 +608,43 @@ pub fn Client.facts_under_timers(self, used: Product?) -> Facts? {
   visit.facts(@history.filter(entry => entry.id != own_id), @earlier_trials, try used)
 }
 
+// Whether some limits are known for the timers, and a rinse that ends at this minute keeps to those
+// from the start, and to the limits and the restrictions on record now.
+pub spec fn Client.may_rinse_until(self, end_minute: Int, used: Product?) -> Bool {
+  opaque
+  applied = @consultation?.application else return false
+  (if applied.latest_end is some(latest) { end_minute <= latest })
+    and match @facts_under_timers(used) {
+      some(facts) => facts.instructions.allow(facts.hair, facts.target)
+        and deadline.is_in_time(applied.order, facts, end_minute)
+      none => applied.latest_end is not none
+    }
+}
+
 // Puts the rinse off, if the limits at the start and all that's on record now allow it. `used` is
 // the consultation's product, or none if that has been deleted.
 pub fn Client.extend(edit self, minutes: ExtraMinutes, used: Product?, now: Moment) {
+  // The rinse moves by just those minutes, and nothing else on record changes.
+  claim if succeeds {
+    old @consultation is some(was)
+      and was.application is some(running)
+      and @consultation?.application is some(applied)
+      and self == Client { ..old self, consultation: @consultation }
+      and @consultation == Consultation { ..was, application: applied }
+      and changes.puts_off_rinse(running, applied)
+      and applied.rinse().start_minute == running.rinse().start_minute + minutes
+  }
+
+  claim if fails { self == old self }
+  claim succeeds
+    == ((old self).has_running_timers(now)
+      and old @consultation?.application is some(running)
+      and running.rinse().end_minute + minutes <= Int.max_value()
+      and (old self).may_rinse_until(running.rinse().end_minute + minutes, used))
+
+  claim if succeeds and (old self).is_possible() { @is_possible() }
+  claim if succeeds { changes.is_sound(old self, self, used, now) }
+
   var current = @current()
   var applied = current.application else fail error.conflict(
     "the timers haven't started, so there's no rinse to put off",

@@ -130,7 +130,7 @@ inline fn change(
     // The proof of `State.rules` needs this step for the routes that also read a product.
     prove state.may_save(viewer, id, record, tx.now)
     shown = view(state, viewer, record, tx.now)
-    state.clients.put(viewer.key(id), Private(tx.user_id, record))
+    state.save_client(tx, id, record)
     tx.mark_response_secret()
     http.json_of(status, shown)
   }) catch error.Error { code: "already_done", .. } {

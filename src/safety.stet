@@ -1,7 +1,9 @@
 // What makes an order safe to follow. This is all claims, which are about the steps that the
 // stylist is given, and not about the schedule that they were made from.
 import time
+import ./changes
 import ./client { Client, Consultation }
+import ./deadline
 import ./earlier { EarlierTrial, Finding }
 import ./hair { Span, Treatment }
 import ./history
@@ -9,7 +11,7 @@ import ./plan { Facts }
 import ./product { Product }
 import ./schedule { Schedule }
 import ./sections { Section }
-import ./timers { Order, Step }
+import ./timers { Application, Order, Step }
 
 spec fn covers(step: Step, mm: Int) -> Bool {
   any span in step.sections { span.includes(mm) }
@@ -98,6 +100,15 @@ pub proof fn order_is_safe(order: Order, facts: Facts, parts: [Section], found: 
   } by {
     sections.each_millimeter_is_in_one_section(parts, facts.target.from_mm, facts.target.to_mm, mm)
   }
+}
+
+// However often its rinse is put off, an order is still safe for what was on record at its start.
+// So the claims below hold of it too.
+pub proof fn later_rinse_is_safe(was: Application, applied: Application, facts: Facts) {
+  require is_safe(was.order, facts) and changes.puts_off_rinse(was, applied)
+  require was.latest_end is some(latest) and deadline.is_in_time(was.order, facts, latest)
+  claim is_safe(applied.order, facts)
+  claim applied.latest_end is some(latest) and deadline.is_in_time(applied.order, facts, latest)
 }
 
 // Whether `clearance_mm` of hair lies between every step and the thirtieth of a millimeter at

@@ -22,6 +22,15 @@ pub State is store.Tables
 
 pub const database = saved_state.Database<State>.new()
 
+pub fn State.save_client(edit self, tx: Tx, id: Str, take row: Client) {
+  spec viewer = access.writer_for(tx)
+  claim if (old self).may_save(viewer, id, old row, tx.now) {
+    @has_sound_edits(old self, viewer, tx.now)
+  }
+
+  @clients.put(access.writer_for(tx).key(id), Private(tx.user_id, row))
+}
+
 // Deletes a removed stylist's rows. The library calls it as that stylist.
 pub fn State.remove_member(edit self, edit tx: Tx, _member_id: Str) {
   State { clients: _, products: _ } = self  // A new table won't compile until it's listed here.
@@ -57,11 +66,10 @@ pub State is saved_state.Stored {
 
     timers =
       all_saved(before.clients, clients, viewer, (was, row) => changes.keeps_timers(was, row, now))
-    kept_timers = tx.keeps_rule(
+    tx.guard_rule(
       "running timers stay, except that the rinse can be put off within its limits",
       timers,
     )
-    proved require kept_timers
 
     questions = all_saved(before.clients, clients, viewer, changes.asks_again_after_loss)
     tx.guard_rule("losing some history begins the questions again", questions)
@@ -82,22 +90,11 @@ pub State is saved_state.Stored {
       message: "You have too many products.",
     )
 
-    // These never run, and are proved for every route. The first says that timers start safely, and
-    // has `reports`, `left`, `earlier` and `questions` again, which the prover can't follow through
-    // `keeps_rule`.
+    // This never runs, and is proved for every route. It says that timers start and move safely,
+    // and has `reports`, `left`, `earlier`, `timers` and `questions` again, which the prover can't
+    // follow through `keeps_rule`.
     if not tx.skips_proof {
-      proved require every id: Text {
-        if after.edited_client(before, viewer, id) is some(row) {
-          before.may_save(viewer, id, row, now)
-        }
-      }
-
-      // No change lets in a haircut that today's hair can't have grown from.
-      proved require every id: Text {
-        if own_row(clients, viewer, id) is some(row) and not row.is_possible() {
-          own_row(before.clients, viewer, id) is some(was) and not was.is_possible()
-        }
-      }
+      proved require after.has_sound_edits(before, viewer, now)
     }
   }
 }
@@ -137,6 +134,14 @@ spec fn State.edited_client(self, before: State, viewer: Viewer, id: Str) -> Cli
   if row == own_row(before.clients, viewer, id) { none } else { row }
 }
 
+// It's opaque so that a route's proof only has to match it with the claim of `save_client`.
+spec fn State.has_sound_edits(self, before: State, viewer: Viewer, now: Moment) -> Bool {
+  opaque
+  every id: Text {
+    if @edited_client(before, viewer, id) is some(row) { before.may_save(viewer, id, row, now) }
+  }
+}
+
 // Whether `row` may take the place of the saved client, given the product of their consultation.
 pub spec fn State.may_save(self, viewer: Viewer, id: Str, row: Client, now: Moment) -> Bool {
   was = own_row(@clients, viewer, id)
@@ -146,5 +151,7 @@ pub spec fn State.may_save(self, viewer: Viewer, id: Str, row: Client, now: Mome
     none
   }
 
+  // No change lets in a haircut that today's hair can't have grown from.
   changes.is_sound(was, row, used, now)
+    and (row.is_possible() or (was is some(saved) and not saved.is_possible()))
 }
