@@ -14,7 +14,7 @@ is for one stretch of the hair, its *target*, such as the roots or the whole len
     tmp/main
 
 It listens on `HOST` and `PORT` (127.0.0.1:8080), and keeps its data in the folder `DATA` (data/).
-A build from before there were targets can't read what this one saves, so going back takes a backup.
+A build from before the rinse could be put off can't read what this one saves, so going back takes a backup.
 
 ## A consultation
 
@@ -52,7 +52,7 @@ also has the map, in `sections`, and the spans where the product may go, in `all
 | `test` | Try the product on a strand for each of its `trials`, and report how each went |
 | `postpone` | Stop, for its `reasons`: `restricted`, `trial_failed` for each span that failed, `over_limit`, `no_order`, `product_deleted`, `history_full`, or `expired` after 24 hours |
 | `apply` | Read its `steps`. When you're ready for the first, start, and go by the timers in that reply |
-| `follow_timers` | Do each of its `timers` at `starts_at`. Fetch the consultation for a fresh countdown |
+| `follow_timers` | Do each of its `timers` at `starts_at`. Fetch the consultation for a fresh countdown. You may put the rinse off |
 | `done` | The time for the rinse has ended |
 
 ## A root touch-up
@@ -74,6 +74,25 @@ post $visit/trials '{"outcome": "passed", "span": {"from_mm": 30, "to_mm": 45}, 
 post $visit/start ''  # 0-30 mm now, 30-45 mm at minute 10, and rinse at 35. The history has 0-45 mm.
 ```
 
+## Putting off the rinse
+
+While the timers of that touch-up run, Noor's grey turns out to want a little longer.
+
+```sh
+post $visit/extend '{"minutes": 3}'  # The rinse is now from minute 38 to 40. The passes don't move.
+post $visit/extend '{"minutes": 6}'  # 409 over_limit: it can be put off by 5 min at most.
+```
+
+`minutes` is a whole number from 1 to 30, and the minutes add up. It works even if the rinse is already
+due, and the timers then run until the new one ends. A refusal gets 409, and changes nothing.
+
+| `error` | Why |
+|-|-|
+| `not_started`, `timers_done` | The consultation doesn't say `follow_timers` |
+| `over_limit` | Some part would process past a limit that held at the start, or one that's on record now. The message says how many minutes are left |
+| `restricted` | Since the start, a correction to the product or the history has made the target break a restriction |
+| `limits_unknown` | An older build started the timers, and the product or a history entry has since been deleted |
+
 ## Routes
 
 | Route | What it does |
@@ -84,7 +103,7 @@ post $visit/start ''  # 0-30 mm now, 30-45 mm at minute 10, and rinse at 35. The
 | `DELETE /clients/:id/history/:entry` | Removes a mistaken entry |
 | `DELETE /clients/:id/earlier_trials/:trial` | Removes a mistaken earlier trial. The plan changes at once |
 | `POST`, `GET`, `DELETE /clients/:id/consultation` | Begins, shows or drops the client's consultation |
-| `POST …/consultation/answers`, `/trials`, `/start` | As above |
+| `POST …/consultation/answers`, `/trials`, `/start`, `/extend` | As above |
 | `PUT …/consultation/pace` | Changes the pace, and keeps the trials |
 | `PUT …/consultation/target` | Changes the target to `from_mm` and `to_mm`, and keeps the answers and the trials |
 
@@ -124,7 +143,8 @@ shows that as it is now, or gets 404 if it has been deleted.
   `limit_minutes`. A `failed` one has only its `span`. A trial's `minutes` are the least that the
   part gets, and not a limit.
 - **Limits** come from the instructions and from trials, and the lowest counts. **Lowering a limit
-  doesn't move timers that are running,** and there's no warning, so rinse sooner yourself.
+  doesn't move timers that are running,** and there's no warning, so rinse sooner yourself. It does
+  count when you put the rinse off. Raising or removing one after the start gives no more time.
 - **Earlier trials** are the failures, and the passes with a limit, of consultations that were replaced
   or deleted. Each has an `id`, a `product_id`, the `date` that its consultation began, its `span` on
   that day, an `outcome` of `failed` or `passed`, and any `limit_minutes`. The oldest is first.
@@ -188,10 +208,18 @@ that the consultation began.
   it can be started.
 - **Timers** (`timers`, `views`). There's one for each step of the saved order, at that step's minutes
   after the start. Starting adds the product to the history, on the target.
+- **Putting off the rinse** (`Client.extend`, `deadline.latest_end`, `safety.later_rinse_is_safe`).
+  - The rinse starts and ends just those minutes later, and nothing else on record changes. A refusal
+    changes nothing.
+  - It's granted just when the timers are running, every part stays within the limits from the start and
+    those on record now, and the target breaks no restriction on record now. Without the product, only
+    the limits from the start count.
+  - However often it's done, the order is still safe, as above, for what was on record at the start. For
+    timers that an older build started, only what's on record now is covered, and they're refused without it.
 - **For every route that saves** (`State.rules`):
   - Timers are only saved with a safe order for the saved record and product, and with a history entry
-    for the target. They don't change while they run, unless their consultation or client is deleted,
-    and their target never does.
+    for the target. Unless their consultation or client is deleted, all that can change while they run is
+    that the rinse is put off, within those limits. Their target never changes.
   - A consultation begins with nothing answered for or tested, and keeps its trials, their limits and its
     failures. Losing a history entry begins the questions again.
   - A consultation that's replaced or deleted leaves its failures and limits as earlier trials, with its
@@ -221,7 +249,8 @@ trials, revisions, lost history and running timers are also checked at every cha
   saved keeps its trials and is for the whole length.
 - How far a haircut narrows the doubt about a treatment that it doesn't remove, and that neighboring
   sections differ. The map is also compared with simulated strands.
-- A repeated write never shows an old order or countdown.
+- A repeated write never shows an old order or countdown, and puts the rinse off only once.
+- Which refusal is given when the rinse can't be put off, and the minutes that it says are left.
 - Lists and writes give nothing away to another stylist.
 - Saved data survives crashes and power losses, requests that race act one at a time, and the largest
   consultation works. With the most earlier trials, that's slow/largest_with_earlier_trials.sh, which

@@ -15,8 +15,10 @@
 //   module can raise `Consultation.known_days`.
 // - A plan is postponed for no reason. `plan.decide` is proved not to.
 // - An order is shown whose timers can't be started. `views.of_consultation` is proved not to.
-// - A trial, a limit or a failed trial is forgotten, or running timers move. `State.rules` refuses
-//   that, whichever route tries.
+// - A trial, a limit or a failed trial is forgotten, a running pass moves, or a rinse gets sooner,
+//   shorter or longer. `State.rules` refuses that, whichever route tries.
+// - A rinse is put off past a limit. `State.rules` is proved to hold it to the limits at the start
+//   and those on record now, and `safety.later_rinse_is_safe` proves that the order stays safe.
 // - A failure or a limit is lost when its consultation ends. `State.rules` refuses that too, and
 //   `safety.no_earlier_trial_is_overlooked` proves that orders heed it wherever its hair has moved.
 // - A quota hides a failure. `Client.fail_trial` is proved to leave all of that hair on record.
