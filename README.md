@@ -165,14 +165,17 @@ shows that as it is now, or gets 404 if it has been deleted.
 
 ## How sure is it?
 
-What's proved about real hair takes it that the answers are true, that all of it grew at the same
-pace and within the range, and that it grew for whole calendar days. Distances are those of the day
-that the consultation began.
+The proofs assume that the answers and the length are true, and that all of the hair grew at one pace,
+within the range, for whole calendar days. Distances are those of the day that the consultation began.
+
+An order is safe for what's on record when it's shown or started. **Running timers aren't checked
+again,** unless you put the rinse off. So a later correction to a limit, a restriction or the history
+doesn't stop them, and gives no warning.
 
 **Proved:**
 - **Answers** (`interview`, `Client.answer`). An answer is saved with just the dates, kind and lengths
-  that were told. It counts as answering for no day that it leaves open, and only a haircut is refused
-  for what it says.
+  that were told. The questions skip no day that it leaves open. Only a haircut can be refused for
+  what it says.
 - **History** (`history.hair_on`). Every saved treatment and haircut is used, with the ages that its
   dates give, and no other is.
 - **Questions** (`plan.decide`). They stop when the slowest growth and the haircuts leave no hair that's
@@ -180,51 +183,56 @@ that the consultation began.
 - **The map** (`hair`, `sections`). Each millimeter is in just one section. Wherever a recorded
   treatment can have moved to, the section there lists it, and it's only called present where it's
   sure to be. Doubt reaches less than a millimeter beyond what the growth rates allow.
-- **The target** (`Client.set_target`, `sections.parts_in`). It can be changed just while the pace can, to
-  any stretch of the hair, and that changes nothing else on record. The parts are the sections cut to it.
-- **Allowed spans** (`Instructions.allowed_spans`). A target breaks no restriction just if it's inside one.
-  They're in order, and no two touch.
-- **Earlier trials** (`earlier.findings`, `safety.no_earlier_trial_is_overlooked`). Wherever the hair of
-  one can have moved to, an order that puts its product there comes after a new pass there, and keeps to its
+- **The target** (`Client.set_target`, `sections.parts_in`). It can be changed to any stretch of the hair,
+  until the timers start or the consultation is a day old. That changes nothing else on record. The parts
+  are the sections cut to it.
+- **Allowed spans** (`Instructions.allowed_spans`). A target inside one breaks no restriction, and any
+  other target breaks one. They're in order, and no two touch.
+- **Earlier trials** (`earlier.findings`, `safety.no_earlier_trial_is_overlooked`). A product goes on hair
+  that one of its earlier trials might be on only after a new trial has passed there, and within the earlier
   limit. Other products' trials don't count. Removing one changes nothing else on record.
 - **Failures** (`Client.fail_trial`, `plan.decide`). All the hair that's reported as failed in an open
   consultation is on record as failed, even at the quota. Once the questions are over, the plan has a
   reason for each saved span.
 - **Any order that's shown or started** (`safety.is_safe`):
   - comes after the questions are over, with no failed trial in this consultation
-  - keeps a restriction's clearance from wherever its treatment can have moved to, and isn't given at
-    all if there's no clearance and the treatment might remain. That ends only when any wait has run in full,
-    whatever the hour of the treatment on its recorded day
+  - keeps a restriction's clearance from wherever its treatment can have moved to. With no clearance,
+    there's no order while the treatment might remain
+  - keeps to a restriction with a wait until all of that wait has passed. It counts from the end of the
+    treatment's recorded day, which for your own product is the day of the start, and not of the rinse
   - has a passed trial, of the product as it now stands, for each part with an uncertain history,
     a treatment with no timing, a timing that asks for one, or an earlier trial
   - puts every millimeter of the target in just one pass, touches no other hair, has one step at a time,
     and ends by rinsing all of the target
   - gives each part at least its minutes, and keeps it within every limit that had been entered
     for it by then, in the product, in this consultation or with an earlier trial
-- **The plan isn't withheld** (`plan.decide`, `Client.start`). Trials are requested for just the parts
-  above, with `failed_before` or `limited_before` just where those apply. It postpones only for a restriction, a failed trial, or because no schedule exists at that
-  pace, and it never panics. Its advice is what's shown, until the consultation is a day old or its
-  product is deleted, except that an order waits for room in the history. An order is shown just when
-  it can be started.
+- **The plan isn't withheld** (`plan.decide`, `Client.start`).
+  - Trials are requested for exactly the parts that need one, as above. A request says `failed_before` or
+    `limited_before` exactly where those apply.
+  - It postpones only for a restriction or a failed trial, or if no schedule suits every part at that pace.
+    Working it out never panics.
+  - You're shown the plan, unless the consultation is a day old, its product is deleted, or the history has
+    no room for an order's product. An order is shown exactly when it can be started.
 - **Timers** (`timers`, `views`). There's one for each step of the saved order, at that step's minutes
   after the start. Starting adds the product to the history, on the target.
 - **Putting off the rinse** (`Client.extend`, `deadline.latest_end`, `safety.later_rinse_is_safe`).
   - The rinse starts and ends just those minutes later, and nothing else on record changes. A refusal
     changes nothing.
-  - It's granted just when the timers are running, every part stays within the limits from the start and
-    those on record now, and the target breaks no restriction on record now. Without the product, only
-    the limits from the start count.
-  - However often it's done, the order is still safe, as above, for what was on record at the start. For
-    timers that an older build started, only what's on record now is covered, and they're refused without it.
+  - It's granted exactly when the timers are running, every part stays within the limits from the start and
+    those on record now, and the target breaks no restriction on record now. If the product has been deleted,
+    only the limits from the start count, even if you had lowered one since.
+  - However often it's done, the order is still safe, as above, for what was on record at the start.
+  - Timers that an older build started are held only to what's on record now. Their rinse can't be put off
+    once the product or a history entry has been deleted.
 - **For every route that saves** (`State.rules`):
-  - Timers are only saved with a safe order for the saved record and product, and with a history entry
-    for the target. Unless their consultation or client is deleted, all that can change while they run is
-    that the rinse is put off, within those limits. Their target never changes.
+  - Timers start only with a safe order, and with a history entry for the target. That target never changes.
+  - Running timers change only by putting the rinse off, as above. They're dropped only if their
+    consultation or client is deleted.
   - A consultation begins with nothing answered for or tested, and keeps its trials, their limits and its
     failures. Losing a history entry begins the questions again.
   - A consultation that's replaced or deleted leaves its failures and limits as earlier trials, with its
-    product and date. One of those is never altered, and goes only by itself or with its client.
-  - A corrected product gets a new revision, so earlier trials don't vouch for it.
+    product and date. An earlier trial is never altered, and is removed only by itself or with its client.
+  - A corrected product gets a new revision, so a trial that passed before the correction doesn't vouch for it.
   - No change lets in a haircut that today's hair can't have grown from.
   - A stylist changes only their own rows.
 - **Privacy** (`access`, `privacy`). A saved client or product can be read only for its own stylist.
@@ -242,6 +250,8 @@ trials, revisions, lost history and running timers are also checked at every cha
 **Only tested:**
 - The handlers pass on the right request, caller, product and time, and the JSON is right (against a
   model, and in examples).
+- History entries stay until you remove them, even when a consultation is deleted.
+- The order that starts is the one that was shown, if nothing has changed in between. Both are proved safe.
 - The schedule has the fewest extra minutes (against a full search).
 - Which other reason is given for a trial or a postponement, how the reasons are ordered and shown,
   their wording and their `days_left`, and which restriction a reason names.
