@@ -47,3 +47,53 @@ README.md's Chestnut, 300 mm of hair and a pace of 5 and 2, which untreated is r
    an order with no trial. So there is for 300-310, if the same hair is measured again as 310 mm.
 9. **A wait after your own product counts from its start.** One that starts at 23:50 UTC is rinsed by
    00:27. A wait of one day is over at 00:01 on the day after, 23 hours and 34 minutes later.
+
+## 2027-01-09, at edb2223: one small bug, after an upgrade
+
+### What I tried
+I looked where the review above didn't. All of it was on the built server, and on one UTC day. The
+cases below use the same Chestnut, hair and pace, with growth of 10 to 15.
+- What's only tested, on 5,000 random consultations against a model of my own: each `why`, the reasons
+  with their `days_left` and clearance, the fewest extra minutes, and the minutes that a refusal says are left.
+- JSON with repeated fields, nulls, a late tag, two answers in one body and huge numbers. Odd methods,
+  paths and keys, and another stylist's cursor.
+- 40 kills and shutdowns while 8 callers saved 34,000 trials and extensions, and retried by key. None
+  was lost or saved twice.
+- A data folder that's linked, moved or replaced while in use, and a journal that can't grow. Each write
+  was saved or refused. A stranger's 81,000 keyed writes didn't fill 128 MB, or stop another stylist's.
+- Restarting with 2,000 clients of 100 entries each, and then deleting their account.
+- Data and keys from aa590f3, 4cd39f2 and 3d16ff4, and going back to each. 3d16ff4 does start on this
+  build's data, despite README.md, but not once there's a target or new timers.
+
+### The bug
+**A repeat of a write that an early build answered shows its old order, even over henna.**
+- Input: on aa590f3, begin, and answer `nothing_else` with an `idempotency-key`. Stop it, and start this
+  build on the same data. Report henna from 100 days ago, and then repeat the first answer with its key.
+- Right answer: `postpone`, for `restricted` at 33-300, as a fetch says. README.md says that a repeat shows
+  the consultation "as it is now", and "never shows an old order or countdown". Rule 2 forbids the order.
+- What it did: 200 with `apply`, for 0-300 and a rinse from 35 to 37. A start then gets 409. Likewise a
+  repeated start shows the first countdown, and a rinse at minute 35 that has since been put off to 43.
+
+It's narrow, since a key lasts a day, and keys from 4cd39f2 and 3d16ff4 are answered rightly. The message
+of 5988e11 admits it, but neither README.md nor NOTES.md does.
+
+### For the owner to decide
+These are beside the nine above. An owner could have wanted each, but each could hurt a client. The worst
+is first.
+
+1. **A treatment that's placed where it is today vanishes.** Henna from 600 days ago is `restricted` at
+   200-300. Add `"from_mm": 200`, because that's where it can be seen, and the hair is mapped as untreated
+   and gets an order. README.md does say that it means the place on that day, but no reply warns that
+   the answer left nothing on the hair. Nor does one for henna 5 days ago with `"from_mm": 1500`.
+2. **Correcting a product's kind doesn't correct the history.** Use a product that was entered as
+   `semi_permanent_dye`, and then correct it to `henna`. The next consultation still maps dye, and after
+   one trial it orders Chestnut over that henna. Nothing says which entries or clients the product is in.
+3. **One old answer ends the questions.** Answer the first with bleach from 1,000 days ago, and there's an
+   order at once, for untreated hair. A client who tells her story from the beginning is never asked
+   about the years since, and nobody has said `nothing_else`.
+4. **A length that can't be right is trusted.** Henna from 100 days ago postpones 300 mm of hair. Begin
+   again that day with 30, as in centimeters, and no haircut. There's an order, and starting it records the
+   dye on all of the hair.
+5. **A late rinse can be put off to a time that has passed.** Take a product of 1 minute with a limit of
+   13, and a pace of 1 and 10, so that the rinse is from 2 to 12. At minute 5, putting it off by 1 is
+   granted, for 3 to 13. A rinse that begins then ends at 15, past the limit, and the reply doesn't say so.
