@@ -1861,3 +1861,53 @@ test "extensions that race never go past a limit together, and a twin counts onc
     expect timers_in(visit.show()) == [(0, 5), (43, 45)]
   })
 }
+
+fn Visit.history_kinds(self) -> List<Text> {
+  each_at(@stylist.get(@client), "history", "event.kind").map(it => json.decode<Text>(it))
+}
+
+// The `error` of a reply, which has to be a 409.
+fn conflict_in(reply: Reply) -> Text {
+  expect reply.status() == 409
+  reply.text_at("error")
+}
+
+test "henna that's remembered after the start is saved, and holds the rinse until it's removed"
+    with scenarios {
+  with_server(() => {
+    visit = started_visit()
+    told = visit.treated("henna", 100)
+    expect told.status() == 200 and timers_in(told) == [(0, 5), (35, 37)]
+    expect visit.history_kinds() == ["permanent_dye", "henna"]
+    expect conflict_in(visit.extend(1)) == "restricted"
+
+    visit.remove_entry(1)
+    expect timers_in(visit.extend(8)) == [(0, 5), (43, 45)]
+  })
+}
+
+test "a strand that fails after the start holds the rinse, and becomes an earlier trial"
+    with scenarios {
+  with_server(() => {
+    visit = started_visit()
+    told = visit.failed(span(0, 300))
+    expect told.status() == 200 and timers_in(told) == [(0, 5), (35, 37)]
+    kill()
+    start([])
+    expect conflict_in(visit.extend(1)) == "trial_failed"
+    expect visit.failed(span(0, 301)).text_at("error") == "bad_span"
+    expect [
+      visit.passed(span(0, 300), 30),
+      visit.answer(`{"type":"haircut","left_mm":300,"days_ago":10}`),
+      visit.answer(`{"type":"forgotten","days_ago":100}`),
+      visit.nothing_else(),
+    ].all(it => conflict_in(it) == "already_applied")
+
+    visit.go_to_minute(37)
+    wait(500ms)
+    expect visit.show().text_at("next.type") == "done"
+    expect conflict_in(visit.treated("henna", 100)) == "already_applied"
+    expect conflict_in(visit.failed(span(0, 10))) == "already_applied"
+    expect requests_in(visit.consult(300)) == [(span(0, 300), "failed_before", 35)]
+  })
+}
