@@ -300,6 +300,11 @@ spec fn Consultation.is_settled_by(
     and (not answer.settles(@known_days + later) or @hair(entries).has_outgrown(@known_days))
 }
 
+// A treatment can still be told while the product is on the hair.
+spec fn Client.takes_answer(self, answer: Answer, now: Moment) -> Bool {
+  @is_open(now) or (@has_running_timers(now) and answer is :treatment(_))
+}
+
 // `entry_id` is for what the answer adds to the history. An answer is welcome even when no question
 // is open, since a client may remember something late.
 pub fn Client.answer(edit self, answer: Answer, entry_id: Str, now: Moment) {
@@ -324,13 +329,15 @@ pub fn Client.answer(edit self, answer: Answer, entry_id: Str, now: Moment) {
       and current.is_settled_by(answer, was.known_days, @history, now)
   }
 
-  // No impossible haircut gets in, and only a haircut can be refused for what it says.
+  // It's taken just when it's in time. No impossible haircut gets in, and only a haircut can be
+  // refused for what it says.
+  claim if succeeds { (old self).takes_answer(answer, now) }
   claim if succeeds and (old self).is_possible() { @is_possible() }
   claim if succeeds {
     every used: Product? { changes.is_sound(old self, self, used, now) }
   }
 
-  claim if (old self).is_open(now)
+  claim if (old self).takes_answer(answer, now)
       and old @history.size < max_entries
       and answer is not :haircut(_) {
     succeeds
@@ -427,6 +434,13 @@ pub fn Client.pass_trial(edit self, take trial: Trial, now: Moment) {
   @consultation = current
 }
 
+// A failure can still be reported while the product is on the hair.
+spec fn Client.takes_failure(self, span: Span, now: Moment) -> Bool {
+  (@is_open(now) or @has_running_timers(now))
+    and @consultation is some(current)
+    and span.from_mm < span.to_mm <= current.length_mm
+}
+
 // Nothing undoes this in the same consultation, and in later ones it calls for a new trial.
 pub fn Client.fail_trial(edit self, span: Span, now: Moment) {
   claim if succeeds {
@@ -437,15 +451,15 @@ pub fn Client.fail_trial(edit self, span: Span, now: Moment) {
       and current == Consultation { ..was, reports: current.reports }
   }
 
-  claim if succeeds { (old self).is_open_for(span, now) }
-  claim if (old self).is_open_for(span, now)
+  claim if succeeds { (old self).takes_failure(span, now) }
+  claim if (old self).takes_failure(span, now)
       and old @consultation is some(was)
       and was.failures().size < max_failures {
     succeeds
   }
 
   // Even if the quota refuses the report, all of that hair is on record as having failed.
-  claim if (old self).is_open_for(span, now) {
+  claim if (old self).takes_failure(span, now) {
     @consultation is some(current) and every mm in span.from_mm..span.to_mm {
       any failed in current.failures() { failed.includes(mm) }
     }
@@ -608,12 +622,14 @@ pub fn Client.facts_under_timers(self, used: Product?) -> Facts? {
   visit.facts(@history.filter(entry => entry.id != own_id), @earlier_trials, try used)
 }
 
-// Whether some limits are known for the timers, and a rinse that ends at this minute keeps to those
-// from the start, and to the limits and the restrictions on record now.
+// Whether no strand has failed, some limits are known for the timers, and a rinse that ends at this
+// minute keeps to those from the start, and to the limits and the restrictions on record now.
 pub spec fn Client.may_rinse_until(self, end_minute: Int, used: Product?) -> Bool {
   opaque
-  applied = @consultation?.application else return false
-  (if applied.latest_end is some(latest) { end_minute <= latest })
+  visit = @consultation else return false
+  applied = visit.application else return false
+  (every report in visit.reports { report is not :failed(_) })
+    and (if applied.latest_end is some(latest) { end_minute <= latest })
     and match @facts_under_timers(used) {
       some(facts) => facts.instructions.allow(facts.hair, facts.target)
         and deadline.is_in_time(applied.order, facts, end_minute)
