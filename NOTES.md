@@ -16,7 +16,7 @@
    however often I put the rinse off.
 4. The questions stop only when everything older has been cut away, or my client has no more to tell.
 5. I'm never given a schedule while a doubtful part of my target is untested, or after a trial strand
-   failed anywhere in that consultation.
+   failed anywhere in that consultation. A treatment that I report after the start calls for no trial.
 6. I'm never given an order for a product over hair where it may have failed before, unless a trial
    there has passed in this consultation, or I removed the earlier one.
 7. A limit that I entered with a trial holds for that product while that hair might remain, unless I
@@ -27,6 +27,7 @@
     where it went.
 11. Putting off the rinse never moves a pass, and never makes the rinse sooner, shorter or longer. A
     request that's repeated with its `idempotency-key` moves it only once.
+12. Nothing that I report, correct or delete moves a timer.
 
 ## Other rules
 - Days are calendar days in UTC. An answer counts them from the day that it's given. The questions,
@@ -49,12 +50,15 @@
   its own. They're listed in the order reported, and a later consultation's repeats are added to them.
 - An earlier trial stays listed after its hair is cut away or its product is deleted, and counts
   again if a corrected length or haircut brings that hair back. A product that's entered anew has none.
-- A trial can't be reported once its consultation has expired, so it takes a new one.
-- Once the timers have started, the consultation can't be changed except to put the rinse off, and
-  changing or deleting the product doesn't move them. Another consultation can begin when they end, or
-  when this one is deleted.
+- Unless its timers are running, a trial can't be reported once its consultation has expired, so it
+  takes a new one.
+- While the timers run, I can put the rinse off, and report a treatment or a failed strand, even if the
+  consultation is over a day old. Nothing else about it can be changed. Another consultation can begin
+  when they end, or when this one is deleted.
+- The product's entry may be the one that fills the history. A treatment that's reported then gets 409
+  `history_full`, and isn't counted until I remove an entry and report it again.
 - The rinse is put off by all the minutes that I ask for, or not at all. Bad `minutes` get 400 even if
-  it can't be put off. It can be while the timers run, even if the consultation is over a day old.
+  it can't be put off.
 - A later rinse keeps to the limits that held at the start, and to the limits and restrictions on record
   now. The product's own entry in the history doesn't count. If the product was deleted, those from the
   start count alone.

@@ -74,6 +74,12 @@ post $visit/trials '{"outcome": "passed", "span": {"from_mm": 30, "to_mm": 45}, 
 post $visit/start ''  # 0-30 mm now, 30-45 mm at minute 10, and rinse at 35. The history has 0-45 mm.
 ```
 
+## News after the start
+
+While the timers run, a `treatment` answer or a `failed` trial is still saved, and moves no timer. The
+treatment counts for restrictions and limits, but calls for no trial now. The failure becomes an earlier
+trial like any other. Other answers, passed trials and all reports after `done` get 409 `already_applied`.
+
 ## Putting off the rinse
 
 While the timers of that touch-up run, Noor's grey turns out to want a little longer.
@@ -90,7 +96,8 @@ due, and the timers then run until the new one ends. A refusal gets 409, and cha
 |-|-|
 | `not_started`, `timers_done` | The consultation doesn't say `follow_timers` |
 | `over_limit` | Some part would process past a limit that held at the start, or one that's on record now. The message says how many minutes are left |
-| `restricted` | Since the start, a correction to the product or the history has made the target break a restriction |
+| `trial_failed` | A strand has failed since the start |
+| `restricted` | Since the start, a change to the product or the history has made the target break a restriction |
 | `limits_unknown` | An older build started the timers, and the product or a history entry has since been deleted |
 
 ## Routes

@@ -4,7 +4,7 @@ import time
 import ./client { Client, Consultation }
 import ./earlier { EarlierTrial }
 import ./hair { max_length_mm }
-import ./history { Event }
+import ./history { Entry, Event }
 import ./product { Product }
 import ./timers { Application }
 
@@ -77,12 +77,19 @@ pub fn puts_off_rinse(was: Application, applied: Application) -> Bool {
     and (was.latest_end is not some(latest) or rinse.end_minute <= latest)
 }
 
+// Whether an older build's timers have just been told that their entry is the last of these.
+fn names_entry(was: Application, applied: Application, entries: [Entry]) -> Bool {
+  was.entry_id is none and applied == Application { ..was, entry_id: entries.last()?.id }
+}
+
 // Running timers go only with their whole consultation, and only their rinse can be put off.
 pub fn keeps_timers(before: Client?, after: Client, now: Moment) -> Bool {
-  applied = before?.consultation?.application else return true
+  was = before else return true
+  applied = was.consultation?.application else return true
   visit = after.consultation else return true
   visit.application == applied
     or not applied.is_running(now)
+    or (visit.application is some(named) and names_entry(applied, named, was.history))
     or (visit.application is some(moved) and puts_off_rinse(applied, moved))
 }
 
@@ -120,6 +127,7 @@ spec fn starts_safely(before: Client?, after: Client, used: Product?, now: Momen
   visit = was.consultation else return false
   if after.consultation?.chosen_target != visit.chosen_target { return false }
   visit.application == applied
+    or (visit.application is some(unnamed) and names_entry(unnamed, applied, was.history))
     or (visit.application is some(running)
       and puts_off_rinse(running, applied)
       and applied.order.steps.last() is some(rinse)

@@ -210,6 +210,15 @@ spec fn Client.has_running_timers(self, now: Moment) -> Bool {
   @consultation?.application is some(applied) and applied.is_running(now)
 }
 
+// The consultation, if it can still be changed or its timers are running.
+fn Client.ongoing(self, now: Moment) -> Consultation {
+  claim succeeds == (@is_open(now) or @has_running_timers(now))
+
+  current = @current()
+  if current.application is some(applied) and applied.is_running(now) { return current }
+  @open(now)
+}
+
 // Whether today's hair can have grown from every haircut on record.
 spec fn Consultation.fits(self, entries: [Entry]) -> Bool {
   every entry in entries { can_have_followed(entry.event, @length_mm, @growth, @began) }
@@ -320,13 +329,20 @@ pub fn Client.answer(edit self, answer: Answer, entry_id: Str, now: Moment) {
       }
   }
 
-  // The known time grows by the days that the answer settles, and by no others.
-  claim if succeeds {
+  // Before the start, the known time grows by the days that the answer settles, and by no others.
+  claim if succeeds and (old self).is_open(now) {
     old @consultation is some(was)
       and @consultation is some(current)
       and current == Consultation { ..was, known_days: current.known_days }
       and was.known_days <= current.known_days
       and current.is_settled_by(answer, was.known_days, @history, now)
+  }
+
+  // After the start, no timer moves, and the new entry is never taken for the product's own.
+  claim if succeeds and old @consultation is some(was) and was.application is some(running) {
+    @consultation?.application is some(applied)
+      and @consultation == Consultation { ..was, application: applied }
+      and applied == Application { ..running, entry_id: (old self).own_entry_id() }
   }
 
   // It's taken just when it's in time. No impossible haircut gets in, and only a haircut can be
@@ -343,7 +359,11 @@ pub fn Client.answer(edit self, answer: Answer, entry_id: Str, now: Moment) {
     succeeds
   }
 
-  var current = @open(now)
+  var current = if answer is :treatment(_) { @ongoing(now) } else { @open(now) }
+
+  // An older build's timers have to name their entry while it's still the last.
+  if edit current.application is some(applied) { applied.entry_id = @own_entry_id() }
+
   told_on = time.date(max(now, current.began))  // The clock may have been set back.
   if answer.event(told_on) is some(event) {
     entry = Entry { id: entry_id, event }
@@ -351,8 +371,11 @@ pub fn Client.answer(edit self, answer: Answer, entry_id: Str, now: Moment) {
     @record(entry)
   }
 
-  settled = answer.settled_days(current.hair(@history), history.age_of(current.today(), told_on))
-  current.known_days = max(current.known_days, settled)
+  if current.application is none {
+    settled = answer.settled_days(current.hair(@history), history.age_of(current.today(), told_on))
+    current.known_days = max(current.known_days, settled)
+  }
+
   @consultation = current
 }
 
@@ -470,7 +493,7 @@ pub fn Client.fail_trial(edit self, span: Span, now: Moment) {
     every used: Product? { changes.is_sound(old self, self, used, now) }
   }
 
-  var current = @open(now)
+  var current = @ongoing(now)
   current.check_span(span)
   failures = current.failures()
   if failures.has(span) { return }
@@ -600,13 +623,22 @@ pub fn Client.start(edit self, used: Product, entry_id: Str, now: Moment) {
   @consultation = current
 }
 
+// The product's own entry in the history. An older build didn't save which that is, but it's the
+// last, unless any was removed, which begins the questions again.
+fn Client.own_entry_id(self) -> Text? {
+  visit = try @consultation
+  applied = try visit.application
+  applied.entry_id else if visit.known_days > 0 { @history.last()?.id } else { none }
+}
+
 // What's on record now about the hair that the product went on, so without the product's own entry.
-// It's none if the product was deleted, or if nobody can say which entry that is.
+// It's none if the product was deleted, or if an older build started the timers and an entry has
+// been removed, since its limit may have gone with it.
 pub fn Client.facts_under_timers(self, used: Product?) -> Facts? {
   // Other claims rest on this, so it says that no other entry is left out.
   claim if @consultation is some(visit) and visit.application is some(applied) {
     match (used, applied.entry_id, @history.last()) {
-      (some(product), some(id), _) =>
+      (some(product), some(id), _) if applied.latest_end is not none or visit.known_days > 0 =>
         result == visit.facts(@history.filter(entry => entry.id != id), @earlier_trials, product)
       (some(product), none, some(last)) if visit.known_days > 0 => result
         == visit.facts(@history.filter(entry => entry.id != last.id), @earlier_trials, product)
@@ -616,9 +648,9 @@ pub fn Client.facts_under_timers(self, used: Product?) -> Facts? {
 
   visit = try @consultation
   applied = try visit.application
+  if applied.latest_end is none and visit.known_days == 0 { return none }
 
-  // An older build's entry is the last, unless any was removed, which begins the questions again.
-  own_id = try (applied.entry_id else if visit.known_days > 0 { @history.last()?.id } else { none })
+  own_id = try @own_entry_id()
   visit.facts(@history.filter(entry => entry.id != own_id), @earlier_trials, try used)
 }
 
@@ -669,6 +701,10 @@ pub fn Client.extend(edit self, minutes: ExtraMinutes, used: Product?, now: Mome
 
   if not applied.is_running(now) {
     fail error.conflict("the time for the rinse has ended", code: "timers_done")
+  }
+
+  if not current.failures().is_empty() {
+    fail error.conflict("a trial strand has failed, so rinse now", code: "trial_failed")
   }
 
   var latest_end = applied.latest_end

@@ -735,14 +735,19 @@ test "when two requests start the timers, only one does" with scenarios {
   })
 }
 
-test "a failed trial and a start that are sent together are never both accepted" with scenarios {
+test "a failed trial that races a start either stops it or holds its rinse" with scenarios {
   with_server(() => {
     visit = ready_visit()
-    statuses = simulate(only: [], () => tasks.map_index(2, i => {
-      if i == 0 { visit.start().status() } else { visit.failed(span(0, 30)).status() }
+    replies = simulate(only: [], () => tasks.map_index(2, i => {
+      if i == 0 { visit.start() } else { visit.failed(span(0, 30)) }
     }))
 
-    expect statuses.sorted() == [200, 409]
+    expect replies[1].status() == 200
+    if replies[1].text_at("next.type") == "postpone" {
+      expect conflict_in(replies[0]) == "not_ready"
+    } else {
+      expect replies[0].status() == 200 and conflict_in(visit.extend(1)) == "trial_failed"
+    }
   })
 }
 
@@ -1762,13 +1767,16 @@ test "whatever fails, a failed trial or a start that was acknowledged stays save
       expect now.text_at("next.timers.3.ends_at") == replies[0].text_at("next.timers.3.ends_at")
     }
 
-    if replies[1].end is :status(200) {
-      expect now.text_at("next.reasons.0.reason") == "trial_failed"
-    }
-
     // The timers and the product's entry are saved together or not at all.
     has_started = now.text_at("next.type") is "follow_timers" | "done"
     expect visit.stylist.get(visit.client).int_at("history.size") == if has_started { 3 } else { 2 }
+
+    if replies[1].end is :status(200) {
+      expect has_started == (replies[1].text_at("next.type") != "postpone")
+      expect has_started or now.text_at("next.reasons.0.reason") == "trial_failed"
+      expect visit.stylist.delete("{visit.client}/consultation").status() == 204
+      expect visit.earlier_spans() == [span(0, 30)]
+    }
   })
 }
 
@@ -1909,5 +1917,18 @@ test "a strand that fails after the start holds the rinse, and becomes an earlie
     expect conflict_in(visit.treated("henna", 100)) == "already_applied"
     expect conflict_in(visit.failed(span(0, 10))) == "already_applied"
     expect requests_in(visit.consult(300)) == [(span(0, 300), "failed_before", 35)]
+  })
+}
+
+test "news is taken while the timers run, even once the consultation is a day old" with scenarios {
+  with_server(() => {
+    visit = new_visit(sign_up("ann"))
+    _ = visit.consult(300)
+    move_clock(day - 1m)
+    _ = visit.start()
+    wait(30m)
+    expect visit.treated("henna", 100).status() == 200
+    expect visit.failed(span(0, 10)).status() == 200
+    expect visit.stylist.get(visit.client).text_at("history.1.event.period.latest") == "2026-11-22"
   })
 }

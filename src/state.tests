@@ -179,6 +179,22 @@ test "a rinse can be put off within its limits, if nothing else about the timers
   }
 }
 
+test "an older build's timers can name the last entry as their own, and nothing else" {
+  var mia = ready_client()
+  mia.start(chestnut, "b", nine_am)
+  if edit mia.consultation is some(visit) and edit visit.application is some(it) {
+    it.entry_id = none
+  }
+
+  (id, later) = (each("a", "b"), each(0m, 1m))
+  is_named = may_edit_visit(mia, visit => if edit visit.application is some(it) {
+    it.entry_id = id
+    it.started += later
+  })
+
+  expect is_named == (id == "b" and later == 0m)
+}
+
 // Returns whether the rules let Ann end a consultation, with this edit to the earlier trials.
 fn may_leave(mia: Client, make_edit: fn(edit List<EarlierTrial>)) -> Bool {
   begins_again = each(false, true)
