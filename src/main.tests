@@ -1932,3 +1932,17 @@ test "news is taken while the timers run, even once the consultation is a day ol
     expect visit.stylist.get(visit.client).text_at("history.1.event.period.latest") == "2026-11-22"
   })
 }
+
+test "the rinse can't be put off once the product is deleted" with scenarios {
+  is_lowered = each(true, false)
+  with_server(() => {
+    visit = started_visit()
+    if is_lowered { visit.correct(`"limit_minutes":45`, `"limit_minutes":32`) }
+    expect visit.stylist.delete("/products/{visit.product_id}").status() == 204
+    for minutes in [8, 1] {
+      expect conflict_in(visit.extend(minutes)) == "limits_unknown"
+    }
+
+    expect timers_in(visit.show()) == [(0, 5), (35, 37)]
+  })
+}
