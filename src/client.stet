@@ -654,19 +654,18 @@ pub fn Client.facts_under_timers(self, used: Product?) -> Facts? {
   visit.facts(@history.filter(entry => entry.id != own_id), @earlier_trials, try used)
 }
 
-// Whether no strand has failed, some limits are known for the timers, and a rinse that ends at this
-// minute keeps to those from the start, and to the limits and the restrictions on record now.
+// Whether what's on record now can be checked, has no failed strand, and has no restriction or
+// limit that a rinse ending at this minute would break. That has to keep to the limits from the
+// start too.
 pub spec fn Client.may_rinse_until(self, end_minute: Int, used: Product?) -> Bool {
   opaque
   visit = @consultation else return false
   applied = visit.application else return false
+  facts = @facts_under_timers(used) else return false
   (every report in visit.reports { report is not :failed(_) })
-    and (if applied.latest_end is some(latest) { end_minute <= latest })
-    and match @facts_under_timers(used) {
-      some(facts) => facts.instructions.allow(facts.hair, facts.target)
-        and deadline.is_in_time(applied.order, facts, end_minute)
-      none => applied.latest_end is not none
-    }
+    and facts.instructions.allow(facts.hair, facts.target)
+    and deadline.is_in_time(applied.order, facts, end_minute)
+    and if applied.latest_end is some(latest) { end_minute <= latest }
 }
 
 // Puts the rinse off, if the limits at the start and all that's on record now allow it. `used` is
