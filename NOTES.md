@@ -1,11 +1,7 @@
 # Notes
 
 ## Open questions
-- The ticket lets me put the rinse off whenever the timers run, which could leave hair processing past
-  a limit. Rules 2, 3 and 7 outrank it, so just those requests get 409. Is that what you want?
-- Should a limit that I raise or remove after the start give me more time? For now it doesn't, which
-  is the safer choice. One that I lower counts for as long as it's on record, so no longer once I
-  correct it back or delete the product.
+None.
 
 ## Rules that must always hold
 1. The sections cover my client's hair from scalp to tip, in millimeters, with no gap or overlap.
@@ -60,10 +56,11 @@
 - The rinse is put off by all the minutes that I ask for, or not at all. Bad `minutes` get 400 even if
   it can't be put off.
 - A later rinse keeps to the limits that held at the start, and to the limits and restrictions on record
-  now. The product's own entry in the history doesn't count. If the product was deleted, those from the
-  start count alone.
-- Timers that an older build started keep to what's on record now. Their rinse can't be put off if the
-  product was deleted or a history entry removed, since their limits can't then be known.
+  now. So a limit that I raise or remove gives no more time, and one that I lower counts until I correct
+  it back. The product's own entry in the history doesn't count. Once the product is deleted, the rinse
+  can't be put off.
+- Timers that an older build started keep to what's on record now. Their limits can't be known once a
+  history entry is removed, even one that I reported after the start.
 - A product joins the history when its timers start, even if the consultation is then deleted. It's
   dated from that start, and not from the rinse.
 - The owner of a product's instructions is the stylist. Accounts share nothing.

@@ -98,7 +98,7 @@ due, and the timers then run until the new one ends. A refusal gets 409, and cha
 | `over_limit` | Some part would process past a limit that held at the start, or one that's on record now. The message says how many minutes are left |
 | `trial_failed` | A strand has failed since the start |
 | `restricted` | Since the start, a change to the product or the history has made the target break a restriction |
-| `limits_unknown` | An older build started the timers, and the product or a history entry has since been deleted |
+| `limits_unknown` | The product was deleted, or an older build started the timers and a history entry has since been removed |
 
 ## Routes
 
@@ -225,12 +225,12 @@ doesn't stop them, and gives no warning.
 - **Putting off the rinse** (`Client.extend`, `deadline.latest_end`, `safety.later_rinse_is_safe`).
   - The rinse starts and ends just those minutes later, and nothing else on record changes. A refusal
     changes nothing.
-  - It's granted exactly when the timers are running, every part stays within the limits from the start and
-    those on record now, and the target breaks no restriction on record now. If the product has been deleted,
-    only the limits from the start count, even if you had lowered one since.
+  - It's granted exactly when the timers are running, no strand has failed, the product hasn't been deleted,
+    every part stays within the limits from the start and those on record now, and the target breaks no
+    restriction on record now.
   - However often it's done, the order is still safe, as above, for what was on record at the start.
   - Timers that an older build started are held only to what's on record now. Their rinse can't be put off
-    once the product or a history entry has been deleted.
+    once a history entry has been removed.
 - **For every route that saves** (`State.rules`):
   - Timers start only with a safe order, and with a history entry for the target. That target never changes.
   - Running timers change only by putting the rinse off, as above. They're dropped only if their

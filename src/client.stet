@@ -706,24 +706,20 @@ pub fn Client.extend(edit self, minutes: ExtraMinutes, used: Product?, now: Mome
     fail error.conflict("a trial strand has failed, so rinse now", code: "trial_failed")
   }
 
-  var latest_end = applied.latest_end
-  if @facts_under_timers(used) is some(facts) {
-    if not facts.instructions.conflicts(facts.hair, facts.target).is_empty() {
-      fail error.conflict(
-        "a restriction now rules the product out, so it can't stay on longer",
-        code: "restricted",
-      )
-    }
-
-    on_record = deadline.latest_end(applied.order, facts)
-    latest_end = min(on_record, latest_end else on_record)
-  }
-
-  latest = latest_end else fail error.conflict(
+  facts = @facts_under_timers(used) else fail error.conflict(
     "the limits of these timers aren't known, so rinse on time",
     code: "limits_unknown",
   )
 
+  if not facts.instructions.conflicts(facts.hair, facts.target).is_empty() {
+    fail error.conflict(
+      "a restriction now rules the product out, so it can't stay on longer",
+      code: "restricted",
+    )
+  }
+
+  on_record = deadline.latest_end(applied.order, facts)
+  latest = min(on_record, applied.latest_end else on_record)
   check_spare(latest - applied.rinse().end_minute, minutes)
   applied.put_off_rinse(minutes)
   current.application = applied

@@ -1307,10 +1307,9 @@ test "nothing that's raised or removed after the start gives the rinse more time
   with_server(() => {
     visit = ready_visit()
     _ = visit.start()
-    match each(0..4) {
+    match each(0..3) {
       0 => visit.correct(`"limit_minutes":20`, `"limit_minutes":40`)
-      1 => _ = visit.stylist.delete("/products/{visit.product_id}")
-      2 => visit.remove_entry(1)     // the bleach
+      1 => visit.remove_entry(1)     // the bleach
       else => visit.remove_entry(2)  // the product's own
     }
 
