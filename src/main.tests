@@ -1411,6 +1411,8 @@ data Model {
   apply_minutes: Int = 5,
   target: Span = span(0, 12),
   henna_clearance: Int? = none,
+  product_limit: Int = 45,
+  has_product: Bool = true,
 }
 
 fn millimeters(stretch: Span) -> List<Int> {
@@ -1491,7 +1493,8 @@ fn Model.minutes_at(self, mm: Int) -> Int {
 fn Model.limit_at(self, mm: Int) -> Int {
   entered = @trials.filter(it => it.span.from_mm <= mm < it.span.to_mm).filter_map(it => it.limit)
   earlier = @earlier_at(mm).filter_map(it => it.limit)
-  (@kinds_at(mm).0.filter_map(kind => kind.limit) + entered + earlier).min() else 45
+  timed = @kinds_at(mm).0.filter_map(kind => kind.limit)
+  (timed + entered + earlier + [@product_limit]).min() else panic("the product has a limit")
 }
 
 fn Model.check(self, reply: Reply) {
@@ -1568,6 +1571,27 @@ fn Model.check_extensions(self, visit: Visit, order: Order) {
   }
 }
 
+fn Model.tell_band(edit self, visit: Visit, kind: PastKind, age: Int, ends: Stretch) {
+  band = between(ends)
+  body = json.object().put("type", "treatment").put("kind", kind.name).put("days_ago", age)
+  status =
+    visit.answer(body.put("from_mm", band.from_mm).put("to_mm", band.to_mm).finish()).status()
+  expect status == if ends.0 == ends.1 { 400 } else { 200 }
+  if ends.0 != ends.1 {
+    @history.push(ModelTreatment { kind, age, span: band })
+    @known_days = max(@known_days, age)
+  }
+}
+
+fn Model.tell_failure(edit self, visit: Visit, ends: Stretch) {
+  tested = between(ends)
+  expect visit.failed(tested).status() == if ends.0 == ends.1 { 400 } else { 200 }
+  if ends.0 != ends.1 and not @failed.has(tested) {
+    @failed.push(tested)
+    @lasting.push(ModelEarlier { span: tested, limit: none })
+  }
+}
+
 // Takes the action on both the server and the model.
 fn Model.act(edit self, edit visit: Visit, action: Action) {
   match action {
@@ -1576,17 +1600,7 @@ fn Model.act(edit self, edit visit: Visit, action: Action) {
       @history.push(ModelTreatment { kind, age, span: span(0, 2_000) })
       @known_days = max(@known_days, age)
     }
-    :treated_band(kind, age, ends) => {
-      band = between(ends)
-      body = json.object().put("type", "treatment").put("kind", kind.name).put("days_ago", age)
-      status =
-        visit.answer(body.put("from_mm", band.from_mm).put("to_mm", band.to_mm).finish()).status()
-      expect status == if ends.0 == ends.1 { 400 } else { 200 }
-      if ends.0 != ends.1 {
-        @history.push(ModelTreatment { kind, age, span: band })
-        @known_days = max(@known_days, age)
-      }
-    }
+    :treated_band(kind, age, ends) => @tell_band(visit, kind, age, ends)
     :remove_oldest_entry => if not @history.is_empty() {
       id = visit.stylist.get(visit.client).text_at("history.0.id")
       expect visit.stylist.delete("{visit.client}/history/{id}").status() == 204
@@ -1611,14 +1625,7 @@ fn Model.act(edit self, edit visit: Visit, action: Action) {
         if limit is some(most) { @lasting.push(ModelEarlier { span: tested, limit: most }) }
       }
     }
-    :failed((one, other)) => {
-      tested = between((one, other))
-      expect visit.failed(tested).status() == if one == other { 400 } else { 200 }
-      if one != other and not @failed.has(tested) {
-        @failed.push(tested)
-        @lasting.push(ModelEarlier { span: tested, limit: none })
-      }
-    }
+    :failed(ends) => @tell_failure(visit, ends)
     :correct_product(clearance) => {
       corrected = if clearance is some(mm) { auburn(mm) } else { dye() }
       expect visit.stylist.put("/products/{visit.product_id}", corrected).status() == 200
@@ -2003,6 +2010,123 @@ test "warnings come once each and in order, even when their time has passed, and
       told = visit.failed(span(0, 10 + i))
       expect warnings_in(told) == ["trial_failed", "restricted", "over_limit"]
       expect timers_in(told) == [(0, 5), (35, 37)]
+    }
+  })
+}
+
+type ProductLimit = Int where 30 <= it <= 50
+type SomeMinutes = Int where 1 <= it <= 10
+
+// What can happen while the timers run.
+type News =
+  | treated(PastKind, FewDays, Stretch)
+  | failed(Stretch)
+  | corrected(ProductLimit, Clearance)
+  | oldest_entry_removed
+  | own_entry_removed
+  | product_deleted
+  | put_off(SomeMinutes)
+  | crash
+
+type SomeNews = List<News> where it.size <= 6
+
+// `times` has the minutes of each timer, and `first_deadline` is from the limits at the start.
+data ModelTimers { order: Order, times: List<(Int, Int)>, first_deadline: Int, entry_id: Text }
+
+fn ModelTimers.rinse_ends(self) -> Int { @times[@times.size - 1].1 }
+
+// The last minute at which the rinse can end with every millimeter within its limit.
+fn Model.deadline(self, order: Order) -> Int {
+  ends = order.steps[..order.steps.size - 1].flat_map(pass => {
+    pass.sections.flat_map(millimeters).map(mm => pass.start_minute + @limit_at(mm))
+  })
+
+  ends.min() else panic("an order covers some hair")
+}
+
+fn Model.warnings(self, running: ModelTimers) -> List<Text> {
+  var due = List<Text>()
+  if not @failed.is_empty() { due.push("trial_failed") }
+  if not @has_product { return due + ["limits_unknown"] }
+  if millimeters(@target).any(mm => @is_restricted(mm)) { due.push("restricted") }
+  if running.rinse_ends() > @deadline(running.order) { due.push("over_limit") }
+  due
+}
+
+// Tells both the server and the model. The model's history never has the product's own entry.
+fn Model.hear(edit self, visit: Visit, edit running: ModelTimers, news: News) {
+  product = "/products/{visit.product_id}"
+  match news {
+    :treated(kind, age, ends) => @tell_band(visit, kind, age, ends)
+    :failed(ends) => @tell_failure(visit, ends)
+    :corrected(limit, clearance) => {
+      body = auburn(clearance).replace(`"limit_minutes":45`, "\"limit_minutes\":{limit}")
+      expect visit.stylist.put(product, body).status() == if @has_product { 200 } else { 404 }
+      @product_limit = limit
+      @henna_clearance = clearance
+    }
+    :oldest_entry_removed => if not @history.is_empty() {
+      is_own_first = visit.stylist.get(visit.client).text_at("history.0.id") == running.entry_id
+      visit.remove_entry(if is_own_first { 1 } else { 0 })
+      _ = @history.remove(0)
+    }
+    :own_entry_removed => _ = visit.stylist.delete("{visit.client}/history/{running.entry_id}")
+    :product_deleted => {
+      _ = visit.stylist.delete(product)
+      @has_product = false
+    }
+    :put_off(minutes) => {
+      (reply, due) = (visit.extend(minutes), @warnings(running))
+      (starts, ends) = running.times[running.times.size - 1]
+      if not due.is_empty() {
+        expect conflict_in(reply) == due[0]
+      } else if ends + minutes > min(running.first_deadline, @deadline(running.order)) {
+        expect conflict_in(reply) == "over_limit"
+      } else {
+        expect reply.status() == 200
+        running.times[running.times.size - 1] = (starts + minutes, ends + minutes)
+      }
+    }
+    :crash => {
+      power_loss()
+      start([])
+    }
+  }
+}
+
+test "whatever happens after the start, the timers stay put and warn as the model does" (
+  bands: Bands,
+  target: Stretch,
+  trial_minutes: TrialMinutes,
+  happenings: SomeNews,
+) with scenarios {
+  set_time_limit(5m)
+  with_server(() => {
+    var visit = new_visit(sign_up("ann")), model = Model {}
+    _ = visit.begin(12)
+    var actions: List<Action> = [:correct_product(0), :aim(target), :nothing_else]
+    for (kind, age, ends) in bands { actions.push(:treated_band(kind, age, ends)) }
+    actions.push(:passed((0, 12), trial_minutes, none))
+    for action in actions { model.act(edit visit, action) }
+
+    shown = visit.show()
+    if shown.text_at("next.type") != "apply" { return }
+    (order, started) = (json.decode<Order>(shown.json_at("next")), visit.start())
+    expect warnings_in(started) == []
+    var running = ModelTimers {
+      order,
+      times: minutes_in(shown),
+      first_deadline: model.deadline(order),
+      entry_id: visit.stylist.get(visit.client).text_at("history.{model.history.size}.id"),
+    }
+
+    for news in happenings + [News.put_off(1)] {
+      model.hear(visit, edit running, news)
+      (now, due) = (visit.show(), model.warnings(running))
+      expect now.json_at("next.timers.0.starts_at") == started.json_at("next.timers.0.starts_at")
+      expect timers_in(now) == running.times and warnings_in(now) == due
+      expect now.contains("rinse_ends_by") == due.has("over_limit")
+      if due.has("over_limit") { expect deadline_in(now) == model.deadline(order) }
     }
   })
 }

@@ -102,7 +102,7 @@ pub fn Application.put_off_rinse(edit self, minutes: ExtraMinutes) {
 }
 
 // `seconds_until_start` is 0 once the step is due.
-data Timer {
+pub data Timer {
   action: Action,
   sections: List<Span>,
   starts_at: Moment,

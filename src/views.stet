@@ -9,7 +9,8 @@ import ./product { Product }
 import ./safety
 import ./schedule { Pace }
 import ./sections { Section }
-import ./timers { Order, Timers }
+import ./timers { Order, Timer, Timers }
+import ./warnings { Warning }
 
 // Each treatment is in one of the two lists.
 data SectionView { span: Span, present: List<Kind>, might_be_present: List<Kind> }
@@ -36,13 +37,15 @@ data Postponement { reasons: List<ReasonView> }
 data TrialView { span: Span, why: Doubt, limit_minutes: Int }
 data Trials { trials: List<TrialView> }
 
+data Running { timers: List<Timer>, warnings: List<Warning> }
+
 // What the stylist should do now.
 type Next =
   | ask(Question)
   | postpone(Postponement)
   | test(Trials)
   | apply(Order)
-  | follow_timers(Timers)
+  | follow_timers(Running)
   | done(Timers)
 
 Next is Json { tag = :member("type") }
@@ -69,9 +72,11 @@ spec fn ConsultationView.is_of(self, record: Client, used: Product?, now: Moment
   @target == current.target()
     and (if @sections.is_empty() { @allowed.is_empty() })
     and match (current.application, used) {
-      // Once the timers have started, they are all that's shown.
+      // Once the timers have started, they and their warnings are all that's shown.
       (some(applied), _) => match @next {
-        :follow_timers(shown) => shown.are_of(applied, now) and applied.is_running(now)
+        :follow_timers(shown) => Timers { timers: shown.timers }.are_of(applied, now)
+          and applied.is_running(now)
+          and warnings.are_due(shown.warnings, applied, current, record.facts_under_timers(used))
         :done(shown) => shown.are_of(applied, now) and not applied.is_running(now)
         else => false
       }
@@ -148,9 +153,8 @@ fn progress(record: Client, used: Product?, now: Moment) -> Progress {
   current = record.current()
   if current.application is some(applied) {
     shown = applied.timers(now)
-    return Progress {
-      next: if applied.is_running(now) { :follow_timers(shown) } else { :done(shown) },
-    }
+    if not applied.is_running(now) { return Progress { next: :done(shown) } }
+    return Progress { next: :follow_timers(Running { timers: shown.timers, warnings: [] }) }
   }
 
   if current.has_expired(now) {

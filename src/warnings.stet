@@ -1,0 +1,44 @@
+// What's wrong with running timers, going by what's on record now.
+import ./client { Consultation }
+import ./deadline
+import ./plan { Facts }
+import ./timers { Application }
+
+// Warnings are given in this order.
+pub type Reason = trial_failed | restricted | limits_unknown | over_limit
+
+pub data Warning { reason: Reason, text: Text, rinse_ends_by: Moment? = none }
+
+// `facts` is none if the limits and the restrictions can't be checked.
+spec fn Reason.applies(self, applied: Application, visit: Consultation, facts: Facts?) -> Bool {
+  match self {
+    :trial_failed => any report in visit.reports { report is :failed(_) }
+    :restricted => facts is some(known) and not known.instructions.allow(known.hair, known.target)
+    :limits_unknown => facts is none
+    :over_limit => facts is some(known)
+      and applied.order.steps.last() is some(rinse)
+      and not deadline.is_in_time(applied.order, known, rinse.end_minute)
+  }
+}
+
+// Whether there's a warning for just the reasons that apply, in order, and one about a limit has
+// the last moment at which the rinse could end within them all.
+pub spec fn are_due(
+  given: [Warning],
+  applied: Application,
+  visit: Consultation,
+  facts: Facts?,
+) -> Bool {
+  opaque
+  (every reason: Reason {
+    reason.applies(applied, visit, facts) == any it in given { it.reason == reason }
+  })
+    and (every i in 1..given.size { Int(given[i - 1].reason) < Int(given[i].reason) })
+    and every it in given {
+      if it.reason is :over_limit and facts is some(known) {
+        it.rinse_ends_by == applied.started + 60s * deadline.latest_end(applied.order, known)
+      } else {
+        it.rinse_ends_by is none
+      }
+    }
+}
