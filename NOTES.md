@@ -24,6 +24,8 @@ None.
 11. Putting off the rinse never moves a pass, and never makes the rinse sooner, shorter or longer. A
     request that's repeated with its `idempotency-key` moves it only once.
 12. Nothing that I report, correct or delete moves a timer.
+13. Running timers always warn me of a failed strand, and of a limit or restriction on record that they
+    break, or else that those can't be checked. The rinse can't then be put off.
 
 ## Other rules
 - Days are calendar days in UTC. An answer counts them from the day that it's given. The questions,
@@ -53,6 +55,7 @@ None.
   when they end, or when this one is deleted.
 - The product's entry may be the one that fills the history. A treatment that's reported then gets 409
   `history_full`, and isn't counted until I remove an entry and report it again.
+- While there's a `limits_unknown` warning, no limit is checked, not even a trial's. `done` has no warnings.
 - The rinse is put off by all the minutes that I ask for, or not at all. Bad `minutes` get 400 even if
   it can't be put off.
 - A later rinse keeps to the limits that held at the start, and to the limits and restrictions on record

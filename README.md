@@ -52,7 +52,7 @@ also has the map, in `sections`, and the spans where the product may go, in `all
 | `test` | Try the product on a strand for each of its `trials`, and report how each went |
 | `postpone` | Stop, for its `reasons`: `restricted`, `trial_failed` for each span that failed, `over_limit`, `no_order`, `product_deleted`, `history_full`, or `expired` after 24 hours |
 | `apply` | Read its `steps`. When you're ready for the first, start, and go by the timers in that reply |
-| `follow_timers` | Do each of its `timers` at `starts_at`. Fetch the consultation for a fresh countdown. You may put the rinse off |
+| `follow_timers` | Do each of its `timers` at `starts_at`. Heed its `warnings`, and fetch the consultation for fresh ones and a fresh countdown. You may put the rinse off |
 | `done` | The time for the rinse has ended |
 
 ## A root touch-up
@@ -80,6 +80,17 @@ While the timers run, a `treatment` answer or a `failed` trial is still saved, a
 treatment counts for restrictions and limits, but calls for no trial now. The failure becomes an earlier
 trial like any other. Other answers, passed trials and all reports after `done` get 409 `already_applied`.
 
+Every `follow_timers` has `warnings`, which go by what's on record now, and are empty when all is well.
+Each has a `reason`, and a `text` that says what to do. Each comes once at most, in this order. The product's
+own entry in the history doesn't count.
+
+| `reason` | Why | What to do |
+|-|-|-|
+| `trial_failed` | A strand has failed in this consultation | Rinse now |
+| `restricted` | The target breaks a restriction | Rinse now |
+| `limits_unknown` | Restrictions and limits can't be checked. The product was deleted, or an older build started the timers and a history entry has since been removed | Rinse no later than the timer says |
+| `over_limit` | The rinse, as timed, ends past a limit | End it by the warning's `rinse_ends_by`, which may have passed |
+
 ## Putting off the rinse
 
 While the timers of that touch-up run, Noor's grey turns out to want a little longer.
@@ -95,10 +106,8 @@ due, and the timers then run until the new one ends. A refusal gets 409, and cha
 | `error` | Why |
 |-|-|
 | `not_started`, `timers_done` | The consultation doesn't say `follow_timers` |
+| The first warning's `reason` | The timers have a warning |
 | `over_limit` | Some part would process past a limit that held at the start, or one that's on record now. The message says how many minutes are left |
-| `trial_failed` | A strand has failed since the start |
-| `restricted` | Since the start, a change to the product or the history has made the target break a restriction |
-| `limits_unknown` | The product was deleted, or an older build started the timers and a history entry has since been removed |
 
 ## Routes
 
@@ -150,8 +159,8 @@ shows that as it is now, or gets 404 if it has been deleted.
   `limit_minutes`. A `failed` one has only its `span`. A trial's `minutes` are the least that the
   part gets, and not a limit.
 - **Limits** come from the instructions and from trials, and the lowest counts. **Lowering a limit
-  doesn't move timers that are running,** and there's no warning, so rinse sooner yourself. It does
-  count when you put the rinse off. Raising or removing one after the start gives no more time.
+  doesn't move timers that are running,** so heed their warning and rinse sooner yourself. Raising or
+  removing one after the start gives no more time.
 - **Earlier trials** are the failures, and the passes with a limit, of consultations that were replaced
   or deleted. Each has an `id`, a `product_id`, the `date` that its consultation began, its `span` on
   that day, an `outcome` of `failed` or `passed`, and any `limit_minutes`. The oldest is first.
@@ -175,9 +184,9 @@ shows that as it is now, or gets 404 if it has been deleted.
 The proofs assume that the answers and the length are true, and that all of the hair grew at one pace,
 within the range, for whole calendar days. Distances are those of the day that the consultation began.
 
-An order is safe for what's on record when it's shown or started. **Running timers aren't checked
-again,** unless you put the rinse off. So a later correction to a limit, a restriction or the history
-doesn't stop them, and gives no warning.
+An order is safe for what's on record when it's shown or started. Running timers are checked again
+for each reply. **The service sends nothing by itself,** so fetch the consultation after you correct or
+delete its product, or remove an entry.
 
 **Proved:**
 - **Answers** (`interview`, `Client.answer`). An answer is saved with just the dates, kind and lengths

@@ -14,6 +14,7 @@ import ./product { Product }
 import ./safety
 import ./schedule { Pace }
 import ./timers { Application, ExtraMinutes, Order }
+import ./warnings
 
 const max_entries = 500
 const max_trials = 4_000  // That's two for every millimeter of the longest hair.
@@ -702,36 +703,35 @@ pub fn Client.extend(edit self, minutes: ExtraMinutes, used: Product?, now: Mome
     fail error.conflict("the time for the rinse has ended", code: "timers_done")
   }
 
-  if not current.failures().is_empty() {
-    fail error.conflict("a trial strand has failed, so rinse now", code: "trial_failed")
-  }
+  facts = @facts_under_timers(used)
+  if warnings.of(applied, current, facts).first() is some(first) { fail refusal(first.reason) }
 
-  facts = @facts_under_timers(used) else fail error.conflict(
-    "the limits of these timers aren't known, so rinse on time",
-    code: "limits_unknown",
-  )
+  on_record = deadline.latest_end(applied.order, facts else panic("that has a warning"))
+  spare = min(on_record, applied.latest_end else on_record) - applied.rinse().end_minute
+  if minutes > spare { fail refusal(:over_limit, spare) }
 
-  if not facts.instructions.conflicts(facts.hair, facts.target).is_empty() {
-    fail error.conflict(
-      "a restriction now rules the product out, so it can't stay on longer",
-      code: "restricted",
-    )
-  }
-
-  on_record = deadline.latest_end(applied.order, facts)
-  latest = min(on_record, applied.latest_end else on_record)
-  check_spare(latest - applied.rinse().end_minute, minutes)
   applied.put_off_rinse(minutes)
   current.application = applied
   @consultation = current
 }
 
-fn check_spare(spare: Int, minutes: ExtraMinutes) {
-  if minutes <= spare { return }
-  fail error.conflict(
-    "some hair would process past its limit, so the rinse can be put off by {max(spare, 0)} min at most",
-    code: "over_limit",
-  )
+// Why the rinse can't be put off by more than `spare` minutes.
+fn refusal(reason: warnings.Reason, spare: Int = 0) -> error.Error {
+  match reason {
+    :trial_failed => error.conflict("a trial strand has failed, so rinse now", code: "trial_failed")
+    :restricted => error.conflict(
+      "a restriction now rules the product out, so it can't stay on longer",
+      code: "restricted",
+    )
+    :limits_unknown => error.conflict(
+      "the limits of these timers aren't known, so rinse on time",
+      code: "limits_unknown",
+    )
+    :over_limit => error.conflict(
+      "some hair would process past its limit, so the rinse can be put off by {spare} min at most",
+      code: "over_limit",
+    )
+  }
 }
 
 // Drops the consultation, even if its timers are running. The history stays. `id` is for the

@@ -139,6 +139,20 @@ test "nothing that's told makes an older build's limits known again once an entr
   expect mia.extend(1, chestnut, noon) fails error.Error { code: "limits_unknown", .. }
 }
 
+test "an older build's timers warn of what's on record, or that it can't be checked" {
+  var mia = started_by_older_build()
+  expect warnings_of(mia) == []
+  mia.answer(:treatment(TreatmentAnswer { kind: :bleach, days_ago: 100 }), "d", noon)
+  expect warnings_of(mia) == [:over_limit]
+  mia.remove_entry("b")
+  expect warnings_of(mia) == [:limits_unknown]
+}
+
+fn warnings_of(mia: Client) -> List<warnings.Reason> {
+  applied = mia.current().application else panic("her timers have started")
+  warnings.of(applied, mia.current(), mia.facts_under_timers(chestnut)).map(it => it.reason)
+}
+
 test "news after the start keeps to the quotas" {
   var mia = started_by_older_build()
   keratin: Answer = :treatment(TreatmentAnswer { kind: :keratin, days_ago: 100 })

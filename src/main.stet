@@ -19,6 +19,8 @@
 //   shorter or longer. `State.rules` refuses that, whichever route tries.
 // - A rinse is put off past a limit. `State.rules` is proved to hold it to the limits at the start
 //   and those on record now, and `safety.later_rinse_is_safe` proves that the order stays safe.
+// - Running timers hide a failed strand, or a limit or a restriction that they break.
+//   `views.of_consultation` is proved to show every warning that `warnings.are_due` calls for.
 // - News that comes after the start is refused. `Client.answer` and `Client.fail_trial` are proved
 //   to take a treatment or a failure for as long as the timers run.
 // - A failure or a limit is lost when its consultation ends. `State.rules` refuses that too, and

@@ -112,7 +112,7 @@ pub data Timer {
 
 pub data Timers is Json { timers: List<Timer> }
 
-fn Application.at(self, minute: Int) -> Moment { @started + 1m * minute }
+pub fn Application.at(self, minute: Int) -> Moment { @started + 1m * minute }
 
 pub fn Application.is_running(self, now: Moment) -> Bool {
   claim result == any step in @order.steps { now < @started + 60s * step.end_minute }

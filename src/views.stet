@@ -154,7 +154,8 @@ fn progress(record: Client, used: Product?, now: Moment) -> Progress {
   if current.application is some(applied) {
     shown = applied.timers(now)
     if not applied.is_running(now) { return Progress { next: :done(shown) } }
-    return Progress { next: :follow_timers(Running { timers: shown.timers, warnings: [] }) }
+    due = warnings.of(applied, current, record.facts_under_timers(used))
+    return Progress { next: :follow_timers(Running { timers: shown.timers, warnings: due }) }
   }
 
   if current.has_expired(now) {

@@ -42,3 +42,38 @@ pub spec fn are_due(
       }
     }
 }
+
+pub fn of(applied: Application, visit: Consultation, facts: Facts?) -> List<Warning> {
+  claim are_due(result, applied, visit, facts)
+
+  var given = List<Warning>()
+  if visit.reports.any(report => report is :failed(_)) {
+    given.push(Warning { reason: :trial_failed, text: "A trial strand has failed. Rinse now." })
+  }
+
+  known = facts
+    else return given + [
+      Warning {
+        reason: :limits_unknown,
+        text: "The restrictions and limits can't be checked, so rinse no later than the timer says.",
+      },
+    ]
+
+  if not known.instructions.conflicts(known.hair, known.target).is_empty() {
+    given.push(Warning {
+      reason: :restricted,
+      text: "A restriction now rules the product out on this hair. Rinse now.",
+    })
+  }
+
+  latest = deadline.latest_end(applied.order, known)
+  if applied.rinse().end_minute > latest {
+    given.push(Warning {
+      reason: :over_limit,
+      text: "The rinse is timed to end past a limit. Finish it by minute {latest} of the timers, or rinse now if it's too late for that.",
+      rinse_ends_by: applied.at(latest),
+    })
+  }
+
+  given
+}
