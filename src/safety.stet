@@ -12,6 +12,7 @@ import ./product { Product }
 import ./schedule { Schedule }
 import ./sections { Section }
 import ./timers { Application, Order, Step }
+import ./warnings { Warning }
 
 spec fn covers(step: Step, mm: Int) -> Bool {
   any span in step.sections { span.includes(mm) }
@@ -257,4 +258,64 @@ pub proof fn no_wait_is_cut_short(
           })
     }
   }
+}
+
+// The harm that running timers must never hide. Take any treated point that's on record now, and
+// any way in which the hair can have grown that leaves it on the head.
+pub proof fn no_late_harm_is_silent(
+  given: [Warning],
+  applied: Application,
+  visit: Consultation,
+  facts: Facts,
+  treatment: Treatment,
+  point: Int,
+  age: Int,
+  moved: Int,
+) {
+  require warnings.are_due(given, applied, visit, facts) and facts.hair.treatments.has(treatment)
+  require 30 * treatment.applied.from_mm <= point < 30 * treatment.applied.to_mm
+  require treatment.ages.least <= age <= treatment.ages.most
+  require facts.hair.can_have_grown(age, moved) and point + moved < 30 * facts.hair.length_mm
+
+  // Any restriction on it has run its wait, has a clearance that the order keeps, or is warned of.
+  claim every it in facts.instructions.restrictions {
+    if stays_within(applied.order, facts.target)
+        and (it.over == treatment.kind or treatment.kind is :unknown) {
+      (it.wait_days is some(days) and age >= days)
+        or (it.clearance_mm is some(mm) and keeps_clear(applied.order, point + moved, mm))
+        or any warning in given { warning.reason is :restricted }
+    }
+  }
+
+  // It's rinsed within every limit for that treatment, or is warned of with a time that would be.
+  spec latest = deadline.latest_end(applied.order, facts)
+  claim every pass in applied.order.passes() {
+    every it in facts.instructions.timings {
+      if covers(pass, (point + moved) / 30)
+          and (it.over == treatment.kind or treatment.kind is :unknown) {
+        limit_ends = pass.start_minute + it.limit_minutes
+        latest <= limit_ends
+          and (applied.order.steps[applied.order.steps.size - 1].end_minute <= limit_ends
+            or any warning in given { warning.reason is :over_limit })
+      }
+    }
+  }
+
+  prove sections.might_have(facts.hair, treatment.kind, (point + moved) / 30)
+  prove deadline.is_in_time(applied.order, facts, latest)
+}
+
+// No route can put off a rinse that has a warning, since `State.rules` asks for `may_rinse_until`.
+pub proof fn a_warning_holds_the_rinse(
+  given: [Warning],
+  record: Client,
+  used: Product?,
+  later: Int,
+) {
+  require record.consultation is some(visit)
+    and visit.application is some(applied)
+    and warnings.are_due(given, applied, visit, record.facts_under_timers(used))
+    and applied.order.steps.last() is some(rinse)
+    and later > rinse.end_minute
+  claim if not given.is_empty() { not record.may_rinse_until(later, used) }
 }
