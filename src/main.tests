@@ -2130,3 +2130,49 @@ test "whatever happens after the start, the timers stay put and warn as the mode
     }
   })
 }
+
+// The days that the open question asks about.
+fn question_in(reply: Reply) -> (Int, Int) {
+  expect reply.text_at("next.type") == "ask"
+  (reply.int_at("next.from_days_ago"), reply.int_at("next.to_days_ago"))
+}
+
+test "an answer that's older than the question is saved, and the question is asked again"
+    with scenarios {
+  with_server(() => {
+    visit = new_visit(sign_up("ann"))
+    expect question_in(visit.begin(300)) == (0, 899)
+    expect question_in(visit.treated("bleach", 1_000)) == (0, 899)
+    expect question_in(visit.answer(`{"type":"haircut","left_mm":100,"days_ago":950}`)) == (0, 899)
+    expect question_in(visit.treated("perm", 900)) == (0, 899)
+    expect visit.stylist.get(visit.client).int_at("history.size") == 3
+
+    expect question_in(visit.treated("henna", 100)) == (100, 899)
+    expect restricted_in(visit.nothing_else()) == [span(33, 300)]
+  })
+}
+
+test "an answer that might fall within the question counts as the most recent" with scenarios {
+  with_server(() => {
+    visit = new_visit(sign_up("ann"))
+    _ = visit.begin(300)
+    vague = `{"type":"treatment","kind":"bleach","days_ago":910,"give_or_take_days":20}`
+    expect question_in(visit.answer(vague)) == (890, 899)
+    expect question_in(visit.treated("perm", 899)) == (899, 899)
+    expect spans_at(visit.nothing_else(), "next.trials") == [span(296, 299), span(299, 300)]
+  })
+}
+
+test "an answer is compared with the question as haircuts and midnight have left it"
+    with scenarios {
+  with_server(() => {
+    visit = new_visit(sign_up("ann"))
+    _ = visit.begin(100)
+    expect question_in(visit.answer(`{"type":"haircut","left_mm":10,"days_ago":240}`)) == (240, 269)
+    expect question_in(visit.treated("perm", 270)) == (240, 269)
+
+    move_clock(23h)  // The questions still count from yesterday.
+    expect question_in(visit.treated("perm", 271)) == (240, 269)
+    expect question_in(visit.treated("perm", 270)) == (269, 269)
+  })
+}
