@@ -295,8 +295,9 @@ fn Client.keep_trials(edit self, id: Str) {
   })
 }
 
-// Whether the days from `from_age` to `known_days` are just those that the answer settles. The
-// client counts days from now, and the consultation from when it began.
+// Whether the days from `from_age` to `known_days` are just those that the answer settles, given
+// the entries from before it. The client counts days from now, and the consultation from when it
+// began.
 spec fn Consultation.is_settled_by(
   self,
   answer: Answer,
@@ -306,8 +307,14 @@ spec fn Consultation.is_settled_by(
 ) -> Bool {
   opaque
   later = history.days_since(time.date(@began), time.date(now))
+  if answer.is_older_than_question(@hair(entries), later) { return @known_days == from_age }
   (every age in from_age..@known_days { answer.settles(age + later) })
     and (not answer.settles(@known_days + later) or @hair(entries).has_outgrown(@known_days))
+}
+
+spec fn Client.has_open_question(self) -> Bool {
+  opaque
+  @consultation is some(visit) and not visit.hair(@history).has_outgrown(visit.known_days)
 }
 
 // A treatment can still be told while the product is on the hair.
@@ -336,7 +343,12 @@ pub fn Client.answer(edit self, answer: Answer, entry_id: Str, now: Moment) {
       and @consultation is some(current)
       and current == Consultation { ..was, known_days: current.known_days }
       and was.known_days <= current.known_days
-      and current.is_settled_by(answer, was.known_days, @history, now)
+      and current.is_settled_by(answer, was.known_days, old @history, now)
+  }
+
+  // Whenever it was, a treatment never ends the questions. It says nothing of what came before it.
+  claim if succeeds and answer is :treatment(_) and (old self).has_open_question() {
+    @has_open_question()
   }
 
   // After the start, no timer moves, and the new entry is never taken for the product's own.

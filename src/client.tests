@@ -1,5 +1,5 @@
 import ./instructions { Instructions, Restriction }
-import ./interview { ForgottenAnswer, TreatmentAnswer }
+import ./interview { ForgottenAnswer, HaircutAnswer, TreatmentAnswer }
 import ./samples { dye_instructions, new_consultation, span }
 
 type MinuteOfDay = Int where 0 <= it < 1_440
@@ -160,4 +160,42 @@ test "news after the start keeps to the quotas" {
   expect mia.answer(keratin, "500", noon) fails error.Error { code: "history_full", .. }
   for i in 0..1_000 { mia.fail_trial(span(i % 25, 25 + i / 25), noon) }
   expect mia.fail_trial(span(30, 40), noon) fails error.Error { code: "too_many_trials", .. }
+}
+
+type SomeDays = Int where 0 <= it <= 40
+type Left = Int where 0 <= it <= 12
+
+// It's a treatment if it has no `left_mm`.
+data Told { left_mm: Left?, days_ago: SomeDays, give_or_take_days: FewDays }
+type Story = List<Told> where it.size <= 4
+
+fn question_for(mia: Client) -> interview.Question? {
+  interview.next_question(mia.current().hair(mia.history), mia.current().known_days)
+}
+
+test "in whatever order a story is told, only what might be within the question moves it on" (
+  story: Story,
+) {
+  var mia = Client { name: "Mia" }, visit = new_consultation(noon)
+  visit.length_mm = 12  // The first question goes back to 35 days ago.
+  mia.begin(visit, "a")
+  for i, Told { left_mm, days_ago, give_or_take_days } in story {
+    asked = question_for(mia) else return
+    answer: Answer = match left_mm {
+      some(mm) => :haircut(HaircutAnswer { left_mm: mm, days_ago, give_or_take_days })
+      none => :treatment(TreatmentAnswer { kind: :perm, days_ago, give_or_take_days })
+    }
+
+    mia.answer(answer, "{i}", noon) catch error.Error { code: "impossible_haircut", .. } {
+      continue
+    }
+
+    expect mia.history.last()?.id == "{i}"
+    latest = days_ago - give_or_take_days
+    if latest > asked.to_days_ago {
+      expect question_for(mia) == asked
+    } else {
+      expect mia.current().known_days == max(asked.from_days_ago, latest)
+    }
+  }
 }

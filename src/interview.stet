@@ -96,6 +96,16 @@ pub fn Answer.event(self, today: Date) -> Event? {
   }
 }
 
+// Whether it's an event from before all the time that's asked about. A client who tells of one
+// isn't answering the question, so it settles nothing.
+pub spec fn Answer.is_older_than_question(self, hair: Hair, days_later: Int) -> Bool {
+  match self {
+    :treatment(told) => hair.has_outgrown(told.days_ago - told.give_or_take_days - days_later)
+    :haircut(told) => hair.has_outgrown(told.days_ago - told.give_or_take_days - days_later)
+    :forgotten(_) | :nothing_else => false
+  }
+}
+
 // Whether the answer leaves nothing to ask about the day that was `age` days ago. An event only
 // rules out others since the latest day that it could have been, and there may be more on that day.
 pub spec fn Answer.settles(self, age: Int) -> Bool {

@@ -1598,7 +1598,7 @@ fn Model.act(edit self, edit visit: Visit, action: Action) {
     :treated(kind, age) => {
       expect visit.treated(kind.name, age).status() == 200
       @history.push(ModelTreatment { kind, age, span: span(0, 2_000) })
-      @known_days = max(@known_days, age)
+      if age < 36 { @known_days = max(@known_days, age) }
     }
     :treated_band(kind, age, ends) => @tell_band(visit, kind, age, ends)
     :remove_oldest_entry => if not @history.is_empty() {
