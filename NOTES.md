@@ -11,6 +11,7 @@ None.
 3. No schedule leaves any hair in my target processing longer than a limit that was entered for it,
    however often I put the rinse off.
 4. The questions stop only when everything older has been cut away, or my client has no more to tell.
+   An answer that's surely older than the question doesn't move them on.
 5. I'm never given a schedule while a doubtful part of my target is untested, or after a trial strand
    failed anywhere in that consultation. A treatment that I report after the start calls for no trial.
 6. I'm never given an order for a product over hair where it may have failed before, unless a trial
@@ -30,7 +31,7 @@ None.
 ## Other rules
 - Days are calendar days in UTC. An answer counts them from the day that it's given. The questions,
   the map, the target, clearances and the days left of a wait are as of the day that the consultation
-  began.
+  began. So after midnight, an answer has to be a day older to fall outside the question.
 - A haircut that today's hair couldn't have grown from is refused with 409, whether it's new or is
   already on record when a consultation begins.
 - An answer may be sent when no question is open, and the plan changes at once.

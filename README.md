@@ -139,6 +139,9 @@ shows that as it is now, or gets 404 if it has been deleted.
 - **Kinds** are `permanent_dye`, `demi_permanent_dye`, `semi_permanent_dye`, `bleach`, `henna`,
   `metallic_dye`, `perm`, `relaxer`, `keratin` and `unknown`, which counts as any of the others.
 - **Answers** go from the most recent to the oldest.
+  - A treatment or a haircut that's surely older than the question's `to_days_ago` is saved, and the same
+    question is asked again. One that might fall within the question counts as the most recent, so
+    **answers that are out of order can still skip time.**
   - A `treatment` that didn't cover the whole length has `from_mm` or `to_mm`, which say where it
     went *on that day*. A root touch-up might have `"to_mm": 20`.
   - A `haircut` has `days_ago` and `left_mm`, the longest hair that it left. If unsure, say longer.

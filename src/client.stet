@@ -346,10 +346,12 @@ pub fn Client.answer(edit self, answer: Answer, entry_id: Str, now: Moment) {
       and current.is_settled_by(answer, was.known_days, old @history, now)
   }
 
-  // Whenever it was, a treatment never ends the questions. It says nothing of what came before it.
+  // Whenever it was, a treatment never ends the questions. Having no more to tell always does.
   claim if succeeds and answer is :treatment(_) and (old self).has_open_question() {
     @has_open_question()
   }
+
+  claim if succeeds and answer is :forgotten(_) | :nothing_else { not @has_open_question() }
 
   // After the start, no timer moves, and the new entry is never taken for the product's own.
   claim if succeeds and old @consultation is some(was) and was.application is some(running) {
@@ -373,23 +375,43 @@ pub fn Client.answer(edit self, answer: Answer, entry_id: Str, now: Moment) {
   }
 
   var current = if answer is :treatment(_) { @ongoing(now) } else { @open(now) }
-
-  // An older build's timers have to name their entry while it's still the last.
-  if edit current.application is some(applied) { applied.entry_id = @own_entry_id() }
-
   told_on = time.date(max(now, current.began))  // The clock may have been set back.
+  if edit current.application is some(applied) {
+    // An older build's timers have to name their entry while it's still the last.
+    applied.entry_id = @own_entry_id()
+  } else {
+    settled = answer.settled_days(current.hair(@history), history.age_of(current.today(), told_on))
+    current.known_days = max(current.known_days, settled)
+  }
+
   if answer.event(told_on) is some(event) {
     entry = Entry { id: entry_id, event }
     check_haircuts(current.hair([entry]))
     @record(entry)
   }
 
-  if current.application is none {
-    settled = answer.settled_days(current.hair(@history), history.age_of(current.today(), told_on))
-    current.known_days = max(current.known_days, settled)
+  proof only_haircuts_move_the_horizon(current, old @history, @history)
+  @consultation = current
+}
+
+proof fn only_haircuts_move_the_horizon(visit: Consultation, before: [Entry], after: [Entry]) {
+  spec has_same_cuts = every entry: Entry {
+    if entry.event is :haircut(_) { before.has(entry) == after.has(entry) }
   }
 
-  @consultation = current
+  spec was = visit.hair(before)
+  spec now = visit.hair(after)
+  claim if has_same_cuts {
+    every age: Int { now.has_outgrown(age) == was.has_outgrown(age) }
+  }
+
+  prove if has_same_cuts {
+    every cut in was.haircuts { now.haircuts.has(cut) }
+  }
+
+  prove if has_same_cuts {
+    every cut in now.haircuts { was.haircuts.has(cut) }
+  }
 }
 
 pub fn Client.has_full_history(self) -> Bool { @history.size >= max_entries }

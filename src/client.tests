@@ -104,6 +104,7 @@ fn started_by_older_build() -> Client {
   var mia = Client { name: "Mia" }
   mia.begin(new_consultation(noon), "a")
   mia.answer(:treatment(TreatmentAnswer { kind: :bleach, days_ago: 900 }), "b", noon)
+  mia.answer(:nothing_else, "", noon)
   mia.start(chestnut, "c", noon)
   if edit mia.consultation is some(visit) and edit visit.application is some(applied) {
     applied = Application { started: applied.started, order: applied.order }

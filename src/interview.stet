@@ -117,16 +117,24 @@ pub spec fn Answer.settles(self, age: Int) -> Bool {
 }
 
 // How many days back the answer completes the history, if it's given `days_later` than the day from
-// which the hair's ages count.
+// which the hair's ages count. `hair` is as it was when the question was asked, since a haircut may
+// shorten the next one.
 pub fn Answer.settled_days(self, hair: Hair, days_later: Age) -> Age {
   claim every age in 0..result { @settles(age + days_later) }
-  claim not @settles(result + days_later) or hair.has_outgrown(result)
-
-  match self {
-    :treatment(told) => max(least_age(told.days_ago, told.give_or_take_days) - days_later, 0)
-    :haircut(told) => max(least_age(told.days_ago, told.give_or_take_days) - days_later, 0)
-    :forgotten(_) | :nothing_else => hair.horizon()
+  claim if @is_older_than_question(hair, days_later) {
+    result == 0
+  } else {
+    not @settles(result + days_later) or hair.has_outgrown(result)
   }
+
+  told_age = match self {
+    :treatment(told) => least_age(told.days_ago, told.give_or_take_days)
+    :haircut(told) => least_age(told.days_ago, told.give_or_take_days)
+    :forgotten(_) | :nothing_else => return hair.horizon()
+  }
+
+  age = max(told_age - days_later, 0)
+  if age < hair.horizon() { age } else { 0 }
 }
 
 fn least_age(days_ago: Days, give_or_take: Days) -> Age { max(days_ago - give_or_take, 0) }

@@ -679,6 +679,7 @@ test "a full history is a reason to postpone, until an entry is removed" with sc
     visit = new_visit(sign_up("ann"))
     _ = visit.begin(100)
     for _ in 0..500 { _ = visit.treated("perm", 1_000) }
+    _ = visit.nothing_else()
     expect visit.show().text_at("next.type") == "postpone"
     expect visit.show().text_at("next.reasons.0.reason") == "history_full"
     expect allowed_in(visit.show()) == [span(0, 100)]
