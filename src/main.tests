@@ -8,6 +8,7 @@ import server/scenarios {
   start, stored_rows, wait,
 }
 import server/two_worlds
+import server/verbs { Verbs }
 import ./hair { Span }
 import ./timers { Order }
 import ./samples { dye_instructions, span }
@@ -2175,5 +2176,87 @@ test "an answer is compared with the question as haircuts and midnight have left
     move_clock(23h)  // The questions still count from yesterday.
     expect question_in(visit.treated("perm", 271)) == (240, 269)
     expect question_in(visit.treated("perm", 270)) == (269, 269)
+  })
+}
+
+// Stands in for the first build, which stored each reply for the request's repeats. It makes no
+// edit, so a test first sends the write to this build, without a key.
+fn store_reply(
+  caller: http.SignedIn<Text>,
+  request: http.Request,
+  id: Str,
+  _: http.Body,
+) -> http.Response {
+  database.write(request, caller, (state, tx) => {
+    shown = consultations.reply_to_show(state, access.writer_for(tx), id, tx.now)
+    http.json_of(if request.path.ends_with("/consultation") { 201 } else { 200 }, shown)
+  })
+}
+
+fn add_first_routes(edit router: http.Router<Text>) {
+  router.write("POST /clients/:id/consultation", store_reply)
+  router.write("POST /clients/:id/consultation/answers", store_reply)
+  router.write("POST /clients/:id/consultation/trials", store_reply)
+  router.write("PUT /clients/:id/consultation/pace", store_reply)
+  router.write("POST /clients/:id/consultation/start", store_reply)
+}
+
+fn either_build() -> u8 {
+  if Env.get("BUILD") != "first" { return main() }
+  first_build() catch _ { return 1 }
+  0
+}
+
+fn first_build() {
+  with saved_state.Store = database.open() {
+    http.serve(
+      "127.0.0.1",
+      scenarios.port,
+      http.Config {},
+      sign_in,
+      http.coded_errors,
+      add_first_routes,
+      store: database.upkeep(),
+    )
+  }
+}
+
+// Leaves the write done, with its reply stored under the key as the first build would have it.
+fn Visit.send_before_upgrade(self, key: Str, write: fn(Visit) -> Reply) -> Reply {
+  done = write(self)
+  kill()
+  start(["BUILD=first"])
+  stored = write(@with_key(key))
+  expect stored.status() == done.status()
+  kill()
+  start(["BUILD=this"])
+  stored
+}
+
+test "after an upgrade, a repeated answer shows no order over henna that's been reported since"
+    with scenarios {
+  scenarios.run(either_build, () => {
+    visit = new_visit(sign_up("ann"))
+    _ = visit.begin(300)
+    expect visit.send_before_upgrade("k", it => it.nothing_else()).text_at("next.type") == "apply"
+    _ = visit.treated("henna", 100)
+    repeat = visit.with_key("k").nothing_else()
+    expect repeat.status() == 200 and repeat.text_at("next.type") == "postpone"
+    expect restricted_in(repeat) == [span(33, 300)]
+  })
+}
+
+test "after an upgrade, a repeated start shows the rinse and the countdown as they are now"
+    with scenarios {
+  scenarios.run(either_build, () => {
+    visit = new_visit(sign_up("ann"))
+    _ = visit.consult(300)
+    expect timers_in(visit.send_before_upgrade("k", it => it.start())) == [(0, 5), (35, 37)]
+    _ = visit.extend(8)
+    visit.go_to_minute(33)
+    repeat = visit.with_key("k").start()
+    expect repeat.status() == 200 and timers_in(repeat) == [(0, 5), (43, 45)]
+    expect repeat.int_at("next.timers.1.seconds_until_start") == 600
+    expect visit.history_kinds() == ["permanent_dye"]
   })
 }
