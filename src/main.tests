@@ -781,13 +781,18 @@ fn Visit.send(self, write: Write) -> Reply {
   }
 }
 
-test "whatever has happened since, a repeat saves nothing and shows what a fetch would"
+test "whichever build answered and whatever followed, a repeat saves nothing and shows what a fetch would"
     with scenarios {
-  (write, meanwhile) = (each(Write.all), each(Meanwhile.all))
-  with_server(() => {
+  (write, meanwhile, is_upgraded) = (each(Write.all), each(Meanwhile.all), each(false, true))
+  scenarios.run(either_build, () => {
     visit = ready_visit()
     if write is :extend { _ = visit.start() }
-    first = visit.with_key("k").send(write)
+    first = if is_upgraded {
+      visit.send_before_upgrade("k", it => it.send(write))
+    } else {
+      visit.with_key("k").send(write)
+    }
+
     expect first.status() == if write is :begin { 201 } else { 200 }
 
     wait(500ms)  // So that no countdown is about to tick.
@@ -2198,7 +2203,9 @@ fn add_first_routes(edit router: http.Router<Text>) {
   router.write("POST /clients/:id/consultation/answers", store_reply)
   router.write("POST /clients/:id/consultation/trials", store_reply)
   router.write("PUT /clients/:id/consultation/pace", store_reply)
+  router.write("PUT /clients/:id/consultation/target", store_reply)
   router.write("POST /clients/:id/consultation/start", store_reply)
+  router.write("POST /clients/:id/consultation/extend", store_reply)
 }
 
 fn either_build() -> u8 {
