@@ -27,6 +27,7 @@ None.
 12. Nothing that I report, correct or delete moves a timer.
 13. Running timers always warn me of a failed strand, and of a limit or restriction on record that they
     break, or else that those can't be checked. The rinse can't then be put off.
+14. A repeated request never shows an old order or countdown, whichever build first answered it.
 
 ## Other rules
 - Days are calendar days in UTC. An answer counts them from the day that it's given. The questions,

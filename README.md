@@ -125,7 +125,7 @@ due, and the timers then run until the new one ends. A refusal gets 409, and cha
 
 Lists take `?limit=` and `?from=`, which is the last page's `next`. A write that repeats an
 `idempotency-key` header within a day is saved once. If its reply is a consultation, the repeat
-shows that as it is now, or gets 404 if it has been deleted.
+shows that as it is now, whichever build first answered it, or gets 404 if it has been deleted.
 
 - **Lengths** are millimeters from the scalp, up to 2,000. `length_mm` is the longest hair, and
   `growth` is in millimeters per 30 days. All of a client's hair is taken to grow at one pace, which is

@@ -113,8 +113,9 @@ fn abandon(caller: SignedIn<Text>, request: Request, id: Str) -> Response {
   })
 }
 
-// Saves an edit to the client, and replies with their consultation. That reply is never stored for
-// a repeat of the request, by which time its countdown or its order could be unsafe to follow.
+// Saves an edit to the client, and replies with their consultation. A repeat of the request gets a
+// fresh reply, since the first one's countdown or order could be unsafe to follow by then. So none
+// is stored, and any that an older build stored is ignored.
 inline fn change(
   caller: SignedIn<Text>,
   request: Request,
@@ -122,7 +123,7 @@ inline fn change(
   status: u16,
   make_edit: pure fn(edit Client, State, edit Tx) fails error.Error,
 ) -> Response {
-  database.write(request, caller, (state, tx) => {
+  written = database.write(request, caller, (state, tx) => {
     viewer = access.writer_for(tx)
     var record = viewer.client(state, id)
     make_edit(edit record, state, edit tx)
@@ -134,8 +135,10 @@ inline fn change(
     tx.mark_response_secret()
     http.json_of(status, shown)
   }) catch error.Error { code: "already_done", .. } {
-    http.json_of(status, show(caller, request, id))
+    return http.json_of(status, show(caller, request, id))
   }
+
+  if written.is_repeat { http.json_of(status, show(caller, request, id)) } else { written }
 }
 
 // The product is read afresh each time, so that a correction to its instructions counts at once.

@@ -26,7 +26,8 @@
 // - A failure or a limit is lost when its consultation ends. `State.rules` refuses that too, and
 //   `safety.no_earlier_trial_is_overlooked` proves that orders heed it wherever its hair has moved.
 // - A quota hides a failure. `Client.fail_trial` is proved to leave all of that hair on record.
-// - A repeated request is shown an old order or countdown. `consultations.change` stores no reply.
+// - A repeated request is shown an old order or countdown. `consultations.change` stores no reply,
+//   and replays none that an older build stored.
 // - Someone reads another stylist's rows. access.stet's claims refuse that, whichever route tries,
 //   and privacy.stet proves that fetching by id doesn't depend on them.
 // - Someone changes another stylist's rows. `State.rules` refuses that, whichever route tries.
