@@ -2267,3 +2267,30 @@ test "after an upgrade, a repeated start shows the rinse and the countdown as th
     expect visit.history_kinds() == ["permanent_dye"]
   })
 }
+
+test "whatever fails, news that races a later rinse is kept, and nothing moves after it"
+    with scenarios {
+  with_server(() => {
+    visit = started_visit()
+    replies = simulate(() => tasks.map_index(3, i => match i {
+      0 => visit.with_key("extend").extend(8)
+      1 => visit.with_key("henna").treated("henna", 100)
+      else => visit.failed(span(0, 30))
+    }))
+
+    power_loss()
+    start([])
+    visit.go_to_minute(30)  // The faults may have taken a while.
+    now = visit.show()
+    if replies[0].end is :status(200) { expect timers_in(now) == [(0, 5), (43, 45)] }
+    if replies[0].end is :status(409) { expect timers_in(now) == [(0, 5), (35, 37)] }
+    for i, reason in ["restricted", "trial_failed"] {
+      if replies[i + 1].end is :status(200) {
+        expect warnings_in(now).has(reason) and timers_in(now) == timers_in(replies[i + 1])
+      }
+    }
+
+    expect visit.with_key("henna").treated("henna", 100).status() == 200
+    expect visit.history_kinds() == ["permanent_dye", "henna"]
+  })
+}

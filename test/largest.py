@@ -14,6 +14,7 @@ KINDS = ["permanent_dye", "demi_permanent_dye", "semi_permanent_dye", "bleach", 
 LENGTH, ENTRIES, TRIALS, RULES, LIMIT = 2000, 500, 4000, 50, 720
 WITH_EARLIER = "--with-earlier-trials" in sys.argv  # That takes over a minute, so it's run from slow/.
 FAILURES, EARLIER = 1000, 5000 if WITH_EARLIER else 0
+LATE_FAILURES = FAILURES if WITH_EARLIER else 10
 headers = {"Content-Type": "application/json"}
 slowest = {}
 
@@ -70,6 +71,25 @@ def put_off_rinse(visit, view, limits, ends):
         ends = later
     assert call("POST", visit + "/extend", {"minutes": 1}, 409)["error"] == "over_limit"
     return ends
+
+
+def report_late(client, product_id, ends):
+    """Gives the timers every warning that they can have at once. None of it moves them."""
+    visit, henna = client + "/consultation", {"type": "treatment", "kind": "henna", "days_ago": 0}
+    assert call("GET", visit)["next"]["warnings"] == []
+    assert call("POST", visit + "/answers", henna, 409)["error"] == "history_full"
+    call("DELETE", f"{client}/history/{call('GET', client)['history'][0]['id']}", status=204)
+    call("POST", visit + "/answers", henna)
+    for i in range(LATE_FAILURES):
+        call("POST", visit + "/trials", {"outcome": "failed", "span": span(2 * i, 2 * i + 2)})
+
+    stricter = product(36500)
+    stricter["instructions"]["limit_minutes"] = 30
+    call("PUT", "/products/" + product_id, stricter)
+    shown = call("GET", visit)["next"]
+    assert [warning["reason"] for warning in shown["warnings"]] == ["trial_failed", "restricted", "over_limit"]
+    assert [timer["ends_at"] for timer in shown["timers"]] == ends
+    assert call("POST", visit + "/extend", {"minutes": 1}, 409)["error"] == "trial_failed"
 
 
 def leave_earlier_trials(visit, new_visit):
@@ -148,6 +168,7 @@ try:
     server = start()
     assert [timer["ends_at"] for timer in call("GET", visit)["next"]["timers"]] == ends
     assert len(call("GET", client)["history"]) == ENTRIES
+    report_late(client, product_id, ends)
 
     # Every entry is now a reason to postpone, and the history has no room for another.
     strict_id = call("POST", "/products", product(36500), 201)["id"]
@@ -155,10 +176,10 @@ try:
 
     # Deleting is never refused, and drops nothing. Past the quota, some have to be removed.
     earlier = call("GET", client)["earlier_trials"]
-    assert len(earlier) == EARLIER + TRIALS
+    assert len(earlier) == EARLIER + TRIALS + LATE_FAILURES
     if WITH_EARLIER:
         assert call("POST", visit, new_visit, 409)["error"] == "too_many_earlier_trials"
-        for trial in earlier[:TRIALS]:
+        for trial in earlier[:TRIALS + LATE_FAILURES]:
             call("DELETE", f"{client}/earlier_trials/{trial['id']}", status=204)
     call("POST", visit, {"product_id": strict_id, "length_mm": LENGTH, "growth": {"slowest": 1, "fastest": 60},
                          "pace": {"apply_minutes": 120, "rinse_minutes": 120}}, 201)
