@@ -14,7 +14,7 @@ is for one stretch of the hair, its *target*, such as the roots or the whole len
     tmp/main
 
 It listens on `HOST` and `PORT` (127.0.0.1:8080), and keeps its data in the folder `DATA` (data/).
-A build from before the rinse could be put off can't read what this one saves, so going back takes a backup.
+A build from before the rinse could be put off can't read this one's timers, so going back takes a backup.
 
 ## A consultation
 
@@ -193,8 +193,10 @@ delete its product, or remove an entry.
 
 **Proved:**
 - **Answers** (`interview`, `Client.answer`). An answer is saved with just the dates, kind and lengths
-  that were told. The questions skip no day that it leaves open. Only a haircut can be refused for
-  what it says.
+  that were told. The questions skip no day that it leaves open, if it really is the most recent. One that's
+  surely older than the question counts no day as answered for, and no treatment ends the questions. Only a
+  haircut can be refused for what it says. While the timers run, a treatment is saved if the history has
+  room, and any other answer is refused.
 - **History** (`history.hair_on`). Every saved treatment and haircut is used, with the ages that its
   dates give, and no other is.
 - **Questions** (`plan.decide`). They stop when the slowest growth and the haircuts leave no hair that's
@@ -210,9 +212,9 @@ delete its product, or remove an entry.
 - **Earlier trials** (`earlier.findings`, `safety.no_earlier_trial_is_overlooked`). A product goes on hair
   that one of its earlier trials might be on only after a new trial has passed there, and within the earlier
   limit. Other products' trials don't count. Removing one changes nothing else on record.
-- **Failures** (`Client.fail_trial`, `plan.decide`). All the hair that's reported as failed in an open
-  consultation is on record as failed, even at the quota. Once the questions are over, the plan has a
-  reason for each saved span.
+- **Failures** (`Client.fail_trial`, `plan.decide`). All the hair that's reported as failed, in an open
+  consultation or while its timers run, is on record as failed, even at the quota. Once the questions are
+  over, the plan has a reason for each saved span.
 - **Any order that's shown or started** (`safety.is_safe`):
   - comes after the questions are over, with no failed trial in this consultation
   - keeps a restriction's clearance from wherever its treatment can have moved to. With no clearance,
@@ -234,6 +236,12 @@ delete its product, or remove an entry.
     no room for an order's product. An order is shown exactly when it can be started.
 - **Timers** (`timers`, `views`). There's one for each step of the saved order, at that step's minutes
   after the start. Starting adds the product to the history, on the target.
+- **Warnings** (`warnings.are_due`, `views`, `safety.no_late_harm_is_silent`).
+  - Running timers have a warning for exactly the reasons that apply, once each and in order.
+  - Unless there's a `limits_unknown`, any restriction or limit that they break is warned of, wherever a
+    treatment on record can have moved to. Only the entry that's taken for the product's own is left out.
+  - `rinse_ends_by` is the last moment at which the rinse could end within every limit on record.
+  - No route can put off a rinse that has a warning.
 - **Putting off the rinse** (`Client.extend`, `deadline.latest_end`, `safety.later_rinse_is_safe`).
   - The rinse starts and ends just those minutes later, and nothing else on record changes. A refusal
     changes nothing.
@@ -245,7 +253,7 @@ delete its product, or remove an entry.
     once a history entry has been removed.
 - **For every route that saves** (`State.rules`):
   - Timers start only with a safe order, and with a history entry for the target. That target never changes.
-  - Running timers change only by putting the rinse off, as above. They're dropped only if their
+  - Running timers move only by putting the rinse off, as above. They're dropped only if their
     consultation or client is deleted.
   - A consultation begins with nothing answered for or tested, and keeps its trials, their limits and its
     failures. Losing a history entry begins the questions again.
@@ -278,8 +286,11 @@ trials, revisions, lost history and running timers are also checked at every cha
   saved keeps its trials and is for the whole length.
 - How far a haircut narrows the doubt about a treatment that it doesn't remove, and that neighboring
   sections differ. The map is also compared with simulated strands.
-- A repeated write never shows an old order or countdown, and puts the rinse off only once.
+- A repeated write never shows an old order or countdown, and puts the rinse off only once. The gate tries
+  an upgrade from a stand-in for the first build, and slow/upgrade_from_first_build.py from the real one.
 - Which refusal is given when the rinse can't be put off, and the minutes that it says are left.
+- The wording of warnings, and that an older build's timers find their product's entry.
+- The question that's asked again after an old haircut reaches just as far back.
 - Lists and writes give nothing away to another stylist.
 - Saved data survives crashes and power losses, requests that race act one at a time, and the largest
   consultation works. With the most earlier trials, that's slow/largest_with_earlier_trials.sh, which
