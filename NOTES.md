@@ -9,25 +9,23 @@ None.
    that's nearer to it than its restriction allows, however I choose or change the target. A
    restriction with no clearance holds wherever the treatment is.
 3. No schedule leaves any hair in my target processing longer than a limit that was entered for it,
-   however often I put the rinse off.
+   however often I put the rinse off. A limit that I entered with a trial holds for that product while
+   that hair might remain, unless I remove it.
 4. The questions stop only when everything older has been cut away, or my client has no more to tell.
    An answer that's surely older than the question doesn't move them on.
-5. I'm never given a schedule while a doubtful part of my target is untested, or after a trial strand
-   failed anywhere in that consultation. A treatment that I report after the start calls for no trial.
-6. I'm never given an order for a product over hair where it may have failed before, unless a trial
-   there has passed in this consultation, or I removed the earlier one.
-7. A limit that I entered with a trial holds for that product while that hair might remain, unless I
-   remove it.
-8. Nobody else can see or change my clients, their earlier trials or my products.
-9. What I was told is saved stays saved, including running timers and a rinse's new time.
-10. An order covers each millimeter of my target just once, and no other hair, and the history records
-    where it went.
-11. Putting off the rinse never moves a pass, and never makes the rinse sooner, shorter or longer. A
-    request that's repeated with its `idempotency-key` moves it only once.
-12. Nothing that I report, correct or delete moves a timer.
-13. Running timers always warn me of a failed strand, and of a limit or restriction on record that they
-    break, or else that those can't be checked. The rinse can't then be put off.
-14. A repeated request never shows an old order or countdown, whichever build first answered it.
+5. I'm never given a schedule after a trial strand failed anywhere in that consultation, or while a
+   doubtful part of my target has passed no trial in it. Hair where the product may have failed before is
+   doubtful, unless I removed that earlier trial. A treatment that I report after the start calls for no trial.
+6. An order covers each millimeter of my target just once, and no other hair, and the history records
+   where it went.
+7. Nothing that I report, correct or delete moves a timer. Only putting off the rinse does, and that
+   never moves a pass, or makes the rinse sooner, shorter or longer.
+8. Running timers always warn me of a failed strand, and of a limit or restriction on record that they
+   break, or else that those can't be checked. The rinse can't then be put off.
+9. A request that's repeated with its `idempotency-key` puts the rinse off only once, and never shows an
+   old order or countdown, whichever build first answered it.
+10. What I was told is saved stays saved, including running timers and a rinse's new time.
+11. Nobody else can see or change my clients, their earlier trials or my products.
 
 ## Other rules
 - Days are calendar days in UTC. An answer counts them from the day that it's given. The questions,

@@ -64,7 +64,7 @@ spec fn times_each_part(order: Order, rinse: Step, facts: Facts) -> Bool {
   }
 }
 
-// Rules 2 to 7 of NOTES.md, and what rule 10 says of an order.
+// Rules 2 to 5 of NOTES.md, and what rule 6 says of an order.
 pub spec fn is_safe(order: Order, facts: Facts) -> Bool {
   opaque
   facts.hair.has_outgrown(facts.known_days)
