@@ -12,92 +12,16 @@ import server/verbs { Verbs }
 import ./hair { Span }
 import ./timers { Order }
 import ./samples { dye_instructions, span }
+import ./scenes/replies {
+  allowed_in, conflict_in, deadline_in, each_at, minutes_in, parts_in, question_in, requests_in,
+  restricted_in, spans_at, target_in, timers_in, warnings_in,
+}
+import ./scenes/visit {
+  Visit, Write, auburn, dye, failed_visit, log_in, new_visit, ready_visit, sign_up, started_visit,
+  twice_failed_visit, village_visit,
+}
 
 fn with_server(scenario: fn()) { scenarios.run(main, scenario) }
-
-fn sign_up(name: Str) -> TestClient {
-  as_user(name).with_login(anonymous().post("/join", "name={name}&password={name}+password", :form))
-}
-
-fn log_in(name: Str) -> TestClient {
-  as_user(name)
-    .with_login(anonymous().post("/login", "name={name}&password={name}+password", :form))
-}
-
-fn dye(name: Str = "Chestnut") -> Text {
-  json.object()
-    .put("name", name)
-    .put("kind", "permanent_dye")
-    .put("instructions", dye_instructions())
-    .finish()
-}
-
-// A stylist with one client and one product.
-data Visit { stylist: TestClient, client: Text, product_id: Text }
-
-fn new_visit(stylist: TestClient) -> Visit {
-  id = stylist.post("/clients", json.object().put("name", "{stylist.name}'s client").finish())
-    .text_at("id")
-  product_id = stylist.post("/products", dye("{stylist.name}'s dye")).text_at("id")
-  Visit { stylist, client: "/clients/{id}", product_id }
-}
-
-// The hair grows by 10 to 15 mm in 30 days.
-fn Visit.begin(self, length_mm: Int, target: Span? = none) -> Reply {
-  growth = json.object().put("slowest", 10).put("fastest", 15)
-  pace = json.object().put("apply_minutes", 5).put("rinse_minutes", 2)
-  body = json.object()
-    .put("product_id", @product_id)
-    .put("length_mm", length_mm)
-    .object("growth", growth)
-    .object("pace", pace)
-  aimed = if target is some(chosen) { body.put("target", chosen) } else { body }
-  @stylist.post("{@client}/consultation", aimed.finish())
-}
-
-fn Visit.show(self) -> Reply { @stylist.get("{@client}/consultation") }
-
-fn Visit.answer(self, body: Str) -> Reply { @stylist.post("{@client}/consultation/answers", body) }
-
-fn Visit.treated(self, kind: Str, days_ago: Int) -> Reply {
-  @answer(
-    json.object().put("type", "treatment").put("kind", kind).put("days_ago", days_ago).finish()
-  )
-}
-
-fn Visit.nothing_else(self) -> Reply { @answer(`{"type":"nothing_else"}`) }
-
-fn Visit.report(self, body: Str) -> Reply { @stylist.post("{@client}/consultation/trials", body) }
-
-fn Visit.passed(self, tested: Span, minutes: Int) -> Reply {
-  @report(
-    json.object().put("outcome", "passed").put("span", tested).put("minutes", minutes).finish()
-  )
-}
-
-fn Visit.failed(self, tested: Span) -> Reply {
-  @report(json.object().put("outcome", "failed").put("span", tested).finish())
-}
-
-fn Visit.aim(self, target: Span) -> Reply {
-  @stylist.put("{@client}/consultation/target", json.encode(target))
-}
-
-fn Visit.start(self) -> Reply { @stylist.post("{@client}/consultation/start", "") }
-
-fn Visit.extend(self, minutes: Int) -> Reply {
-  @stylist.post("{@client}/consultation/extend", json.object().put("minutes", minutes).finish())
-}
-
-// Fresh roots, dyed middles and bleached ends, with doubt at 30 to 45 mm and at 240 to 360 mm.
-fn village_visit() -> Visit {
-  visit = new_visit(sign_up("ann"))
-  _ = visit.begin(450)
-  _ = visit.treated("permanent_dye", 90)
-  _ = visit.treated("bleach", 720)
-  _ = visit.nothing_else()
-  visit
-}
 
 // One stylist. The tests that use this find each route by themselves, and copy the requests that
 // are sent here for those that they couldn't make up.
@@ -411,69 +335,12 @@ test "a failed trial stands, whatever is reported after it" with scenarios {
   })
 }
 
-// Its sections are 0 to 30, 30 to 45 and 45 to 300 mm, and the first and the last have failed.
-fn twice_failed_visit() -> Visit {
-  visit = new_visit(sign_up("ann"))
-  _ = visit.begin(300)
-  _ = visit.treated("permanent_dye", 90)
-  _ = visit.nothing_else()
-  for tested in [span(200, 300), span(0, 30), span(200, 300)] {
-    expect visit.failed(tested).status() == 200
-  }
-
-  visit
-}
-
-// The JSON of one field in each item of a list.
-fn each_at(reply: Reply, list: Str, field: Str) -> List<Text> {
-  List.filled_by(reply.int_at("{list}.size"), i => reply.json_at("{list}.{i}.{field}"))
-}
-
-fn spans_at(reply: Reply, list: Str) -> List<Span> {
-  each_at(reply, list, "span").map(it => json.decode<Span>(it))
-}
-
 test "each span that failed is a reason to postpone, once, in the order reported" with scenarios {
   with_server(() => {
     shown = twice_failed_visit().show()
     expect spans_at(shown, "next.reasons") == [span(200, 300), span(0, 30)]
     expect each_at(shown, "next.reasons", "reason") == [`"trial_failed"`, `"trial_failed"`]
   })
-}
-
-// Begins a consultation, and has nothing to add to the history.
-fn Visit.consult(self, length_mm: Int, target: Span? = none) -> Reply {
-  expect @begin(length_mm, target).status() == 201
-  @nothing_else()
-}
-
-// A session may not last that long.
-fn Visit.come_back(edit self, days_later: Int) {
-  move_clock(24h * days_later)
-  @stylist = log_in(@stylist.name)
-}
-
-// 300 mm of untreated hair, which has failed a trial.
-fn failed_visit(tested: Span) -> Visit {
-  visit = new_visit(sign_up("ann"))
-  _ = visit.consult(300)
-  expect visit.failed(tested).status() == 200
-  visit
-}
-
-// Each trial that's asked for, with its `why` and its limit.
-fn requests_in(reply: Reply) -> List<(Span, Text, Int)> {
-  expect reply.text_at("next.type") == "test"
-  spans = spans_at(reply, "next.trials")
-  List.filled_by(spans.size, i => {
-    (spans[i], reply.text_at("next.trials.{i}.why"), reply.int_at("next.trials.{i}.limit_minutes"))
-  })
-}
-
-// The minutes at which each step of the order starts and ends.
-fn minutes_in(reply: Reply) -> List<(Int, Int)> {
-  expect reply.text_at("next.type") == "apply"
-  json.decode<Order>(reply.json_at("next")).steps.map(it => (Int(it.start_minute), it.end_minute))
 }
 
 test "hair that has failed needs a new pass in each later consultation" with scenarios {
@@ -553,11 +420,6 @@ test "a failure stays with its own product and client, through a correction and 
   })
 }
 
-fn Visit.limited(self, tested: Span, minutes: Int, limit: Int) -> Reply {
-  body = json.object().put("outcome", "passed").put("span", tested).put("minutes", minutes)
-  @report(body.put("limit_minutes", limit).finish())
-}
-
 test "a trial's limit holds in later consultations, even after a new pass" with scenarios {
   with_server(() => {
     visit = new_visit(sign_up("ann"))
@@ -568,13 +430,6 @@ test "a trial's limit holds in later consultations, even after a new pass" with 
     expect visit.passed(span(0, 310), 14).text_at("next.reasons.0.reason") == "over_limit"
     expect minutes_in(visit.passed(span(0, 310), 13)) == [(0, 5), (18, 20)]
   })
-}
-
-fn Visit.earlier_spans(self) -> List<Span> { spans_at(@stylist.get(@client), "earlier_trials") }
-
-// The path of one of the client's earlier trials.
-fn Visit.earlier_trial(self, i: Int) -> Text {
-  "{@client}/earlier_trials/{@stylist.get(@client).text_at("earlier_trials.{i}.id")}"
 }
 
 test "earlier trials are listed as they were reported, and dated from when their consultation began"
@@ -657,13 +512,6 @@ test "a limit that's entered with a trial can take a faster pace" with scenarios
       visit.stylist.put("{visit.client}/consultation/pace", `{"apply_minutes":4,"rinse_minutes":2}`)
     expect faster.int_at("next.steps.1.end_minute") == 16
   })
-}
-
-fn ready_visit() -> Visit {
-  visit = village_visit()
-  _ = visit.passed(span(30, 45), 20)
-  _ = visit.passed(span(240, 360), 10)
-  visit
 }
 
 test "only a consultation that has a schedule can start" with scenarios {
@@ -753,10 +601,6 @@ test "a failed trial that races a start either stops it or holds its rinse" with
   })
 }
 
-fn Visit.with_key(self, key: Str) -> Visit {
-  Visit { ..self, stylist: @stylist.with_header("idempotency-key", key) }
-}
-
 test "a start that's sent again doesn't wind the countdown back" with scenarios {
   with_server(() => {
     visit = ready_visit().with_key("k")
@@ -766,20 +610,7 @@ test "a start that's sent again doesn't wind the countdown back" with scenarios 
   })
 }
 
-type Write = begin | answer | trial | pace | target | start | extend
 type Meanwhile = time_passes | trial_fails | henna_is_remembered | product_is_corrected | dropped
-
-fn Visit.send(self, write: Write) -> Reply {
-  match write {
-    :begin => @begin(450)
-    :answer => @treated("permanent_dye", 400)
-    :trial => @passed(span(30, 45), 20)
-    :pace => @stylist.put("{@client}/consultation/pace", `{"apply_minutes":4,"rinse_minutes":2}`)
-    :target => @aim(span(0, 45))
-    :start => @start()
-    :extend => @extend(1)
-  }
-}
 
 test "whichever build answered and whatever followed, a repeat saves nothing and shows what a fetch would"
     with scenarios {
@@ -830,19 +661,6 @@ test "hair grows by 6 to 18 mm in 30 days, unless the stylist says otherwise" wi
     _ = visit.treated("bleach", 30)
     expect visit.nothing_else().json_at("next.trials.0.span") == `{"from_mm":6,"to_mm":18}`
   })
-}
-
-fn target_in(reply: Reply) -> Span { json.decode<Span>(reply.json_at("target")) }
-
-// The parts of each step in the order.
-fn parts_in(reply: Reply) -> List<List<Span>> {
-  each_at(reply, "next.steps", "sections").map(it => json.decode<List<Span>>(it))
-}
-
-// Where the history's newest entry went.
-fn Visit.last_applied(self) -> Span {
-  shown = @stylist.get(@client)
-  json.decode<Span>(shown.json_at("history.{shown.int_at("history.size") - 1}.event.applied"))
 }
 
 test "a consultation that's begun without a target is for the whole length" with scenarios {
@@ -992,23 +810,6 @@ test "whatever fails, a start that races changes of target times and records jus
   })
 }
 
-// Chestnut, with a clearance on its henna restriction.
-fn auburn(clearance_mm: Int = 20) -> Text {
-  dye("Auburn").replace(`"over":"henna"`, "\"over\":\"henna\",\"clearance_mm\":{clearance_mm}")
-}
-
-fn Visit.with_product(self, body: Str) -> Visit {
-  Visit { ..self, product_id: @stylist.post("/products", body).text_at("id") }
-}
-
-fn allowed_in(reply: Reply) -> List<Span> { json.decode<List<Span>>(reply.json_at("allowed")) }
-
-// The span of each reason, all of which have to be restrictions.
-fn restricted_in(reply: Reply) -> List<Span> {
-  expect each_at(reply, "next.reasons", "reason").all(it => it == `"restricted"`)
-  spans_at(reply, "next.reasons")
-}
-
 test "old henna at the tips lets the roots be done, if the product has a clearance" with scenarios {
   with_server(() => {
     chestnut = new_visit(sign_up("ann"))
@@ -1110,36 +911,6 @@ test "the allowed spans ignore trials, and are shown only with the sections" wit
     expect shown.int_at("sections.size") == 0 and allowed_in(shown) == []
     expect target_in(shown) == span(0, 30)
   })
-}
-
-// 300 mm of untreated hair, whose rinse is from minute 35 to 37 and has to end by 45.
-fn started_visit() -> Visit {
-  visit = new_visit(sign_up("ann"))
-  _ = visit.consult(300)
-  expect visit.start().status() == 200
-  visit
-}
-
-// The minutes at which each timer starts and ends, counting from the start of the first.
-fn timers_in(reply: Reply) -> List<(Int, Int)> {
-  starts = each_at(reply, "next.timers", "starts_at").map(it => json.decode<Moment>(it))
-  ends = each_at(reply, "next.timers", "ends_at").map(it => json.decode<Moment>(it))
-  List.filled_by(
-    starts.size,
-    i => (whole_minutes(starts[i] - starts[0]), whole_minutes(ends[i] - starts[0])),
-  )
-}
-
-fn whole_minutes(time: Duration) -> Int {
-  expect time.micros() % 60_000_000 == 0
-  time.seconds() / 60
-}
-
-// Moves the clock to just before this minute of the timers, so that a request is handled within a
-// second of it.
-fn Visit.go_to_minute(self, minute: Int) {
-  started = json.decode<Moment>(@show().json_at("next.timers.0.starts_at"))
-  move_clock(started + 1m * minute - 500ms - Moment.from_ms(scenarios.checkpoint().at))
 }
 
 test "a rinse that's put off has a new countdown, and outlasts a restart" with scenarios {
@@ -1280,16 +1051,6 @@ test "a trial's limit stops the rinse from being put off, in its own consultatio
     _ = visit.start()
     visit.use_up(2)
   })
-}
-
-fn Visit.correct(self, from: Str, to: Str) {
-  expect dye().contains(from)
-  expect @stylist.put("/products/{@product_id}", dye().replace(from, to)).status() == 200
-}
-
-fn Visit.remove_entry(self, i: Int) {
-  id = @stylist.get(@client).text_at("history.{i}.id")
-  expect @stylist.delete("{@client}/history/{id}").status() == 204
 }
 
 test "a limit that's lowered after the start counts for a later rinse, and moves nothing itself"
@@ -1883,30 +1644,6 @@ test "extensions that race never go past a limit together, and a twin counts onc
   })
 }
 
-fn Visit.history_kinds(self) -> List<Text> {
-  each_at(@stylist.get(@client), "history", "event.kind").map(it => json.decode<Text>(it))
-}
-
-// The `error` of a reply, which has to be a 409.
-fn conflict_in(reply: Reply) -> Text {
-  expect reply.status() == 409
-  reply.text_at("error")
-}
-
-// The reason of each warning.
-fn warnings_in(reply: Reply) -> List<Text> {
-  expect reply.status() == 200 and reply.text_at("next.type") == "follow_timers"
-  expect each_at(reply, "next.warnings", "text").all(it => it.lower_ascii().contains("rinse"))
-  each_at(reply, "next.warnings", "reason").map(it => json.decode<Text>(it))
-}
-
-// The minute of the timers by which the last warning says that the rinse has to end.
-fn deadline_in(reply: Reply) -> Int {
-  last = reply.int_at("next.warnings.size") - 1
-  ends_by = json.decode<Moment>(reply.json_at("next.warnings.{last}.rinse_ends_by"))
-  whole_minutes(ends_by - json.decode<Moment>(reply.json_at("next.timers.0.starts_at")))
-}
-
 test "henna that's remembered after the start is saved, and holds the rinse until it's removed"
     with scenarios {
   with_server(() => {
@@ -2136,12 +1873,6 @@ test "whatever happens after the start, the timers stay put and warn as the mode
       if due.has("over_limit") { expect deadline_in(now) == model.deadline(order) }
     }
   })
-}
-
-// The days that the open question asks about.
-fn question_in(reply: Reply) -> (Int, Int) {
-  expect reply.text_at("next.type") == "ask"
-  (reply.int_at("next.from_days_ago"), reply.int_at("next.to_days_ago"))
 }
 
 test "an answer that's older than the question is saved, and the question is asked again"
