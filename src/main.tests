@@ -13,12 +13,12 @@ import ./hair { Span }
 import ./timers { Order }
 import ./samples { dye_instructions, span }
 import ./scenes/replies {
-  allowed_in, conflict_in, deadline_in, each_at, minutes_in, parts_in, question_in, requests_in,
-  restricted_in, spans_at, target_in, timers_in, warnings_in,
+  allowed_in, conflict_in, deadline_in, each_at, minutes_in, order_in, parts_in, question_in,
+  requests_in, restricted_in, spans_at, target_in, timers_in, warnings_in,
 }
 import ./scenes/visit {
-  Visit, Write, auburn, dye, failed_visit, log_in, new_visit, ready_visit, sign_up, started_visit,
-  twice_failed_visit, village_visit,
+  Visit, Write, auburn, dye, failed_visit, log_in, new_visit, pace_body, ready_visit, sign_up,
+  started_visit, twice_failed_visit, village_visit,
 }
 
 fn with_server(scenario: fn()) { scenarios.run(main, scenario) }
@@ -28,7 +28,7 @@ fn with_server(scenario: fn()) { scenarios.run(main, scenario) }
 fn set_up_customer(name: Str) -> Customer {
   (owner, spare) = (sign_up(name), log_in(name))
   visit = new_visit(owner)
-  expect owner.put("/products/{visit.product_id}", dye("{name}'s brown")).status() == 200
+  expect visit.put_product(dye("{name}'s brown")).status() == 200
   expect visit.begin(100).status() == 201
   expect visit.failed(span(40, 60)).status() == 200
   expect visit.begin(100).status() == 201
@@ -36,11 +36,10 @@ fn set_up_customer(name: Str) -> Customer {
   expect visit.nothing_else().status() == 200
   expect visit.passed(span(20, 100), 15).status() == 200
   expect visit.aim(span(10, 90)).status() == 200
-  _ = owner.get(visit.client)
+  _ = visit.show_client()
 
   started = new_visit(owner)
-  _ = started.begin(100)
-  _ = started.nothing_else()
+  _ = started.consult(100)
   expect started.start().status() == 200
   expect started.extend(1).status() == 200
   Customer { people: [owner], leavers: [(spare, spare.new_request("POST", "/logout", ""))] }
@@ -183,10 +182,9 @@ test "a shave ends the questions, and removing it begins them again" with scenar
   with_server(() => {
     visit = new_visit(sign_up("ann"))
     _ = visit.begin(100)
-    expect visit.answer(`{"type":"haircut","left_mm":0,"days_ago":240}`).int_at("sections.size")
-      == 1
+    expect visit.cut(0, 240).int_at("sections.size") == 1
 
-    entry = "{visit.client}/history/{visit.stylist.get(visit.client).text_at("history.0.id")}"
+    entry = visit.entry(0)
     expect visit.stylist.delete(entry).status() == 204
     expect visit.stylist.delete(entry).status() == 404
     expect visit.show().int_at("next.from_days_ago") == 0
@@ -197,10 +195,9 @@ test "a haircut that today's hair can't have grown from is refused" with scenari
   with_server(() => {
     visit = new_visit(sign_up("ann"))
     _ = visit.begin(100)
-    expect visit.answer(`{"type":"haircut","left_mm":0,"days_ago":30}`).text_at("error")
-      == "impossible_haircut"
-    expect visit.answer(`{"type":"haircut","left_mm":90,"days_ago":30}`).status() == 200
-    expect visit.begin(200).text_at("error") == "impossible_haircut"
+    expect conflict_in(visit.cut(0, 30)) == "impossible_haircut"
+    expect visit.cut(90, 30).status() == 200
+    expect conflict_in(visit.begin(200)) == "impossible_haircut"
   })
 }
 
@@ -210,7 +207,7 @@ test "a consultation lasts a day, and the next one remembers the history" with s
     _ = visit.begin(100)
     _ = visit.treated("bleach", 29)
     wait(day)
-    expect visit.nothing_else().text_at("error") == "expired"
+    expect conflict_in(visit.nothing_else()) == "expired"
     expect visit.begin(100).int_at("next.from_days_ago") == 0
     expect visit.nothing_else().int_at("sections.0.span.to_mm") == 10
   })
@@ -224,26 +221,23 @@ test "whatever fails, answers that are sent together are each saved once" with s
     visit = new_visit(sign_up("ann"))
     _ = visit.begin(100)
     replies = simulate(() => tasks.map_index(3, i => visit.keyed_answer(i)))
-    expect visit.stylist.get(visit.client).int_at("history.size")
-      >= replies.count(reply => reply.end is :status(200))
+    expect visit.history_size() >= replies.count(reply => reply.end is :status(200))
 
     expect tasks.map_index(3, i => visit.keyed_answer(i)).all(reply => reply.status() == 200)
-    expect visit.stylist.get(visit.client).int_at("history.size") == 3
+    expect visit.history_size() == 3
   })
 }
 
 test "untreated hair gets a schedule, until the client remembers some henna" with scenarios {
   with_server(() => {
     visit = new_visit(sign_up("ann"))
-    _ = visit.begin(100)
-    expect visit.nothing_else().json_at("next.steps.1")
+    expect visit.consult(100).json_at("next.steps.1")
       == `{"action":"rinse","sections":[{"from_mm":0,"to_mm":100}],"start_minute":35,"end_minute":37}`
 
     expect visit.treated("henna", 270).text_at("next.reasons.0.text")
       == "The hair from 90 to 100 mm may have henna on it. The product must never go over henna, so that has to be cut away."
 
-    _ = visit.begin(90)
-    expect visit.nothing_else().text_at("next.type") == "apply"
+    expect visit.consult(90).text_at("next.type") == "apply"
   })
 }
 
@@ -256,24 +250,20 @@ test "a wait postpones the product until its last day has passed" with scenarios
 
     wait(day)
     expect visit.show().text_at("next.reasons.0.reason") == "expired"
-    _ = visit.begin(100)
-    expect visit.nothing_else().text_at("next.type") == "test"
+    expect visit.consult(100).text_at("next.type") == "test"
   })
 }
 
 test "midnight doesn't end a day's wait after a product that went on an hour ago" with scenarios {
   with_server(() => {
     visit = new_visit(sign_up("ann"))
-    once_a_day = dye().replace(`"perm","wait_days":14`, `"permanent_dye","wait_days":1`)
-    expect visit.stylist.put("/products/{visit.product_id}", once_a_day).status() == 200
+    visit.correct(`"perm","wait_days":14`, `"permanent_dye","wait_days":1`)
     move_clock(14h + 10m)  // It's now 23:10.
-    _ = visit.begin(100)
-    _ = visit.nothing_else()
+    _ = visit.consult(100)
     expect visit.start().status() == 200
 
     move_clock(1h)
-    _ = visit.begin(100)
-    reply = visit.nothing_else()
+    reply = visit.consult(100)
     expect reply.text_at("next.type") == "postpone"
     expect reply.text_at("next.reasons.0.reason") == "restricted"
   })
@@ -287,9 +277,8 @@ test "an answer that's given the next day is dated from that day" with scenarios
     _ = visit.treated("perm", 13)
 
     move_clock(17h)
-    _ = visit.begin(100)
-    expect visit.nothing_else().text_at("next.type") == "postpone"
-    expect visit.stylist.get(visit.client).text_at("history.0.event.period.latest") == "2027-02-17"
+    expect visit.consult(100).text_at("next.type") == "postpone"
+    expect visit.show_client().text_at("history.0.event.period.latest") == "2027-02-17"
   })
 }
 
@@ -297,8 +286,7 @@ test "a forgotten past rules out a product that has restrictions" with scenarios
   with_server(() => {
     visit = new_visit(sign_up("ann"))
     _ = visit.begin(100)
-    expect visit.answer(`{"type":"forgotten","days_ago":200}`).text_at("next.reasons.0.treatment")
-      == "unknown"
+    expect visit.forgotten(200).text_at("next.reasons.0.treatment") == "unknown"
   })
 }
 
@@ -308,7 +296,7 @@ test "a consultation needs one of the stylist's own products" with scenarios {
     expect Visit { ..visit, product_id: other.product_id }.begin(100).status() == 404
 
     _ = visit.begin(100)
-    _ = visit.stylist.delete("/products/{visit.product_id}")
+    _ = visit.delete_product()
     expect visit.nothing_else().text_at("next.reasons.0.reason") == "product_deleted"
   })
 }
@@ -392,8 +380,7 @@ test "a haircut removes a failure just if it left none of that hair" with scenar
     var visit = failed_visit(span(200, 300))
     visit.come_back(60)
     _ = visit.consult(230)
-    cut = json.object().put("type", "haircut").put("left_mm", left_mm).put("days_ago", 60)
-    expect visit.answer(cut.finish()).text_at("next.type")
+    expect visit.cut(left_mm, 60).text_at("next.type")
       == if left_mm == 200 { "apply" } else { "test" }
   })
 }
@@ -401,10 +388,10 @@ test "a haircut removes a failure just if it left none of that hair" with scenar
 // The hair has failed with Chestnut, and since then had a consultation for another product.
 fn back_to_chestnut() -> Visit {
   visit = failed_visit(span(200, 300))
-  twin = Visit { ..visit, product_id: visit.stylist.post("/products", dye()).text_at("id") }
+  twin = visit.with_product(dye())
   expect minutes_in(twin.consult(300)) == [(0, 5), (35, 37)]
 
-  expect visit.stylist.put("/products/{visit.product_id}", dye("Conker")).status() == 200
+  expect visit.put_product(dye("Conker")).status() == 200
   kill()
   start([])
   expect requests_in(visit.consult(300)) == [(span(0, 300), "failed_before", 45)]
@@ -425,7 +412,7 @@ test "a trial's limit holds in later consultations, even after a new pass" with 
     visit = new_visit(sign_up("ann"))
     _ = visit.consult(300)
     _ = visit.limited(span(0, 300), 10, 20)
-    expect visit.stylist.delete("{visit.client}/consultation").status() == 204
+    expect visit.abandon().status() == 204
     expect requests_in(visit.consult(310)) == [(span(0, 310), "limited_before", 20)]
     expect visit.passed(span(0, 310), 14).text_at("next.reasons.0.reason") == "over_limit"
     expect minutes_in(visit.passed(span(0, 310), 13)) == [(0, 5), (18, 20)]
@@ -446,9 +433,9 @@ test "earlier trials are listed as they were reported, and dated from when their
 
     _ = visit.begin(300)
     _ = visit.failed(span(200, 300))
-    _ = visit.stylist.delete("/products/{visit.product_id}")
-    _ = visit.stylist.delete("{visit.client}/consultation")
-    shown = visit.stylist.get(visit.client)
+    _ = visit.delete_product()
+    _ = visit.abandon()
+    shown = visit.show_client()
     expect Set.of(each_at(shown, "earlier_trials", "id")).size == 4
     for i, rest in [
       `"date":"2027-03-01","span":{"from_mm":0,"to_mm":100},"outcome":"passed","limit_minutes":20}`,
@@ -494,7 +481,7 @@ test "correcting a product calls for new trials" with scenarios {
   with_server(() => {
     visit = village_visit()
     expect visit.passed(span(0, 450), 10).text_at("next.type") == "apply"
-    _ = visit.stylist.put("/products/{visit.product_id}", dye())
+    _ = visit.put_product(dye())
     expect visit.show().int_at("next.trials.size") == 2
     expect visit.passed(span(0, 450), 10).text_at("next.type") == "apply"
   })
@@ -503,22 +490,18 @@ test "correcting a product calls for new trials" with scenarios {
 test "a limit that's entered with a trial can take a faster pace" with scenarios {
   with_server(() => {
     visit = village_visit()
-    limited = visit.report(
-      `{"outcome":"passed","span":{"from_mm":0,"to_mm":450},"minutes":10,"limit_minutes":16}`
-    )
+    limited = visit.limited(span(0, 450), 10, 16)
     expect limited.text_at("next.reasons.0.reason") == "over_limit"
 
-    faster =
-      visit.stylist.put("{visit.client}/consultation/pace", `{"apply_minutes":4,"rinse_minutes":2}`)
-    expect faster.int_at("next.steps.1.end_minute") == 16
+    expect visit.hurry(4).int_at("next.steps.1.end_minute") == 16
   })
 }
 
 test "only a consultation that has a schedule can start" with scenarios {
   with_server(() => {
     visit = village_visit()
-    expect visit.start().text_at("error") == "not_ready"
-    expect visit.stylist.get(visit.client).int_at("history.size") == 2
+    expect conflict_in(visit.start()) == "not_ready"
+    expect visit.history_size() == 2
   })
 }
 
@@ -532,10 +515,9 @@ test "a full history is a reason to postpone, until an entry is removed" with sc
     expect visit.show().text_at("next.type") == "postpone"
     expect visit.show().text_at("next.reasons.0.reason") == "history_full"
     expect allowed_in(visit.show()) == [span(0, 100)]
-    expect visit.start().text_at("error") == "history_full"
+    expect conflict_in(visit.start()) == "history_full"
 
-    oldest = visit.stylist.get(visit.client).text_at("history.0.id")
-    _ = visit.stylist.delete("{visit.client}/history/{oldest}")
+    visit.remove_entry(0)
     expect visit.nothing_else().text_at("next.type") == "apply"
     expect visit.start().text_at("next.type") == "follow_timers"
   })
@@ -551,7 +533,7 @@ test "timers count down through a power loss, and the product joins the history"
     power_loss()
     start([])
     wait(15m)
-    _ = visit.stylist.delete("/products/{visit.product_id}")
+    _ = visit.delete_product()
     running = visit.show()
     expect running.text_at("next.timers.3.ends_at") == started.text_at("next.timers.3.ends_at")
     expect running.int_at("next.timers.1.seconds_until_start") == 0
@@ -559,7 +541,7 @@ test "timers count down through a power loss, and the product joins the history"
 
     wait(22m)
     expect visit.show().text_at("next.type") == "done"
-    expect visit.stylist.get(visit.client).text_at("history.2.event.kind") == "permanent_dye"
+    expect visit.show_client().text_at("history.2.event.kind") == "permanent_dye"
   })
 }
 
@@ -567,12 +549,11 @@ test "running timers are only dropped on purpose" with scenarios {
   with_server(() => {
     visit = ready_visit()
     _ = visit.start()
-    expect visit.begin(450).text_at("error") == "timers_running"
-    expect visit.nothing_else().text_at("error") == "already_applied"
+    expect conflict_in(visit.begin(450)) == "timers_running"
+    expect conflict_in(visit.nothing_else()) == "already_applied"
 
-    expect visit.stylist.delete("{visit.client}/consultation").status() == 204
-    _ = visit.begin(450)
-    expect visit.nothing_else().text_at("sections.0.present.0") == "permanent_dye"
+    expect visit.abandon().status() == 204
+    expect visit.consult(450).text_at("sections.0.present.0") == "permanent_dye"
   })
 }
 
@@ -581,7 +562,7 @@ test "when two requests start the timers, only one does" with scenarios {
     visit = ready_visit()
     statuses = simulate(only: [], () => tasks.map_index(2, _ => visit.start().status()))
     expect statuses.sorted() == [200, 409]
-    expect visit.stylist.get(visit.client).int_at("history.size") == 3
+    expect visit.history_size() == 3
   })
 }
 
@@ -631,8 +612,8 @@ test "whichever build answered and whatever followed, a repeat saves nothing and
       :time_passes => move_clock(each(15m, 23h))  // A key lasts for a day.
       :trial_fails => _ = visit.failed(span(0, 30))
       :henna_is_remembered => _ = visit.treated("henna", 100)
-      :product_is_corrected => _ = visit.stylist.put("/products/{visit.product_id}", dye())
-      :dropped => _ = visit.stylist.delete("{visit.client}/consultation")
+      :product_is_corrected => _ = visit.put_product(dye())
+      :dropped => _ = visit.abandon()
     }
 
     (fetched, saved) = (visit.show(), stored_rows("clients"))
@@ -654,9 +635,10 @@ test "a consultation's replies aren't stored, since small requests can make larg
 test "hair grows by 6 to 18 mm in 30 days, unless the stylist says otherwise" with scenarios {
   with_server(() => {
     visit = new_visit(sign_up("ann"))
-    pace = json.object().put("apply_minutes", 5).put("rinse_minutes", 2)
-    body =
-      json.object().put("product_id", visit.product_id).put("length_mm", 100).object("pace", pace)
+    body = json.object()
+      .put("product_id", visit.product_id)
+      .put("length_mm", 100)
+      .object("pace", pace_body())
     _ = visit.stylist.post("{visit.client}/consultation", body.finish())
     _ = visit.treated("bleach", 30)
     expect visit.nothing_else().json_at("next.trials.0.span") == `{"from_mm":6,"to_mm":18}`
@@ -774,7 +756,7 @@ test "a change of target is refused whenever a change of pace is" with scenarios
   with_server(() => {
     visit = ready_visit()
     match code {
-      "no_consultation" => _ = visit.stylist.delete("{visit.client}/consultation")
+      "no_consultation" => _ = visit.abandon()
       "expired" => wait(day)
       else => _ = visit.start()
     }
@@ -805,7 +787,7 @@ test "whatever fails, a start that races changes of target times and records jus
       expect json.decode<List<Span>>(now.json_at("next.timers.0.sections")) == [target_in(now)]
     } else {
       expect replies[0].end is not :status(200)
-      expect visit.stylist.get(visit.client).int_at("history.size") == 2
+      expect visit.history_size() == 2
     }
   })
 }
@@ -866,7 +848,7 @@ test "a forgotten past keeps a clearance, and a restriction that has none holds 
   with_server(() => {
     visit = new_visit(sign_up("ann")).with_product(auburn())
     _ = visit.begin(300, span(0, 30))
-    ready = visit.answer(`{"type":"forgotten","days_ago":600}`)
+    ready = visit.forgotten(600)
     expect parts_in(ready) == [[span(0, 30)], [span(0, 30)]]
     expect allowed_in(ready) == [span(0, 180)]
 
@@ -882,11 +864,10 @@ test "a corrected clearance counts at once, and is told along with its wait" wit
   with_server(() => {
     visit = new_visit(sign_up("ann")).with_product(auburn())
     _ = visit.begin(300, span(0, 180))
-    expect visit.answer(`{"type":"forgotten","days_ago":600}`).text_at("next.type") == "apply"
+    expect visit.forgotten(600).text_at("next.type") == "apply"
 
-    path = "/products/{visit.product_id}"
-    _ = visit.stylist.put(path, auburn(21).replace(`"henna"`, `"henna","wait_days":600`))
-    expect visit.stylist.get(path).json_at("instructions.restrictions")
+    _ = visit.put_product(auburn(21).replace(`"henna"`, `"henna","wait_days":600`))
+    expect visit.stylist.get("/products/{visit.product_id}").json_at("instructions.restrictions")
       == `[{"over":"henna","wait_days":600,"clearance_mm":21},{"over":"perm","wait_days":14}]`
     expect visit.show().text_at("next.reasons.0.text")
       == "The hair from 200 to 300 mm may have an unknown treatment on it. The product needs a clearance of 21 mm from henna for another 1 day."
@@ -903,7 +884,7 @@ test "the allowed spans ignore trials, and are shown only with the sections" wit
     expect allowed_in(visit.nothing_else()) == [span(0, 300)]
     match ending {
       "expired" => wait(day)
-      "product_deleted" => _ = visit.stylist.delete("/products/{visit.product_id}")
+      "product_deleted" => _ = visit.delete_product()
       else => _ = visit.start()
     }
 
@@ -916,15 +897,14 @@ test "the allowed spans ignore trials, and are shown only with the sections" wit
 test "a rinse that's put off has a new countdown, and outlasts a restart" with scenarios {
   with_server(() => {
     visit = started_visit()
-    (before, record) = (visit.show(), visit.stylist.get(visit.client))
+    (before, record) = (visit.show(), visit.show_client())
     visit.go_to_minute(33)
     extended = visit.extend(5)
     expect extended.status() == 200 and timers_in(extended) == [(0, 5), (40, 42)]
     expect extended.int_at("next.timers.1.seconds_until_start") == 420
     expect extended.json_at("next.timers.0") == before.json_at("next.timers.0")
     expect visit.show().body == extended.body
-    expect record.int_at("history.size") == 1
-      and visit.stylist.get(visit.client).body == record.body
+    expect record.int_at("history.size") == 1 and visit.show_client().body == record.body
 
     kill()
     start([])
@@ -958,8 +938,7 @@ test "a rinse that's due can be put off, and the timers run until the new one en
 
     wait(500ms)
     expect visit.show().text_at("next.type") == "done"
-    refusal = visit.extend(1)
-    expect refusal.status() == 409 and refusal.text_at("error") == "timers_done"
+    expect conflict_in(visit.extend(1)) == "timers_done"
     expect visit.begin(300).status() == 201
   })
 }
@@ -988,8 +967,7 @@ test "there's no rinse to put off before the start" with scenarios {
     visit = new_visit(sign_up("ann"))
     expect visit.extend(2).status() == 404
     _ = visit.consult(300)
-    refusal = visit.extend(2)
-    expect refusal.status() == 409 and refusal.text_at("error") == "not_started"
+    expect conflict_in(visit.extend(2)) == "not_started"
     expect minutes_in(visit.show()) == [(0, 5), (35, 37)]
   })
 }
@@ -1018,7 +996,7 @@ test "bad minutes or another stylist's request leave the rinse where it was" wit
 fn Visit.use_up(self, spare: Int) {
   saved = stored_rows("clients")
   refusal = @extend(spare + 1)
-  expect refusal.status() == 409 and refusal.text_at("error") == "over_limit"
+  expect conflict_in(refusal) == "over_limit"
   expect refusal.contains("by {spare} min at most")
   expect stored_rows("clients") == saved
   if spare > 0 {
@@ -1092,12 +1070,12 @@ test "removing a haircut brings back a limit or a restriction for a later rinse"
   with_server(() => {
     visit = new_visit(sign_up("ann"))
     _ = visit.begin(100)
-    _ = visit.answer(`{"type":"haircut","left_mm":0,"days_ago":240}`)
+    _ = visit.cut(0, 240)
     _ = visit.treated(kind, 250)
     _ = visit.start()
     expect visit.extend(1).status() == 200
     visit.remove_entry(0)
-    expect visit.extend(1).text_at("error") == code
+    expect conflict_in(visit.extend(1)) == code
   })
 }
 
@@ -1110,8 +1088,7 @@ test "a restriction that's added after the start stops a later rinse, if the hai
     _ = dyed.treated("permanent_dye", 0)
     _ = dyed.start()
     dyed.correct(`"henna"`, `"permanent_dye"`)
-    refusal = dyed.extend(1)
-    expect refusal.status() == 409 and refusal.text_at("error") == "restricted"
+    expect conflict_in(dyed.extend(1)) == "restricted"
     untreated.use_up(8)
   })
 }
@@ -1286,7 +1263,7 @@ fn Model.check(self, reply: Reply) {
   } else if next == "postpone" {
     expect ["over_limit", "no_order"].has(reply.text_at("next.reasons.0.reason"))
   } else {
-    @check_order(json.decode<Order>(reply.json_at("next")))
+    @check_order(order_in(reply))
   }
 }
 
@@ -1341,9 +1318,7 @@ fn Model.check_extensions(self, visit: Visit, order: Order) {
 
 fn Model.tell_band(edit self, visit: Visit, kind: PastKind, age: Int, ends: Stretch) {
   band = between(ends)
-  body = json.object().put("type", "treatment").put("kind", kind.name).put("days_ago", age)
-  status =
-    visit.answer(body.put("from_mm", band.from_mm).put("to_mm", band.to_mm).finish()).status()
+  status = visit.treated_band(kind.name, age, band).status()
   expect status == if ends.0 == ends.1 { 400 } else { 200 }
   if ends.0 != ends.1 {
     @history.push(ModelTreatment { kind, age, span: band })
@@ -1370,8 +1345,7 @@ fn Model.act(edit self, edit visit: Visit, action: Action) {
     }
     :treated_band(kind, age, ends) => @tell_band(visit, kind, age, ends)
     :remove_oldest_entry => if not @history.is_empty() {
-      id = visit.stylist.get(visit.client).text_at("history.0.id")
-      expect visit.stylist.delete("{visit.client}/history/{id}").status() == 204
+      visit.remove_entry(0)
       _ = @history.remove(0)
       @known_days = 0
     }
@@ -1385,8 +1359,7 @@ fn Model.act(edit self, edit visit: Visit, action: Action) {
     }
     :passed((one, other), minutes, limit) => {
       tested = between((one, other))
-      body = json.object().put("outcome", "passed").put("span", tested).put("minutes", minutes)
-      status = visit.report(body.put("limit_minutes", limit).finish()).status()
+      status = visit.limited(tested, minutes, limit).status()
       expect status == if one == other { 400 } else { 200 }
       if one != other {
         @trials.push(ModelTrial { span: tested, minutes, limit: limit.map(it => Int(it)) })
@@ -1396,7 +1369,7 @@ fn Model.act(edit self, edit visit: Visit, action: Action) {
     :failed(ends) => @tell_failure(visit, ends)
     :correct_product(clearance) => {
       corrected = if clearance is some(mm) { auburn(mm) } else { dye() }
-      expect visit.stylist.put("/products/{visit.product_id}", corrected).status() == 200
+      expect visit.put_product(corrected).status() == 200
       for edit trial in @trials { trial.is_current = false }
       @henna_clearance = clearance
     }
@@ -1405,15 +1378,12 @@ fn Model.act(edit self, edit visit: Visit, action: Action) {
       if ends.0 != ends.1 { @target = between(ends) }
     }
     :hurry => {
-      pace = `{"apply_minutes":1,"rinse_minutes":2}`
-      expect visit.stylist.put("{visit.client}/consultation/pace", pace).status() == 200
+      expect visit.hurry(1).status() == 200
       @apply_minutes = 1
     }
     :begin_again(days, deletes_first) => {
       visit.come_back(days)
-      if deletes_first {
-        expect visit.stylist.delete("{visit.client}/consultation").status() == 204
-      }
+      if deletes_first { expect visit.abandon().status() == 204 }
 
       expect visit.begin(12).status() == 201
       self = Model {
@@ -1508,7 +1478,7 @@ fn compare_with_model(actions: [Action]) {
     expect shown.text_at("next.type") != "test"
     expect (started.status() == 200) == (shown.text_at("next.type") == "apply")
     if started.status() != 200 { return }
-    steps = json.decode<Order>(shown.json_at("next")).steps
+    steps = order_in(shown).steps
     expect started.int_at("next.timers.size") == steps.size
     for i, step in steps {
       expect started.json_at("next.timers.{i}.sections") == json.encode(step.sections)
@@ -1543,12 +1513,12 @@ test "whatever fails, a failed trial or a start that was acknowledged stays save
 
     // The timers and the product's entry are saved together or not at all.
     has_started = now.text_at("next.type") is "follow_timers" | "done"
-    expect visit.stylist.get(visit.client).int_at("history.size") == if has_started { 3 } else { 2 }
+    expect visit.history_size() == if has_started { 3 } else { 2 }
 
     if replies[1].end is :status(200) {
       expect has_started == (replies[1].text_at("next.type") != "postpone")
       expect has_started or now.text_at("next.reasons.0.reason") == "trial_failed"
-      expect visit.stylist.delete("{visit.client}/consultation").status() == 204
+      expect visit.abandon().status() == 204
       expect visit.earlier_spans() == [span(0, 30)]
     }
   })
@@ -1560,16 +1530,12 @@ test "a start that races a product's correction never uses the old trials with t
     visit = ready_visit()
     corrected = dye().replace(`"kind":"permanent_dye"`, `"kind":"bleach"`)
     statuses = simulate(only: [], () => tasks.map_index(2, i => {
-      if i == 0 {
-        visit.start().status()
-      } else {
-        visit.stylist.put("/products/{visit.product_id}", corrected).status()
-      }
+      if i == 0 { visit.start().status() } else { visit.put_product(corrected).status() }
     }))
 
     expect statuses[1] == 200
     if statuses[0] == 200 {
-      expect visit.stylist.get(visit.client).text_at("history.2.event.kind") == "permanent_dye"
+      expect visit.show_client().text_at("history.2.event.kind") == "permanent_dye"
     } else {
       expect statuses[0] == 409 and visit.show().int_at("next.trials.size") == 2
     }
@@ -1585,7 +1551,7 @@ test "whatever fails, a failure that races the end of its consultation is kept j
       if i == 0 {
         visit.failed(span(0, 30))
       } else if deletes {
-        visit.stylist.delete("{visit.client}/consultation")
+        visit.abandon()
       } else {
         visit.begin(300)
       }
@@ -1674,8 +1640,8 @@ test "a strand that fails after the start holds the rinse, and becomes an earlie
     expect visit.failed(span(0, 301)).text_at("error") == "bad_span"
     expect [
       visit.passed(span(0, 300), 30),
-      visit.answer(`{"type":"haircut","left_mm":300,"days_ago":10}`),
-      visit.answer(`{"type":"forgotten","days_ago":100}`),
+      visit.cut(300, 10),
+      visit.forgotten(100),
       visit.nothing_else(),
     ].all(it => conflict_in(it) == "already_applied")
 
@@ -1697,7 +1663,7 @@ test "news is taken while the timers run, even once the consultation is a day ol
     wait(30m)
     expect visit.treated("henna", 100).status() == 200
     expect visit.failed(span(0, 10)).status() == 200
-    expect visit.stylist.get(visit.client).text_at("history.1.event.period.latest") == "2026-11-22"
+    expect visit.show_client().text_at("history.1.event.period.latest") == "2026-11-22"
   })
 }
 
@@ -1706,7 +1672,7 @@ test "the rinse can't be put off once the product is deleted" with scenarios {
   with_server(() => {
     visit = started_visit()
     if is_lowered { visit.correct(`"limit_minutes":45`, `"limit_minutes":32`) }
-    expect visit.stylist.delete("/products/{visit.product_id}").status() == 204
+    expect visit.delete_product().status() == 204
     for minutes in [8, 1] {
       expect conflict_in(visit.extend(minutes)) == "limits_unknown"
     }
@@ -1775,7 +1741,8 @@ type News =
 type SomeNews = List<News> where it.size <= 6
 
 // `times` has the minutes of each timer, and `first_deadline` is from the limits at the start.
-data ModelTimers { order: Order, times: List<(Int, Int)>, first_deadline: Int, entry_id: Text }
+// `entry` is the path of the product's own entry.
+data ModelTimers { order: Order, times: List<(Int, Int)>, first_deadline: Int, entry: Text }
 
 fn ModelTimers.rinse_ends(self) -> Int { @times[@times.size - 1].1 }
 
@@ -1799,24 +1766,23 @@ fn Model.warnings(self, running: ModelTimers) -> List<Text> {
 
 // Tells both the server and the model. The model's history never has the product's own entry.
 fn Model.hear(edit self, visit: Visit, edit running: ModelTimers, news: News) {
-  product = "/products/{visit.product_id}"
   match news {
     :treated(kind, age, ends) => @tell_band(visit, kind, age, ends)
     :failed(ends) => @tell_failure(visit, ends)
     :corrected(limit, clearance) => {
       body = auburn(clearance).replace(`"limit_minutes":45`, "\"limit_minutes\":{limit}")
-      expect visit.stylist.put(product, body).status() == if @has_product { 200 } else { 404 }
+      expect visit.put_product(body).status() == if @has_product { 200 } else { 404 }
       @product_limit = limit
       @henna_clearance = clearance
     }
     :oldest_entry_removed => if not @history.is_empty() {
-      is_own_first = visit.stylist.get(visit.client).text_at("history.0.id") == running.entry_id
+      is_own_first = visit.entry(0) == running.entry
       visit.remove_entry(if is_own_first { 1 } else { 0 })
       _ = @history.remove(0)
     }
-    :own_entry_removed => _ = visit.stylist.delete("{visit.client}/history/{running.entry_id}")
+    :own_entry_removed => _ = visit.stylist.delete(running.entry)
     :product_deleted => {
-      _ = visit.stylist.delete(product)
+      _ = visit.delete_product()
       @has_product = false
     }
     :put_off(minutes) => {
@@ -1855,13 +1821,13 @@ test "whatever happens after the start, the timers stay put and warn as the mode
 
     shown = visit.show()
     if shown.text_at("next.type") != "apply" { return }
-    (order, started) = (json.decode<Order>(shown.json_at("next")), visit.start())
+    (order, started) = (order_in(shown), visit.start())
     expect warnings_in(started) == []
     var running = ModelTimers {
       order,
       times: minutes_in(shown),
       first_deadline: model.deadline(order),
-      entry_id: visit.stylist.get(visit.client).text_at("history.{model.history.size}.id"),
+      entry: visit.entry(model.history.size),
     }
 
     for news in happenings + [News.put_off(1)] {
@@ -1881,9 +1847,9 @@ test "an answer that's older than the question is saved, and the question is ask
     visit = new_visit(sign_up("ann"))
     expect question_in(visit.begin(300)) == (0, 899)
     expect question_in(visit.treated("bleach", 1_000)) == (0, 899)
-    expect question_in(visit.answer(`{"type":"haircut","left_mm":100,"days_ago":950}`)) == (0, 899)
+    expect question_in(visit.cut(100, 950)) == (0, 899)
     expect question_in(visit.treated("perm", 900)) == (0, 899)
-    expect visit.stylist.get(visit.client).int_at("history.size") == 3
+    expect visit.history_size() == 3
 
     expect question_in(visit.treated("henna", 100)) == (100, 899)
     expect restricted_in(visit.nothing_else()) == [span(33, 300)]
@@ -1906,7 +1872,7 @@ test "an answer is compared with the question as haircuts and midnight have left
   with_server(() => {
     visit = new_visit(sign_up("ann"))
     _ = visit.begin(100)
-    expect question_in(visit.answer(`{"type":"haircut","left_mm":10,"days_ago":240}`)) == (240, 269)
+    expect question_in(visit.cut(10, 240)) == (240, 269)
     expect question_in(visit.treated("perm", 270)) == (240, 269)
 
     move_clock(23h)  // The questions still count from yesterday.

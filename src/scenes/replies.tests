@@ -44,10 +44,14 @@ pub fn requests_in(reply: Reply) -> List<(Span, Text, Int)> {
   })
 }
 
+pub fn order_in(reply: Reply) -> Order {
+  expect reply.text_at("next.type") == "apply"
+  json.decode<Order>(reply.json_at("next"))
+}
+
 // The minutes at which each step of the order starts and ends.
 pub fn minutes_in(reply: Reply) -> List<(Int, Int)> {
-  expect reply.text_at("next.type") == "apply"
-  json.decode<Order>(reply.json_at("next")).steps.map(it => (Int(it.start_minute), it.end_minute))
+  order_in(reply).steps.map(it => (Int(it.start_minute), it.end_minute))
 }
 
 // The parts of each step in the order.

@@ -51,15 +51,18 @@ pub fn Visit.come_back(edit self, days_later: Int) {
   @stylist = log_in(@stylist.name)
 }
 
+pub fn pace_body(apply_minutes: Int = 5) -> json.Writer {
+  json.object().put("apply_minutes", apply_minutes).put("rinse_minutes", 2)
+}
+
 // The hair grows by 10 to 15 mm in 30 days.
 pub fn Visit.begin(self, length_mm: Int, target: Span? = none) -> Reply {
   growth = json.object().put("slowest", 10).put("fastest", 15)
-  pace = json.object().put("apply_minutes", 5).put("rinse_minutes", 2)
   body = json.object()
     .put("product_id", @product_id)
     .put("length_mm", length_mm)
     .object("growth", growth)
-    .object("pace", pace)
+    .object("pace", pace_body())
   aimed = if target is some(chosen) { body.put("target", chosen) } else { body }
   @stylist.post("{@client}/consultation", aimed.finish())
 }
@@ -70,10 +73,29 @@ pub fn Visit.answer(self, body: Str) -> Reply {
   @stylist.post("{@client}/consultation/answers", body)
 }
 
+fn treatment_body(kind: Str, days_ago: Int) -> json.Writer {
+  json.object().put("type", "treatment").put("kind", kind).put("days_ago", days_ago)
+}
+
 pub fn Visit.treated(self, kind: Str, days_ago: Int) -> Reply {
+  @answer(treatment_body(kind, days_ago).finish())
+}
+
+// A treatment of just this band, as it lay on that day.
+pub fn Visit.treated_band(self, kind: Str, days_ago: Int, band: Span) -> Reply {
   @answer(
-    json.object().put("type", "treatment").put("kind", kind).put("days_ago", days_ago).finish()
+    treatment_body(kind, days_ago).put("from_mm", band.from_mm).put("to_mm", band.to_mm).finish()
   )
+}
+
+pub fn Visit.cut(self, left_mm: Int, days_ago: Int) -> Reply {
+  @answer(
+    json.object().put("type", "haircut").put("left_mm", left_mm).put("days_ago", days_ago).finish()
+  )
+}
+
+pub fn Visit.forgotten(self, days_ago: Int) -> Reply {
+  @answer(json.object().put("type", "forgotten").put("days_ago", days_ago).finish())
 }
 
 pub fn Visit.nothing_else(self) -> Reply { @answer(`{"type":"nothing_else"}`) }
@@ -84,23 +106,27 @@ pub fn Visit.consult(self, length_mm: Int, target: Span? = none) -> Reply {
   @nothing_else()
 }
 
-pub fn Visit.report(self, body: Str) -> Reply {
-  @stylist.post("{@client}/consultation/trials", body)
+fn Visit.report(self, body: Str) -> Reply { @stylist.post("{@client}/consultation/trials", body) }
+
+fn passed_body(tested: Span, minutes: Int) -> json.Writer {
+  json.object().put("outcome", "passed").put("span", tested).put("minutes", minutes)
 }
 
 pub fn Visit.passed(self, tested: Span, minutes: Int) -> Reply {
-  @report(
-    json.object().put("outcome", "passed").put("span", tested).put("minutes", minutes).finish()
-  )
+  @report(passed_body(tested, minutes).finish())
 }
 
-pub fn Visit.limited(self, tested: Span, minutes: Int, limit: Int) -> Reply {
-  body = json.object().put("outcome", "passed").put("span", tested).put("minutes", minutes)
-  @report(body.put("limit_minutes", limit).finish())
+// A pass with a `limit_minutes`, which is null if there's no limit.
+pub fn Visit.limited(self, tested: Span, minutes: Int, limit: Int?) -> Reply {
+  @report(passed_body(tested, minutes).put("limit_minutes", limit).finish())
 }
 
 pub fn Visit.failed(self, tested: Span) -> Reply {
   @report(json.object().put("outcome", "failed").put("span", tested).finish())
+}
+
+pub fn Visit.hurry(self, apply_minutes: Int) -> Reply {
+  @stylist.put("{@client}/consultation/pace", pace_body(apply_minutes).finish())
 }
 
 pub fn Visit.aim(self, target: Span) -> Reply {
@@ -113,6 +139,9 @@ pub fn Visit.extend(self, minutes: Int) -> Reply {
   @stylist.post("{@client}/consultation/extend", json.object().put("minutes", minutes).finish())
 }
 
+pub fn Visit.abandon(self) -> Reply { @stylist.delete("{@client}/consultation") }
+
+// Each request that replies with the consultation.
 pub type Write = begin | answer | trial | pace | target | start | extend
 
 pub fn Visit.send(self, write: Write) -> Reply {
@@ -120,38 +149,49 @@ pub fn Visit.send(self, write: Write) -> Reply {
     :begin => @begin(450)
     :answer => @treated("permanent_dye", 400)
     :trial => @passed(span(30, 45), 20)
-    :pace => @stylist.put("{@client}/consultation/pace", `{"apply_minutes":4,"rinse_minutes":2}`)
+    :pace => @hurry(4)
     :target => @aim(span(0, 45))
     :start => @start()
     :extend => @extend(1)
   }
 }
 
+pub fn Visit.put_product(self, body: Str) -> Reply { @stylist.put("/products/{@product_id}", body) }
+
+// Makes the product Chestnut, with this change to its JSON.
 pub fn Visit.correct(self, from: Str, to: Str) {
   expect dye().contains(from)
-  expect @stylist.put("/products/{@product_id}", dye().replace(from, to)).status() == 200
+  expect @put_product(dye().replace(from, to)).status() == 200
 }
 
-pub fn Visit.remove_entry(self, i: Int) {
-  id = @stylist.get(@client).text_at("history.{i}.id")
-  expect @stylist.delete("{@client}/history/{id}").status() == 204
+pub fn Visit.delete_product(self) -> Reply { @stylist.delete("/products/{@product_id}") }
+
+pub fn Visit.show_client(self) -> Reply { @stylist.get(@client) }
+
+// The path of one of the history's entries.
+pub fn Visit.entry(self, i: Int) -> Text {
+  "{@client}/history/{@show_client().text_at("history.{i}.id")}"
 }
+
+pub fn Visit.remove_entry(self, i: Int) { expect @stylist.delete(@entry(i)).status() == 204 }
+
+pub fn Visit.history_size(self) -> Int { @show_client().int_at("history.size") }
 
 pub fn Visit.history_kinds(self) -> List<Text> {
-  each_at(@stylist.get(@client), "history", "event.kind").map(it => json.decode<Text>(it))
+  each_at(@show_client(), "history", "event.kind").map(it => json.decode<Text>(it))
 }
 
 // Where the history's newest entry went.
 pub fn Visit.last_applied(self) -> Span {
-  shown = @stylist.get(@client)
+  shown = @show_client()
   json.decode<Span>(shown.json_at("history.{shown.int_at("history.size") - 1}.event.applied"))
 }
 
-pub fn Visit.earlier_spans(self) -> List<Span> { spans_at(@stylist.get(@client), "earlier_trials") }
+pub fn Visit.earlier_spans(self) -> List<Span> { spans_at(@show_client(), "earlier_trials") }
 
 // The path of one of the client's earlier trials.
 pub fn Visit.earlier_trial(self, i: Int) -> Text {
-  "{@client}/earlier_trials/{@stylist.get(@client).text_at("earlier_trials.{i}.id")}"
+  "{@client}/earlier_trials/{@show_client().text_at("earlier_trials.{i}.id")}"
 }
 
 // Moves the clock to just before this minute of the timers, so that a request is handled within a
@@ -171,6 +211,7 @@ pub fn village_visit() -> Visit {
   visit
 }
 
+// Both doubts are settled, so it can start. Its rinse is from minute 35 to 37.
 pub fn ready_visit() -> Visit {
   visit = village_visit()
   _ = visit.passed(span(30, 45), 20)
