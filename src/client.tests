@@ -1,13 +1,12 @@
 import ./instructions { Instructions, Restriction }
 import ./interview { ForgottenAnswer, HaircutAnswer, TreatmentAnswer }
-import ./samples { dye_instructions, new_consultation, span }
+import ./samples { chestnut, new_consultation, span }
 
 type MinuteOfDay = Int where 0 <= it < 1_440
 type FewDays = Int where 0 <= it <= 4
 
 const no_recent_perm = Product {
-  name: "Chestnut",
-  kind: :permanent_dye,
+  ..chestnut,
   instructions: Instructions {
     minutes: 30,
     limit_minutes: 45,
@@ -96,8 +95,6 @@ test "too many earlier trials stop a consultation from beginning, and none is dr
   mia.remove_earlier_trial("a-0")
   mia.begin(new_consultation(noon), "c")
 }
-
-const chestnut = Product { ..no_recent_perm, instructions: dye_instructions() }
 
 // Her rinse is from minute 35 to 37. Entry "b" has been cut away, and "c" is the product's.
 fn started_by_older_build() -> Client {

@@ -1,8 +1,7 @@
 import ./earlier { Finding }
-import ./hair { max_age, Treatment }
+import ./hair { Treatment }
 import ./plan { Trial }
-import ./samples { dye_instructions, hair_of, span, treated }
-import ./schedule { Pace }
+import ./samples { facts_about, span, treated }
 import ./timers { Step }
 
 // The roots go on at minute 0, and the next 15 mm at minute 10.
@@ -22,17 +21,8 @@ fn latest_with(
   trials: List<Trial> = [],
   findings: List<Finding> = [],
 ) -> Int {
-  latest_end(touch_up(), Facts {
-    hair: hair_of(300, treatments),
-    target: span(0, 45),
-    known_days: max_age,
-    instructions: dye_instructions(),
-    revision: 1,
-    pace: Pace { apply_minutes: 5, rinse_minutes: 2 },
-    trials,
-    failures: [],
-    findings,
-  })
+  facts = facts_about(treatments, trials)
+  latest_end(touch_up(), Facts { ..facts, target: span(0, 45), revision: 1, findings })
 }
 
 test "a limit counts from the start of the first pass that might touch its hair" {

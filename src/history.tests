@@ -1,4 +1,4 @@
-import ./samples { span }
+import ./samples { span, usual_growth }
 
 const march_1 = Date { year: 2027, month: 3, day: 1 }
 
@@ -11,7 +11,7 @@ fn between(most: Int, least: Int) -> Period {
 // Where some henna of 360 days ago might be on 150 mm of hair, which was shaved in this period.
 fn henna_after_shave(period: Period) -> Span {
   henna = Treated { kind: :henna, period: between(360, 360), applied: whole_length }
-  found = hair_on(march_1, 150, Growth { slowest: 10, fastest: 15 }, [
+  found = hair_on(march_1, 150, usual_growth, [
     Entry { id: "a", event: :haircut(Cut { period, left_mm: 0 }) },
     Entry { id: "b", event: :treatment(henna) },
   ])

@@ -1,5 +1,5 @@
 import ./hair { Ages, max_age }
-import ./samples { cut_to, hair_of, span }
+import ./samples { cut_to, hair_of, span, usual_growth }
 
 const today = Date { year: 2027, month: 3, day: 1 }
 
@@ -7,7 +7,7 @@ const today = Date { year: 2027, month: 3, day: 1 }
 fn hair_after(answer: Answer, days_later: Int) -> Hair {
   event = answer.event(today) else panic("the answer has an event")
   later = today.plus_days(days_later) else panic("that's a date")
-  history.hair_on(later, 100, Growth { slowest: 10, fastest: 15 }, [Entry { id: "a", event }])
+  history.hair_on(later, 100, usual_growth, [Entry { id: "a", event }])
 }
 
 test "the questions reach back as far as the slowest growth allows, and no further" {

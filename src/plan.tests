@@ -1,19 +1,5 @@
-import ./hair { max_age, Millimeters, Treatment }
-import ./samples { dye_instructions, hair_of, span, treated }
-
-fn facts_about(treatments: List<Treatment>, trials: List<Trial> = []) -> Facts {
-  Facts {
-    hair: hair_of(450, treatments),
-    target: span(0, 450),
-    known_days: max_age,
-    instructions: dye_instructions(),
-    revision: 0,
-    pace: Pace { apply_minutes: 5, rinse_minutes: 2 },
-    trials,
-    failures: [],
-    findings: [],
-  }
-}
+import ./hair { Millimeters }
+import ./samples { facts_about, span, treated }
 
 fn passed(
   from_mm: Millimeters,

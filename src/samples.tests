@@ -1,10 +1,22 @@
 // Sample values that several modules' tests share.
 import ./client { Consultation }
 import ./hair {
-  Age, Ages, Growth, Hair, Haircut, Kind, Length, max_length_mm, Millimeters, Span, Treatment,
+  Age, Ages, Growth, Hair, Haircut, Kind, Length, max_age, max_length_mm, Millimeters, Span,
+  Treatment,
 }
 import ./instructions { Instructions, Restriction, Timing }
+import ./plan { Facts, Trial }
+import ./product { Product }
 import ./schedule { Pace }
+
+pub const usual_growth = Growth { slowest: 10, fastest: 15 }
+pub const usual_pace = Pace { apply_minutes: 5, rinse_minutes: 2 }
+
+pub const chestnut = Product {
+  name: "Chestnut",
+  kind: :permanent_dye,
+  instructions: dye_instructions(),
+}
 
 pub fn span(from_mm: Millimeters, to_mm: Millimeters) -> Span { Span { from_mm, to_mm } }
 
@@ -17,13 +29,12 @@ pub fn treated(kind: Kind, age: Age) -> Treatment {
 
 pub fn cut_to(left_mm: Millimeters, age: Age) -> Haircut { Haircut { ages: exactly(age), left_mm } }
 
-// It grows by 10 to 15 mm in 30 days.
 pub fn hair_of(
   length_mm: Length,
   treatments: List<Treatment> = [],
   haircuts: List<Haircut> = [],
 ) -> Hair {
-  Hair { length_mm, growth: Growth { slowest: 10, fastest: 15 }, treatments, haircuts }
+  Hair { length_mm, growth: usual_growth, treatments, haircuts }
 }
 
 pub fn dye_instructions() -> Instructions {
@@ -43,6 +54,20 @@ pub fn dye_instructions() -> Instructions {
 }
 
 pub fn new_consultation(began: Moment) -> Consultation {
-  growth = Growth { slowest: 10, fastest: 15 }
-  Consultation(began, "0", 100, growth, Pace { apply_minutes: 5, rinse_minutes: 2 })
+  Consultation(began, "0", 100, usual_growth, usual_pace)
+}
+
+// Chestnut is to go on all of 450 mm of hair, and the questions are over.
+pub fn facts_about(treatments: List<Treatment>, trials: List<Trial> = []) -> Facts {
+  Facts {
+    hair: hair_of(450, treatments),
+    target: span(0, 450),
+    known_days: max_age,
+    instructions: dye_instructions(),
+    revision: 0,
+    pace: usual_pace,
+    trials,
+    failures: [],
+    findings: [],
+  }
 }

@@ -1,25 +1,25 @@
-const usual = Pace { apply_minutes: 5, rinse_minutes: 2 }
+import ./samples { usual_pace }
 
 fn window(minutes: Minutes, limit_minutes: Minutes) -> Window { Window { minutes, limit_minutes } }
 
 test "the section that needs longest goes first, and all are rinsed together" {
-  expect find([window(30, 45), window(20, 35), window(10, 20)], usual)
+  expect find([window(30, 45), window(20, 35), window(10, 20)], usual_pace)
     == Schedule { starts: [0, 10, 20], rinse_starts: 35, rinse_ends: 37 }
 }
 
 test "applying and rinsing count toward the limit" {
-  expect find([window(30, 37)], usual) is not none
-  expect find([window(30, 36)], usual) is none
-  expect find([window(1, 1)], usual) is none
+  expect find([window(30, 37)], usual_pace) is not none
+  expect find([window(30, 36)], usual_pace) is none
+  expect find([window(1, 1)], usual_pace) is none
 }
 
 test "sections whose times are too close for two passes share one" {
-  expect find([window(20, 45), window(19, 45)], usual)?.starts == [0, 0]
+  expect find([window(20, 45), window(19, 45)], usual_pace)?.starts == [0, 0]
 }
 
 test "a section starts early if a tighter one can't share its pass" {
-  expect find([window(20, 45), window(18, 25)], usual)?.starts == [0, 5]
-  expect find([window(20, 27), window(18, 25)], usual) is none
+  expect find([window(20, 45), window(18, 25)], usual_pace)?.starts == [0, 5]
+  expect find([window(20, 27), window(18, 25)], usual_pace) is none
 }
 
 test "the longest times fit" {

@@ -4,15 +4,9 @@ import ./client { Consultation }
 import ./earlier { EarlierTrial }
 import ./interview { ForgottenAnswer }
 import ./plan { Trial }
-import ./samples { dye_instructions, new_consultation, span }
+import ./samples { chestnut, new_consultation, span, usual_pace }
 import ./schedule { Pace }
 import ./timers { Application }
-
-const chestnut = Product {
-  name: "Chestnut",
-  kind: :permanent_dye,
-  instructions: dye_instructions(),
-}
 
 // Returns whether the rules let `user_id` make this edit, where Ann starts with one of each row.
 fn is_allowed(user_id: Str, make_edit: fn(edit State)) -> Bool {
@@ -236,7 +230,7 @@ test "an earlier trial is never altered, and goes only by itself" {
 
   expect not may_edit(mia, 1m, it => {
     it.remove_earlier_trial("c-0")
-    it.set_pace(Pace { apply_minutes: 4, rinse_minutes: 2 }, nine_am)
+    it.set_pace(Pace { ..usual_pace, apply_minutes: 4 }, nine_am)
   })
 }
 

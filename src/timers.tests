@@ -1,7 +1,5 @@
-import ./samples { span }
+import ./samples { span, usual_pace }
 import ./sections { Contents }
-
-const usual = Pace { apply_minutes: 5, rinse_minutes: 2 }
 
 // The roots and the ends share the first pass, and the middles go on at minute 10.
 fn sample_order() -> Order {
@@ -10,7 +8,7 @@ fn sample_order() -> Order {
     contents: Contents { possible: [], certain: [] },
   })
 
-  order(mapped, Schedule { starts: [0, 10, 0], rinse_starts: 35, rinse_ends: 37 }, usual)
+  order(mapped, Schedule { starts: [0, 10, 0], rinse_starts: 35, rinse_ends: 37 }, usual_pace)
 }
 
 test "sections that start together share a pass, even if they aren't neighbors" {
