@@ -2,7 +2,7 @@
 import server/scenarios { day, kill, move_clock, start, wait }
 import ../main { with_server }
 import ../samples { span }
-import ./replies { conflict_in, deadline_in, requests_in, timers_in, warnings_in }
+import ./replies { conflict_in, deadline_in, minutes_in, requests_in, timers_in, warnings_in }
 import ./visit { new_visit, sign_up, started_visit }
 
 test "henna that's remembered after the start is saved, and holds the rinse until it's removed"
@@ -116,5 +116,25 @@ test "warnings come once each and in order, even when their time has passed, and
       expect warnings_in(told) == ["trial_failed", "restricted", "over_limit"]
       expect timers_in(told) == [(0, 5), (35, 37)]
     }
+  })
+}
+
+test "once the product is deleted, late henna is still saved, and a pass gets 404" with scenarios {
+  with_server(() => {
+    visit = started_visit()
+    _ = visit.delete_product()
+    expect visit.passed(span(0, 300), 10).status() == 404
+    expect warnings_in(visit.treated("henna", 100)) == ["limits_unknown"]
+    expect visit.history_size() == 2
+  })
+}
+
+test "correcting a product's kind doesn't correct the history" with scenarios {
+  with_server(() => {
+    visit = started_visit()
+    visit.correct(`"kind":"permanent_dye"`, `"kind":"henna"`)
+    expect warnings_in(visit.show()) == [] and visit.history_kinds() == ["permanent_dye"]
+    _ = visit.abandon()
+    expect minutes_in(visit.consult(300)) == [(0, 5), (25, 27)]
   })
 }

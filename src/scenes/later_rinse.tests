@@ -4,7 +4,7 @@ import server/scenarios { day, kill, move_clock, power_loss, start, stored_rows,
 import ../hair { Span }
 import ../main { with_server }
 import ../samples { span }
-import ./replies { conflict_in, each_at, minutes_in, timers_in }
+import ./replies { conflict_in, each_at, minutes_in, requests_in, timers_in }
 import ./visit { Visit, auburn, new_visit, ready_visit, sign_up, started_visit }
 
 // Puts the rinse off by all the minutes that it should have to spare, and sees that it has no more.
@@ -202,5 +202,19 @@ test "a rinse can be put off after its consultation is a day old" with scenarios
     _ = visit.start()
     wait(30m)
     visit.use_up(8)
+  })
+}
+
+test "a short trial's minutes aren't a limit on a later rinse" with scenarios {
+  with_server(() => {
+    visit = new_visit(sign_up("ann"))
+    _ = visit.begin(300)
+    _ = visit.treated("keratin", 0)
+    expect requests_in(visit.nothing_else()) == [(span(0, 300), "no_timing", 45)]
+    _ = visit.passed(span(0, 300), 5)
+    expect timers_in(visit.start()) == [(0, 5), (10, 12)]
+    expect timers_in(visit.extend(30)) == [(0, 5), (40, 42)]
+    visit.use_up(3)
+    expect timers_in(visit.show()) == [(0, 5), (43, 45)]
   })
 }

@@ -3,6 +3,7 @@ import json
 import server/scenarios
 import ../main { with_server }
 import ../samples { dye_instructions }
+import ./replies { each_at }
 import ./visit { Visit, dye, new_visit, sign_up }
 
 test "a client needs a name" with scenarios {
@@ -66,5 +67,27 @@ test "a consultation needs one of the stylist's own products" with scenarios {
     _ = visit.begin(100)
     _ = visit.delete_product()
     expect visit.nothing_else().text_at("next.reasons.0.reason") == "product_deleted"
+  })
+}
+
+test "products are listed a page at a time, with up to 200 on each" with scenarios {
+  with_server(() => {
+    ann = sign_up("ann")
+    for name in ["a", "b", "c"] { expect ann.post("/products", dye(name)).status() == 201 }
+    first = ann.get("/products?limit=2")
+    expect each_at(first, "items", "name") == [`"a"`, `"b"`]
+
+    second = ann.get("/products?limit=2&from={first.text_at("next")}")
+    expect each_at(second, "items", "name") == [`"c"`] and second.json_at("next") == "null"
+    expect [0, 200, 201].map(limit => ann.get("/products?limit={limit}").status())
+      == [400, 200, 400]
+  })
+}
+
+test "a name may have 200 characters, however many bytes those take" with scenarios {
+  with_server(() => {
+    ann = sign_up("ann")
+    expect ann.post("/products", dye("é".repeat(200))).status() == 201
+    expect ann.post("/products", dye("é".repeat(201))).status() == 400
   })
 }

@@ -157,3 +157,33 @@ test "the allowed spans ignore trials, and are shown only with the sections" wit
     expect target_in(shown) == span(0, 30)
   })
 }
+
+test "a restriction over `unknown` stops a forgotten past, and not a known treatment"
+    with scenarios {
+  with_server(() => {
+    visit = new_visit(sign_up("ann"))
+    visit.correct(`[{"over":"henna"},{"over":"perm","wait_days":14}]`, `[{"over":"unknown"}]`)
+    _ = visit.begin(300)
+    _ = visit.treated("permanent_dye", 0)
+    expect minutes_in(visit.nothing_else()) == [(0, 5), (25, 27)]
+    expect restricted_in(visit.forgotten(600)) == [span(200, 300)]
+  })
+}
+
+test "a treatment's `from_mm` is its place on that day, so it may have grown out since"
+    with scenarios {
+  with_server(() => {
+    gone = new_visit(sign_up("ann"))
+    _ = gone.begin(300)
+    _ = gone.answer(`{"type":"treatment","kind":"henna","days_ago":600,"from_mm":100}`)
+    shown = gone.nothing_else()
+    expect shown.json_at("sections")
+      == `[{"span":{"from_mm":0,"to_mm":300},"present":[],"might_be_present":[]}]`
+    expect minutes_in(shown) == [(0, 5), (35, 37)]
+
+    left = new_visit(gone.stylist)
+    _ = left.begin(300)
+    _ = left.answer(`{"type":"treatment","kind":"henna","days_ago":600,"from_mm":99}`)
+    expect restricted_in(left.nothing_else()) == [span(299, 300)]
+  })
+}

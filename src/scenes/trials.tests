@@ -2,8 +2,8 @@
 import server/scenarios
 import ../main { with_server }
 import ../samples { span }
-import ./replies { each_at, spans_at }
-import ./visit { dye, twice_failed_visit, village_visit }
+import ./replies { each_at, minutes_in, parts_in, spans_at }
+import ./visit { dye, new_visit, sign_up, twice_failed_visit, village_visit }
 
 test "doubtful sections are tested, and then the hair is scheduled" with scenarios {
   with_server(() => {
@@ -52,5 +52,40 @@ test "a limit that's entered with a trial can take a faster pace" with scenarios
     expect limited.text_at("next.reasons.0.reason") == "over_limit"
 
     expect visit.hurry(4).int_at("next.steps.1.end_minute") == 16
+  })
+}
+
+test "parts that each fit, but not together, can take a faster pace" with scenarios {
+  with_server(() => {
+    visit = new_visit(sign_up("ann"))
+    _ = visit.begin(300)
+    _ = visit.treated("permanent_dye", 90)
+    _ = visit.nothing_else()
+    _ = visit.limited(span(30, 45), 20, 27)
+    postponed = visit.limited(span(45, 300), 18, 25)
+    expect each_at(postponed, "next.reasons", "reason") == [`"no_order"`]
+    expect not postponed.json_at("next.reasons.0").contains(`"span"`)
+
+    faster = visit.hurry(2)
+    expect parts_in(faster)[..3] == [[span(0, 30)], [span(30, 45)], [span(45, 300)]]
+    expect minutes_in(faster) == [(0, 2), (10, 12), (12, 14), (32, 34)]
+  })
+}
+
+test "once the product is deleted, a failure is still saved, but nothing passes or starts"
+    with scenarios {
+  with_server(() => {
+    visit = new_visit(sign_up("ann"))
+    _ = visit.consult(300)
+    _ = visit.delete_product()
+    expect visit.passed(span(0, 300), 10).status() == 404 and visit.start().status() == 404
+
+    told = visit.failed(span(0, 10))
+    expect told.status() == 200 and told.text_at("next.type") == "postpone"
+    expect each_at(told, "next.reasons", "reason") == [`"product_deleted"`]
+
+    _ = visit.abandon()
+    expect visit.earlier_spans() == [span(0, 10)] and visit.history_size() == 0
+    expect visit.show_client().text_at("earlier_trials.0.outcome") == "failed"
   })
 }
