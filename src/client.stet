@@ -11,20 +11,12 @@ import ./interview { Answer }
 import ./names { Name }
 import ./plan { Facts, Trial }
 import ./product { Product }
+import ./quotas { max_earlier_trials, max_entries, max_failures, max_trials }
+import ./refusals
 import ./safety
 import ./schedule { Pace }
 import ./timers { Application, ExtraMinutes, Order }
 import ./warnings
-
-const max_entries = 500
-const max_trials = 4_000  // That's two for every millimeter of the longest hair.
-
-// Past this many, a failure is only saved if it's on hair that hasn't failed yet.
-const max_failures = 1_000
-
-// A consultation can't begin with more. This has room for all that one with `max_trials` limits and
-// `max_failures` leaves.
-const max_earlier_trials = 5_000
 
 // The hair keeps growing, so a measurement is only good for so long.
 const consultation_lasts = 24h
@@ -180,9 +172,7 @@ pub fn Consultation.facts(
   }
 }
 
-pub fn Client.current(self) -> Consultation {
-  @consultation else fail error.new(404, "this client has no consultation", code: "no_consultation")
-}
+pub fn Client.current(self) -> Consultation { @consultation else fail refusals.no_consultation() }
 
 spec fn Client.is_open(self, now: Moment) -> Bool {
   @consultation is some(current) and current.application is none and now - current.began < 24h
@@ -193,16 +183,9 @@ fn Client.open(self, now: Moment) -> Consultation {
   claim succeeds == @is_open(now)
 
   current = @current()
-  if current.application is not none {
-    fail error.conflict(
-      "the product has been applied, so begin another consultation",
-      code: "already_applied",
-    )
-  }
+  if current.application is not none { fail refusals.already_applied() }
 
-  if current.has_expired(now) {
-    fail error.conflict("the consultation is a day old, so begin another", code: "expired")
-  }
+  if current.has_expired(now) { fail refusals.expired() }
 
   current
 }
@@ -256,15 +239,12 @@ pub fn Client.begin(edit self, take new: Consultation, id: Str) {
         <= max_earlier_trials)
 
   if @consultation?.application is some(running) and running.is_running(new.began) {
-    fail error.conflict("the last consultation's timers are still running", code: "timers_running")
+    fail refusals.timers_running()
   }
 
   check_haircuts(new.hair(@history))
   if @earlier_trials.size + (@consultation?.findings().size else 0) > max_earlier_trials {
-    fail error.conflict(
-      "the client would have too many earlier trials, so delete any consultation and remove some",
-      code: "too_many_earlier_trials",
-    )
+    fail refusals.too_many_earlier_trials()
   }
 
   @keep_trials(id)
@@ -417,9 +397,7 @@ proof fn only_haircuts_move_the_horizon(visit: Consultation, before: [Entry], af
 pub fn Client.has_full_history(self) -> Bool { @history.size >= max_entries }
 
 fn Client.record(edit self, take entry: Entry) {
-  if @has_full_history() {
-    fail error.conflict("the history is full, so remove an old entry", code: "history_full")
-  }
+  if @has_full_history() { fail refusals.history_full() }
 
   @history.push(entry)
 }
@@ -484,9 +462,7 @@ pub fn Client.pass_trial(edit self, take trial: Trial, now: Moment) {
 
   var current = @open(now)
   current.check_span(trial.span)
-  if current.passes().size >= max_trials {
-    fail error.conflict("this consultation has too many trials", code: "too_many_trials")
-  }
+  if current.passes().size >= max_trials { fail refusals.too_many_trials() }
 
   current.reports.push(:passed(trial))
   @consultation = current
@@ -533,10 +509,7 @@ pub fn Client.fail_trial(edit self, span: Span, now: Moment) {
   failures = current.failures()
   if failures.has(span) { return }
   if failures.size >= max_failures and span.is_within(failures) {
-    fail error.conflict(
-      "this consultation has too many failed trials, and all of that hair has failed already",
-      code: "too_many_trials",
-    )
+    fail refusals.too_many_failures()
   }
 
   current.reports.push(:failed(span))
@@ -639,8 +612,7 @@ pub fn Client.start(edit self, used: Product, entry_id: Str, now: Moment) {
   var current = @open(now)
   facts = current.facts(@history, @earlier_trials, used)
   decided = plan.decide(facts)
-  :apply(found) = decided.advice
-    else fail error.conflict("the consultation has no schedule, and says why", code: "not_ready")
+  :apply(found) = decided.advice else fail refusals.not_ready()
 
   period = Period { earliest: time.date(now), latest: time.date(now) }
   applied = Treated { kind: used.kind, period, applied: current.treated_span() }
@@ -728,43 +700,28 @@ pub fn Client.extend(edit self, minutes: ExtraMinutes, used: Product?, now: Mome
   claim if succeeds { changes.is_sound(old self, self, used, now) }
 
   var current = @current()
-  var applied = current.application else fail error.conflict(
-    "the timers haven't started, so there's no rinse to put off",
-    code: "not_started",
-  )
+  var applied = current.application else fail refusals.not_started()
 
-  if not applied.is_running(now) {
-    fail error.conflict("the time for the rinse has ended", code: "timers_done")
-  }
+  if not applied.is_running(now) { fail refusals.timers_done() }
 
   facts = @facts_under_timers(used)
   if warnings.of(applied, current, facts).first() is some(first) { fail refusal(first.reason) }
 
   on_record = deadline.latest_end(applied.order, facts else panic("that has a warning"))
   spare = min(on_record, applied.latest_end else on_record) - applied.rinse().end_minute
-  if minutes > spare { fail refusal(:over_limit, spare) }
+  if minutes > spare { fail refusals.over_limit(spare) }
 
   applied.put_off_rinse(minutes)
   current.application = applied
   @consultation = current
 }
 
-// Why the rinse can't be put off by more than `spare` minutes.
-fn refusal(reason: warnings.Reason, spare: Int = 0) -> error.Error {
+fn refusal(reason: warnings.Reason) -> error.Error {
   match reason {
-    :trial_failed => error.conflict("a trial strand has failed, so rinse now", code: "trial_failed")
-    :restricted => error.conflict(
-      "a restriction now rules the product out, so it can't stay on longer",
-      code: "restricted",
-    )
-    :limits_unknown => error.conflict(
-      "the limits of these timers aren't known, so rinse on time",
-      code: "limits_unknown",
-    )
-    :over_limit => error.conflict(
-      "some hair would process past its limit, so the rinse can be put off by {spare} min at most",
-      code: "over_limit",
-    )
+    :trial_failed => refusals.trial_failed()
+    :restricted => refusals.restricted()
+    :limits_unknown => refusals.limits_unknown()
+    :over_limit => refusals.over_limit(0)
   }
 }
 
@@ -783,20 +740,12 @@ pub fn Client.abandon(edit self, id: Str) {
 }
 
 fn Consultation.check_span(self, span: Span) {
-  if span.is_empty() or span.to_mm > @length_mm {
-    fail error.bad_request(
-      "the span has to be a stretch of the hair, which ends at {@length_mm} mm",
-      code: "bad_span",
-    )
-  }
+  if span.is_empty() or span.to_mm > @length_mm { fail refusals.bad_span(@length_mm) }
 }
 
 fn check_haircuts(today: Hair) {
   claim succeeds == every cut in today.haircuts { today.can_follow(cut) }
 
   cut = today.haircuts.first_where(cut => not today.can_follow(cut)) else return
-  fail error.conflict(
-    "hair that was cut to {cut.left_mm} mm {cut.ages.most} days ago can't be {today.length_mm} mm now, so correct the haircut, the length or the growth rates",
-    code: "impossible_haircut",
-  )
+  fail refusals.impossible_haircut(cut, today.length_mm)
 }

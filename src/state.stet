@@ -6,9 +6,7 @@ import ./access { Viewer }
 import ./changes
 import ./client { Client }
 import ./product { Product }
-
-const max_clients = 2_000
-const max_products = 500
+import ./quotas { max_clients, max_products }
 
 // A row's key is its stylist and its id.
 pub type Rows<T: Copy + Owned> = store.Table<(Text, Text), Private<T>>
