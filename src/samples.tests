@@ -9,6 +9,7 @@ import ./plan { Facts, Trial }
 import ./product { Product }
 import ./schedule { Pace }
 
+pub const noon = Moment.epoch() + 12h
 pub const usual_growth = Growth { slowest: 10, fastest: 15 }
 pub const usual_pace = Pace { apply_minutes: 5, rinse_minutes: 2 }
 
