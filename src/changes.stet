@@ -141,6 +141,11 @@ spec fn starts_safely(before: Client?, after: Client, used: Product?, now: Momen
       and is_use_of(added.event, product, visit, now))
 }
 
+// No change lets in a haircut that today's hair can't have grown from.
+spec fn stays_possible(before: Client?, after: Client) -> Bool {
+  after.is_possible() or (before is some(was) and not was.is_possible())
+}
+
 // Each edit of a client claims this, and `State.rules` asks for it. It's opaque so that a route's
 // proof only has to match the two, since that gets lost if it looks inside.
 pub spec fn is_sound(before: Client?, after: Client, used: Product?, now: Moment) -> Bool {
@@ -151,4 +156,5 @@ pub spec fn is_sound(before: Client?, after: Client, used: Product?, now: Moment
     and keeps_timers(before, after, now)
     and asks_again_after_loss(before, after)
     and starts_safely(before, after, used, now)
+    and stays_possible(before, after)
 }

@@ -1,5 +1,10 @@
 // A client's record, and when its consultation can be changed. The edits are in the parts. They're
 // all one module, so that handlers can't raise `Consultation.known_days`.
+//
+// Every edit ends its claims with `changes.is_sound`, and a new one has to as well. `State.rules`
+// asks that of each client that's saved, but a route's proof gets lost if it has to work it out
+// from the edit's code. So each edit proves it once, and the routes rest on that. An edit that
+// doesn't read the product or the time claims it for every product, or every time.
 part client/consultation, client/upgrade
 part client/visits, client/answers, client/trials, client/processing
 

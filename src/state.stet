@@ -149,7 +149,5 @@ pub spec fn State.may_save(self, viewer: Viewer, id: Str, row: Client, now: Mome
     none
   }
 
-  // No change lets in a haircut that today's hair can't have grown from.
   changes.is_sound(was, row, used, now)
-    and (row.is_possible() or (was is some(saved) and not saved.is_possible()))
 }

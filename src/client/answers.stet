@@ -66,18 +66,16 @@ pub fn Client.answer(edit self, answer: Answer, entry_id: Str, now: Moment) {
       and applied == Application { ..running, entry_id: (old self).own_entry_id() }
   }
 
-  // It's taken just when it's in time. No impossible haircut gets in, and only a haircut can be
-  // refused for what it says.
+  // It's taken just when it's in time, and only a haircut can be refused for what it says.
   claim if succeeds { (old self).takes_answer(answer, now) }
-  claim if succeeds and (old self).is_possible() { @is_possible() }
-  claim if succeeds {
-    every used: Product? { changes.is_sound(old self, self, used, now) }
-  }
-
   claim if (old self).takes_answer(answer, now)
       and old @history.size < max_entries
       and answer is not :haircut(_) {
     succeeds
+  }
+
+  claim if succeeds {
+    every used: Product? { changes.is_sound(old self, self, used, now) }
   }
 
   var current = if answer is :treatment(_) { @ongoing(now) } else { @open(now) }
@@ -132,7 +130,7 @@ fn Client.record(edit self, take entry: Entry) {
 pub fn Client.remove_entry(edit self, entry_id: Str) {
   claim if succeeds and @consultation is some(current) { current.known_days == 0 }
   claim every entry in old @history { entry.id == entry_id or @history.has(entry) }
-  claim if (old self).is_possible() { @is_possible() }
+  claim if fails { self == old self }
   claim if succeeds {
     every used: Product?, now: Moment { changes.is_sound(old self, self, used, now) }
   }

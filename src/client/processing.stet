@@ -53,7 +53,6 @@ pub fn Client.start(edit self, used: Product, entry_id: Str, now: Moment) {
       and changes.is_use_of(added.event, used, was, now)
   }
 
-  claim if succeeds and (old self).is_possible() { @is_possible() }
   claim if succeeds { changes.is_sound(old self, self, used, now) }
 
   claim succeeds == (old self).can_start(used, now)
@@ -145,7 +144,6 @@ pub fn Client.extend(edit self, minutes: ExtraMinutes, used: Product?, now: Mome
       and running.rinse().end_minute + minutes <= Int.max_value()
       and (old self).may_rinse_until(running.rinse().end_minute + minutes, used))
 
-  claim if succeeds and (old self).is_possible() { @is_possible() }
   claim if succeeds { changes.is_sound(old self, self, used, now) }
 
   var current = @current()

@@ -15,7 +15,6 @@ pub fn Client.pass_trial(edit self, take trial: Trial, now: Moment) {
     succeeds
   }
 
-  claim if succeeds and (old self).is_possible() { @is_possible() }
   claim if succeeds {
     every used: Product? { changes.is_sound(old self, self, used, now) }
   }
@@ -59,7 +58,6 @@ pub fn Client.fail_trial(edit self, span: Span, now: Moment) {
     }
   }
 
-  claim if succeeds and (old self).is_possible() { @is_possible() }
   claim if succeeds {
     every used: Product? { changes.is_sound(old self, self, used, now) }
   }
@@ -88,7 +86,6 @@ pub fn Client.remove_earlier_trial(edit self, trial_id: Str) {
   }
 
   claim self == Client { ..old self, earlier_trials: @earlier_trials }
-  claim if (old self).is_possible() { @is_possible() }
   claim if succeeds {
     every used: Product?, now: Moment { changes.is_sound(old self, self, used, now) }
   }

@@ -35,7 +35,6 @@ pub fn Client.set_pace(edit self, pace: Pace, now: Moment) {
   }
 
   claim succeeds == (old self).is_open(now)
-  claim if succeeds and (old self).is_possible() { @is_possible() }
   claim if succeeds {
     every used: Product? { changes.is_sound(old self, self, used, now) }
   }
@@ -54,7 +53,6 @@ pub fn Client.set_target(edit self, target: Span, now: Moment) {
   }
 
   claim succeeds == (old self).is_open_for(target, now)
-  claim if succeeds and (old self).is_possible() { @is_possible() }
   claim if succeeds {
     every used: Product? { changes.is_sound(old self, self, used, now) }
   }
