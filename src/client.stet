@@ -6,7 +6,7 @@
 // from the edit's code. So each edit proves it once, and the routes rest on that. An edit that
 // doesn't read the product or the time claims it for every product, or every time.
 part client/consultation, client/upgrade
-part client/visits, client/answers, client/trials, client/processing
+part client/visits, client/answers, client/trials, client/processing, client/older_timers
 
 import error
 import time { Date }
@@ -16,7 +16,7 @@ import ./deadline
 import ./earlier { EarlierTrial, Finding }
 import ./hair { Age, Growth, Hair, Length, max_length_mm, Span }
 import ./history { Entry, Event, Period, Treated }
-import ./interview { Answer }
+import ./interview { Answer, TreatmentAnswer }
 import ./names { Name }
 import ./plan { Facts, Trial }
 import ./product { Product }
@@ -62,13 +62,16 @@ spec fn Client.has_running_timers(self, now: Moment) -> Bool {
   @consultation?.application is some(applied) and applied.is_running(now)
 }
 
+// The code uses this, and the claims use `has_running_timers`.
+fn Client.is_timing(self, now: Moment) -> Bool {
+  @consultation?.application is some(applied) and applied.is_running(now)
+}
+
 // The consultation, if it can still be changed or its timers are running.
 fn Client.ongoing(self, now: Moment) -> Consultation {
   claim succeeds == (@is_open(now) or @has_running_timers(now))
 
-  current = @current()
-  if current.application is some(applied) and applied.is_running(now) { return current }
-  @open(now)
+  if @is_timing(now) { @current() } else { @open(now) }
 }
 
 // The claims about growth say nothing of hair that can't have grown from its haircuts.

@@ -82,11 +82,7 @@ pub fn Answer.event(self, today: Date) -> Event? {
   claim if result is some(event) { @is_saved_as(event, today) }
 
   match self {
-    :treatment(told) => :treatment(Treated {
-      kind: told.kind,
-      period: around(today, told.days_ago, told.give_or_take_days),
-      applied: Span { from_mm: told.from_mm, to_mm: told.to_mm },
-    })
+    :treatment(told) => told.event(today)
     :haircut(told) => :haircut(Cut {
       period: around(today, told.days_ago, told.give_or_take_days),
       left_mm: told.left_mm,
@@ -94,6 +90,14 @@ pub fn Answer.event(self, today: Date) -> Event? {
     :forgotten(told) => :forgotten(Forgotten { latest: days_before(today, told.days_ago) })
     :nothing_else => none
   }
+}
+
+pub fn TreatmentAnswer.event(self, today: Date) -> Event {
+  :treatment(Treated {
+    kind: @kind,
+    period: around(today, @days_ago, @give_or_take_days),
+    applied: Span { from_mm: @from_mm, to_mm: @to_mm },
+  })
 }
 
 // Whether it's an event from before all the time that's asked about. A client who tells of one

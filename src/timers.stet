@@ -88,7 +88,7 @@ pub type ExtraMinutes = Int where 1 <= it <= 30
 pub data Application {
   started: Moment,
   order: Order,
-  // An older build saved neither of these. Its timers get an `entry_id` when the history grows.
+  // An older build saved neither of these, which client/older_timers.stet makes up for.
   latest_end: Int? = none,  // the minute by which the limits at the start needed the rinse to end
   entry_id: Text? = none,   // the product's own entry in the history
 }

@@ -63,7 +63,9 @@ pub fn Client.answer(edit self, answer: Answer, entry_id: Str, now: Moment) {
   claim if succeeds and old @consultation is some(was) and was.application is some(running) {
     @consultation?.application is some(applied)
       and @consultation == Consultation { ..was, application: applied }
-      and applied == Application { ..running, entry_id: (old self).own_entry_id() }
+      and applied == Application { ..running, entry_id: applied.entry_id }
+      and applied.entry_id
+        == (running.entry_id else if was.known_days > 0 { (old @history).last()?.id } else { none })
   }
 
   // It's taken just when it's in time, and only a haircut can be refused for what it says.
@@ -78,15 +80,29 @@ pub fn Client.answer(edit self, answer: Answer, entry_id: Str, now: Moment) {
     every used: Product? { changes.is_sound(old self, self, used, now) }
   }
 
-  var current = if answer is :treatment(_) { @ongoing(now) } else { @open(now) }
-  told_on = time.date(max(now, current.began))  // The clock may have been set back.
-  if edit current.application is some(applied) {
-    // An older build's timers have to name their entry while it's still the last.
-    applied.entry_id = @own_entry_id()
+  if answer is :treatment(told) and @is_timing(now) {
+    @add_late_treatment(told, entry_id, now)
   } else {
-    settled = answer.settled_days(current.hair(@history), history.age_of(current.today(), told_on))
-    current.known_days = max(current.known_days, settled)
+    @answer_question(answer, entry_id, now)
   }
+
+  proof only_haircuts_move_the_horizon(@current(), old @history, @history)
+}
+
+// The questions are over once the timers run, so this only adds to the history.
+fn Client.add_late_treatment(edit self, told: TreatmentAnswer, entry_id: Str, now: Moment) {
+  var current = @current()
+  if edit current.application is some(applied) { @name_own_entry(edit applied) }
+  @record(Entry { id: entry_id, event: told.event(current.day_of(now)) })
+  @consultation = current
+}
+
+// Saves the answer, and moves the questions on.
+fn Client.answer_question(edit self, answer: Answer, entry_id: Str, now: Moment) {
+  var current = @open(now)
+  told_on = current.day_of(now)
+  settled = answer.settled_days(current.hair(@history), history.age_of(current.today(), told_on))
+  current.known_days = max(current.known_days, settled)
 
   if answer.event(told_on) is some(event) {
     entry = Entry { id: entry_id, event }
@@ -94,7 +110,6 @@ pub fn Client.answer(edit self, answer: Answer, entry_id: Str, now: Moment) {
     @record(entry)
   }
 
-  proof only_haircuts_move_the_horizon(current, old @history, @history)
   @consultation = current
 }
 

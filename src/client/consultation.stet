@@ -36,6 +36,9 @@ pub fn Consultation.today(self) -> Date { time.date(@began) }
 
 pub fn Consultation.has_expired(self, now: Moment) -> Bool { now - @began >= consultation_lasts }
 
+// The day on which something is told in it. The clock may have been set back since it began.
+fn Consultation.day_of(self, now: Moment) -> Date { time.date(max(now, @began)) }
+
 // Where the product goes.
 pub fn Consultation.target(self) -> Span {
   @chosen_target else Span { from_mm: 0, to_mm: @length_mm }

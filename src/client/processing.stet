@@ -78,17 +78,8 @@ pub fn Client.start(edit self, used: Product, entry_id: Str, now: Moment) {
   @consultation = current
 }
 
-// The product's own entry in the history. An older build didn't save which that is, but it's the
-// last, unless any was removed, which begins the questions again.
-fn Client.own_entry_id(self) -> Text? {
-  visit = try @consultation
-  applied = try visit.application
-  applied.entry_id else if visit.known_days > 0 { @history.last()?.id } else { none }
-}
-
 // What's on record now about the hair that the product went on, so without the product's own entry.
-// It's none if the product was deleted, or if an older build started the timers and an entry has
-// been removed, since its limit may have gone with it.
+// It's none if that can't be checked, because the product was deleted or its entry isn't known.
 pub fn Client.facts_under_timers(self, used: Product?) -> Facts? {
   // Other claims rest on this, so it says that no other entry is left out.
   claim if @consultation is some(visit) and visit.application is some(applied) {
@@ -102,9 +93,6 @@ pub fn Client.facts_under_timers(self, used: Product?) -> Facts? {
   }
 
   visit = try @consultation
-  applied = try visit.application
-  if applied.latest_end is none and visit.known_days == 0 { return none }
-
   own_id = try @own_entry_id()
   visit.facts(@history.filter(entry => entry.id != own_id), @earlier_trials, try used)
 }
@@ -155,7 +143,7 @@ pub fn Client.extend(edit self, minutes: ExtraMinutes, used: Product?, now: Mome
   if warnings.of(applied, current, facts).first() is some(first) { fail refusal(first.reason) }
 
   on_record = deadline.latest_end(applied.order, facts else panic("that has a warning"))
-  spare = min(on_record, applied.latest_end else on_record) - applied.rinse().end_minute
+  spare = min(on_record, latest_end_at_start(applied)) - applied.rinse().end_minute
   if minutes > spare { fail refusals.over_limit(spare) }
 
   applied.put_off_rinse(minutes)

@@ -16,9 +16,7 @@ pub fn Client.begin(edit self, take new: Consultation, id: Str) {
       and old @earlier_trials.size + (old @consultation?.findings().size else 0)
         <= max_earlier_trials)
 
-  if @consultation?.application is some(running) and running.is_running(new.began) {
-    fail refusals.timers_running()
-  }
+  if @is_timing(new.began) { fail refusals.timers_running() }
 
   check_haircuts(new.hair(@history))
   if @earlier_trials.size + (@consultation?.findings().size else 0) > max_earlier_trials {
