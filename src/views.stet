@@ -154,7 +154,7 @@ fn progress(record: Client, used: Product?, now: Moment) -> Progress {
   if current.application is some(applied) {
     shown = applied.timers(now)
     if not applied.is_running(now) { return Progress { next: :done(shown) } }
-    due = warnings.of(applied, current, record.facts_under_timers(used))
+    due = warnings.review(applied, current, record.facts_under_timers(used)).warnings
     return Progress { next: :follow_timers(Running { timers: shown.timers, warnings: due }) }
   }
 

@@ -43,21 +43,25 @@ pub spec fn are_due(
     }
 }
 
-pub fn of(applied: Application, visit: Consultation, facts: Facts?) -> List<Warning> {
-  claim are_due(result, applied, visit, facts)
+// `spare_minutes` is how far the record lets the rinse be put off, which is 0 if there's a warning.
+pub data Review { warnings: List<Warning>, spare_minutes: Int }
+
+pub fn review(applied: Application, visit: Consultation, facts: Facts?) -> Review {
+  claim are_due(result.warnings, applied, visit, facts)
 
   var given = List<Warning>()
   if visit.reports.any(report => report is :failed(_)) {
     given.push(Warning { reason: :trial_failed, text: "A trial strand has failed. Rinse now." })
   }
 
-  known = facts
-    else return given + [
-      Warning {
-        reason: :limits_unknown,
-        text: "The restrictions and limits can't be checked, so rinse no later than the timer says.",
-      },
-    ]
+  known = facts else {
+    given.push(Warning {
+      reason: :limits_unknown,
+      text: "The restrictions and limits can't be checked, so rinse no later than the timer says.",
+    })
+
+    return Review { warnings: given, spare_minutes: 0 }
+  }
 
   if not known.instructions.conflicts(known.hair, known.target).is_empty() {
     given.push(Warning {
@@ -75,5 +79,6 @@ pub fn of(applied: Application, visit: Consultation, facts: Facts?) -> List<Warn
     })
   }
 
-  given
+  spare_minutes = if given.is_empty() { latest - applied.rinse().end_minute } else { 0 }
+  Review { warnings: given, spare_minutes }
 }

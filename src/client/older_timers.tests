@@ -17,7 +17,8 @@ fn started_by_older_build() -> Client {
 
 fn warnings_of(mia: Client) -> List<warnings.Reason> {
   applied = mia.current().application else panic("her timers have started")
-  warnings.of(applied, mia.current(), mia.facts_under_timers(chestnut)).map(it => it.reason)
+  review = warnings.review(applied, mia.current(), mia.facts_under_timers(chestnut))
+  review.warnings.map(it => it.reason)
 }
 
 test "timers that an older build started keep to the limits on record, if those can be known" {

@@ -139,23 +139,18 @@ pub fn Client.extend(edit self, minutes: ExtraMinutes, used: Product?, now: Mome
 
   if not applied.is_running(now) { fail refusals.timers_done() }
 
-  facts = @facts_under_timers(used)
-  if warnings.of(applied, current, facts).first() is some(first) { fail refusal(first.reason) }
-
-  on_record = deadline.latest_end(applied.order, facts else panic("that has a warning"))
-  spare = min(on_record, latest_end_at_start(applied)) - applied.rinse().end_minute
-  if minutes > spare { fail refusals.over_limit(spare) }
+  review = warnings.review(applied, current, @facts_under_timers(used))
+  spare = min(review.spare_minutes, latest_end_at_start(applied) - applied.rinse().end_minute)
+  if minutes > spare {
+    fail match review.warnings.first()?.reason {
+      some(:trial_failed) => refusals.trial_failed()
+      some(:restricted) => refusals.restricted()
+      some(:limits_unknown) => refusals.limits_unknown()
+      some(:over_limit) | none => refusals.over_limit(spare)
+    }
+  }
 
   applied.put_off_rinse(minutes)
   current.application = applied
   @consultation = current
-}
-
-fn refusal(reason: warnings.Reason) -> error.Error {
-  match reason {
-    :trial_failed => refusals.trial_failed()
-    :restricted => refusals.restricted()
-    :limits_unknown => refusals.limits_unknown()
-    :over_limit => refusals.over_limit(0)
-  }
 }
