@@ -1,8 +1,10 @@
 // The routes for a stylist's clients.
+import error
 import json { Json }
 import time { Date }
 import server/http { Created, Reply, Request, Response, SignedIn }
 import server/private_rows { Private }
+import server/saved_state { Tx }
 import server/verbs { Verbs }
 import ./access { Viewer }
 import ./client { Client }
@@ -99,21 +101,35 @@ fn delete(caller: SignedIn<Text>, request: Request, id: Str) -> Response {
 }
 
 fn remove_entry(caller: SignedIn<Text>, request: Request, id: Str, entry: Str) -> Response {
-  database.write(request, caller, (state, tx) => {
-    viewer = access.writer_for(tx)
-    var client = viewer.client(state, id)
+  change(caller, request, id, (client, _, _) => {
     client.remove_entry(entry)
-    state.clients.put(viewer.key(id), Private(tx.user_id, client))
     http.empty(204)
   })
 }
 
 fn remove_earlier_trial(caller: SignedIn<Text>, request: Request, id: Str, trial: Str) -> Response {
+  change(caller, request, id, (client, _, _) => {
+    client.remove_earlier_trial(trial)
+    http.empty(204)
+  })
+}
+
+// Loads one of the caller's clients, edits it and saves it. `make_edit` also makes the reply, since
+// a client that was read after it's saved would have to be copied.
+pub inline fn change(
+  caller: SignedIn<Text>,
+  request: Request,
+  id: Str,
+  make_edit: pure fn(edit Client, State, edit Tx) -> Response fails error.Error,
+) -> Response {
   database.write(request, caller, (state, tx) => {
     viewer = access.writer_for(tx)
     var client = viewer.client(state, id)
-    client.remove_earlier_trial(trial)
-    state.clients.put(viewer.key(id), Private(tx.user_id, client))
-    http.empty(204)
+    reply = make_edit(edit client, state, edit tx)
+
+    // The proof of `State.rules` needs this step for the routes that also read a product.
+    prove state.may_save(viewer, id, client, tx.now)
+    state.save_client(tx, id, client)
+    reply
   })
 }

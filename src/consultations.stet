@@ -2,11 +2,11 @@
 import error
 import json { Json }
 import server/http { Request, Response, SignedIn }
-import server/private_rows { Private }
 import server/saved_state { Tx }
 import server/verbs { Verbs }
 import ./access { Viewer }
 import ./client { Client, Consultation }
+import ./clients
 import ./hair { Growth, Length, Span }
 import ./instructions { Minutes }
 import ./interview { Answer }
@@ -104,11 +104,8 @@ fn extend(caller: SignedIn<Text>, request: Request, id: Str, wanted: Extension) 
 }
 
 fn abandon(caller: SignedIn<Text>, request: Request, id: Str) -> Response {
-  database.write(request, caller, (state, tx) => {
-    viewer = access.writer_for(tx)
-    var record = viewer.client(state, id)
+  clients.change(caller, request, id, (record, _, tx) => {
     record.abandon(tx.new_id())
-    state.clients.put(viewer.key(id), Private(tx.user_id, record))
     http.empty(204)
   })
 }
@@ -123,22 +120,18 @@ inline fn change(
   status: u16,
   make_edit: pure fn(edit Client, State, edit Tx) fails error.Error,
 ) -> Response {
-  written = database.write(request, caller, (state, tx) => {
-    viewer = access.writer_for(tx)
-    var record = viewer.client(state, id)
+  written: Response? = clients.change(caller, request, id, (record, state, tx) => {
     make_edit(edit record, state, edit tx)
-
-    // The proof of `State.rules` needs this step for the routes that also read a product.
-    prove state.may_save(viewer, id, record, tx.now)
-    shown = view(state, viewer, record, tx.now)
-    state.save_client(tx, id, record)
     tx.mark_response_secret()
-    http.json_of(status, shown)
+    http.json_of(status, view(state, access.writer_for(tx), record, tx.now))
   }) catch error.Error { code: "already_done", .. } {
-    return http.json_of(status, show(caller, request, id))
+    none
   }
 
-  if written.is_repeat { http.json_of(status, show(caller, request, id)) } else { written }
+  match take written {
+    some(first) if not first.is_repeat => first
+    else => http.json_of(status, show(caller, request, id))
+  }
 }
 
 // The product is read afresh each time, so that a correction to its instructions counts at once.
