@@ -173,48 +173,46 @@ fn spans_clear_of(conflicts: [Conflict], length_mm: Length) -> List<Span> {
   spans
 }
 
-// Whether the timing is for something that might be on the hair.
-pub spec fn Timing.is_for(self, contents: Contents) -> Bool {
-  contents.possible.has(@over) or contents.possible.has(:unknown)
+// Whether the timing is for one of these kinds, which are those that might be on some hair.
+pub spec fn Timing.is_for(self, kinds: [Kind]) -> Bool { kinds.has(@over) or kinds.has(:unknown) }
+
+fn Timing.applies_to(self, kinds: [Kind]) -> Bool {
+  claim result == @is_for(kinds)
+
+  kinds.any(kind => might_be(kind, @over))
 }
 
-fn Timing.applies_to(self, contents: Contents) -> Bool {
-  claim result == @is_for(contents)
-
-  contents.possible.any(kind => might_be(kind, @over))
-}
-
-// The lowest limit for anything that might be on the hair.
-pub fn Instructions.limit_for(self, contents: Contents) -> Minutes {
+// The lowest limit for any of these kinds.
+pub fn Instructions.limit_over(self, kinds: [Kind]) -> Minutes {
   claim result <= @limit_minutes
   claim every timing in @timings {
-    if timing.is_for(contents) { result <= timing.limit_minutes }
+    if timing.is_for(kinds) { result <= timing.limit_minutes }
   }
 
   claim result == @limit_minutes
-    or any timing in @timings { timing.is_for(contents) and result == timing.limit_minutes }
+    or any timing in @timings { timing.is_for(kinds) and result == timing.limit_minutes }
 
   var limit = @limit_minutes
   for timing in @timings {
-    if timing.applies_to(contents) { limit = min(limit, timing.limit_minutes) }
+    if timing.applies_to(kinds) { limit = min(limit, timing.limit_minutes) }
   }
 
   limit
 }
 
 // Where several timings apply, the shortest is the gentlest.
-pub fn Instructions.minutes_for(self, contents: Contents) -> Minutes {
+pub fn Instructions.minutes_over(self, kinds: [Kind]) -> Minutes {
   claim every timing in @timings {
-    if timing.is_for(contents) { result <= timing.minutes }
+    if timing.is_for(kinds) { result <= timing.minutes }
   }
 
-  claim if any timing in @timings { timing.is_for(contents) } {
-    any timing in @timings { timing.is_for(contents) and result == timing.minutes }
+  claim if any timing in @timings { timing.is_for(kinds) } {
+    any timing in @timings { timing.is_for(kinds) and result == timing.minutes }
   } else {
     result == @minutes
   }
 
-  applying = @timings.filter(timing => timing.applies_to(contents))
+  applying = @timings.filter(timing => timing.applies_to(kinds))
   applying.map(timing => timing.minutes).min() else @minutes
 }
 
@@ -238,7 +236,7 @@ pub fn Instructions.doubt_about(self, contents: Contents) -> Doubt? {
     :uncertain_history
   } else if not contents.possible.all(kind => @timings.any(timing => timing.over == kind)) {
     :no_timing
-  } else if @timings.any(timing => timing.needs_trial and timing.applies_to(contents)) {
+  } else if @timings.any(timing => timing.needs_trial and timing.applies_to(contents.possible)) {
     :instructions_ask
   } else {
     none

@@ -112,16 +112,16 @@ test "bands in any order leave just the hair that's clear of them all" {
 }
 
 test "a section gets the lowest limit of anything that might be on it" {
-  expect dye_instructions().limit_for(surely([])) == 45
-  expect dye_instructions().limit_for(surely([:keratin])) == 45
-  expect dye_instructions().limit_for(maybe([:permanent_dye])) == 35
-  expect dye_instructions().limit_for(maybe([:permanent_dye, :bleach])) == 20
-  expect dye_instructions().limit_for(maybe([:unknown])) == 20
+  expect dye_instructions().limit_over([]) == 45
+  expect dye_instructions().limit_over([:keratin]) == 45
+  expect dye_instructions().limit_over([:permanent_dye]) == 35
+  expect dye_instructions().limit_over([:permanent_dye, :bleach]) == 20
+  expect dye_instructions().limit_over([:unknown]) == 20
 }
 
 test "a section gets the shortest time of anything on it" {
-  expect dye_instructions().minutes_for(surely([])) == 30
-  expect dye_instructions().minutes_for(surely([:permanent_dye, :bleach])) == 10
+  expect dye_instructions().minutes_over([]) == 30
+  expect dye_instructions().minutes_over([:permanent_dye, :bleach]) == 10
 }
 
 test "a trial is needed if the history is unsure, or the instructions are silent or ask for one" {

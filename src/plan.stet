@@ -3,6 +3,7 @@ import ./earlier { Finding }
 import ./hair { Age, Hair, Kind, Span }
 import ./instructions { Conflict, Doubt, Instructions, Minutes, Timing }
 import ./interview { Question }
+import ./limits
 import ./schedule { Pace, Schedule, Window }
 import ./sections { Section }
 
@@ -225,7 +226,7 @@ fn Facts.trial_request(self, section: Section) -> TrialRequest? {
 
   doubt = try (@earlier_doubt(section.span) else @instructions.doubt_about(section.contents))
   if @trial_of(section) is not none { return none }
-  TrialRequest { span: section.span, doubt, limit_minutes: @limit_for(section) }
+  TrialRequest { span: section.span, doubt, limit_minutes: limits.on_part(self, section) }
 }
 
 fn Facts.earlier_doubt(self, span: Span) -> Doubt? {
@@ -236,27 +237,6 @@ fn Facts.earlier_doubt(self, span: Span) -> Doubt? {
   } else {
     none
   }
-}
-
-fn Facts.limit_for(self, section: Section) -> Minutes {
-  claim if section.is_on(@hair) {
-    every minutes: Int { @permit(section.span, minutes) == (minutes <= result) }
-  }
-
-  var lowest = @instructions.limit_for(section.contents)
-  for trial in @trials {
-    if trial.span.overlaps(section.span) and trial.limit_minutes is some(limit) {
-      lowest = min(lowest, limit)
-    }
-  }
-
-  for finding in @findings {
-    if finding.span.overlaps(section.span) and finding.outcome is :limited(limit) {
-      lowest = min(lowest, limit)
-    }
-  }
-
-  lowest
 }
 
 fn Facts.window(self, section: Section) -> Window {
@@ -273,8 +253,8 @@ fn Facts.window(self, section: Section) -> Window {
   }
 
   Window {
-    minutes: @trial_of(section)?.minutes else @instructions.minutes_for(section.contents),
-    limit_minutes: @limit_for(section),
+    minutes: @trial_of(section)?.minutes else @instructions.minutes_over(section.contents.possible),
+    limit_minutes: limits.on_part(self, section),
   }
 }
 
