@@ -62,35 +62,35 @@ pub fn keeps_earlier_trials(before: Client?, after: Client) -> Bool {
 }
 
 // Whether just the rinse has moved, to a later time that's within the limits from the start.
-pub fn puts_off_rinse(was: Application, applied: Application) -> Bool {
-  (had, has) = (was.order.steps, applied.order.steps)
+pub fn puts_off_rinse(was: Application, application: Application) -> Bool {
+  (had, has) = (was.order.steps, application.order.steps)
   old_rinse = had.last() else return false
   rinse = has.last() else return false
-  applied.started == was.started
+  application.started == was.started
     and has[..has.size - 1] == had[..had.size - 1]
     and rinse.action == old_rinse.action
     and rinse.sections == old_rinse.sections
     and rinse.start_minute > old_rinse.start_minute
     and i128(rinse.end_minute) - old_rinse.end_minute == rinse.start_minute - old_rinse.start_minute
-    and applied.latest_end == was.latest_end
-    and applied.entry_id == was.entry_id
+    and application.latest_end == was.latest_end
+    and application.entry_id == was.entry_id
     and (was.latest_end is not some(latest) or rinse.end_minute <= latest)
 }
 
 // Whether an older build's timers have just been told that their entry is the last of these.
-fn names_entry(was: Application, applied: Application, entries: [Entry]) -> Bool {
-  was.entry_id is none and applied == Application { ..was, entry_id: entries.last()?.id }
+fn names_entry(was: Application, application: Application, entries: [Entry]) -> Bool {
+  was.entry_id is none and application == Application { ..was, entry_id: entries.last()?.id }
 }
 
 // Running timers go only with their whole consultation, and only their rinse can be put off.
 pub fn keeps_timers(before: Client?, after: Client, now: Moment) -> Bool {
   was = before else return true
-  applied = was.consultation?.application else return true
+  application = was.consultation?.application else return true
   visit = after.consultation else return true
-  visit.application == applied
-    or not applied.is_running(now)
-    or (visit.application is some(named) and names_entry(applied, named, was.history))
-    or (visit.application is some(moved) and puts_off_rinse(applied, moved))
+  visit.application == application
+    or not application.is_running(now)
+    or (visit.application is some(named) and names_entry(application, named, was.history))
+    or (visit.application is some(moved) and puts_off_rinse(application, moved))
 }
 
 // The time that was answered for may rest on any entry.
@@ -122,22 +122,22 @@ pub spec fn is_use_of(event: Event, used: Product, visit: Consultation, now: Mom
 // saved before, and come with an entry for where the product went. Their target never changes, and
 // their rinse is only put off as far as the hair can bear.
 spec fn starts_safely(before: Client?, after: Client, used: Product?, now: Moment) -> Bool {
-  applied = after.consultation?.application else return true
+  application = after.consultation?.application else return true
   was = before else return false
   visit = was.consultation else return false
   if after.consultation?.chosen_target != visit.chosen_target { return false }
-  visit.application == applied
-    or (visit.application is some(unnamed) and names_entry(unnamed, applied, was.history))
+  visit.application == application
+    or (visit.application is some(unnamed) and names_entry(unnamed, application, was.history))
     or (visit.application is some(running)
-      and puts_off_rinse(running, applied)
-      and applied.order.steps.last() is some(rinse)
+      and puts_off_rinse(running, application)
+      and application.order.steps.last() is some(rinse)
       and was.may_rinse_until(rinse.end_minute, used))
-    or (applied.started == now
+    or (application.started == now
       and used is some(product)
-      and was.may_follow(applied.order, product)
-      and was.sets_deadline(applied, product)
+      and was.may_follow(application.order, product)
+      and was.sets_deadline(application, product)
       and after.history.last() is some(added)
-      and applied.entry_id == added.id
+      and application.entry_id == added.id
       and is_use_of(added.event, product, visit, now))
 }
 

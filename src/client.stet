@@ -59,12 +59,12 @@ fn Client.open(self, now: Moment) -> Consultation {
 }
 
 spec fn Client.has_running_timers(self, now: Moment) -> Bool {
-  @consultation?.application is some(applied) and applied.is_running(now)
+  @consultation?.application is some(application) and application.is_running(now)
 }
 
 // The code uses this, and the claims use `has_running_timers`.
 fn Client.is_timing(self, now: Moment) -> Bool {
-  @consultation?.application is some(applied) and applied.is_running(now)
+  @consultation?.application is some(application) and application.is_running(now)
 }
 
 // The consultation, if it can still be changed or its timers are running.
@@ -94,9 +94,9 @@ spec fn can_have_followed(event: Event, length_mm: Int, growth: Growth, began: M
   }
 }
 
-fn check_haircuts(today: Hair) {
-  claim succeeds == every cut in today.haircuts { today.can_follow(cut) }
+fn check_haircuts(hair_today: Hair) {
+  claim succeeds == every cut in hair_today.haircuts { hair_today.can_follow(cut) }
 
-  cut = today.haircuts.first_where(cut => not today.can_follow(cut)) else return
-  fail refusals.impossible_haircut(cut, today.length_mm)
+  cut = hair_today.haircuts.first_where(cut => not hair_today.can_follow(cut)) else return
+  fail refusals.impossible_haircut(cut, hair_today.length_mm)
 }

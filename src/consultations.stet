@@ -37,11 +37,11 @@ data NewConsultation is Json {
 }
 
 fn begin(caller: SignedIn<Text>, request: Request, id: Str, new: NewConsultation) -> Response {
-  change(caller, request, id, 201, (record, state, tx) => {
+  change(caller, request, id, 201, (client, state, tx) => {
     _ = access.writer_for(tx).product(state, new.product_id)
     var visit = Consultation(tx.now, new.product_id, new.length_mm, new.growth, new.pace)
     if new.target is some(target) { visit.aim_at(target) }
-    record.begin(visit, tx.new_id())
+    client.begin(visit, tx.new_id())
   })
 }
 
@@ -55,7 +55,7 @@ pub fn reply_to_show(state: State, viewer: Viewer, id: Str, now: Moment) -> Cons
 }
 
 fn answer(caller: SignedIn<Text>, request: Request, id: Str, given: Answer) -> Response {
-  change(caller, request, id, 200, (record, _, tx) => record.answer(given, tx.new_id(), tx.now))
+  change(caller, request, id, 200, (client, _, tx) => client.answer(given, tx.new_id(), tx.now))
 }
 
 data Passed { span: Span, minutes: Minutes, limit_minutes: Minutes? }
@@ -70,42 +70,42 @@ fn report_trial(
   id: Str,
   report: TrialReport,
 ) -> Response {
-  change(caller, request, id, 200, (record, state, tx) => match report {
+  change(caller, request, id, 200, (client, state, tx) => match report {
     :passed(Passed { span, minutes, limit_minutes }) => {
-      revision = access.writer_for(tx).product(state, record.current().product_id).revision
-      record.pass_trial(Trial { span, revision, minutes, limit_minutes }, tx.now)
+      revision = access.writer_for(tx).product(state, client.current().product_id).revision
+      client.pass_trial(Trial { span, revision, minutes, limit_minutes }, tx.now)
     }
-    :failed(Failed { span }) => record.fail_trial(span, tx.now)
+    :failed(Failed { span }) => client.fail_trial(span, tx.now)
   })
 }
 
 fn set_pace(caller: SignedIn<Text>, request: Request, id: Str, pace: Pace) -> Response {
-  change(caller, request, id, 200, (record, _, tx) => record.set_pace(pace, tx.now))
+  change(caller, request, id, 200, (client, _, tx) => client.set_pace(pace, tx.now))
 }
 
 fn set_target(caller: SignedIn<Text>, request: Request, id: Str, target: Span) -> Response {
-  change(caller, request, id, 200, (record, _, tx) => record.set_target(target, tx.now))
+  change(caller, request, id, 200, (client, _, tx) => client.set_target(target, tx.now))
 }
 
 fn start(caller: SignedIn<Text>, request: Request, id: Str) -> Response {
-  change(caller, request, id, 200, (record, state, tx) => {
-    used = access.writer_for(tx).product(state, record.current().product_id)
-    record.start(used, tx.new_id(), tx.now)
+  change(caller, request, id, 200, (client, state, tx) => {
+    used = access.writer_for(tx).product(state, client.current().product_id)
+    client.start(used, tx.new_id(), tx.now)
   })
 }
 
 data Extension is Json { minutes: ExtraMinutes }
 
 fn extend(caller: SignedIn<Text>, request: Request, id: Str, wanted: Extension) -> Response {
-  change(caller, request, id, 200, (record, state, tx) => {
-    used = access.writer_for(tx).find_product(state, record.current().product_id)
-    record.extend(wanted.minutes, used, tx.now)
+  change(caller, request, id, 200, (client, state, tx) => {
+    used = access.writer_for(tx).find_product(state, client.current().product_id)
+    client.extend(wanted.minutes, used, tx.now)
   })
 }
 
 fn abandon(caller: SignedIn<Text>, request: Request, id: Str) -> Response {
-  clients.change(caller, request, id, (record, _, tx) => {
-    record.abandon(tx.new_id())
+  clients.change(caller, request, id, (client, _, tx) => {
+    client.abandon(tx.new_id())
     http.empty(204)
   })
 }
@@ -120,10 +120,10 @@ inline fn change(
   status: u16,
   make_edit: pure fn(edit Client, State, edit Tx) fails error.Error,
 ) -> Response {
-  written: Response? = clients.change(caller, request, id, (record, state, tx) => {
-    make_edit(edit record, state, edit tx)
+  written: Response? = clients.change(caller, request, id, (client, state, tx) => {
+    make_edit(edit client, state, edit tx)
     tx.mark_response_secret()
-    http.json_of(status, view(state, access.writer_for(tx), record, tx.now))
+    http.json_of(status, view(state, access.writer_for(tx), client, tx.now))
   }) catch error.Error { code: "already_done", .. } {
     none
   }
@@ -135,6 +135,6 @@ inline fn change(
 }
 
 // The product is read afresh each time, so that a correction to its instructions counts at once.
-fn view(state: State, viewer: Viewer, record: Client, now: Moment) -> ConsultationView {
-  views.of_consultation(record, viewer.find_product(state, record.current().product_id), now)
+fn view(state: State, viewer: Viewer, client: Client, now: Moment) -> ConsultationView {
+  views.of_consultation(client, viewer.find_product(state, client.current().product_id), now)
 }

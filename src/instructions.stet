@@ -216,7 +216,7 @@ pub fn Instructions.minutes_over(self, kinds: [Kind]) -> Minutes {
   applying.map(timing => timing.minutes).min() else @minutes
 }
 
-// Why a section needs a trial strand. The first that applies is given.
+// Why a part needs a trial strand. The first that applies is given.
 pub type Doubt = failed_before | limited_before | uncertain_history | no_timing | instructions_ask
 
 // Whether nobody can time the product over this kind of treatment without a trial strand.

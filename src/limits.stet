@@ -13,20 +13,20 @@ import ./instructions { Minutes }
 import ./plan { Facts, Trial }
 import ./sections { Section }
 
-pub fn on_part(facts: Facts, piece: Section) -> Minutes {
-  claim if piece.is_on(facts.hair) {
-    every minutes: Int { facts.permit(piece.span, minutes) == (minutes <= result) }
+pub fn on_part(facts: Facts, part: Section) -> Minutes {
+  claim if part.is_on(facts.hair) {
+    every minutes: Int { facts.permit(part.span, minutes) == (minutes <= result) }
   }
 
-  var lowest = facts.instructions.limit_over(piece.contents.possible)
+  var lowest = facts.instructions.limit_over(part.contents.possible)
   for trial in facts.trials {
-    if trial.span.overlaps(piece.span) and trial.limit_minutes is some(limit) {
+    if trial.span.overlaps(part.span) and trial.limit_minutes is some(limit) {
       lowest = min(lowest, limit)
     }
   }
 
   for finding in facts.findings {
-    if finding.span.overlaps(piece.span) and finding.outcome is :limited(limit) {
+    if finding.span.overlaps(part.span) and finding.outcome is :limited(limit) {
       lowest = min(lowest, limit)
     }
   }

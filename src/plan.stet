@@ -148,7 +148,7 @@ pub fn decide(facts: Facts) -> Plan {
   // A schedule leaves no doubtful part untested, and times each one rightly.
   claim if result.advice is :apply(found) {
     facts.are_timed_by(result.parts, found)
-      and every piece in result.parts { not facts.await_trial(piece.span) }
+      and every part in result.parts { not facts.await_trial(part.span) }
   }
 
   // Trials are requested for just the parts that await one, and within their limits.
@@ -158,11 +158,11 @@ pub fn decide(facts: Facts) -> Plan {
         facts.await_trial(request.span)
           and facts.permit(request.span, request.limit_minutes)
           and facts.are_recalled_by(request.span, request.doubt)
-          and any piece in result.parts { piece.span == request.span }
+          and any part in result.parts { part.span == request.span }
       })
-      and every piece in result.parts {
-        if facts.await_trial(piece.span) {
-          any it in requests { it.span == piece.span }
+      and every part in result.parts {
+        if facts.await_trial(part.span) {
+          any it in requests { it.span == part.span }
         }
       }
   }
@@ -172,7 +172,7 @@ pub fn decide(facts: Facts) -> Plan {
   claim if result.advice is :postpone(reasons) {
     not reasons.is_empty()
       and (facts.rule_out_product()
-        or ((every piece in result.parts { not facts.await_trial(piece.span) })
+        or ((every part in result.parts { not facts.await_trial(part.span) })
           and every other: Schedule { not facts.are_timed_by(result.parts, other) }))
   }
 
@@ -183,7 +183,7 @@ pub fn decide(facts: Facts) -> Plan {
   mapped = sections.map(facts.hair)
   parts = sections.parts_in(facts.target, mapped)
   allowed = facts.instructions.allowed_spans(facts.hair)
-  prove every piece in parts { piece.is_on(facts.hair) }
+  prove every part in parts { part.is_on(facts.hair) }
   Plan { sections: mapped, parts, allowed, advice: facts.advice_for(parts) }
 }
 
@@ -191,10 +191,10 @@ fn Facts.advice_for(self, parts: [Section]) -> Advice {
   postpone = @objections()
   if not postpone.is_empty() { return :postpone(postpone) }
 
-  requests = parts.filter_map(piece => @trial_request(piece))
+  requests = parts.filter_map(part => @trial_request(part))
   if not requests.is_empty() { return :test(requests) }
 
-  windows = parts.map(piece => @window(piece))
+  windows = parts.map(part => @window(part))
   found =
     schedule.find(windows, @pace) else return :postpone(why_no_schedule(parts, windows, @pace))
   :apply(found)
@@ -208,25 +208,25 @@ fn Facts.objections(self) -> List<Reason> {
     + @failures.map(span => Reason.trial_failed(span))
 }
 
-// The latest trial that vouches for the whole section.
-fn Facts.trial_of(self, section: Section) -> Trial? {
-  claim (result is not none) == @have_tested(section.span)
-  claim result == @trials.last_where(trial => trial.vouches_for(section.span, @revision))
+// The latest trial that vouches for the whole part.
+fn Facts.trial_of(self, part: Section) -> Trial? {
+  claim (result is not none) == @have_tested(part.span)
+  claim result == @trials.last_where(trial => trial.vouches_for(part.span, @revision))
 
-  @trials.last_where(trial => trial.revision == @revision and trial.span.covers(section.span))
+  @trials.last_where(trial => trial.revision == @revision and trial.span.covers(part.span))
 }
 
-fn Facts.trial_request(self, section: Section) -> TrialRequest? {
-  claim if section.is_on(@hair) { (result is not none) == @await_trial(section.span) }
-  claim if section.is_on(@hair) and result is some(request) {
-    request.span == section.span
-      and @permit(section.span, request.limit_minutes)
-      and @are_recalled_by(section.span, request.doubt)
+fn Facts.trial_request(self, part: Section) -> TrialRequest? {
+  claim if part.is_on(@hair) { (result is not none) == @await_trial(part.span) }
+  claim if part.is_on(@hair) and result is some(request) {
+    request.span == part.span
+      and @permit(part.span, request.limit_minutes)
+      and @are_recalled_by(part.span, request.doubt)
   }
 
-  doubt = try (@earlier_doubt(section.span) else @instructions.doubt_about(section.contents))
-  if @trial_of(section) is not none { return none }
-  TrialRequest { span: section.span, doubt, limit_minutes: limits.on_part(self, section) }
+  doubt = try (@earlier_doubt(part.span) else @instructions.doubt_about(part.contents))
+  if @trial_of(part) is not none { return none }
+  TrialRequest { span: part.span, doubt, limit_minutes: limits.on_part(self, part) }
 }
 
 fn Facts.earlier_doubt(self, span: Span) -> Doubt? {
@@ -239,22 +239,22 @@ fn Facts.earlier_doubt(self, span: Span) -> Doubt? {
   }
 }
 
-fn Facts.window(self, section: Section) -> Window {
-  claim if section.is_on(@hair) {
+fn Facts.window(self, part: Section) -> Window {
+  claim if part.is_on(@hair) {
     every minutes: Int {
-      @permit(section.span, minutes) == (minutes <= result.limit_minutes)
+      @permit(part.span, minutes) == (minutes <= result.limit_minutes)
     }
   }
 
-  claim if section.is_on(@hair) {
+  claim if part.is_on(@hair) {
     every minutes: Int {
-      @are_satisfied_by(section.span, minutes) == (minutes >= result.minutes)
+      @are_satisfied_by(part.span, minutes) == (minutes >= result.minutes)
     }
   }
 
   Window {
-    minutes: @trial_of(section)?.minutes else @instructions.minutes_over(section.contents.possible),
-    limit_minutes: limits.on_part(self, section),
+    minutes: @trial_of(part)?.minutes else @instructions.minutes_over(part.contents.possible),
+    limit_minutes: limits.on_part(self, part),
   }
 }
 

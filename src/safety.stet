@@ -82,7 +82,7 @@ pub proof fn order_is_safe(order: Order, facts: Facts, parts: [Section], found: 
   require facts.hair.has_outgrown(facts.known_days) and not facts.rule_out_product()
   require sections.tiles(parts, facts.target.from_mm, facts.target.to_mm)
   require facts.are_timed_by(parts, found)
-  require every piece in parts { not facts.await_trial(piece.span) }
+  require every part in parts { not facts.await_trial(part.span) }
 
   claim is_safe(order, facts)
 
@@ -105,11 +105,12 @@ pub proof fn order_is_safe(order: Order, facts: Facts, parts: [Section], found: 
 
 // However often its rinse is put off, an order is still safe for what was on record at its start.
 // So the claims below hold of it too.
-pub proof fn later_rinse_is_safe(was: Application, applied: Application, facts: Facts) {
-  require is_safe(was.order, facts) and changes.puts_off_rinse(was, applied)
+pub proof fn later_rinse_is_safe(was: Application, application: Application, facts: Facts) {
+  require is_safe(was.order, facts) and changes.puts_off_rinse(was, application)
   require was.latest_end is some(latest) and deadline.is_in_time(was.order, facts, latest)
-  claim is_safe(applied.order, facts)
-  claim applied.latest_end is some(latest) and deadline.is_in_time(applied.order, facts, latest)
+  claim is_safe(application.order, facts)
+  claim application.latest_end is some(latest)
+    and deadline.is_in_time(application.order, facts, latest)
 }
 
 // Whether `clearance_mm` of hair lies between every step and the thirtieth of a millimeter at
@@ -162,17 +163,17 @@ pub proof fn no_treated_hair_is_harmed(
 // The same for any point of an earlier trial of this product, said from the client's record.
 pub proof fn no_earlier_trial_is_overlooked(
   order: Order,
-  record: Client,
+  client: Client,
   visit: Consultation,
   used: Product,
   trial: EarlierTrial,
   point: Int,
   moved: Int,
 ) {
-  require is_safe(order, visit.facts(record.history, record.earlier_trials, used))
-  require record.earlier_trials.has(trial) and trial.product_id == visit.product_id
+  require is_safe(order, visit.facts(client.history, client.earlier_trials, used))
+  require client.earlier_trials.has(trial) and trial.product_id == visit.product_id
   require 30 * trial.span.from_mm <= point < 30 * trial.span.to_mm
-  require visit.hair(record.history)
+  require visit.hair(client.history)
     .can_have_grown(history.days_since(trial.date, time.date(visit.began)), moved)
   require point + moved < 30 * visit.length_mm
 
@@ -194,7 +195,7 @@ pub proof fn no_earlier_trial_is_overlooked(
     }
   }
 
-  facts = visit.facts(record.history, record.earlier_trials, used)
+  facts = visit.facts(client.history, client.earlier_trials, used)
   mm = (point + moved) / 30
   finding = Finding {
     span: trial.span_on(facts.hair, time.date(visit.began)),
@@ -264,7 +265,7 @@ pub proof fn no_wait_is_cut_short(
 // any way in which the hair can have grown that leaves it on the head.
 pub proof fn no_late_harm_is_silent(
   given: [Warning],
-  applied: Application,
+  application: Application,
   visit: Consultation,
   facts: Facts,
   treatment: Treatment,
@@ -272,50 +273,51 @@ pub proof fn no_late_harm_is_silent(
   age: Int,
   moved: Int,
 ) {
-  require warnings.are_due(given, applied, visit, facts) and facts.hair.treatments.has(treatment)
+  require warnings.are_due(given, application, visit, facts)
+    and facts.hair.treatments.has(treatment)
   require 30 * treatment.applied.from_mm <= point < 30 * treatment.applied.to_mm
   require treatment.ages.least <= age <= treatment.ages.most
   require facts.hair.can_have_grown(age, moved) and point + moved < 30 * facts.hair.length_mm
 
   // Any restriction on it has run its wait, has a clearance that the order keeps, or is warned of.
   claim every it in facts.instructions.restrictions {
-    if stays_within(applied.order, facts.target)
+    if stays_within(application.order, facts.target)
         and (it.over == treatment.kind or treatment.kind is :unknown) {
       (it.wait_days is some(days) and age >= days)
-        or (it.clearance_mm is some(mm) and keeps_clear(applied.order, point + moved, mm))
+        or (it.clearance_mm is some(mm) and keeps_clear(application.order, point + moved, mm))
         or any warning in given { warning.reason is :restricted }
     }
   }
 
   // It's rinsed within every limit for that treatment, or is warned of with a time that would be.
-  spec latest = deadline.latest_end(applied.order, facts)
-  claim every pass in applied.order.passes() {
+  spec latest = deadline.latest_end(application.order, facts)
+  claim every pass in application.order.passes() {
     every it in facts.instructions.timings {
       if covers(pass, (point + moved) / 30)
           and (it.over == treatment.kind or treatment.kind is :unknown) {
         limit_ends = pass.start_minute + it.limit_minutes
         latest <= limit_ends
-          and (applied.order.steps[applied.order.steps.size - 1].end_minute <= limit_ends
+          and (application.order.steps[application.order.steps.size - 1].end_minute <= limit_ends
             or any warning in given { warning.reason is :over_limit })
       }
     }
   }
 
   prove sections.might_have(facts.hair, treatment.kind, (point + moved) / 30)
-  prove deadline.is_in_time(applied.order, facts, latest)
+  prove deadline.is_in_time(application.order, facts, latest)
 }
 
 // No route can put off a rinse that has a warning, since `State.rules` asks for `may_rinse_until`.
 pub proof fn a_warning_holds_the_rinse(
   given: [Warning],
-  record: Client,
+  client: Client,
   used: Product?,
   later: Int,
 ) {
-  require record.consultation is some(visit)
-    and visit.application is some(applied)
-    and warnings.are_due(given, applied, visit, record.facts_under_timers(used))
-    and applied.order.steps.last() is some(rinse)
+  require client.consultation is some(visit)
+    and visit.application is some(application)
+    and warnings.are_due(given, application, visit, client.facts_under_timers(used))
+    and application.order.steps.last() is some(rinse)
     and later > rinse.end_minute
-  claim if not given.is_empty() { not record.may_rinse_until(later, used) }
+  claim if not given.is_empty() { not client.may_rinse_until(later, used) }
 }

@@ -1,8 +1,8 @@
-// Finds an order of application in which every section gets the time that it needs, and none goes
+// Finds an order of application in which every part gets the time that it needs, and none goes
 // over its limit.
 //
-// The stylist makes one pass over the head at a time, covering some of the sections, and then
-// rinses them all together. A section needs its minutes between the end of its pass and the start
+// The stylist makes one pass over the head at a time, covering some of the parts, and then
+// rinses them all together. A part needs its minutes between the end of its pass and the start
 // of the rinse. Its limit counts from the start of its pass to the end of the rinse, since the
 // product is on some of the hair for all of that time.
 part proofs/schedule
@@ -17,10 +17,10 @@ pub type Elapsed = Int where 0 <= it <= 1_000  // minutes since the first pass b
 // How long this stylist takes over one pass, and over the rinse.
 pub data Pace is Json { apply_minutes: StepMinutes, rinse_minutes: StepMinutes }
 
-// What one section needs, and the most that it may have.
+// What one part needs, and the most that it may have.
 pub data Window { minutes: Minutes, limit_minutes: Minutes }
 
-// `starts` has the start of each section's pass, in the order of the windows.
+// `starts` has the start of each part's pass, in the order of the windows.
 pub data Schedule { starts: List<Elapsed>, rinse_starts: Elapsed, rinse_ends: Elapsed }
 
 // Whether the rinse has its time, and each pass ends before the next one starts.
@@ -41,7 +41,7 @@ pub spec fn Schedule.suits(self, windows: [Window], pace: Pace) -> Bool {
     }
 }
 
-// Returns the schedule that keeps the sections closest to the minutes that they need, or none if
+// Returns the schedule that keeps the parts closest to the minutes that they need, or none if
 // there's no schedule at all.
 pub fn find(windows: [Window], pace: Pace) -> Schedule? {
   require 1 <= windows.size <= max_length_mm
@@ -54,7 +54,7 @@ pub fn find(windows: [Window], pace: Pace) -> Schedule? {
   waits = try best_waits(windows, pace)
   longest = waits.last() else panic("there's a pass")
   starts = windows.map(window => {
-    wait = waits.first_where(wait => wait >= window.minutes) else panic("every section has a pass")
+    wait = waits.first_where(wait => wait >= window.minutes) else panic("every part has a pass")
     Elapsed(longest - wait)
   })
 
@@ -82,19 +82,19 @@ fn Schedule.is_sound(self, windows: [Window], pace: Pace) -> Bool {
   )
 }
 
-// The longest that the section can wait between its pass and the rinse.
+// The longest that the part can wait between its pass and the rinse.
 pub fn Window.longest_wait(self, pace: Pace) -> Int {
   @limit_minutes - pace.apply_minutes - pace.rinse_minutes
 }
 
-// The sections that need the same number of minutes, and the longest wait that all of them can
+// The parts that need the same number of minutes, and the longest wait that all of them can
 // bear.
 data Group { count: Size = 0, longest_wait: Int }
 
 // The passes' waits in rising order, and the minutes that they give beyond what's needed.
 data Choice { waits: List<Int>, excess: Int }
 
-// Chooses how long each pass waits for the rinse. A section joins the pass with the shortest wait
+// Chooses how long each pass waits for the rinse. A part joins the pass with the shortest wait
 // that's enough for it, so a pass takes those that need more than the next shorter wait.
 fn best_waits(windows: [Window], pace: Pace) -> List<Int>? {
   require 1 <= windows.size <= max_length_mm
@@ -123,7 +123,7 @@ fn best_waits(windows: [Window], pace: Pace) -> List<Int>? {
     group.longest_wait = min(group.longest_wait, window.longest_wait(pace))
   }
 
-  // best[wait] has a pass with that wait, and serves every section that needs no more than that.
+  // best[wait] has a pass with that wait, and serves every part that needs no more than that.
   var best: List<Choice?> = [Choice { waits: [], excess: 0 }]
   for wait in 1..most_wait + 1 {
     invariant best.size == wait and misses_nothing(best, groups, pace)

@@ -141,11 +141,11 @@ pub fn map(hair: Hair) -> List<Section> {
 
 // Whether the parts cover the target, and each is all that the target has of some section.
 pub spec fn are_parts_of(parts: [Section], mapped: [Section], target: Span) -> Bool {
-  tiles(parts, target.from_mm, target.to_mm) and every piece in parts {
+  tiles(parts, target.from_mm, target.to_mm) and every part in parts {
     any section in mapped {
-      piece.contents == section.contents
-        and piece.span.from_mm == max(section.span.from_mm, target.from_mm)
-        and piece.span.to_mm == min(section.span.to_mm, target.to_mm)
+      part.contents == section.contents
+        and part.span.from_mm == max(section.span.from_mm, target.from_mm)
+        and part.span.to_mm == min(section.span.to_mm, target.to_mm)
     }
   }
 }

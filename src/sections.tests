@@ -87,11 +87,11 @@ test "the map is true of a strand that grows unevenly, and is treated and cut" (
   }
 
   growth = Growth { slowest, fastest: slowest + spread }
-  today = Hair { length_mm: strand.ticks.size / 30, growth, treatments, haircuts }
-  expect haircuts.all(cut => today.can_follow(cut))
+  hair_today = Hair { length_mm: strand.ticks.size / 30, growth, treatments, haircuts }
+  expect haircuts.all(cut => hair_today.can_follow(cut))
 
   var reached = 0
-  for each in map(today) {
+  for each in map(hair_today) {
     expect each.span.from_mm == reached
     reached = each.span.to_mm
     possible = each.contents.possible.sum(kind => bit(kind))
@@ -102,5 +102,5 @@ test "the map is true of a strand that grows unevenly, and is treated and cut" (
     }
   }
 
-  expect reached == today.length_mm
+  expect reached == hair_today.length_mm
 }

@@ -17,7 +17,7 @@ pub spec fn Order.follows(self, parts: [Section], found: Schedule, pace: Pace) -
   found.starts.size == parts.size
     and @steps.last() is some(rinse)
     and rinse.action is :rinse
-    and rinse.sections == parts.map(section => section.span)
+    and rinse.sections == parts.map(part => part.span)
     and rinse.start_minute == found.rinse_starts
     and rinse.end_minute == found.rinse_ends
     and (every pass in @passes() { pass.is_pass_of(parts, found, pace) })
@@ -56,7 +56,7 @@ pub fn order(parts: [Section], found: Schedule, pace: Pace) -> Order {
 
   steps.push(Step {
     action: :rinse,
-    sections: parts.map(section => section.span),
+    sections: parts.map(part => part.span),
     start_minute: found.rinse_starts,
     end_minute: found.rinse_ends,
   })
@@ -75,8 +75,8 @@ fn spans_starting_at(start: Elapsed, parts: [Section], found: Schedule) -> List<
   }
 
   var spans = List<Span>()
-  for i, section in parts {
-    if found.starts[i] == start { spans.push(section.span) }
+  for i, part in parts {
+    if found.starts[i] == start { spans.push(part.span) }
   }
 
   spans
@@ -122,12 +122,12 @@ pub fn Application.is_running(self, now: Moment) -> Bool {
 
 // Whether there's a timer for each step, at that step's minutes after the start. Countdowns are
 // rounded down, so that they never make the rinse late.
-pub spec fn Timers.are_of(self, applied: Application, now: Moment) -> Bool {
-  @timers.size == applied.order.steps.size and every i, step in applied.order.steps {
+pub spec fn Timers.are_of(self, application: Application, now: Moment) -> Bool {
+  @timers.size == application.order.steps.size and every i, step in application.order.steps {
     @timers[i].action == step.action
       and @timers[i].sections == step.sections
-      and @timers[i].starts_at == applied.started + 60s * step.start_minute
-      and @timers[i].ends_at == applied.started + 60s * step.end_minute
+      and @timers[i].starts_at == application.started + 60s * step.start_minute
+      and @timers[i].ends_at == application.started + 60s * step.end_minute
       and @timers[i].seconds_until_start
         == max(@timers[i].starts_at.micros() - now.micros(), 0) / 1_000_000
   }

@@ -18,9 +18,9 @@ test "sections that start together share a pass, even if they aren't neighbors" 
 
 test "the timers run until the rinse ends, and a countdown is never late" {
   started = Moment.epoch()
-  applied = Application { started, order: sample_order() }
-  expect applied.timers(started + 1us).timers.map(timer => timer.seconds_until_start)
+  application = Application { started, order: sample_order() }
+  expect application.timers(started + 1us).timers.map(timer => timer.seconds_until_start)
     == [0, 599, 2_099]
-  expect applied.is_running(started + 37m - 1us)
-  expect not applied.is_running(started + 37m)
+  expect application.is_running(started + 37m - 1us)
+  expect not application.is_running(started + 37m)
 }

@@ -66,21 +66,26 @@ pub ConsultationView is Json
 
 // It's opaque because every route's proof of `State.rules` would otherwise have to search through
 // it.
-spec fn ConsultationView.is_of(self, record: Client, used: Product?, now: Moment) -> Bool {
+spec fn ConsultationView.is_of(self, client: Client, used: Product?, now: Moment) -> Bool {
   opaque
-  current = record.consultation else return false
+  current = client.consultation else return false
   @target == current.target()
     and (if @sections.is_empty() { @allowed.is_empty() })
     and match (current.application, used) {
       // Once the timers have started, they and their warnings are all that's shown.
-      (some(applied), _) => match @next {
-        :follow_timers(shown) => Timers { timers: shown.timers }.are_of(applied, now)
-          and applied.is_running(now)
-          and warnings.are_due(shown.warnings, applied, current, record.facts_under_timers(used))
-        :done(shown) => shown.are_of(applied, now) and not applied.is_running(now)
+      (some(application), _) => match @next {
+        :follow_timers(shown) => Timers { timers: shown.timers }.are_of(application, now)
+          and application.is_running(now)
+          and warnings.are_due(
+            shown.warnings,
+            application,
+            current,
+            client.facts_under_timers(used),
+          )
+        :done(shown) => shown.are_of(application, now) and not application.is_running(now)
         else => false
       }
-      (none, some(chosen)) if now - current.began < 24h => @shows_plan_for(record, current, chosen)
+      (none, some(chosen)) if now - current.began < 24h => @shows_plan_for(client, current, chosen)
       (none, _) => @next is :postpone(_)
     }
 }
@@ -88,14 +93,14 @@ spec fn ConsultationView.is_of(self, record: Client, used: Product?, now: Moment
 // An order has to wait until the history has room for its product.
 spec fn ConsultationView.shows_plan_for(
   self,
-  record: Client,
+  client: Client,
   visit: Consultation,
   used: Product,
 ) -> Bool {
   opaque
-  facts = visit.facts(record.history, record.earlier_trials, used)
+  facts = visit.facts(client.history, client.earlier_trials, used)
   mapped = plan.decide(facts).sections
-  must_wait = record.has_full_history() and plan.decide(facts).advice is :apply(_)
+  must_wait = client.has_full_history() and plan.decide(facts).advice is :apply(_)
   (if must_wait { @next is :postpone(_) } else { @next.shows_advice_for(facts) })
     and @allowed == plan.decide(facts).allowed
     and @sections.size == mapped.size
@@ -122,17 +127,17 @@ spec fn SectionView.shows(self, section: Section) -> Bool {
 }
 
 // `used` is the consultation's product, or none if that has been deleted.
-pub fn of_consultation(record: Client, used: Product?, now: Moment) -> ConsultationView {
-  claim succeeds == (record.consultation is not none)
-  claim if succeeds { result.is_of(record, used, now) }
+pub fn of_consultation(client: Client, used: Product?, now: Moment) -> ConsultationView {
+  claim succeeds == (client.consultation is not none)
+  claim if succeeds { result.is_of(client, used, now) }
 
   // An order is shown just when its timers can be started.
   claim if succeeds {
-    (result.next is :apply(_)) == (used is some(chosen) and record.can_start(chosen, now))
+    (result.next is :apply(_)) == (used is some(chosen) and client.can_start(chosen, now))
   }
 
-  current = record.current()
-  reached = progress(record, used, now)
+  current = client.current()
+  reached = progress(client, used, now)
   ConsultationView {
     began: current.began,
     product_id: current.product_id,
@@ -149,12 +154,12 @@ pub fn of_consultation(record: Client, used: Product?, now: Moment) -> Consultat
 // There are no sections and no allowed spans unless the hair is mapped.
 data Progress { sections: List<Section> = [], allowed: List<Span> = [], next: Next }
 
-fn progress(record: Client, used: Product?, now: Moment) -> Progress {
-  current = record.current()
-  if current.application is some(applied) {
-    shown = applied.timers(now)
-    if not applied.is_running(now) { return Progress { next: :done(shown) } }
-    due = warnings.review(applied, current, record.facts_under_timers(used)).warnings
+fn progress(client: Client, used: Product?, now: Moment) -> Progress {
+  current = client.current()
+  if current.application is some(application) {
+    shown = application.timers(now)
+    if not application.is_running(now) { return Progress { next: :done(shown) } }
+    due = warnings.review(application, current, client.facts_under_timers(used)).warnings
     return Progress { next: :follow_timers(Running { timers: shown.timers, warnings: due }) }
   }
 
@@ -171,8 +176,8 @@ fn progress(record: Client, used: Product?, now: Moment) -> Progress {
     next: postponed(:product_deleted, "The product was deleted. Begin another consultation."),
   }
 
-  var planned = of_plan(current.facts(record.history, record.earlier_trials, chosen))
-  if planned.next is :apply(_) and record.has_full_history() {
+  var planned = of_plan(current.facts(client.history, client.earlier_trials, chosen))
+  if planned.next is :apply(_) and client.has_full_history() {
     planned.next =
       postponed(:history_full, "The history has no room for this product. Remove an old entry.")
   }

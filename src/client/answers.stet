@@ -61,10 +61,10 @@ pub fn Client.answer(edit self, answer: Answer, entry_id: Str, now: Moment) {
 
   // After the start, no timer moves, and the new entry is never taken for the product's own.
   claim if succeeds and old @consultation is some(was) and was.application is some(running) {
-    @consultation?.application is some(applied)
-      and @consultation == Consultation { ..was, application: applied }
-      and applied == Application { ..running, entry_id: applied.entry_id }
-      and applied.entry_id
+    @consultation?.application is some(application)
+      and @consultation == Consultation { ..was, application }
+      and application == Application { ..running, entry_id: application.entry_id }
+      and application.entry_id
         == (running.entry_id else if was.known_days > 0 { (old @history).last()?.id } else { none })
   }
 
@@ -92,8 +92,8 @@ pub fn Client.answer(edit self, answer: Answer, entry_id: Str, now: Moment) {
 // The questions are over once the timers run, so this only adds to the history.
 fn Client.add_late_treatment(edit self, told: TreatmentAnswer, entry_id: Str, now: Moment) {
   var current = @current()
-  if edit current.application is some(applied) { @name_own_entry(edit applied) }
-  @record(Entry { id: entry_id, event: told.event(current.day_of(now)) })
+  if edit current.application is some(application) { @name_own_entry(edit application) }
+  @add_entry(Entry { id: entry_id, event: told.event(current.day_of(now)) })
   @consultation = current
 }
 
@@ -107,7 +107,7 @@ fn Client.answer_question(edit self, answer: Answer, entry_id: Str, now: Moment)
   if answer.event(told_on) is some(event) {
     entry = Entry { id: entry_id, event }
     check_haircuts(current.hair([entry]))
-    @record(entry)
+    @add_entry(entry)
   }
 
   @consultation = current
@@ -135,7 +135,7 @@ proof fn only_haircuts_move_the_horizon(visit: Consultation, before: [Entry], af
 
 pub fn Client.has_full_history(self) -> Bool { @history.size >= max_entries }
 
-fn Client.record(edit self, take entry: Entry) {
+fn Client.add_entry(edit self, take entry: Entry) {
   if @has_full_history() { fail refusals.history_full() }
 
   @history.push(entry)

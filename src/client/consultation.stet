@@ -107,10 +107,10 @@ pub fn Consultation.facts(
   claim result.findings
     == earlier.findings(earlier_trials, @product_id, result.hair, time.date(@began))
 
-  today = @hair(entries)
+  hair_today = @hair(entries)
   Facts {
-    findings: earlier.findings(earlier_trials, @product_id, today, @today()),
-    hair: today,
+    findings: earlier.findings(earlier_trials, @product_id, hair_today, @today()),
+    hair: hair_today,
     target: @target(),
     known_days: @known_days,
     instructions: used.instructions,

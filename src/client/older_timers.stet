@@ -4,8 +4,8 @@
 part of client
 
 // They stay that way even once they have named their entry.
-fn are_from_older_build(applied: Application) -> Bool {
-  applied.latest_end is none or applied.entry_id is none
+fn are_from_older_build(application: Application) -> Bool {
+  application.latest_end is none or application.entry_id is none
 }
 
 // Timers start only once the questions are over, and then nothing but removing an entry begins
@@ -17,16 +17,18 @@ fn Consultation.has_lost_entry_since_start(self) -> Bool { @known_days == 0 }
 // that they didn't save.
 fn Client.own_entry_id(self) -> Text? {
   visit = try @consultation
-  applied = try visit.application
-  if are_from_older_build(applied) and visit.has_lost_entry_since_start() { return none }
-  applied.entry_id else @history.last()?.id
+  application = try visit.application
+  if are_from_older_build(application) and visit.has_lost_entry_since_start() { return none }
+  application.entry_id else @history.last()?.id
 }
 
 // Older timers have to name their entry before the history grows, while it's still the last.
-fn Client.name_own_entry(self, edit applied: Application) {
-  if applied.entry_id is none { applied.entry_id = @own_entry_id() }
+fn Client.name_own_entry(self, edit application: Application) {
+  if application.entry_id is none { application.entry_id = @own_entry_id() }
 }
 
 // The minute by which the limits at the start needed the rinse to end. Older timers have no such
 // bound, so they keep only to what's on record now.
-fn latest_end_at_start(applied: Application) -> Int { applied.latest_end else Int.max_value() }
+fn latest_end_at_start(application: Application) -> Int {
+  application.latest_end else Int.max_value()
+}

@@ -8,16 +8,16 @@ fn started_by_older_build() -> Client {
   mia.answer(:treatment(interview.TreatmentAnswer { kind: :bleach, days_ago: 900 }), "b", noon)
   mia.answer(:nothing_else, "", noon)
   mia.start(chestnut, "c", noon)
-  if edit mia.consultation is some(visit) and edit visit.application is some(applied) {
-    applied = Application { started: applied.started, order: applied.order }
+  if edit mia.consultation is some(visit) and edit visit.application is some(application) {
+    application = Application { started: application.started, order: application.order }
   }
 
   mia
 }
 
 fn warnings_of(mia: Client) -> List<warnings.Reason> {
-  applied = mia.current().application else panic("her timers have started")
-  review = warnings.review(applied, mia.current(), mia.facts_under_timers(chestnut))
+  application = mia.current().application else panic("her timers have started")
+  review = warnings.review(application, mia.current(), mia.facts_under_timers(chestnut))
   review.warnings.map(it => it.reason)
 }
 

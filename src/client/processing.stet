@@ -18,11 +18,11 @@ pub spec fn Client.may_follow(self, order: Order, used: Product) -> Bool {
 
 // Whether the timers have the last minute at which their rinse would be within every limit on
 // record.
-pub spec fn Client.sets_deadline(self, applied: Application, used: Product) -> Bool {
+pub spec fn Client.sets_deadline(self, application: Application, used: Product) -> Bool {
   opaque
   visit = @consultation else return false
-  applied.latest_end
-    == deadline.latest_end(applied.order, visit.facts(@history, @earlier_trials, used))
+  application.latest_end
+    == deadline.latest_end(application.order, visit.facts(@history, @earlier_trials, used))
 }
 
 // A target that reaches the tips takes in all the hair there is, even if the length was measured
@@ -38,11 +38,11 @@ pub fn Client.start(edit self, used: Product, entry_id: Str, now: Moment) {
   claim if succeeds {
     old @consultation is some(was)
       and was.application is none
-      and @consultation?.application is some(applied)
-      and @consultation == Consultation { ..was, application: applied }
-      and applied.started == now
-      and (old self).may_follow(applied.order, used)
-      and (old self).sets_deadline(applied, used)
+      and @consultation?.application is some(application)
+      and @consultation == Consultation { ..was, application }
+      and application.started == now
+      and (old self).may_follow(application.order, used)
+      and (old self).sets_deadline(application, used)
   }
 
   // The next visit will know of the product, and where it went.
@@ -63,8 +63,8 @@ pub fn Client.start(edit self, used: Product, entry_id: Str, now: Moment) {
   :apply(found) = decided.advice else fail refusals.not_ready()
 
   period = Period { earliest: time.date(now), latest: time.date(now) }
-  applied = Treated { kind: used.kind, period, applied: current.treated_span() }
-  @record(Entry { id: entry_id, event: :treatment(applied) })
+  treated = Treated { kind: used.kind, period, applied: current.treated_span() }
+  @add_entry(Entry { id: entry_id, event: :treatment(treated) })
 
   order = timers.order(decided.parts, found, current.pace)
   proof safety.order_is_safe(order, facts, decided.parts, found)
@@ -82,9 +82,9 @@ pub fn Client.start(edit self, used: Product, entry_id: Str, now: Moment) {
 // It's none if that can't be checked, because the product was deleted or its entry isn't known.
 pub fn Client.facts_under_timers(self, used: Product?) -> Facts? {
   // Other claims rest on this, so it says that no other entry is left out.
-  claim if @consultation is some(visit) and visit.application is some(applied) {
-    match (used, applied.entry_id, @history.last()) {
-      (some(product), some(id), _) if applied.latest_end is not none or visit.known_days > 0 =>
+  claim if @consultation is some(visit) and visit.application is some(application) {
+    match (used, application.entry_id, @history.last()) {
+      (some(product), some(id), _) if application.latest_end is not none or visit.known_days > 0 =>
         result == visit.facts(@history.filter(entry => entry.id != id), @earlier_trials, product)
       (some(product), none, some(last)) if visit.known_days > 0 => result
         == visit.facts(@history.filter(entry => entry.id != last.id), @earlier_trials, product)
@@ -103,12 +103,12 @@ pub fn Client.facts_under_timers(self, used: Product?) -> Facts? {
 pub spec fn Client.may_rinse_until(self, end_minute: Int, used: Product?) -> Bool {
   opaque
   visit = @consultation else return false
-  applied = visit.application else return false
+  application = visit.application else return false
   facts = @facts_under_timers(used) else return false
   (every report in visit.reports { report is not :failed(_) })
     and facts.instructions.allow(facts.hair, facts.target)
-    and deadline.is_in_time(applied.order, facts, end_minute)
-    and if applied.latest_end is some(latest) { end_minute <= latest }
+    and deadline.is_in_time(application.order, facts, end_minute)
+    and if application.latest_end is some(latest) { end_minute <= latest }
 }
 
 // Puts the rinse off, if the limits at the start and all that's on record now allow it. `used` is
@@ -118,11 +118,11 @@ pub fn Client.extend(edit self, minutes: ExtraMinutes, used: Product?, now: Mome
   claim if succeeds {
     old @consultation is some(was)
       and was.application is some(running)
-      and @consultation?.application is some(applied)
+      and @consultation?.application is some(application)
       and self == Client { ..old self, consultation: @consultation }
-      and @consultation == Consultation { ..was, application: applied }
-      and changes.puts_off_rinse(running, applied)
-      and applied.rinse().start_minute == running.rinse().start_minute + minutes
+      and @consultation == Consultation { ..was, application }
+      and changes.puts_off_rinse(running, application)
+      and application.rinse().start_minute == running.rinse().start_minute + minutes
   }
 
   claim if fails { self == old self }
@@ -135,12 +135,13 @@ pub fn Client.extend(edit self, minutes: ExtraMinutes, used: Product?, now: Mome
   claim if succeeds { changes.is_sound(old self, self, used, now) }
 
   var current = @current()
-  var applied = current.application else fail refusals.not_started()
+  var application = current.application else fail refusals.not_started()
 
-  if not applied.is_running(now) { fail refusals.timers_done() }
+  if not application.is_running(now) { fail refusals.timers_done() }
 
-  review = warnings.review(applied, current, @facts_under_timers(used))
-  spare = min(review.spare_minutes, latest_end_at_start(applied) - applied.rinse().end_minute)
+  review = warnings.review(application, current, @facts_under_timers(used))
+  spare =
+    min(review.spare_minutes, latest_end_at_start(application) - application.rinse().end_minute)
   if minutes > spare {
     fail match review.warnings.first()?.reason {
       some(:trial_failed) => refusals.trial_failed()
@@ -150,7 +151,7 @@ pub fn Client.extend(edit self, minutes: ExtraMinutes, used: Product?, now: Mome
     }
   }
 
-  applied.put_off_rinse(minutes)
-  current.application = applied
+  application.put_off_rinse(minutes)
+  current.application = application
   @consultation = current
 }

@@ -17,7 +17,7 @@ spec fn are_groups_of(groups: [Group], windows: [Window], pace: Pace, most_wait:
     }
 }
 
-// The most extra minutes that one group's sections can get between them.
+// The most extra minutes that one group's parts can get between them.
 const most_excess = max_length_mm * 720
 
 // Whether the waits rise to `longest` at most, with room for a pass between each two.
@@ -27,7 +27,7 @@ spec fn are_spaced(waits: [Int], pace: Pace, longest: Int) -> Bool {
   }
 }
 
-// Whether the choice has a pass for every section that needs no more than `longest`.
+// Whether the choice has a pass for every part that needs no more than `longest`.
 spec fn Choice.serves(self, longest: Int, groups: [Group], pace: Pace) -> Bool {
   longest < groups.size
     and 0 <= @excess <= most_excess * longest
@@ -45,7 +45,7 @@ spec fn all_serve(best: [Choice?], groups: [Group], pace: Pace) -> Bool {
 }
 
 // Whether a pass with `wait` can come before those of a choice whose longest wait is `shorter`, and
-// take all the sections that need more than that.
+// take all the parts that need more than that.
 spec fn can_extend(before: Choice?, shorter: Int, wait: Int, groups: [Group], pace: Pace) -> Bool {
   0 <= shorter < wait < groups.size
     and before is some(choice)
@@ -68,7 +68,7 @@ spec fn Schedule.wait_of(self, i: Int, pace: Pace) -> Int {
   @rinse_starts - (@starts.get(i) else 0) - pace.apply_minutes
 }
 
-// Goes up through the waits of any suitable schedule, keeping those whose pass some section needs.
+// Goes up through the waits of any suitable schedule, keeping those whose pass some part needs.
 // Up to `at`, its longest wait is `latest` and the longest that's kept is `kept`, or 0 for none.
 proof fn any_schedule_is_matched(
   other: Schedule,
@@ -94,14 +94,14 @@ proof fn any_schedule_is_matched(
 
   next = at + 1
   if next == best.size {
-    // No wait is left, so the kept passes serve every section.
+    // No wait is left, so the kept passes serve every part.
     prove every window in windows { window.minutes <= kept }
   } else if every i in 0..windows.size { other.wait_of(i, pace) != next } {
     any_schedule_is_matched(other, windows, pace, groups, best, kept, latest, next)
   } else if every window in windows { not (latest < window.minutes <= next) } {
     any_schedule_is_matched(other, windows, pace, groups, best, kept, next, next)
   } else {
-    // A section that needs more than `kept` waits for `next` or longer, so it can bear this pass.
+    // A part that needs more than `kept` waits for `next` or longer, so it can bear this pass.
     prove can_extend(best[kept], kept, next, groups, pace)
     any_schedule_is_matched(other, windows, pace, groups, best, next, next, next)
   }

@@ -23,14 +23,14 @@ fn Visit.use_up(self, spare: Int) {
 test "a rinse that's put off has a new countdown, and outlasts a restart" with scenarios {
   with_server(() => {
     visit = started_visit()
-    (before, record) = (visit.show(), visit.show_client())
+    (before, client) = (visit.show(), visit.show_client())
     visit.go_to_minute(33)
     extended = visit.extend(5)
     expect extended.status() == 200 and timers_in(extended) == [(0, 5), (40, 42)]
     expect extended.int_at("next.timers.1.seconds_until_start") == 420
     expect extended.json_at("next.timers.0") == before.json_at("next.timers.0")
     expect visit.show().body == extended.body
-    expect record.int_at("history.size") == 1 and visit.show_client().body == record.body
+    expect client.int_at("history.size") == 1 and visit.show_client().body == client.body
 
     kill()
     start([])

@@ -144,16 +144,16 @@ fn Model.is_restricted(self, mm: Int) -> Bool {
 
 // The latest trial that covers this millimeter's part.
 fn Model.trial_at(self, mm: Int) -> ModelTrial? {
-  piece = @part_at(mm)
+  part = @part_at(mm)
   @trials.last_where(
-    trial => trial.is_current and piece.all(it => trial.span.from_mm <= it < trial.span.to_mm)
+    trial => trial.is_current and part.all(it => trial.span.from_mm <= it < trial.span.to_mm)
   )
 }
 
 // The earlier trials whose hair might be anywhere in this millimeter's part.
 fn Model.earlier_at(self, mm: Int) -> List<ModelEarlier> {
-  piece = @part_at(mm)
-  @earlier.filter(trial => piece.any(it => might_reach(trial.span, trial.age, it)))
+  part = @part_at(mm)
+  @earlier.filter(trial => part.any(it => might_reach(trial.span, trial.age, it)))
 }
 
 fn Model.awaits_trial(self, mm: Int) -> Bool {
