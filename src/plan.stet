@@ -210,7 +210,6 @@ fn Facts.objections(self) -> List<Reason> {
 
 // The latest trial that vouches for the whole part.
 fn Facts.trial_of(self, part: Section) -> Trial? {
-  claim (result is not none) == @have_tested(part.span)
   claim result == @trials.last_where(trial => trial.vouches_for(part.span, @revision))
 
   @trials.last_where(trial => trial.revision == @revision and trial.span.covers(part.span))

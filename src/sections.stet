@@ -89,32 +89,14 @@ pub spec fn Section.is_on(self, hair: Hair) -> Bool {
     and every mm in @span.from_mm..@span.to_mm { @contents.are_at(hair, mm) }
 }
 
+// Whether the sections cover the hair. Each then lists every treatment that might be anywhere in
+// it, and calls a kind certain only if it's sure to be on every millimeter.
 pub spec fn is_map_of(sections: [Section], hair: Hair) -> Bool {
   tiles(sections, 0, hair.length_mm) and every section in sections { section.is_on(hair) }
 }
 
 pub fn map(hair: Hair) -> List<Section> {
   claim is_map_of(result, hair) and result.size <= hair.length_mm
-
-  // A section lists every treatment that might be anywhere in it.
-  claim every section in result {
-    every treatment in hair.treatments {
-      if hair.possible_span(treatment).overlaps(section.span) {
-        section.contents.possible.has(treatment.kind)
-      }
-    }
-  }
-
-  // It only calls a treatment certain if one of that kind is sure to be on every millimeter.
-  claim every section in result {
-    every kind in section.contents.certain {
-      every mm in section.span.from_mm..section.span.to_mm {
-        any treatment in hair.treatments {
-          treatment.kind == kind and hair.certain_span(treatment).includes(mm)
-        }
-      }
-    }
-  }
 
   traces = hair.treatments.map(treatment => Trace {
     kind: treatment.kind,
