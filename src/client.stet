@@ -1,4 +1,4 @@
-// A client's record, and when its consultation can be changed. The edits are in the parts. They're
+// A client's record, and when its consultation can be changed. The edits are in client/. That's
 // all one module, so that handlers can't raise `Consultation.known_days`.
 //
 // Every edit ends its claims with `changes.is_sound`, and a new one has to as well. `State.rules`
@@ -52,9 +52,7 @@ fn Client.open(self, now: Moment) -> Consultation {
 
   current = @current()
   if current.application is not none { fail refusals.already_applied() }
-
   if current.has_expired(now) { fail refusals.expired() }
-
   current
 }
 

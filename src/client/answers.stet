@@ -137,7 +137,6 @@ pub fn Client.has_full_history(self) -> Bool { @history.size >= max_entries }
 
 fn Client.add_entry(edit self, take entry: Entry) {
   if @has_full_history() { fail refusals.history_full() }
-
   @history.push(entry)
 }
 
