@@ -34,37 +34,26 @@ None.
 - A haircut that today's hair couldn't have grown from is refused with 409, whether it's new or is
   already on record when a consultation begins.
 - An answer may be sent when no question is open, and the plan changes at once.
-- Removing an entry from the history begins the questions again. The other entries stay.
-- A target needs both of its ends. A bad one gets 400 even if the consultation can't be changed. A new
-  consultation doesn't inherit the last one's.
+- Removing an entry from the history begins the questions again.
+- A target needs both of its ends. A bad one gets 400 even if the consultation can't be changed, as do
+  bad `minutes` even if the rinse can't be put off.
 - If the target breaks several restrictions that last equally long, the reason gives one with no
   clearance, or else the one with the widest.
 - Where several timings apply to a part, it gets the fewest minutes.
-- A trial vouches for each part that it wholly covers, and the latest one gives the minutes. Any
-  hair may be given one.
-- Any correction to a product calls for new trials. A limit that was entered with a trial still holds.
-  A trial counts for the product as it stands when the trial is reported.
-- A span that fails twice in a consultation leaves one earlier trial. Each pass with a limit leaves
+- Any hair may be given a trial. It vouches for each part that it wholly covers, and the latest one gives
+  the minutes.
+- A trial vouches for the product as it stands when the trial is reported, so any correction calls for
+  new trials. Its limit still holds.
+- A span that fails twice in a consultation leaves one earlier trial, and each pass with a limit leaves
   its own. They're listed in the order reported, and a later consultation's repeats are added to them.
 - An earlier trial stays listed after its hair is cut away or its product is deleted, and counts
-  again if a corrected length or haircut brings that hair back. A product that's entered anew has none.
-- Unless its timers are running, a trial can't be reported once its consultation has expired, so it
-  takes a new one.
-- While the timers run, I can put the rinse off, and report a treatment or a failed strand, even if the
-  consultation is over a day old. Nothing else about it can be changed. Another consultation can begin
-  when they end, or when this one is deleted.
-- The product's entry may be the one that fills the history. A treatment that's reported then gets 409
-  `history_full`, and isn't counted until I remove an entry and report it again.
-- While there's a `limits_unknown` warning, no limit is checked, not even a trial's. `done` has no warnings.
-- The rinse is put off by all the minutes that I ask for, or not at all. Bad `minutes` get 400 even if
-  it can't be put off.
-- A later rinse keeps to the limits that held at the start, and to the limits and restrictions on record
-  now. So a limit that I raise or remove gives no more time, and one that I lower counts until I correct
-  it back. The product's own entry in the history doesn't count. Once the product is deleted, the rinse
-  can't be put off.
-- Timers that an older build started keep to what's on record now. Their limits can't be known once a
-  history entry is removed, even one that I reported after the start.
-- A product joins the history when its timers start, even if the consultation is then deleted. It's
-  dated from that start, and not from the rinse.
-- The owner of a product's instructions is the stylist. Accounts share nothing.
-- Anyone who can reach the service can sign up.
+  again if a corrected length or haircut brings that hair back.
+- A consultation that has expired can't be changed, even by reporting a trial. But while its timers run,
+  however old it is, I can put the rinse off, and report a treatment or a failed strand.
+- Once the timers have started, the pace and the target can't be changed. Another consultation can begin
+  when they end, or when this one is deleted, which leaves the product in the history.
+- While there's a `limits_unknown` warning, no limit is checked, not even a trial's. For an older build's
+  timers, removing even an entry that I reported after the start brings that warning. `done` has no warnings.
+- A limit that I lower after the start counts until I correct it back.
+- Anyone who can reach the service can sign up. Accounts share nothing, and the owner of a product's
+  instructions is the stylist who entered them.
