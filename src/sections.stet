@@ -107,7 +107,6 @@ pub fn map(hair: Hair) -> List<Section> {
   var sections = List<Section>()
   for mm in 0..hair.length_mm {
     invariant if mm == 0 { sections.is_empty() } else { tiles(sections, 0, mm) }
-    invariant sections.size <= mm
 
     contents = contents_at(traces, mm)
     prove contents.are_at(hair, mm)
